@@ -1,0 +1,22 @@
+// The four colonies. They're named for Brazilian stingless bees, but their tempers are invented.
+
+// `might` is one bee's weight in a scuffle, and `crop` is how many drops she can carry. `speed` is
+// in paces a second, and `scouts` is how many of the colony search without being asked.
+pub table Colony | title: Str  | temper: Str | might: Int | crop: Int | speed: Int | scouts: Int {
+  jatai          | "Jataí"     | "quick"     | 2          | 6         | 118        | 6
+  arapua         | "Arapuá"    | "fierce"    | 4          | 5         | 92         | 6
+  tubuna         | "Tubuna"    | "nosy"      | 3          | 6         | 98         | 10
+  mandacaia      | "Mandaçaia" | "sturdy"    | 3          | 9         | 84         | 5
+}
+
+pub const colony_count = 4
+pub const bees_per_colony = 60
+pub const bee_count = colony_count * bees_per_colony
+
+pub type BeeId = Int where 0 <= it < bee_count
+
+// Bees are numbered colony by colony.
+pub fn colony_of(bee: BeeId) -> Colony { Colony.all[bee / bees_per_colony] }
+
+expect Colony.all.size == colony_count
+expect colony_of(59) == :jatai and colony_of(60) == :arapua and colony_of(239) == :mandacaia
