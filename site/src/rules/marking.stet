@@ -1,0 +1,95 @@
+// How much of the route a forager dares to mark. A trail starts at the flowers and runs toward her
+// nest, and its length is the number of leaves that she dabs.
+
+pub const longest_trail = 26
+
+pub type Leaves = Int where 0 <= it <= longest_trail
+
+// What she found at the flowers. With `rivals` she kept her place, and with `defeat` she lost it.
+pub type Meeting = nobody | friends | rivals | defeat
+
+// `daring` is the length that she means her next trail to have. `laid` is the length of her latest,
+// which may still grow to `planned`. She's shaken from a defeat until her next trail begins.
+pub type Marking {
+  pub readonly daring: Leaves,
+  pub readonly laid: Leaves,
+  pub readonly planned: Leaves,
+  pub readonly is_shaken: Bool = false,
+}
+  claim @laid <= @planned
+  claim if @is_shaken { @daring <= @laid and @laid == @planned }
+
+// A new forager behaves as though she had just laid a trail of this length.
+pub fn Marking.new(daring: Leaves) -> Marking { Marking { daring, laid: daring, planned: daring } }
+
+pub fn Marking.meet(edit self, meeting: Meeting) {
+  claim if meeting == :defeat { @is_shaken and @daring <= old @daring / 2 }
+  claim if meeting == :rivals { @daring < old @daring or @daring == 0 }
+  claim if meeting == :friends and not old @is_shaken {
+    @daring > old @daring or @daring == longest_trail
+  }
+
+  claim if old @is_shaken { @is_shaken and @daring <= old @daring }
+  claim @laid == old @laid
+
+  match meeting {
+    :nobody => @embolden(1)
+    :friends => @embolden(3)
+    :rivals => @daring = max(@daring - 2, 0)
+    :defeat => {
+      // Her last trail may have reached the nest before her daring ran out. It's the trail that
+      // gave her away, so she halves that if it's the shorter.
+      @daring = min(@daring, @laid) / 2
+      @planned = @laid
+      @is_shaken = true
+    }
+  }
+}
+
+// No company can talk a shaken forager into a longer trail.
+fn Marking.embolden(edit self, more: Leaves) {
+  if not @is_shaken { @daring = min(@daring + more, longest_trail) }
+}
+
+pub fn Marking.begin_trail(edit self) {
+  claim @planned == old @daring and @laid == 0 and not @is_shaken
+
+  self = Marking { daring: @daring, laid: 0, planned: @daring }
+}
+
+pub fn Marking.has_more_to_lay(self) -> Bool { @laid < @planned }
+
+// Counts one more leaf. Returns false if this is where her trail stops.
+pub fn Marking.dab(edit self) -> Bool {
+  claim result == (old @laid < old @planned)
+  claim @laid == old @laid + (if result { 1 } else { 0 }) and @planned == old @planned
+
+  if not @has_more_to_lay() { return false }
+  @laid += 1
+  true
+}
+
+// The length of the trail that she lays after these meetings, on a way home past this many leaves.
+fn next_trail(marking: Marking, meetings: [Meeting], leaves_on_route: Size) -> Leaves {
+  claim if marking.is_shaken { result <= marking.daring }
+
+  var forager = copy marking
+  for meeting in meetings { forager.meet(meeting) }
+  forager.begin_trail()
+  for _ in 0..leaves_on_route { _ = forager.dab() }
+  forager.laid
+}
+
+// Losing a patch never makes a forager lengthen her next trail. That holds whoever she meets in
+// between and however far she then has to fly, against both the last trail that she laid and the
+// one that she had in mind.
+pub proof fn defeat_never_lengthens(before: Marking, meetings: [Meeting], leaves_on_route: Size) {
+  spec length = next_trail(after_defeat(before), meetings, leaves_on_route)
+  claim length <= before.laid and length <= before.daring
+}
+
+fn after_defeat(marking: Marking) -> Marking {
+  var forager = copy marking
+  forager.meet(:defeat)
+  forager
+}

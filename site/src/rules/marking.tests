@@ -1,0 +1,27 @@
+test "friends lengthen a trail, and rivals shorten it" {
+  expect next_trail(Marking(10), [], 99) == 10
+  expect next_trail(Marking(10), [:nobody], 99) == 11
+  expect next_trail(Marking(10), [:friends], 99) == 13
+  expect next_trail(Marking(10), [:rivals], 99) == 8
+  expect next_trail(Marking(10), [:defeat], 99) == 5
+}
+
+test "a trail has limits at both ends" {
+  expect next_trail(Marking(25), [:friends], 99) == longest_trail
+  expect next_trail(Marking(1), [:rivals], 99) == 0
+}
+
+test "a defeat halves the trail that she really laid, even if she had dared more" {
+  var forager = Marking(20)
+  forager.begin_trail()
+  for _ in 0..6 { expect forager.dab() }
+  expect next_trail(forager, [:defeat], 99) == 3
+}
+
+test "friends only restore her nerve once she has laid her short trail" {
+  var forager = after_defeat(Marking(10))
+  expect next_trail(forager, [:friends, :friends], 99) == 5
+
+  forager.begin_trail()
+  expect next_trail(forager, [:friends], 99) == 8
+}
