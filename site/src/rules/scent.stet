@@ -1,0 +1,110 @@
+// The scent marks on the leaves, and the one way in which a bee can read them: by being there.
+// The marks are private to this module. `Flight.sniff` gives a bee one that she's touching, and
+// `Scent.survey` shows them all to the viewer.
+import ./colony { Colony }
+import ./spot { Spot, farthest, grains_per_pace }
+
+// A bee touches a mark when she's this near, which is about her own length.
+pub const reach = 15 * grains_per_pace
+
+// The most that a bee moves in one tick, both across and down.
+pub const longest_hop = 4 * grains_per_pace
+
+// A dab lasts for this many ticks. Dabs on the same leaf add up, to a limit.
+pub const dab_strength = 11 * 60
+pub const most_strength = 22 * 60
+
+// `rank` counts leaves from the flowers. The scent is smeared toward `onward`, which is where its
+// maker had just come from. `chain` lists the colonies that the route has passed through, from the
+// one that found the flowers to the one that left this mark. Only the viewer is told of that.
+pub data Mark {
+  colony: Colony,
+  leaf: Size,
+  at: Spot,
+  onward: Spot,
+  rank: Int,
+  chain: List<Colony>,
+  strength: Int = dab_strength,
+}
+
+pub type Scent { marks: List<Mark> = [] }
+
+pub fn Scent.new() -> Scent { Scent {} }
+
+pub fn Scent.survey(self) -> read List<Mark> { @marks }
+
+// A leaf holds one mark for each colony, so a new one takes the place of the last.
+pub fn Scent.dab(edit self, take mark: Mark) {
+  same_leaf = @marks.find_where(other => other.leaf == mark.leaf and other.colony == mark.colony)
+  if same_leaf is some(index) {
+    mark.strength = min(mark.strength + @marks[index].strength, most_strength)
+    @marks[index] = mark
+  } else {
+    @marks.push(mark)
+  }
+}
+
+pub fn Scent.fade(edit self) {
+  for edit mark in @marks { mark.strength -= 1 }
+  @marks.retain(mark => mark.strength > 0)
+}
+
+pub fn Scent.wipe(edit self, leaf: Size) {
+  claim @marks == (old @marks).filter(mark => mark.leaf != leaf)
+
+  @marks.retain(mark => mark.leaf != leaf)
+}
+
+// Which marks a bee cares for: one colony's or anyone's, and only those nearer the flowers than
+// some rank.
+pub data Interest { colony: Colony? = none, below_rank: Int = Int.max_value() }
+
+fn Interest.covers(self, mark: Mark) -> Bool {
+  mark.rank < @below_rank and (@colony is none or @colony == mark.colony)
+}
+
+// Where a bee is, and the mark that she's following.
+pub type Flight { pub readonly at: Spot, pub readonly lead: Mark? = none }
+  // She can only take up a mark that she's touching.
+  claim every method {
+    if @lead is some(mark) and @lead != old @lead { (old @at).is_within(reach, mark.at) }
+  }
+  // She can't jump to one, either.
+  claim every method {
+    (@at.x - old @at.x).abs() <= longest_hop and (@at.y - old @at.y).abs() <= longest_hop
+  }
+
+pub fn Flight.new(at: Spot) -> Flight {
+  claim result.lead is none
+
+  Flight { at }
+}
+
+// Moves by `offset`, or by as much of it as one hop allows.
+pub fn Flight.hop(edit self, offset: Spot) {
+  @at = Spot {
+    x: (@at.x + offset.x.clamp(-longest_hop, longest_hop)).clamp(-farthest, farthest),
+    y: (@at.y + offset.y.clamp(-longest_hop, longest_hop)).clamp(-farthest, farthest),
+  }
+}
+
+// Takes up a mark that she's touching, if there's one of interest.
+pub fn Flight.sniff(edit self, scent: Scent, interest: Interest) -> Bool {
+  claim result == scent.marks.any(mark => interest.covers(mark) and @at.is_within(reach, mark.at))
+  claim if result {
+    @lead is some(mark) and scent.marks.has(mark) and interest.covers(mark)
+  } else {
+    identical(self, old self)
+  }
+
+  for mark in scent.marks {
+    if interest.covers(mark) and @at.is_within(reach, mark.at) {
+      @lead = mark
+      return true
+    }
+  }
+
+  false
+}
+
+pub fn Flight.drop_lead(edit self) { @lead = none }
