@@ -1,0 +1,25 @@
+// Draws a whole frame, from the forest floor up.
+import browser
+import graphics { Frame }
+import shading { black }
+import ../forest/canopy { Canopy }
+import ./foliage { Foliage }
+import ./stage { Stage }
+
+// Everything here lives on the GPU, and has to be made again if that's lost.
+pub type Painter { foliage: Foliage }
+
+pub fn Painter.new(canopy: Canopy, stage: Stage) -> Painter {
+  Painter { foliage: Foliage(canopy, stage) }
+}
+
+pub fn Painter.draw(edit self, canvas: HTMLCanvasElement, stage: Stage) {
+  @foliage.keep_up(stage)
+  Frame(canvas).render_to_screen(black, (edit pass) => {
+    pass.camera = stage.view
+    pass.fill(pixel => {
+      vignette = 1 - (pixel.uv - 0.5).length_squared() * 0.9
+      @foliage.color_at(pixel, stage) * stage.daylight(pixel.position_2d()) * vignette
+    })
+  })
+}
