@@ -3,6 +3,8 @@ import browser
 import graphics { Frame }
 import shading { black }
 import ../forest/canopy { Canopy }
+import ../world { World }
+import ./blossoms
 import ./foliage { Foliage }
 import ./stage { Stage }
 
@@ -13,7 +15,7 @@ pub fn Painter.new(canopy: Canopy, stage: Stage) -> Painter {
   Painter { foliage: Foliage(canopy, stage) }
 }
 
-pub fn Painter.draw(edit self, canvas: HTMLCanvasElement, stage: Stage) {
+pub fn Painter.draw(edit self, canvas: HTMLCanvasElement, world: World, stage: Stage) {
   @foliage.keep_up(stage)
   Frame(canvas).render_to_screen(black, (edit pass) => {
     pass.camera = stage.view
@@ -21,5 +23,7 @@ pub fn Painter.draw(edit self, canvas: HTMLCanvasElement, stage: Stage) {
       vignette = 1 - (pixel.uv - 0.5).length_squared() * 0.9
       @foliage.color_at(pixel, stage) * stage.daylight(pixel.position_2d()) * vignette
     })
+
+    blossoms.draw(edit pass, world.forest, stage)
   })
 }

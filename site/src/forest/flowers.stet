@@ -1,0 +1,61 @@
+// The patches of blossom. Their nectar is in the ledger, under each patch's id.
+import shading { Vec2, direction, sqrt }
+import ../rules/nectar { Drops, Ledger, PatchId, patch_count }
+import ./ticks { seconds }
+
+pub const patch_radius: F32 = 46
+pub const florets_per_patch = 11
+pub const full_patch = 800
+pub const closing_time = seconds(3)
+const lifetime = seconds(150)
+
+// `age` counts from when it opened, and `freshened` is its age when it was last filled. `dry_for`
+// is how long it has been without nectar.
+pub data Patch { id: PatchId, at: Vec2, age: Int = 0, freshened: Int = 0, dry_for: Int = 0 }
+
+// The florets spiral out from the middle, each a golden angle past the last.
+pub fn Patch.floret(self, index: Int) -> Vec2 {
+  @at + direction(F32(index) * 2.4 + @at.x) * (sqrt(F32(index) / F32(florets_per_patch)) * 38)
+}
+
+pub type Flowers { pub readonly patches: List<Patch> = [] }
+
+pub fn Flowers.new() -> Flowers { Flowers {} }
+
+// Opens a patch, or fills the one that's already there.
+pub fn Flowers.open(edit self, at: Vec2, edit ledger: Ledger) {
+  for edit patch in @patches {
+    if (patch.at - at).length() < patch_radius * 1.5 {
+      ledger.bloom(patch.id, max(full_patch - ledger.flowers[patch.id], 0))
+      (patch.freshened, patch.dry_for) = (patch.age, 0)
+      return
+    }
+  }
+
+  id = @make_room(edit ledger)
+  ledger.bloom(id, full_patch)
+  @patches.push(Patch { id, at })
+}
+
+// Finds an id that isn't in use. If they all are, the poorest patch wilts and gives up its own.
+fn Flowers.make_room(edit self, edit ledger: Ledger) -> PatchId {
+  for id in 0..patch_count {
+    if not @patches.any(patch => patch.id == id) { return id }
+  }
+
+  poorest = @patches.map(patch => patch.id).min_by(id => ledger.flowers[id])
+    else panic("every id is in use, so there are patches")
+  ledger.wilt(poorest)
+  @patches.retain(patch => patch.id != poorest)
+  poorest
+}
+
+pub fn Flowers.age(edit self, edit ledger: Ledger) {
+  for edit patch in @patches {
+    patch.age += 1
+    if patch.age - patch.freshened == lifetime { ledger.wilt(patch.id) }
+    if ledger.flowers[patch.id] == 0 { patch.dry_for += 1 }
+  }
+
+  @patches.retain(patch => patch.dry_for < closing_time)
+}

@@ -1,0 +1,30 @@
+import shading { vec2 }
+
+test "a patch that nobody visits wilts, and its nectar is counted as spent" {
+  var flowers = Flowers(), ledger = Ledger()
+  flowers.open(vec2(0, 0), edit ledger)
+  for _ in 0..seconds(149) { flowers.age(edit ledger) }
+  expect flowers.patches.size == 1 and ledger.spent == 0
+
+  for _ in 0..seconds(5) { flowers.age(edit ledger) }
+  expect flowers.patches.is_empty() and ledger.spent == full_patch
+}
+
+test "opening a patch again tops it up" {
+  var flowers = Flowers(), ledger = Ledger()
+  flowers.open(vec2(0, 0), edit ledger)
+  expect ledger.sip(0, 0)
+  flowers.open(vec2(20, 20), edit ledger)
+  expect flowers.patches.size == 1 and ledger.secreted == full_patch + 1
+}
+
+test "in a full canopy, a new patch takes the place of the poorest" {
+  var flowers = Flowers(), ledger = Ledger()
+  for k in 0..patch_count { flowers.open(vec2(F32(k) * 100, 0), edit ledger) }
+  expect ledger.sip(0, 5)
+
+  flowers.open(vec2(0, 500), edit ledger)
+  expect flowers.patches.size == patch_count
+  expect not flowers.patches.any(patch => patch.at == vec2(500, 0))
+  expect ledger.spent == full_patch - 1 and ledger.flowers[5] == full_patch
+}
