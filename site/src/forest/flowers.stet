@@ -1,7 +1,8 @@
 // The patches of blossom. Their nectar is in the ledger, under each patch's id.
 import shading { Vec2, direction, sqrt }
+import ../rules/colony { Colony, colony_count }
 import ../rules/nectar { Drops, Ledger, PatchId, patch_count }
-import ./ticks { seconds }
+import ./ticks { seconds, to_seconds }
 
 pub const patch_radius: F32 = 46
 pub const florets_per_patch = 11
@@ -10,8 +11,21 @@ pub const closing_time = seconds(3)
 const lifetime = seconds(150)
 
 // `age` counts from when it opened, and `freshened` is its age when it was last filled. `dry_for`
-// is how long it has been without nectar.
-pub data Patch { id: PatchId, at: Vec2, age: Int = 0, freshened: Int = 0, dry_for: Int = 0 }
+// is how long it has been without nectar, and `lonely_for` without a bee. `visitors` counts the
+// bees that are feeding there, by colony.
+pub data Patch {
+  id: PatchId,
+  at: Vec2,
+  age: Int = 0,
+  freshened: Int = 0,
+  dry_for: Int = 0,
+  lonely_for: Int = 0,
+  visitors: [Int; colony_count] = [0; colony_count],
+}
+
+// How far off a bee can smell it. Perfume gathers round a patch that nobody visits, so it's soon
+// found, but a busy one can be missed by a wing's breadth unless a trail leads there.
+pub fn Patch.perfume(self) -> F32 { patch_radius + min(to_seconds(@lonely_for) * 22, 150) }
 
 // The florets spiral out from the middle, each a golden angle past the last.
 pub fn Patch.floret(self, index: Int) -> Vec2 {
@@ -53,9 +67,31 @@ fn Flowers.make_room(edit self, edit ledger: Ledger) -> PatchId {
 pub fn Flowers.age(edit self, edit ledger: Ledger) {
   for edit patch in @patches {
     patch.age += 1
+    patch.lonely_for = if patch.visitors.sum() > 0 { 0 } else { patch.lonely_for + 1 }
     if patch.age - patch.freshened == lifetime { ledger.wilt(patch.id) }
     if ledger.flowers[patch.id] == 0 { patch.dry_for += 1 }
   }
 
   @patches.retain(patch => patch.dry_for < closing_time)
+}
+
+// The patch that's at exactly this place, unless it's dry.
+pub fn Flowers.patch_at(self, at: Vec2) -> Patch? {
+  @patches.first_where(patch => patch.at == at and patch.dry_for == 0)
+}
+
+pub fn Flowers.smelled_from(self, place: Vec2) -> Patch? {
+  @patches.first_where(
+    patch => patch.dry_for == 0 and (patch.at - place).length() < patch.perfume()
+  )
+}
+
+pub fn Flowers.clear_visitors(edit self) {
+  for edit patch in @patches { patch.visitors.fill(0) }
+}
+
+pub fn Flowers.add_visitor(edit self, at: Vec2, colony: Colony) {
+  for edit patch in @patches {
+    if patch.at == at { patch.visitors[Int(colony)] += 1 }
+  }
 }

@@ -1,9 +1,11 @@
-// All that surrounds a bee: the leaves, the flowers and the nectar.
+// All that surrounds a bee: the leaves, the flowers, the nests and the nectar.
 import shading { Vec2, vec2 }
+import ../rules/colony { Colony }
 import ../rules/nectar { Ledger }
 import ./canopy { Canopy }
 import ./dice { Dice }
 import ./flowers { Flowers, patch_radius }
+import ./nest { Nest, nest_radius }
 import ./ticks { seconds }
 
 // The trees flower by themselves whenever there are fewer patches than this.
@@ -11,6 +13,7 @@ const wild_patches = 3
 
 pub data Forest {
   canopy: Canopy,
+  nests: List<Nest>,
   dice: Dice,
   flowers: Flowers = Flowers(),
   ledger: Ledger = Ledger(),
@@ -20,10 +23,14 @@ pub data Forest {
 pub fn Forest.new(seed: Int, aspect: F32) -> Forest {
   var dice = Dice(seed)
   canopy = Canopy(aspect, edit dice)
-  Forest { canopy, dice }
+  nests = Colony.all.map(colony => Nest(colony, canopy.size))
+  Forest { canopy, nests, dice }
 }
 
+pub fn Forest.nest(self, colony: Colony) -> edit Nest { @nests[Int(colony)] }
+
 pub fn Forest.step(edit self) {
+  for edit nest in @nests { nest.step(@tick, edit @ledger) }
   @flowers.age(edit @ledger)
   if @tick % seconds(9) == 0 and @flowers.patches.size < wild_patches {
     @open_blossoms(@lonely_place())
@@ -32,8 +39,17 @@ pub fn Forest.step(edit self) {
   @tick += 1
 }
 
-pub fn Forest.open_blossoms(edit self, at: Vec2) {
-  @flowers.open(@canopy.confine(at, patch_radius), edit @ledger)
+// Blossoms open as near to `wanted` as they can, without covering a nest or leaving the canopy.
+pub fn Forest.open_blossoms(edit self, wanted: Vec2) {
+  clearance = nest_radius + patch_radius
+  var at = @canopy.confine(wanted, patch_radius)
+  for nest in @nests {
+    if (at - nest.at).length() < clearance {
+      at = nest.at + ((at - nest.at).normalize() else vec2(1, 0)) * clearance
+    }
+  }
+
+  @flowers.open(at, edit @ledger)
 }
 
 pub fn Forest.random_place(edit self, margin: F32) -> Vec2 {
@@ -41,7 +57,7 @@ pub fn Forest.random_place(edit self, margin: F32) -> Vec2 {
   vec2(@dice.between(margin, size.x - margin), @dice.between(margin, size.y - margin))
 }
 
-// The best of a few tries at a place that's far from other flowers.
+// The best of a few tries at a place that's far from nests and other flowers.
 fn Forest.lonely_place(edit self) -> Vec2 {
   var best = @random_place(130)
   for _ in 0..3 {
@@ -53,5 +69,6 @@ fn Forest.lonely_place(edit self) -> Vec2 {
 }
 
 fn Forest.elbow_room(self, place: Vec2) -> F32 {
-  @flowers.patches.map(patch => (patch.at - place).length()).min() else 0
+  taken = @flowers.patches.map(patch => patch.at) + @nests.map(nest => nest.at)
+  taken.map(other => (other - place).length()).min() else 0
 }

@@ -1,0 +1,55 @@
+// One bee: what she's doing, what she remembers and how she flies.
+import shading { Vec2, direction, sin }
+import ../forest/ticks { tick_seconds, to_seconds }
+import ../rules/colony { BeeId, Colony, bees_per_colony, colony_of }
+import ../rules/scent { Flight }
+import ../rules/spot { Spot }
+
+pub type Errand =
+  | resting
+  | scouting(toward: Vec2)
+  | approaching(flowers: Vec2)
+  | feeding(floret: Int)
+  | homing
+
+// `busy_for` is the ticks that she has spent on this errand, and `patience` is the ticks that she
+// will go on searching for. `flowers` is where she last fed, if she means to go back.
+pub data Bee {
+  id: BeeId,
+  flight: Flight,
+  velocity: Vec2 = Vec2.zero(),
+  facing: Vec2 = direction(0),
+  errand: Errand = :resting,
+  busy_for: Int = 0,
+  patience: Int = 0,
+  flowers: Vec2? = none,
+}
+
+pub fn Bee.new(id: BeeId, home: Vec2) -> Bee { Bee { id, flight: Flight(Spot.of(home)) } }
+
+pub fn Bee.colony(self) -> Colony { colony_of(@id) }
+
+// The first of a colony's bees are its scouts, and the last only fly when it's rich.
+pub fn Bee.seniority(self) -> Int { @id % bees_per_colony }
+
+pub fn Bee.place(self) -> Vec2 { @flight.at.place() }
+
+pub fn Bee.is_near(self, place: Vec2, radius: F32) -> Bool { (place - @place()).length() < radius }
+
+pub fn Bee.begin(edit self, errand: Errand) { (@errand, @busy_for) = (errand, 0) }
+
+// Flies one tick's worth toward a place, and slows down to land on it. `weave` is how many radians
+// she swings to each side on the way.
+pub fn Bee.fly_to(edit self, goal: Vec2, weave: F32 = 0.2) {
+  way = goal - @place()
+  swing = sin(to_seconds(@busy_for) * (3 + F32(@id % 7) * 0.3) + F32(@id)) * weave
+  speed = min(F32(@colony().speed), way.length() * 9)
+  @steer(way.normalize_or_zero().rotate(direction(swing)) * speed)
+}
+
+// She can't turn on the spot, so her velocity only eases toward the one that she wants.
+pub fn Bee.steer(edit self, wanted: Vec2) {
+  @velocity = @velocity.mix(wanted, 0.17)
+  @facing = (@facing + @velocity * 0.004).normalize() else @facing
+  @flight.hop(Spot.of(@velocity * tick_seconds))
+}

@@ -1,0 +1,35 @@
+// A colony's home. Its store of nectar is in the ledger.
+import shading { Vec2, vec2 }
+import ../rules/colony { Colony, bees_per_colony }
+import ../rules/nectar { Ledger }
+import ./ticks { seconds }
+
+pub const nest_radius: F32 = 44
+
+// Even a starving colony sends out this many bees, so none can die out.
+const fewest_workers = 22
+const drops_per_worker = 16
+
+pub data Nest { colony: Colony, at: Vec2 }
+
+// Where each nest is, as a share of the canopy's width and height.
+table site(colony: Colony) -> Vec2 {
+  :jatai     => vec2(0.15, 0.2)
+  :arapua    => vec2(0.85, 0.17)
+  :tubuna    => vec2(0.83, 0.76)
+  :mandacaia => vec2(0.17, 0.78)
+}
+
+pub fn Nest.new(colony: Colony, canopy_size: Vec2) -> Nest {
+  Nest { colony, at: site(colony) * canopy_size }
+}
+
+// How many of the colony's bees may fly. The fuller its pots are, the more it can spare.
+pub fn workforce(colony: Colony, ledger: Ledger) -> Int {
+  min(fewest_workers + ledger.store(colony) / drops_per_worker, bees_per_colony)
+}
+
+// The brood eats more when there's more to eat, so no store grows without end.
+pub fn Nest.step(edit self, tick: Int, edit ledger: Ledger) {
+  if tick % seconds(1) == 0 { ledger.eat(@colony, 1 + ledger.store(@colony) / 90) }
+}
