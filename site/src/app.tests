@@ -1,49 +1,42 @@
-import test_tabs { BrowserTab, TestColor, css, open_blank_tab, open_tab, wait }
+import shading { vec2 }
+import test_tabs { open_tab }
+import ./looking { Visit, colony_in, is_leaf, is_petal }
 
 with test_tabs
 
-const canvas = css("canvas")
-
-// The test's GPU is slow, so it only draws the first frames, and those that a test looks at.
-fn open_world() -> BrowserTab {
-  tab = open_blank_tab()
-  tab.add_gpu()
-  tab.resize(640, 400)
-  tab.visit("/")
-  look_after(tab, 0s)
-  tab
-}
-
-fn look_after(tab: BrowserTab, time: Duration) {
-  wait(time)
-  tab.set_gpu_drawing(true)
-  wait(50ms)
-  tab.set_gpu_drawing(false)
-}
-
-fn tap(tab: BrowserTab, x: F64, y: F64) {
-  tab.point_at(canvas, x, y)
-  tab.pointer_down()
-  tab.pointer_up()
-}
-
-// Nine colors from round a point, `gap` pixels apart.
-fn colors_near(tab: BrowserTab, x: F64, y: F64, gap: F64) -> List<TestColor> {
-  List.filled_by(9, k => tab.color_at(canvas, x + F64(k % 3 - 1) * gap, y + F64(k / 3 - 1) * gap))
-}
-
-fn is_leaf(color: TestColor) -> Bool { color.g > 30 and color.g > color.r and color.g > color.b }
-
-fn is_petal(color: TestColor) -> Bool { color.r > 170 and color.b > 130 }
-
 test "a tap opens blossoms among the leaves" {
-  tab = open_world()
-  expect colors_near(tab, 320, 200, 90).count(is_leaf) >= 5
-  expect colors_near(tab, 320, 60, 6).count(is_petal) == 0
+  set_time_limit(120s)
+  var visit = Visit()
+  treetops = visit.twin.forest.canopy.leaves.reversed()
+    .filter(leaf => visit.twin.forest.canopy.confine(leaf.base, 250) == leaf.base)[..20]
+  expect treetops.count(leaf => is_leaf(visit.color_at(leaf.base + leaf.span / 2))) >= 16
 
-  tap(tab, 320, 60)
-  look_after(tab, 1.5s)
-  expect colors_near(tab, 320, 60, 6).count(is_petal) >= 4
+  place = vec2(600, 120)
+  expect visit.colors_near(place, 12).count(is_petal) == 0
+
+  visit.tap(place)
+  visit.pass(1.5s)
+  visit.look()
+  expect visit.colors_near(place, 12).count(is_petal) >= 4
+}
+
+test "nests and bees are drawn where they are, in their colony's color" {
+  set_time_limit(120s)
+  var visit = Visit()
+  for nest in visit.twin.forest.nests {
+    expect visit.colors_near(nest.at + vec2(0, 40), 1.5)
+      .any(color => colony_in(color) == nest.colony)
+  }
+
+  visit.pass(4s)
+  visit.look()
+  flying = visit.twin.bees.filter(bee => bee.errand is :scouting(_))
+  seen = flying.count(bee => {
+    visit.colors_near(bee.place() - bee.facing * 4, 2)
+      .any(color => colony_in(color) == bee.colony())
+  })
+
+  expect flying.size >= 8 and seen * 10 >= flying.size * 8
 }
 
 test "a browser with no GPU is told so" {

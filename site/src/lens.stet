@@ -17,3 +17,5 @@ pub fn Lens.view(self) -> Camera2d {
 }
 
 pub fn Lens.place_under(self, point: Vec2) -> Vec2 { @view().top_left + point * @scale() }
+
+pub fn Lens.point_over(self, place: Vec2) -> Vec2 { (place - @view().top_left) / @scale() }

@@ -43,7 +43,7 @@ task find_gpu {
 pub fn play(canvas: HTMLCanvasElement) {
   var last_frame = await Window.next_frame()
   window = size_of(canvas)
-  var world = World(seed, window.x / window.y)
+  var world = first_world(window)
   var lens = Lens(window, world.forest.canopy.size)
   var painter: Painter? = none, painted_on = 0, unspent = tick_seconds / 4
   loop {
@@ -74,6 +74,8 @@ pub fn play(canvas: HTMLCanvasElement) {
     if edit painter is some(ready) { ready.draw(canvas, world, stage) }
   }
 }
+
+pub fn first_world(window: Vec2) -> World { World(seed, window.x / window.y) }
 
 fn size_of(canvas: HTMLCanvasElement) -> Vec2 {
   vec2(F32(max(canvas.client_width, 1)), F32(max(canvas.client_height, 1)))

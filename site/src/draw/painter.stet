@@ -6,7 +6,9 @@ import ../forest/canopy { Canopy }
 import ../world { World }
 import ./blossoms
 import ./foliage { Foliage }
+import ./nests
 import ./stage { Stage }
+import ./swarm
 
 // Everything here lives on the GPU, and has to be made again if that's lost.
 pub type Painter { foliage: Foliage }
@@ -24,6 +26,8 @@ pub fn Painter.draw(edit self, canvas: HTMLCanvasElement, world: World, stage: S
       @foliage.color_at(pixel, stage) * stage.daylight(pixel.position_2d()) * vignette
     })
 
+    nests.draw(edit pass, world.forest, stage)
     blossoms.draw(edit pass, world.forest, stage)
+    swarm.draw(edit pass, world, stage)
   })
 }

@@ -1,0 +1,75 @@
+// Helpers for the tests that open the page on a GPU and look at its picture.
+import shading { Vec2, vec2 }
+import test_tabs { BrowserTab, TestColor, css, open_blank_tab, wait }
+import ./forest/ticks { ticks_per_second }
+import ./lens { Lens }
+import ./rules/colony { Colony }
+import ./session
+import ./world { World }
+
+pub const canvas = css("canvas")
+
+// The world is the same on every run, so `twin` says where things ought to be in the picture.
+pub data Visit { tab: BrowserTab, twin: World, lens: Lens }
+
+// The test's GPU is slow, so it only draws the first frames, and those that a test looks at.
+pub fn Visit.new() -> Visit {
+  tab = open_blank_tab()
+  tab.add_gpu()
+  tab.resize(900, 560)
+  tab.visit("/")
+  box = tab.bounding_box(canvas)
+  window = vec2(F32(box.width), F32(box.height))
+  twin = session.first_world(window)
+  var visit = Visit { tab, lens: Lens(window, twin.forest.canopy.size), twin }
+  visit.look()
+  visit
+}
+
+pub fn Visit.pass(edit self, time: Duration) {
+  wait(time)
+  for _ in 0..time.ms() * ticks_per_second / 1000 { @twin.step() }
+}
+
+pub fn Visit.look(edit self) {
+  @tab.set_gpu_drawing(true)
+  @pass(50ms)
+  @tab.set_gpu_drawing(false)
+}
+
+pub fn Visit.point_at(self, place: Vec2) {
+  point = @lens.point_over(place)
+  @tab.point_at(canvas, F64(point.x), F64(point.y))
+}
+
+pub fn Visit.tap(self, place: Vec2) {
+  @point_at(place)
+  @tab.pointer_down()
+  @tab.pointer_up()
+}
+
+pub fn Visit.color_at(self, place: Vec2) -> TestColor {
+  point = @lens.point_over(place)
+  @tab.color_at(canvas, F64(point.x), F64(point.y))
+}
+
+// Nine colors from round a place, `gap` paces apart.
+pub fn Visit.colors_near(self, place: Vec2, gap: F32) -> List<TestColor> {
+  List.filled_by(9, k => @color_at(place + vec2(F32(k % 3 - 1), F32(k / 3 - 1)) * gap))
+}
+
+pub fn is_leaf(color: TestColor) -> Bool {
+  30 < color.g < 170 and color.g > color.r and color.g > color.b
+}
+
+pub fn is_petal(color: TestColor) -> Bool { color.r > 170 and color.g > 130 and color.b > 130 }
+
+// The colony whose color this is, judged by eye and not from the page's palette.
+pub fn colony_in(color: TestColor) -> Colony? {
+  TestColor { r, g, b, .. } = color
+  if r > 170 and g > 130 and g - b > 50 { return :jatai }
+  if r > 170 and r - g > 70 and r - b > 70 and g - b < 40 { return :arapua }
+  if b > 170 and b - g > 40 and r - g > 15 { return :tubuna }
+  if b > 170 and g > 140 and g - r > 50 { return :mandacaia }
+  none
+}
