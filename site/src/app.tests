@@ -43,3 +43,13 @@ test "a browser with no GPU is told so" {
   tab = open_tab("/")
   expect tab.is_visible("This page needs WebGPU.")
 }
+
+test "scent marks are drawn on their leaves, in their colony's color" {
+  set_time_limit(120s)
+  var visit = Visit()
+  visit.pass(15s)
+  visit.look()
+  marks = visit.twin.forest.scent.survey().filter(mark => mark.rank > 2 and mark.strength > 300)
+  seen = marks.count(mark => colony_in(visit.color_at(mark.at.place())) == mark.colony)
+  expect marks.size >= 8 and seen * 10 >= marks.size * 8
+}

@@ -1,7 +1,9 @@
 // One bee: what she's doing, what she remembers and how she flies.
 import shading { Vec2, direction, sin }
+import ../forest/canopy { Perch }
 import ../forest/ticks { tick_seconds, to_seconds }
 import ../rules/colony { BeeId, Colony, bees_per_colony, colony_of }
+import ../rules/marking { Marking }
 import ../rules/scent { Flight }
 import ../rules/spot { Spot }
 
@@ -10,22 +12,28 @@ pub type Errand =
   | scouting(toward: Vec2)
   | approaching(flowers: Vec2)
   | feeding(floret: Int)
+  | laying(perch: Perch, from: Vec2)
   | homing
 
 // `busy_for` is the ticks that she has spent on this errand, and `patience` is the ticks that she
-// will go on searching for. `flowers` is where she last fed, if she means to go back.
+// will go on searching for. `flowers` is where she last fed, if she means to go back, and
+// `chain` lists the colonies that the route there has passed through, ending with her own.
 pub data Bee {
   id: BeeId,
   flight: Flight,
+  marking: Marking,
   velocity: Vec2 = Vec2.zero(),
   facing: Vec2 = direction(0),
   errand: Errand = :resting,
   busy_for: Int = 0,
   patience: Int = 0,
   flowers: Vec2? = none,
+  chain: List<Colony> = [],
 }
 
-pub fn Bee.new(id: BeeId, home: Vec2) -> Bee { Bee { id, flight: Flight(Spot.of(home)) } }
+pub fn Bee.new(id: BeeId, home: Vec2) -> Bee {
+  Bee { id, flight: Flight(Spot.of(home)), marking: Marking(9 + id % 7) }
+}
 
 pub fn Bee.colony(self) -> Colony { colony_of(@id) }
 

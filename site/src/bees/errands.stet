@@ -4,7 +4,9 @@ import ../forest/flowers { Patch, florets_per_patch, patch_radius }
 import ../forest/forest { Forest }
 import ../forest/nest { workforce }
 import ../forest/ticks { seconds }
+import ../rules/marking { Meeting }
 import ./bee { Bee }
+import ./laying
 
 const scout_patience = seconds(30)
 const ticks_per_sip = 36
@@ -19,6 +21,7 @@ pub fn step(edit bee: Bee, edit forest: Forest) {
     :scouting(toward) => scout(edit bee, toward, edit forest)
     :approaching(flowers) => approach(edit bee, flowers, edit forest)
     :feeding(floret) => feed(edit bee, floret, edit forest)
+    :laying(perch, from) => laying.step(edit bee, perch, from, edit forest)
     :homing => go_home(edit bee, edit forest)
   }
 }
@@ -46,6 +49,7 @@ fn scout(edit bee: Bee, toward: Vec2, edit forest: Forest) {
 fn search(edit bee: Bee, edit forest: Forest) {
   bee.patience -= 1
   if forest.flowers.smelled_from(bee.place()) is some(patch) {
+    bee.chain = [bee.colony()]
     bee.begin(:approaching(patch.at))
   } else if bee.patience <= 0 {
     bee.begin(:homing)
@@ -70,10 +74,17 @@ fn feed(edit bee: Bee, floret: Int, edit forest: Forest) {
   bee.fly_to(patch.floret(floret))
   if bee.busy_for % ticks_per_sip != 0 { return }
   if not forest.ledger.sip(bee.id, patch.id) {
-    bee.begin(:homing)
+    bee.marking.meet(company(bee, patch))
+    laying.begin(edit bee, patch.at, forest)
   } else if forest.dice.chance(0.3) {
     bee.errand = :feeding(forest.dice.below(florets_per_patch))
   }
+}
+
+// She's one of the patch's visitors herself.
+fn company(bee: Bee, patch: Patch) -> Meeting {
+  own = patch.visitors[Int(bee.colony())]
+  if patch.visitors.sum() > own { :rivals } else if own > 1 { :friends } else { :nobody }
 }
 
 // The patch that she remembers, unless it has run dry.

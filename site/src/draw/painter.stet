@@ -6,6 +6,7 @@ import ../forest/canopy { Canopy }
 import ../world { World }
 import ./blossoms
 import ./foliage { Foliage }
+import ./marks
 import ./nests
 import ./stage { Stage }
 import ./swarm
@@ -27,6 +28,7 @@ pub fn Painter.draw(edit self, canvas: HTMLCanvasElement, world: World, stage: S
     })
 
     nests.draw(edit pass, world.forest, stage)
+    marks.draw(edit pass, world.forest.scent, stage)
     blossoms.draw(edit pass, world.forest, stage)
     swarm.draw(edit pass, world, stage)
   })

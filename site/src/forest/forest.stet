@@ -1,7 +1,8 @@
-// All that surrounds a bee: the leaves, the flowers, the nests and the nectar.
+// All that surrounds a bee: the leaves and their marks, the flowers, the nests and the nectar.
 import shading { Vec2, vec2 }
 import ../rules/colony { Colony }
 import ../rules/nectar { Ledger }
+import ../rules/scent { Scent }
 import ./canopy { Canopy }
 import ./dice { Dice }
 import ./flowers { Flowers, patch_radius }
@@ -17,6 +18,7 @@ pub data Forest {
   dice: Dice,
   flowers: Flowers = Flowers(),
   ledger: Ledger = Ledger(),
+  scent: Scent = Scent(),
   tick: Int = 0,
 }
 
@@ -31,6 +33,7 @@ pub fn Forest.nest(self, colony: Colony) -> edit Nest { @nests[Int(colony)] }
 
 pub fn Forest.step(edit self) {
   for edit nest in @nests { nest.step(@tick, edit @ledger) }
+  @scent.fade()
   @flowers.age(edit @ledger)
   if @tick % seconds(9) == 0 and @flowers.patches.size < wild_patches {
     @open_blossoms(@lonely_place())

@@ -1,0 +1,61 @@
+// A full forager goes home from leaf to leaf, dabbing each, until she dares go no farther.
+import shading { Vec2 }
+import ../forest/canopy { Perch }
+import ../forest/forest { Forest }
+import ../forest/nest { nest_radius }
+import ../rules/scent { Mark }
+import ../rules/spot { Spot }
+import ./bee { Bee }
+
+const stride: F32 = 27
+const least_progress: F32 = 15
+
+pub fn begin(edit bee: Bee, flowers: Vec2, forest: Forest) {
+  bee.marking.begin_trail()
+  go_on(edit bee, flowers, none, forest)
+}
+
+// `from` is her last dab, or the flowers.
+pub fn step(edit bee: Bee, perch: Perch, from: Vec2, edit forest: Forest) {
+  bee.fly_to(perch.at, weave: 0)
+  if not bee.is_near(perch.at, 4) { return }
+
+  if bee.marking.dab() {
+    forest.scent.dab(Mark {
+      colony: bee.colony(),
+      leaf: perch.leaf,
+      at: Spot.of(perch.at),
+      onward: Spot.of(from),
+      rank: bee.marking.laid,
+      chain: bee.chain,
+    })
+  }
+
+  go_on(edit bee, perch.at, perch.leaf, forest)
+}
+
+fn go_on(edit bee: Bee, from: Vec2, last_leaf: Size?, forest: Forest) {
+  home = forest.nest(bee.colony()).at
+  if bee.marking.has_more_to_lay() and next_perch(from, last_leaf, home, forest) is some(perch) {
+    bee.begin(:laying(perch, from))
+  } else {
+    bee.begin(:homing)
+  }
+}
+
+// The leaf that's nearest to one stride toward home. Nestmates all choose the same one, so their
+// dabs build up into a single trail. She looks farther only if she's at a gap between two trees.
+fn next_perch(from: Vec2, last_leaf: Size?, home: Vec2, forest: Forest) -> Perch? {
+  remaining = (home - from).length()
+  if remaining < nest_radius + stride * 1.3 { return none }
+
+  ideal = from.mix(home, stride / remaining)
+  for radius in [stride / 2, stride * 4] {
+    ahead = forest.canopy.perches_near(ideal, radius).filter(
+      perch => perch.leaf != last_leaf and (home - perch.at).length() < remaining - least_progress
+    )
+    if ahead.min_by(perch => (perch.at - ideal).length()) is some(perch) { return perch }
+  }
+
+  none
+}
