@@ -3,6 +3,7 @@ import ./bees/bee { Bee }
 import ./bees/errands
 import ./forest/forest { Forest }
 import ./rules/colony { bee_count, colony_of }
+import ./rules/scent { Scent }
 
 // A bee's place in the list is her id.
 pub data World { forest: Forest, bees: List<Bee> }
@@ -14,6 +15,9 @@ pub fn World.new(seed: Int, aspect: F32) -> World {
 }
 
 pub fn World.step(edit self) {
+  // No bee gets the viewer's sight of all the marks, so sniffing is her only way to read one.
+  claim Scent.survey never called
+
   @forest.step()
   @count_visitors()
   for edit bee in @bees { errands.step(edit bee, edit @forest) }

@@ -7,9 +7,13 @@ import ../rules/marking { Marking }
 import ../rules/scent { Flight }
 import ../rules/spot { Spot }
 
+// A recruit is `answering` a nestmate's call, and a bee that has lost a trail is `casting` for it.
 pub type Errand =
   | resting
   | scouting(toward: Vec2)
+  | answering(bearing: Vec2)
+  | following
+  | casting
   | approaching(flowers: Vec2)
   | feeding(floret: Int)
   | laying(perch: Perch, from: Vec2)
@@ -29,6 +33,7 @@ pub data Bee {
   patience: Int = 0,
   flowers: Vec2? = none,
   chain: List<Colony> = [],
+  is_recruit: Bool = false,
 }
 
 pub fn Bee.new(id: BeeId, home: Vec2) -> Bee {
@@ -44,15 +49,27 @@ pub fn Bee.place(self) -> Vec2 { @flight.at.place() }
 
 pub fn Bee.is_near(self, place: Vec2, radius: F32) -> Bool { (place - @place()).length() < radius }
 
-pub fn Bee.begin(edit self, errand: Errand) { (@errand, @busy_for) = (errand, 0) }
+pub fn Bee.begin(edit self, errand: Errand) {
+  if errand is not :following | :casting { @flight.drop_lead() }
+  (@errand, @busy_for) = (errand, 0)
+}
+
+pub fn Bee.is_spying(self) -> Bool { @flight.lead is some(mark) and mark.colony != @colony() }
 
 // Flies one tick's worth toward a place, and slows down to land on it. `weave` is how many radians
 // she swings to each side on the way.
-pub fn Bee.fly_to(edit self, goal: Vec2, weave: F32 = 0.2) {
+pub fn Bee.fly_to(edit self, goal: Vec2, weave: F32 = 0.2, effort: F32 = 1) {
   way = goal - @place()
   swing = sin(to_seconds(@busy_for) * (3 + F32(@id % 7) * 0.3) + F32(@id)) * weave
-  speed = min(F32(@colony().speed), way.length() * 9)
+  speed = min(F32(@colony().speed) * effort, way.length() * 9)
   @steer(way.normalize_or_zero().rotate(direction(swing)) * speed)
+}
+
+// Flies one tick's worth of a widening spiral.
+pub fn Bee.circle(edit self, center: Vec2) {
+  time = to_seconds(@busy_for)
+  turn = if @id % 2 == 0 { time * 4 } else { time * -4 }
+  @fly_to(center + direction(turn + F32(@id)) * (10 + time * 9), weave: 0)
 }
 
 // She can't turn on the spot, so her velocity only eases toward the one that she wants.

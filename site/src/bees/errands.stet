@@ -7,9 +7,10 @@ import ../forest/ticks { seconds }
 import ../rules/marking { Meeting }
 import ./bee { Bee }
 import ./laying
+import ./searching
 
-const scout_patience = seconds(30)
 const ticks_per_sip = 36
+const calls_per_trip = 2
 
 // After each trip, there's this chance that a forager leaves her patch to others.
 const retirement: F32 = 0.2
@@ -18,7 +19,10 @@ pub fn step(edit bee: Bee, edit forest: Forest) {
   bee.busy_for += 1
   match bee.errand {
     :resting => rest(edit bee, edit forest)
-    :scouting(toward) => scout(edit bee, toward, edit forest)
+    :scouting(toward) => searching.scout(edit bee, toward, edit forest)
+    :answering(bearing) => searching.answer(edit bee, bearing, edit forest)
+    :following => searching.follow(edit bee, edit forest)
+    :casting => searching.cast(edit bee, edit forest)
     :approaching(flowers) => approach(edit bee, flowers, edit forest)
     :feeding(floret) => feed(edit bee, floret, edit forest)
     :laying(perch, from) => laying.step(edit bee, perch, from, edit forest)
@@ -34,25 +38,9 @@ fn rest(edit bee: Bee, edit forest: Forest) {
   } else if bee.flowers is some(flowers) {
     bee.begin(:approaching(flowers))
   } else if bee.seniority() < bee.colony().scouts {
-    bee.patience = scout_patience
-    bee.begin(:scouting(forest.random_place(40)))
-  }
-}
-
-fn scout(edit bee: Bee, toward: Vec2, edit forest: Forest) {
-  bee.fly_to(toward, weave: 0.8)
-  if bee.is_near(toward, 40) { bee.errand = :scouting(forest.random_place(40)) }
-  search(edit bee, edit forest)
-}
-
-// Whatever else a searching bee is doing, she notices flowers, and she tires.
-fn search(edit bee: Bee, edit forest: Forest) {
-  bee.patience -= 1
-  if forest.flowers.smelled_from(bee.place()) is some(patch) {
-    bee.chain = [bee.colony()]
-    bee.begin(:approaching(patch.at))
-  } else if bee.patience <= 0 {
-    bee.begin(:homing)
+    searching.set_out_as_scout(edit bee, edit forest)
+  } else if forest.nest(bee.colony()).calls.pop() is some(bearing) {
+    searching.set_out_as_recruit(edit bee, bearing, edit forest)
   }
 }
 
@@ -96,6 +84,12 @@ fn go_home(edit bee: Bee, edit forest: Forest) {
   if not bee.is_near(home, 5) { return }
 
   forest.ledger.unload(bee.id)
+  if bee.flowers is some(flowers) {
+    for _ in 0..calls_per_trip {
+      forest.nest(bee.colony()).call_for_help((flowers - home).normalize_or_zero())
+    }
+  }
+
   if forest.dice.chance(retirement) { bee.flowers = none }
   bee.begin(:resting)
 }

@@ -10,7 +10,19 @@ pub const nest_radius: F32 = 44
 const fewest_workers = 22
 const drops_per_worker = 16
 
-pub data Nest { colony: Colony, at: Vec2 }
+const most_calls = 6
+
+// A colony's fortunes since the world began.
+pub data Tally { recruits_arrived: Int = 0, recruits_lost: Int = 0, spies_arrived: Int = 0 }
+
+// Each of the `calls` is the way that an excited forager came in from, which is all that her
+// nestmates can learn from her.
+pub data Nest { colony: Colony, at: Vec2, calls: List<Vec2> = [], tally: Tally = Tally {} }
+
+pub fn Nest.call_for_help(edit self, bearing: Vec2) {
+  @calls.push(bearing)
+  if @calls.size > most_calls { _ = @calls.remove(0) }
+}
 
 // Where each nest is, as a share of the canopy's width and height.
 table site(colony: Colony) -> Vec2 {

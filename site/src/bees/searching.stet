@@ -1,0 +1,76 @@
+// How a bee finds flowers that she has never been to. A scout roams the whole canopy and will
+// follow anyone's trail. A recruit knows roughly which way to go, and needs a trail for the rest.
+import shading { Vec2, direction }
+import ../forest/forest { Forest }
+import ../forest/ticks { seconds }
+import ../rules/scent { Interest }
+import ./bee { Bee }
+import ./tracking
+
+const scout_patience = seconds(30)
+const recruit_patience = seconds(11)
+
+// How many radians a recruit's idea of the way may be out by.
+const vagueness: F32 = 0.42
+
+// After a dead end, a scout ignores marks for this long, or she'd only follow it again.
+const sulk = seconds(2)
+
+pub fn set_out_as_scout(edit bee: Bee, edit forest: Forest) {
+  (bee.patience, bee.is_recruit) = (scout_patience, false)
+  bee.begin(:scouting(forest.random_place(40)))
+}
+
+pub fn set_out_as_recruit(edit bee: Bee, bearing: Vec2, edit forest: Forest) {
+  (bee.patience, bee.is_recruit) = (recruit_patience, true)
+  bee.begin(:answering(bearing.rotate(direction(forest.dice.between(-vagueness, vagueness)))))
+}
+
+pub fn scout(edit bee: Bee, toward: Vec2, edit forest: Forest) {
+  bee.fly_to(toward, weave: 0.8)
+  bee.patience -= 1
+  if bee.is_near(toward, 40) { bee.errand = :scouting(forest.random_place(40)) }
+  if notice_flowers(edit bee, edit forest) { return }
+  if bee.busy_for > sulk and tracking.pick_up(edit bee, Interest {}, forest) { return }
+  if bee.patience <= 0 { give_up(edit bee, edit forest) }
+}
+
+pub fn answer(edit bee: Bee, bearing: Vec2, edit forest: Forest) {
+  ahead = bee.place() + bearing * 40
+  bee.fly_to(ahead, weave: 1)
+  bee.patience -= 1
+  if notice_flowers(edit bee, edit forest) { return }
+  if tracking.pick_up(edit bee, Interest { colony: bee.colony() }, forest) { return }
+  if bee.patience <= 0 or forest.canopy.confine(ahead, 0) != ahead {
+    give_up(edit bee, edit forest)
+  }
+}
+
+pub fn follow(edit bee: Bee, edit forest: Forest) {
+  if not notice_flowers(edit bee, edit forest) { tracking.follow(edit bee, forest) }
+}
+
+pub fn cast(edit bee: Bee, edit forest: Forest) {
+  if notice_flowers(edit bee, edit forest) or tracking.cast(edit bee, forest) { return }
+  if bee.is_recruit {
+    give_up(edit bee, edit forest)
+  } else {
+    bee.begin(:scouting(forest.random_place(40)))
+  }
+}
+
+fn notice_flowers(edit bee: Bee, edit forest: Forest) -> Bool {
+  patch = forest.flowers.smelled_from(bee.place()) else return false
+  edit tally = forest.nest(bee.colony()).tally
+  if bee.is_recruit { tally.recruits_arrived += 1 }
+  if bee.is_spying() { tally.spies_arrived += 1 }
+
+  bee.chain = tracking.chain_after(bee.flight.lead, bee.colony())
+  bee.begin(:approaching(patch.at))
+  true
+}
+
+fn give_up(edit bee: Bee, edit forest: Forest) {
+  if bee.is_recruit { forest.nest(bee.colony()).tally.recruits_lost += 1 }
+  bee.begin(:homing)
+}

@@ -1,0 +1,105 @@
+import shading { vec2 }
+import ../rules/colony { BeeId, Colony }
+import ../rules/marking { Leaves, Marking }
+import ./errands
+import ./laying
+
+const flowers = vec2(1000, 520)
+const jatai_bee = 0
+const arapua_bee = 60
+const tubuna_bee = 120
+
+// The forest itself is never stepped here, so its marks don't fade and its perfume doesn't spread.
+fn forest_with_trail(daring: Leaves) -> Forest {
+  var forest = Forest(1, 1.5)
+  forest.open_blossoms(flowers)
+  lay(Bee { ..Bee(jatai_bee, flowers), marking: Marking(daring), chain: [:jatai] }, edit forest)
+  forest
+}
+
+fn lay(take bee: Bee, edit forest: Forest) {
+  laying.begin(edit bee, flowers, forest)
+  while bee.errand is :laying(_, _) { errands.step(edit bee, edit forest) }
+}
+
+// Runs a bee until she has found the flowers or turned for home, and says which.
+fn finds_flowers(edit bee: Bee, edit forest: Forest) -> Bool {
+  while bee.errand is not :approaching(_) | :homing { errands.step(edit bee, edit forest) }
+  bee.errand != :homing
+}
+
+// A scout who's on the far end of a colony's trail, and is about to tire.
+fn scout_on_trail(id: BeeId, colony: Colony, forest: Forest) -> Bee {
+  end = forest.scent.survey().filter(mark => mark.colony == colony).max_by(mark => mark.rank)
+    else panic("there's no trail")
+  Bee { ..Bee(id, end.at.place()), errand: :scouting(vec2(0, 0)), busy_for: sulk, patience: 1 }
+}
+
+test "a spy follows a spy, and the chain remembers them both" {
+  var forest = forest_with_trail(15)
+  var spy = scout_on_trail(arapua_bee, :jatai, forest)
+  expect finds_flowers(edit spy, edit forest)
+  lay(spy, edit forest)
+
+  var second = scout_on_trail(tubuna_bee, :arapua, forest)
+  expect finds_flowers(edit second, edit forest)
+  expect second.chain == [:jatai, :arapua, :tubuna]
+  expect forest.nests.map(nest => nest.tally.spies_arrived) == [0, 1, 1, 0]
+}
+
+test "a gap in a trail stops a spy" {
+  var forest = forest_with_trail(15)
+  for mark in copy forest.scent.survey() {
+    if 6 <= mark.rank <= 9 { forest.scent.wipe(mark.leaf) }
+  }
+
+  var spy = scout_on_trail(arapua_bee, :jatai, forest)
+  expect not finds_flowers(edit spy, edit forest)
+}
+
+test "until a scout touches a mark, she flies just as she would if there were none" {
+  var marked = forest_with_trail(20), bare = forest_with_trail(0)
+  var touches = 0
+  for _ in 0..30 {
+    var bee = Bee(tubuna_bee, marked.nest(:tubuna).at)
+    set_out_as_scout(edit bee, edit marked)
+    var twin = copy bee
+    bare.dice = marked.dice
+    while bee.errand is :scouting(_) {
+      expect bee == twin
+      errands.step(edit bee, edit marked)
+      errands.step(edit twin, edit bare)
+    }
+
+    if bee.flight.lead is some(mark) {
+      expect (mark.at.place() - bee.place()).length() <= 15.01
+      touches += 1
+    }
+  }
+
+  expect touches >= 5
+}
+
+// How many of 100 recruits reach the flowers, and how many of 100 rival scouts are led there.
+fn audience(daring: Leaves) -> (Int, Int) {
+  var forest = forest_with_trail(daring)
+  home = forest.nest(:jatai).at
+  for k in 0..100 {
+    var recruit = Bee(k % 60, home), scout = Bee(arapua_bee + k % 60, forest.nest(:arapua).at)
+    set_out_as_recruit(edit recruit, (flowers - home).normalize_or_zero(), edit forest)
+    set_out_as_scout(edit scout, edit forest)
+    _ = finds_flowers(edit recruit, edit forest)
+    _ = finds_flowers(edit scout, edit forest)
+  }
+
+  tally = forest.nest(:jatai).tally
+  expect tally.recruits_arrived + tally.recruits_lost == 100
+  (tally.recruits_arrived, forest.nest(:arapua).tally.spies_arrived)
+}
+
+test "a long trail brings more recruits than a short one, and more spies" {
+  (long_recruits, long_spies) = audience(24)
+  (short_recruits, short_spies) = audience(3)
+  expect long_recruits > short_recruits * 2 and short_recruits > 0
+  expect long_spies > short_spies * 2
+}
