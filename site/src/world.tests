@@ -14,3 +14,61 @@ test "scouts find flowers, and bring their nectar home" {
   ledger = world.forest.ledger
   expect ledger.stores.sum() > 0 and ledger.stores.sum() + ledger.spent > 50
 }
+
+// What the viewer can see has to agree with the ledger: no nectar is in a patch that has gone, or
+// in a bee that's asleep in the nest.
+fn expect_all_in_place(world: World) {
+  ledger = world.forest.ledger
+  expect world.forest.flowers.patches.sum(patch => ledger.flowers[patch.id]) == ledger.flowers.sum()
+  for bee in world.bees {
+    expect ledger.crops[bee.id] <= (if bee.errand == :resting { 0 } else { bee.colony().crop })
+    expect (world.forest.canopy.confine(bee.place(), 0) - bee.place()).length() < 60
+  }
+}
+
+test "for ten minutes, every colony forages, spies, fights and keeps its books" {
+  set_time_limit(120s)
+  var world = World(each(1, 2), each(0.5, 1.6))
+  var longest_chain = 0
+  for _ in 0..600 {
+    run_for(edit world, 1)
+    expect_all_in_place(world)
+    for mark in world.forest.scent.survey() { longest_chain = max(longest_chain, mark.chain.size) }
+  }
+
+  expect longest_chain >= 3
+  for nest in world.forest.nests {
+    tally = nest.tally
+    expect min(tally.recruits_arrived, tally.recruits_lost) > 50
+    expect min(tally.spies_arrived, tally.defeats) > 10
+    expect world.forest.ledger.store(nest.colony) > 0
+  }
+}
+
+// This watches the bees from outside, and doesn't ask their Marking what it did.
+test "no forager dabs more leaves after a defeat than she did before it" {
+  set_time_limit(120s)
+  var world = World(1, 1.5), checked = 0
+  var dabs = List.filled(bee_count, 99), limits = List<Int?>.filled(bee_count, none)
+  for _ in 0..seconds(240) {
+    before = world.bees.map(bee => bee.errand)
+    world.step()
+    for id, bee in world.bees {
+      if bee.errand == before[id] { continue }
+      if bee.errand == :tumbling { limits[id] = dabs[id] }
+      if bee.errand is :laying(_, _) and before[id] is :feeding(_) { dabs[id] = 0 }
+      if before[id] is :laying(_, _) { dabs[id] += 1 }
+      if bee.errand == :homing and before[id] is :feeding(_) and bee.flowers is not none {
+        dabs[id] = 0
+      }
+
+      has_finished = bee.errand == :homing and before[id] != :tumbling and bee.flowers is not none
+      if has_finished and limits[id].take() is some(limit) {
+        expect dabs[id] <= limit
+        checked += 1
+      }
+    }
+  }
+
+  expect checked > 50
+}

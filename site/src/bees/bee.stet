@@ -17,6 +17,7 @@ pub type Errand =
   | approaching(flowers: Vec2)
   | feeding(floret: Int)
   | laying(perch: Perch, from: Vec2)
+  | tumbling
   | homing
 
 // `busy_for` is the ticks that she has spent on this errand, and `patience` is the ticks that she
@@ -45,6 +46,16 @@ pub fn Bee.colony(self) -> Colony { colony_of(@id) }
 // The first of a colony's bees are its scouts, and the last only fly when it's rich.
 pub fn Bee.seniority(self) -> Int { @id % bees_per_colony }
 
+pub fn Bee.is_scout(self) -> Bool { @seniority() < @colony().scouts }
+
+// Half of all bees turn right first, and the others left.
+pub fn Bee.handedness(self) -> F32 {
+  if @id % 2 == 0 { 1 } else { -1 }
+}
+
+// How quickly she weaves, in radians a second.
+pub fn Bee.tempo(self) -> F32 { 3 + F32(@id % 7) * 0.3 }
+
 pub fn Bee.place(self) -> Vec2 { @flight.at.place() }
 
 pub fn Bee.is_near(self, place: Vec2, radius: F32) -> Bool { (place - @place()).length() < radius }
@@ -60,7 +71,7 @@ pub fn Bee.is_spying(self) -> Bool { @flight.lead is some(mark) and mark.colony 
 // she swings to each side on the way.
 pub fn Bee.fly_to(edit self, goal: Vec2, weave: F32 = 0.2, effort: F32 = 1) {
   way = goal - @place()
-  swing = sin(to_seconds(@busy_for) * (3 + F32(@id % 7) * 0.3) + F32(@id)) * weave
+  swing = sin(to_seconds(@busy_for) * @tempo() + F32(@id)) * weave
   speed = min(F32(@colony().speed) * effort, way.length() * 9)
   @steer(way.normalize_or_zero().rotate(direction(swing)) * speed)
 }
@@ -68,8 +79,7 @@ pub fn Bee.fly_to(edit self, goal: Vec2, weave: F32 = 0.2, effort: F32 = 1) {
 // Flies one tick's worth of a widening spiral.
 pub fn Bee.circle(edit self, center: Vec2) {
   time = to_seconds(@busy_for)
-  turn = if @id % 2 == 0 { time * 4 } else { time * -4 }
-  @fly_to(center + direction(turn + F32(@id)) * (10 + time * 9), weave: 0)
+  @fly_to(center + direction(time * 4 * @handedness() + F32(@id)) * (10 + time * 9), weave: 0)
 }
 
 // She can't turn on the spot, so her velocity only eases toward the one that she wants.

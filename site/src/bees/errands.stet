@@ -4,16 +4,13 @@ import ../forest/flowers { Patch, florets_per_patch, patch_radius }
 import ../forest/forest { Forest }
 import ../forest/nest { workforce }
 import ../forest/ticks { seconds }
-import ../rules/marking { Meeting }
 import ./bee { Bee }
 import ./laying
+import ./meetings
 import ./searching
 
 const ticks_per_sip = 36
 const calls_per_trip = 2
-
-// After each trip, there's this chance that a forager leaves her patch to others.
-const retirement: F32 = 0.2
 
 pub fn step(edit bee: Bee, edit forest: Forest) {
   bee.busy_for += 1
@@ -26,6 +23,7 @@ pub fn step(edit bee: Bee, edit forest: Forest) {
     :approaching(flowers) => approach(edit bee, flowers, edit forest)
     :feeding(floret) => feed(edit bee, floret, edit forest)
     :laying(perch, from) => laying.step(edit bee, perch, from, edit forest)
+    :tumbling => meetings.tumble(edit bee)
     :homing => go_home(edit bee, edit forest)
   }
 }
@@ -37,7 +35,7 @@ fn rest(edit bee: Bee, edit forest: Forest) {
     bee.flowers = none
   } else if bee.flowers is some(flowers) {
     bee.begin(:approaching(flowers))
-  } else if bee.seniority() < bee.colony().scouts {
+  } else if bee.is_scout() {
     searching.set_out_as_scout(edit bee, edit forest)
   } else if forest.nest(bee.colony()).calls.pop() is some(bearing) {
     searching.set_out_as_recruit(edit bee, bearing, edit forest)
@@ -59,20 +57,19 @@ fn feed(edit bee: Bee, floret: Int, edit forest: Forest) {
     return
   }
 
+  if forest.dice.chance(meetings.peril(bee.colony(), patch)) {
+    meetings.lose_patch(edit bee, edit forest)
+    return
+  }
+
   bee.fly_to(patch.floret(floret))
   if bee.busy_for % ticks_per_sip != 0 { return }
   if not forest.ledger.sip(bee.id, patch.id) {
-    bee.marking.meet(company(bee, patch))
+    bee.marking.meet(meetings.company(bee.colony(), patch, edit forest.dice))
     laying.begin(edit bee, patch.at, forest)
   } else if forest.dice.chance(0.3) {
     bee.errand = :feeding(forest.dice.below(florets_per_patch))
   }
-}
-
-// She's one of the patch's visitors herself.
-fn company(bee: Bee, patch: Patch) -> Meeting {
-  own = patch.visitors[Int(bee.colony())]
-  if patch.visitors.sum() > own { :rivals } else if own > 1 { :friends } else { :nobody }
 }
 
 // The patch that she remembers, unless it has run dry.
@@ -90,6 +87,7 @@ fn go_home(edit bee: Bee, edit forest: Forest) {
     }
   }
 
-  if forest.dice.chance(retirement) { bee.flowers = none }
+  // Sooner or later she leaves her patch to others, and a scout does so soonest.
+  if forest.dice.chance(if bee.is_scout() { 0.6 } else { 0.3 }) { bee.flowers = none }
   bee.begin(:resting)
 }

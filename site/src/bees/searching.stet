@@ -1,17 +1,18 @@
 // How a bee finds flowers that she has never been to. A scout roams the whole canopy and will
 // follow anyone's trail. A recruit knows roughly which way to go, and needs a trail for the rest.
-import shading { Vec2, direction }
+import shading { Vec2, cos, direction }
 import ../forest/forest { Forest }
-import ../forest/ticks { seconds }
+import ../forest/ticks { seconds, to_seconds }
 import ../rules/scent { Interest }
 import ./bee { Bee }
 import ./tracking
 
 const scout_patience = seconds(30)
-const recruit_patience = seconds(11)
+const recruit_patience = seconds(12)
+const loyalty = seconds(3)
 
 // How many radians a recruit's idea of the way may be out by.
-const vagueness: F32 = 0.42
+const vagueness: F32 = 0.4
 
 // After a dead end, a scout ignores marks for this long, or she'd only follow it again.
 const sulk = seconds(2)
@@ -35,12 +36,16 @@ pub fn scout(edit bee: Bee, toward: Vec2, edit forest: Forest) {
   if bee.patience <= 0 { give_up(edit bee, edit forest) }
 }
 
+// She sweeps from side to side, so as to cross the trail. If that takes too long, anyone's will do.
 pub fn answer(edit bee: Bee, bearing: Vec2, edit forest: Forest) {
-  ahead = bee.place() + bearing * 40
-  bee.fly_to(ahead, weave: 1)
+  sweep = cos(to_seconds(bee.busy_for) * bee.tempo() / 2) * 1.1 * bee.handedness()
+  ahead = bee.place() + bearing.rotate(direction(sweep)) * 40
+  bee.fly_to(ahead)
   bee.patience -= 1
   if notice_flowers(edit bee, edit forest) { return }
-  if tracking.pick_up(edit bee, Interest { colony: bee.colony() }, forest) { return }
+
+  colony = if bee.busy_for < loyalty { some(bee.colony()) } else { none }
+  if tracking.pick_up(edit bee, Interest { colony }, forest) { return }
   if bee.patience <= 0 or forest.canopy.confine(ahead, 0) != ahead {
     give_up(edit bee, edit forest)
   }

@@ -10,7 +10,7 @@ import ./nest { Nest, nest_radius }
 import ./ticks { seconds }
 
 // The trees flower by themselves whenever there are fewer patches than this.
-const wild_patches = 3
+const wild_patches = 5
 
 pub data Forest {
   canopy: Canopy,
@@ -35,7 +35,7 @@ pub fn Forest.step(edit self) {
   for edit nest in @nests { nest.step(@tick, edit @ledger) }
   @scent.fade()
   @flowers.age(edit @ledger)
-  if @tick % seconds(9) == 0 and @flowers.patches.size < wild_patches {
+  if @tick % seconds(7) == 0 and @flowers.patches.size < wild_patches {
     @open_blossoms(@lonely_place())
   }
 
@@ -63,7 +63,7 @@ pub fn Forest.random_place(edit self, margin: F32) -> Vec2 {
 // The best of a few tries at a place that's far from nests and other flowers.
 fn Forest.lonely_place(edit self) -> Vec2 {
   var best = @random_place(130)
-  for _ in 0..3 {
+  for _ in 0..5 {
     other = @random_place(130)
     if @elbow_room(other) > @elbow_room(best) { best = other }
   }
@@ -71,7 +71,9 @@ fn Forest.lonely_place(edit self) -> Vec2 {
   best
 }
 
+// Nests get the wider berth, since a patch beside one needs no trail.
 fn Forest.elbow_room(self, place: Vec2) -> F32 {
-  taken = @flowers.patches.map(patch => patch.at) + @nests.map(nest => nest.at)
-  taken.map(other => (other - place).length()).min() else 0
+  to_patches = @flowers.patches.map(patch => (patch.at - place).length())
+  to_nests = @nests.map(nest => (nest.at - place).length() * 0.6)
+  (to_patches + to_nests).min() else 0
 }

@@ -7,13 +7,18 @@ import ./ticks { seconds }
 pub const nest_radius: F32 = 44
 
 // Even a starving colony sends out this many bees, so none can die out.
-const fewest_workers = 22
-const drops_per_worker = 16
+const fewest_workers = 34
+const drops_per_worker = 30
 
 const most_calls = 6
 
 // A colony's fortunes since the world began.
-pub data Tally { recruits_arrived: Int = 0, recruits_lost: Int = 0, spies_arrived: Int = 0 }
+pub data Tally {
+  recruits_arrived: Int = 0,
+  recruits_lost: Int = 0,
+  spies_arrived: Int = 0,
+  defeats: Int = 0,
+}
 
 // Each of the `calls` is the way that an excited forager came in from, which is all that her
 // nestmates can learn from her.
@@ -26,10 +31,10 @@ pub fn Nest.call_for_help(edit self, bearing: Vec2) {
 
 // Where each nest is, as a share of the canopy's width and height.
 table site(colony: Colony) -> Vec2 {
-  :jatai     => vec2(0.15, 0.2)
-  :arapua    => vec2(0.85, 0.17)
-  :tubuna    => vec2(0.83, 0.76)
-  :mandacaia => vec2(0.17, 0.78)
+  :jatai     => vec2(0.11, 0.17)
+  :arapua    => vec2(0.88, 0.13)
+  :tubuna    => vec2(0.89, 0.8)
+  :mandacaia => vec2(0.12, 0.83)
 }
 
 pub fn Nest.new(colony: Colony, canopy_size: Vec2) -> Nest {

@@ -3,10 +3,10 @@
 // `might` is one bee's weight in a scuffle, and `crop` is how many drops she can carry. `speed` is
 // in paces a second, and `scouts` is how many of the colony search without being asked.
 pub table Colony | title: Str  | temper: Str | might: Int | crop: Int | speed: Int | scouts: Int {
-  jatai          | "Jataí"     | "quick"     | 2          | 6         | 118        | 6
-  arapua         | "Arapuá"    | "fierce"    | 4          | 5         | 92         | 6
-  tubuna         | "Tubuna"    | "nosy"      | 3          | 6         | 98         | 10
-  mandacaia      | "Mandaçaia" | "sturdy"    | 3          | 9         | 84         | 5
+  jatai          | "Jataí"     | "quick"     | 2          | 6         | 118        | 10
+  arapua         | "Arapuá"    | "fierce"    | 4          | 5         | 92         | 10
+  tubuna         | "Tubuna"    | "nosy"      | 3          | 6         | 98         | 16
+  mandacaia      | "Mandaçaia" | "sturdy"    | 3          | 8         | 86         | 10
 }
 
 pub const colony_count = 4

@@ -34,7 +34,7 @@ pub fn Marking.meet(edit self, meeting: Meeting) {
 
   match meeting {
     :nobody => @embolden(1)
-    :friends => @embolden(3)
+    :friends => @embolden(2)
     :rivals => @daring = max(@daring - 2, 0)
     :defeat => {
       // Her last trail may have reached the nest before her daring ran out. It's the trail that

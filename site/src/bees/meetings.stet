@@ -1,0 +1,46 @@
+// Who a forager meets at the flowers, and whether she can keep her place there.
+import shading { direction }
+import ../forest/dice { Dice }
+import ../forest/flowers { Patch }
+import ../forest/forest { Forest }
+import ../forest/ticks { seconds, tick_seconds }
+import ../rules/colony { Colony }
+import ../rules/marking { Meeting }
+import ./bee { Bee }
+
+// A bee who's hopelessly outnumbered is driven off at this rate, in chances a second.
+const ferocity: F32 = 0.55
+const tumbling_time = seconds(1)
+
+// She brushes against one of the patch's other visitors as she leaves.
+pub fn company(colony: Colony, patch: Patch, edit dice: Dice) -> Meeting {
+  friends = max(patch.visitors[Int(colony)] - 1, 0)
+  rivals = patch.visitors.sum() - patch.visitors[Int(colony)]
+  if friends + rivals == 0 { return :nobody }
+  if dice.below(friends + rivals) < friends { :friends } else { :rivals }
+}
+
+// The chance that a feeding bee is driven off in this tick. It's nothing unless some other colony
+// is stronger there than hers.
+pub fn peril(colony: Colony, patch: Patch) -> F32 {
+  holder = patch.holder() else return 0
+  (1 - F32(patch.force(colony)) / F32(patch.force(holder))) * ferocity * tick_seconds
+}
+
+// She spills her load, forgets the patch and leaves no trail to it.
+pub fn lose_patch(edit bee: Bee, edit forest: Forest) {
+  claim bee.marking.is_shaken and bee.marking.daring <= old bee.marking.daring
+
+  bee.marking.meet(:defeat)
+  bee.flowers = none
+  forest.ledger.spill(bee.id)
+  forest.nest(bee.colony()).tally.defeats += 1
+  bee.velocity = direction(forest.dice.angle()) * 230
+  bee.begin(:tumbling)
+}
+
+pub fn tumble(edit bee: Bee) {
+  bee.steer(bee.velocity * 0.75)
+  bee.facing = direction(F32(bee.busy_for) * 0.3)
+  if bee.busy_for > tumbling_time { bee.begin(:homing) }
+}
