@@ -1,6 +1,7 @@
-import shading { vec2 }
+import shading { direction, vec2 }
 import test_tabs { open_tab }
 import ./looking { Visit, colony_in, is_leaf, is_petal }
+import ./rules/colony { Colony }
 
 with test_tabs
 
@@ -28,9 +29,12 @@ test "nests and bees are drawn where they are, in their colony's color" {
       .any(color => colony_in(color) == nest.colony)
   }
 
-  visit.pass(4s)
+  visit.pass(1s)
   visit.look()
-  flying = visit.twin.bees.filter(bee => bee.errand is :scouting(_))
+  flying = visit.twin.bees.filter(
+    bee => bee.errand is :scouting(_)
+      and visit.twin.forest.canopy.confine(bee.place(), 20) == bee.place()
+  )
   seen = flying.count(bee => {
     visit.colors_near(bee.place() - bee.facing * 4, 2)
       .any(color => colony_in(color) == bee.colony())
@@ -46,10 +50,29 @@ test "a browser with no GPU is told so" {
 
 test "scent marks are drawn on their leaves, in their colony's color" {
   set_time_limit(120s)
-  var visit = Visit()
-  visit.pass(15s)
-  visit.look()
+  visit = Visit()
   marks = visit.twin.forest.scent.survey().filter(mark => mark.rank > 2 and mark.strength > 300)
   seen = marks.count(mark => colony_in(visit.color_at(mark.at.place())) == mark.colony)
   expect marks.size >= 8 and seen * 10 >= marks.size * 8
+}
+
+test "a patch's ring shows who holds it, and a spy leaves a track in her own color" {
+  set_time_limit(120s)
+  visit = Visit()
+  held = visit.twin.forest.flowers.patches.filter(
+    patch => patch.presence.sum() > 1 and visit.twin.forest.ledger.flowers[patch.id] > 700
+  )
+  expect held.size >= 2
+  for patch in held {
+    strongest = Colony.all.max_by(colony => patch.presence[Int(colony)])
+    ring = List.filled_by(24, k => visit.color_at(patch.at + direction(F32(k) * 0.262) * 63))
+    expect ring.count(color => colony_in(color) == strongest) >= 2
+  }
+
+  prints =
+    visit.twin.forest.traces.filter(trace => trace.sign == :footprint and 30 < trace.age < 150)
+  seen = prints.count(
+    trace => visit.colors_near(trace.at, 0.8).any(color => colony_in(color) == trace.colony)
+  )
+  expect prints.size >= 10 and seen * 2 >= prints.size
 }

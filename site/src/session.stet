@@ -6,7 +6,7 @@ import graphics
 import shading { Vec2, vec2 }
 import ./draw/painter { Painter }
 import ./draw/stage { Stage }
-import ./forest/ticks { tick_seconds, to_seconds }
+import ./forest/ticks { seconds, tick_seconds, to_seconds }
 import ./lens { Lens }
 import ./world { World }
 
@@ -14,6 +14,7 @@ import ./world { World }
 pub type Request = open_blossoms(Vec2)
 
 const seed = 1
+const head_start = seconds(50)
 
 // A hidden tab gets no frames, and the world doesn't try to make up for that.
 const longest_frame: F32 = 0.1
@@ -75,7 +76,12 @@ pub fn play(canvas: HTMLCanvasElement) {
   }
 }
 
-pub fn first_world(window: Vec2) -> World { World(seed, window.x / window.y) }
+// The bees get a head start, so that there are trails to see at once.
+pub fn first_world(window: Vec2) -> World {
+  var world = World(seed, window.x / window.y)
+  for _ in 0..head_start { world.step() }
+  world
+}
 
 fn size_of(canvas: HTMLCanvasElement) -> Vec2 {
   vec2(F32(max(canvas.client_width, 1)), F32(max(canvas.client_height, 1)))

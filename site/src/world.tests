@@ -22,7 +22,7 @@ fn expect_all_in_place(world: World) {
   expect world.forest.flowers.patches.sum(patch => ledger.flowers[patch.id]) == ledger.flowers.sum()
   for bee in world.bees {
     expect ledger.crops[bee.id] <= (if bee.errand == :resting { 0 } else { bee.colony().crop })
-    expect (world.forest.canopy.confine(bee.place(), 0) - bee.place()).length() < 60
+    expect (world.forest.canopy.confine(bee.place(), 0) - bee.place()).length() < 10
   }
 }
 

@@ -1,5 +1,5 @@
 // One bee: what she's doing, what she remembers and how she flies.
-import shading { Vec2, direction, sin }
+import shading { Vec2, direction, random, saturate, sin }
 import ../forest/canopy { Perch }
 import ../forest/ticks { tick_seconds, to_seconds }
 import ../rules/colony { BeeId, Colony, bees_per_colony, colony_of }
@@ -34,6 +34,7 @@ pub data Bee {
   patience: Int = 0,
   flowers: Vec2? = none,
   chain: List<Colony> = [],
+  trail_end: Vec2 = Vec2.zero(),
   is_recruit: Bool = false,
 }
 
@@ -72,8 +73,11 @@ pub fn Bee.is_spying(self) -> Bool { @flight.lead is some(mark) and mark.colony 
 pub fn Bee.fly_to(edit self, goal: Vec2, weave: F32 = 0.2, effort: F32 = 1) {
   way = goal - @place()
   swing = sin(to_seconds(@busy_for) * @tempo() + F32(@id)) * weave
+
+  // On a long flight each bee takes a curve of her own, so that they don't all share one line.
+  bow = (random(@id) - 0.5) * saturate(way.length() / 400)
   speed = min(F32(@colony().speed) * effort, way.length() * 9)
-  @steer(way.normalize_or_zero().rotate(direction(swing)) * speed)
+  @steer(way.normalize_or_zero().rotate(direction(swing + bow)) * speed)
 }
 
 // Flies one tick's worth of a widening spiral.

@@ -11,9 +11,12 @@ import ./searching
 
 const ticks_per_sip = 36
 const calls_per_trip = 2
+const ticks_per_footprint = 8
 
 pub fn step(edit bee: Bee, edit forest: Forest) {
   bee.busy_for += 1
+  bee.velocity += forest.canopy.confine(bee.place(), 20) - bee.place()  // She shuns open sky.
+  was_spying = bee.is_spying()
   match bee.errand {
     :resting => rest(edit bee, edit forest)
     :scouting(toward) => searching.scout(edit bee, toward, edit forest)
@@ -25,6 +28,11 @@ pub fn step(edit bee: Bee, edit forest: Forest) {
     :laying(perch, from) => laying.step(edit bee, perch, from, edit forest)
     :tumbling => meetings.tumble(edit bee)
     :homing => go_home(edit bee, edit forest)
+  }
+
+  if bee.is_spying() and not was_spying { forest.show(:theft, bee.place(), bee.colony()) }
+  if bee.is_spying() and forest.tick % ticks_per_footprint == 0 {
+    forest.show(:footprint, bee.place(), bee.colony())
   }
 }
 
@@ -81,9 +89,9 @@ fn go_home(edit bee: Bee, edit forest: Forest) {
   if not bee.is_near(home, 5) { return }
 
   forest.ledger.unload(bee.id)
-  if bee.flowers is some(flowers) {
+  if bee.flowers is not none {
     for _ in 0..calls_per_trip {
-      forest.nest(bee.colony()).call_for_help((flowers - home).normalize_or_zero())
+      forest.nest(bee.colony()).call_for_help((bee.trail_end - home).normalize_or_zero())
     }
   }
 

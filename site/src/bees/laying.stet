@@ -1,5 +1,5 @@
 // A full forager goes home from leaf to leaf, dabbing each, until she dares go no farther.
-import shading { Vec2 }
+import shading { Vec2, direction, noise, saturate }
 import ../forest/canopy { Perch }
 import ../forest/forest { Forest }
 import ../forest/nest { nest_radius }
@@ -29,6 +29,8 @@ pub fn step(edit bee: Bee, perch: Perch, from: Vec2, edit forest: Forest) {
       rank: bee.marking.laid,
       chain: bee.chain,
     })
+
+    forest.show(:dab, perch.at, bee.colony())
   }
 
   go_on(edit bee, perch.at, perch.leaf, forest)
@@ -39,6 +41,7 @@ fn go_on(edit bee: Bee, from: Vec2, last_leaf: Size?, forest: Forest) {
   if bee.marking.has_more_to_lay() and next_perch(from, last_leaf, home, forest) is some(perch) {
     bee.begin(:laying(perch, from))
   } else {
+    bee.trail_end = from
     bee.begin(:homing)
   }
 }
@@ -49,7 +52,9 @@ fn next_perch(from: Vec2, last_leaf: Size?, home: Vec2, forest: Forest) -> Perch
   remaining = (home - from).length()
   if remaining < nest_radius + stride * 1.3 { return none }
 
-  ideal = from.mix(home, stride / remaining)
+  // The route bends with the lie of the branches, and straightens as it nears the nest.
+  bend = (noise(from / 170) - 0.5) * 1.7 * saturate(remaining / 300)
+  ideal = from + (home - from).rotate(direction(bend)) * (stride / remaining)
   for radius in [stride / 2, stride * 4] {
     ahead = forest.canopy.perches_near(ideal, radius).filter(
       perch => perch.leaf != last_leaf and (home - perch.at).length() < remaining - least_progress

@@ -5,7 +5,7 @@ import ../rules/marking { Leaves, Marking }
 fn trail(daring: Leaves, offset: Vec2) -> (Forest, List<Mark>) {
   var forest = Forest(1, 1.5)
   flowers = forest.nest(:jatai).at + offset
-  var bee = Bee { ..Bee(0, flowers), marking: Marking(daring) }
+  var bee = Bee { ..Bee(0, flowers), marking: Marking(daring), chain: [:jatai] }
   begin(edit bee, flowers, forest)
   while bee.errand is :laying(perch, from) { step(edit bee, perch, from, edit forest) }
 

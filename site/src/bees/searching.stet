@@ -8,7 +8,6 @@ import ./bee { Bee }
 import ./tracking
 
 const scout_patience = seconds(30)
-const recruit_patience = seconds(12)
 const loyalty = seconds(3)
 
 // How many radians a recruit's idea of the way may be out by.
@@ -23,7 +22,7 @@ pub fn set_out_as_scout(edit bee: Bee, edit forest: Forest) {
 }
 
 pub fn set_out_as_recruit(edit bee: Bee, bearing: Vec2, edit forest: Forest) {
-  (bee.patience, bee.is_recruit) = (recruit_patience, true)
+  (bee.patience, bee.is_recruit) = (seconds(5) + forest.dice.below(seconds(9)), true)
   bee.begin(:answering(bearing.rotate(direction(forest.dice.between(-vagueness, vagueness)))))
 }
 

@@ -84,9 +84,10 @@ test "until a scout touches a mark, she flies just as she would if there were no
 fn audience(daring: Leaves) -> (Int, Int) {
   var forest = forest_with_trail(daring)
   home = forest.nest(:jatai).at
+  end = scout_on_trail(arapua_bee, :jatai, forest).place()
   for k in 0..100 {
     var recruit = Bee(k % 60, home), scout = Bee(arapua_bee + k % 60, forest.nest(:arapua).at)
-    set_out_as_recruit(edit recruit, (flowers - home).normalize_or_zero(), edit forest)
+    set_out_as_recruit(edit recruit, (end - home).normalize_or_zero(), edit forest)
     set_out_as_scout(edit scout, edit forest)
     _ = finds_flowers(edit recruit, edit forest)
     _ = finds_flowers(edit scout, edit forest)

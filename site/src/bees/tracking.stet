@@ -19,7 +19,7 @@ pub fn follow(edit bee: Bee, forest: Forest) {
   lead = bee.flight.lead else panic("a bee only follows once she has a lead")
   if pick_up(edit bee, beyond(lead), forest) { return }
 
-  bee.fly_to(lead.onward.place(), weave: 0, effort: 0.65)
+  bee.fly_to(lead.onward.place(), weave: 0.55, effort: 0.7)
   if bee.is_near(lead.onward.place(), 5) { bee.begin(:casting) }
 }
 

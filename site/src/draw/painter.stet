@@ -6,8 +6,10 @@ import ../forest/canopy { Canopy }
 import ../world { World }
 import ./blossoms
 import ./foliage { Foliage }
+import ./halos
 import ./marks
 import ./nests
+import ./signs
 import ./stage { Stage }
 import ./swarm
 
@@ -28,8 +30,10 @@ pub fn Painter.draw(edit self, canvas: HTMLCanvasElement, world: World, stage: S
     })
 
     nests.draw(edit pass, world.forest, stage)
+    halos.draw(edit pass, world.forest, stage)
     marks.draw(edit pass, world.forest.scent, stage)
     blossoms.draw(edit pass, world.forest, stage)
+    signs.draw(edit pass, world.forest.traces, stage)
     swarm.draw(edit pass, world, stage)
   })
 }

@@ -63,10 +63,10 @@ fn Figure.body(self, point: Vec2, stage: Stage) -> Rgba {
   stripes = smoothstep(0.45, 0.85, sin(point.x * 2.5 + point.y * point.y * -0.2))
     * smoothstep(1.6, 0.5, stage.pixel)
   belly = @color.mix(chitin, stripes * 0.8) * (0.75 - abdomen * 0.16) + gray(@load * 0.08)
-  back = chitin.mix(@color, 0.1 + smoothstep(1.6, 0.2, -min(thorax, head)) * 0.45)
+  back = chitin.mix(@color, 0.03 + smoothstep(0.4, 2.4, -thorax) * 0.4)
   fore = min(min(thorax, head), feeler)
   color = chitin.mix(belly, stage.inside(abdomen)).mix(back, stage.inside(fore))
-  color.opaque() * stage.inside(min(abdomen - 0.6, fore))
+  color.opaque() * stage.inside(min(abdomen - 0.9, fore))
 }
 
 // In flight her wings beat out to the sides. At rest they lie folded along her back.
@@ -74,5 +74,5 @@ fn Figure.wing_cover(self, point: Vec2, stage: Stage) -> F32 {
   sweep = 2.85 - @lift * (0.85 + sin(stage.time * 70 + @phase) * 0.33)
   from_root = (point - vec2(2.2, 1.2)).rotate(direction(-sweep))
   wing = oval(from_root, vec2(4.8, 0), vec2(4.8, 1.5 + @lift * 0.6))
-  stage.inside(wing) * (0.12 + @lift * 0.14 + smoothstep(-0.7, 0, wing) * 0.2)
+  stage.inside(wing) * (0.04 + @lift * 0.2 + smoothstep(-0.7, 0, wing) * (0.08 + @lift * 0.14))
 }

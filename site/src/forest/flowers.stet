@@ -1,5 +1,5 @@
 // The patches of blossom. Their nectar is in the ledger, under each patch's id.
-import shading { Vec2, direction, sqrt }
+import shading { Vec2, direction, mix, sqrt }
 import ../rules/colony { Colony, colony_count }
 import ../rules/nectar { Drops, Ledger, PatchId, patch_count }
 import ./ticks { seconds, to_seconds }
@@ -12,7 +12,8 @@ const lifetime = seconds(150)
 
 // `age` counts from when it opened, and `freshened` is its age when it was last filled. `dry_for`
 // is how long it has been without nectar, and `lonely_for` without a bee. `visitors` counts the
-// bees that are feeding there, by colony.
+// bees that are feeding there, by colony, and `presence` follows their force smoothly, for the
+// viewer.
 pub data Patch {
   id: PatchId,
   at: Vec2,
@@ -21,6 +22,7 @@ pub data Patch {
   dry_for: Int = 0,
   lonely_for: Int = 0,
   visitors: [Int; colony_count] = [0; colony_count],
+  presence: [F32; colony_count] = [0; colony_count],
 }
 
 // How far off a bee can smell it. Perfume gathers round a patch that nobody visits, so it's soon
@@ -75,6 +77,10 @@ pub fn Flowers.age(edit self, edit ledger: Ledger) {
   for edit patch in @patches {
     patch.age += 1
     patch.lonely_for = if patch.visitors.sum() > 0 { 0 } else { patch.lonely_for + 1 }
+    for k, colony in Colony.all {
+      patch.presence[k] = mix(patch.presence[k], F32(patch.force(colony)), 0.02)
+    }
+
     if patch.age - patch.freshened == lifetime { ledger.wilt(patch.id) }
     if ledger.flowers[patch.id] == 0 { patch.dry_for += 1 }
   }

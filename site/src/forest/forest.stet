@@ -8,9 +8,10 @@ import ./dice { Dice }
 import ./flowers { Flowers, patch_radius }
 import ./nest { Nest, nest_radius }
 import ./ticks { seconds }
+import ./traces { Sign, Trace }
 
 // The trees flower by themselves whenever there are fewer patches than this.
-const wild_patches = 5
+const wild_patches = 6
 
 pub data Forest {
   canopy: Canopy,
@@ -19,6 +20,7 @@ pub data Forest {
   flowers: Flowers = Flowers(),
   ledger: Ledger = Ledger(),
   scent: Scent = Scent(),
+  traces: List<Trace> = [],
   tick: Int = 0,
 }
 
@@ -34,12 +36,17 @@ pub fn Forest.nest(self, colony: Colony) -> edit Nest { @nests[Int(colony)] }
 pub fn Forest.step(edit self) {
   for edit nest in @nests { nest.step(@tick, edit @ledger) }
   @scent.fade()
+  traces.age(edit @traces)
   @flowers.age(edit @ledger)
   if @tick % seconds(7) == 0 and @flowers.patches.size < wild_patches {
     @open_blossoms(@lonely_place())
   }
 
   @tick += 1
+}
+
+pub fn Forest.show(edit self, sign: Sign, at: Vec2, colony: Colony) {
+  @traces.push(Trace { sign, at, colony })
 }
 
 // Blossoms open as near to `wanted` as they can, without covering a nest or leaving the canopy.

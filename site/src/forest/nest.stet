@@ -20,7 +20,7 @@ pub data Tally {
   defeats: Int = 0,
 }
 
-// Each of the `calls` is the way that an excited forager came in from, which is all that her
+// Each of the `calls` is the way to where a forager's trail stopped, which is all that her
 // nestmates can learn from her.
 pub data Nest { colony: Colony, at: Vec2, calls: List<Vec2> = [], tally: Tally = Tally {} }
 

@@ -11,8 +11,8 @@ pub const reach = 15 * grains_per_pace
 pub const longest_hop = 4 * grains_per_pace
 
 // A dab lasts for this many ticks. Dabs on the same leaf add up, to a limit.
-pub const dab_strength = 11 * 60
-pub const most_strength = 22 * 60
+pub const dab_strength = 14 * 60
+pub const most_strength = 28 * 60
 
 // `rank` counts leaves from the flowers. The scent is smeared toward `onward`, which is where its
 // maker had just come from. `chain` lists the colonies that the route has passed through, from the

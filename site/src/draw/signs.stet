@@ -1,0 +1,52 @@
+// Draws the signs of what has just happened: a spy's dotted track, and the flash of a dab, a theft
+// or a scuffle.
+import gpu
+import graphics { RenderPass }
+import shading { Quad, Rgb, Rgba, Vec2, abs, cos, exp, smoothstep, sqrt, white }
+import ../forest/traces { Sign, Trace }
+import ./palette { color_of }
+import ./stage { Stage }
+
+// `progress` runs from 0 to 1 over the sign's lifetime.
+data Flash { sign: Sign, at: Vec2, color: Rgb, progress: F32 }
+
+table radius_of(sign: Sign) -> F32 {
+  :footprint => 7
+  :dab       => 14
+  :theft     => 34
+  :scuffle   => 26
+}
+
+pub fn draw(edit pass: RenderPass, traces: [Trace], stage: Stage) {
+  flashes = traces.map(trace => Flash {
+    sign: trace.sign,
+    at: trace.at,
+    color: color_of(trace.colony),
+    progress: F32(trace.age) / F32(trace.sign.lifetime),
+  })
+
+  pass.draw_quads(
+    gpu.Buffer.of(flashes),
+    :alpha,
+    flash => Quad.square(flash.at, radius_of(flash.sign)),
+    (pixel, flash) => flash.color_at(pixel.position_2d() - flash.at, stage),
+  )
+}
+
+fn Flash.color_at(self, offset: Vec2, stage: Stage) -> Rgba {
+  (distance, fading) = (offset.length(), 1 - @progress)
+  front = sqrt(@progress) * (radius_of(@sign) - 2)
+  match @sign {
+    :footprint => {
+      glow = exp(-distance / 2.5) * smoothstep(7, 4, distance) * 0.5
+      @color.with_alpha(max(stage.inside(distance - 1 - fading), glow) * smoothstep(0, 0.5, fading))
+    }
+    :dab => @color.with_alpha(stage.inside(abs(distance - front) - 0.5) * fading * 0.5)
+    :theft => @color.with_alpha(stage.inside(abs(distance - front) - fading * 1.5) * fading)
+    :scuffle => {
+      spokes = smoothstep(0.55, 0.95, cos(offset.y.atan2(offset.x) * 8 + @at.x))
+      white.mix(@color, sqrt(@progress))
+        .with_alpha(spokes * stage.inside(abs(distance - front * 0.85) - fading * 5) * sqrt(fading))
+    }
+  }
+}

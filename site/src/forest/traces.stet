@@ -1,0 +1,18 @@
+// Brief signs of what has just happened. They're only for the viewer, and no bee can sense them.
+import shading { Vec2 }
+import ../rules/colony { Colony }
+
+// `lifetime` is in ticks.
+pub table Sign | lifetime: Int {
+  footprint    | 420
+  dab          | 30
+  theft        | 70
+  scuffle      | 45
+}
+
+pub data Trace { sign: Sign, at: Vec2, colony: Colony, age: Int = 0 }
+
+pub fn age(edit traces: List<Trace>) {
+  for edit trace in traces { trace.age += 1 }
+  traces.retain(trace => trace.age < trace.sign.lifetime)
+}
