@@ -56,6 +56,23 @@ test "scent marks are drawn on their leaves, in their colony's color" {
   expect marks.size >= 8 and seen * 10 >= marks.size * 8
 }
 
+test "a drag wipes the marks off the leaves that it crosses, and leaves them wet" {
+  set_time_limit(120s)
+  var visit = Visit()
+  before = copy visit.twin.forest.scent.survey()
+  bare = vec2(100, 550)
+  dry = visit.colors_near(bare, 8).sum(color => color.b)
+
+  for y in [300, 550, 800] { visit.drag(vec2(80, F32(y)), vec2(1100, F32(y))) }
+  visit.pass(1.2s)
+  visit.look()
+  wiped = before.filter(
+    mark => visit.twin.forest.dampness.has(mark.leaf) and visit.is_clear(mark.at.place())
+  )
+  expect wiped.size >= 5 and wiped.all(mark => colony_in(visit.color_at(mark.at.place())) is none)
+  expect visit.colors_near(bare, 8).sum(color => color.b) > dry + 100
+}
+
 test "a patch's ring shows who holds it, and a spy leaves a track in her own color" {
   set_time_limit(120s)
   visit = Visit()

@@ -48,6 +48,14 @@ pub fn Visit.tap(self, place: Vec2) {
   @tab.pointer_up()
 }
 
+pub fn Visit.drag(edit self, from: Vec2, to: Vec2) {
+  @twin.forest.wipe(from, to)
+  @point_at(from)
+  @tab.pointer_down()
+  @point_at(to)
+  @tab.pointer_up()
+}
+
 pub fn Visit.color_at(self, place: Vec2) -> TestColor {
   point = @lens.point_over(place)
   @tab.color_at(canvas, F64(point.x), F64(point.y))
@@ -56,6 +64,13 @@ pub fn Visit.color_at(self, place: Vec2) -> TestColor {
 // Nine colors from round a place, `gap` paces apart.
 pub fn Visit.colors_near(self, place: Vec2, gap: F32) -> List<TestColor> {
   List.filled_by(9, k => @color_at(place + vec2(F32(k % 3 - 1), F32(k / 3 - 1)) * gap))
+}
+
+// Whether the picture shows what's on the leaf at this place, with nothing else over it.
+pub fn Visit.is_clear(self, place: Vec2) -> Bool {
+  not @twin.bees.any(bee => bee.is_near(place, 16))
+    and not @twin.forest.flowers.patches.any(patch => (patch.at - place).length() < 68)
+    and not @twin.forest.traces.any(trace => (trace.at - place).length() < 8)
 }
 
 pub fn is_leaf(color: TestColor) -> Bool {

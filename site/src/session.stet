@@ -11,7 +11,7 @@ import ./lens { Lens }
 import ./world { World }
 
 // The points are in CSS pixels, from the canvas's top left corner.
-pub type Request = open_blossoms(Vec2)
+pub type Request = open_blossoms(Vec2) | wipe(from: Vec2, to: Vec2)
 
 const seed = 1
 const head_start = seconds(50)
@@ -90,5 +90,6 @@ fn size_of(canvas: HTMLCanvasElement) -> Vec2 {
 fn grant(request: Request, edit world: World, lens: Lens) {
   match request {
     :open_blossoms(point) => world.forest.open_blossoms(lens.place_under(point))
+    :wipe(from, to) => world.forest.wipe(lens.place_under(from), lens.place_under(to))
   }
 }

@@ -21,7 +21,7 @@ pub fn step(edit bee: Bee, perch: Perch, from: Vec2, edit forest: Forest) {
   if not bee.is_near(perch.at, 4) { return }
 
   if bee.marking.dab() {
-    forest.scent.dab(Mark {
+    forest.dab(Mark {
       colony: bee.colony(),
       leaf: perch.leaf,
       at: Spot.of(perch.at),
@@ -29,8 +29,6 @@ pub fn step(edit bee: Bee, perch: Perch, from: Vec2, edit forest: Forest) {
       rank: bee.marking.laid,
       chain: bee.chain,
     })
-
-    forest.show(:dab, perch.at, bee.colony())
   }
 
   go_on(edit bee, perch.at, perch.leaf, forest)

@@ -94,7 +94,7 @@ pub fn Foliage.color_at(self, pixel: Fragment, stage: Stage) -> Rgb {
 }
 
 // Gusts roll across the canopy, and each bough circles in its own time.
-fn sway(place: Vec2, time: F32) -> Vec2 {
+pub fn sway(place: Vec2, time: F32) -> Vec2 {
   gust = noise(place / 300 - vec2(time * 0.25, time * 0.08))
   direction(time * 1.4 + noise(place / 120) * 9) * vec2(3.2, 1.8) * (gust * gust)
 }

@@ -12,6 +12,7 @@ import ./nests
 import ./signs
 import ./stage { Stage }
 import ./swarm
+import ./wet
 
 // Everything here lives on the GPU, and has to be made again if that's lost.
 pub type Painter { foliage: Foliage }
@@ -29,6 +30,7 @@ pub fn Painter.draw(edit self, canvas: HTMLCanvasElement, world: World, stage: S
       @foliage.color_at(pixel, stage) * stage.daylight(pixel.position_2d()) * vignette
     })
 
+    wet.draw(edit pass, world.forest, stage)
     nests.draw(edit pass, world.forest, stage)
     halos.draw(edit pass, world.forest, stage)
     marks.draw(edit pass, world.forest.scent, stage)

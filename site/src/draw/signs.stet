@@ -1,5 +1,5 @@
-// Draws the signs of what has just happened: a spy's dotted track, and the flash of a dab, a theft
-// or a scuffle.
+// Draws the signs of what has just happened: a spy's dotted track, and the flash of a dab, a wipe,
+// a theft or a scuffle.
 import gpu
 import graphics { RenderPass }
 import shading { Quad, Rgb, Rgba, Vec2, abs, cos, exp, smoothstep, sqrt, white }
@@ -13,6 +13,7 @@ data Flash { sign: Sign, at: Vec2, color: Rgb, progress: F32 }
 table radius_of(sign: Sign) -> F32 {
   :footprint => 7
   :dab       => 14
+  :wipe      => 22
   :theft     => 34
   :scuffle   => 26
 }
@@ -42,6 +43,7 @@ fn Flash.color_at(self, offset: Vec2, stage: Stage) -> Rgba {
       @color.with_alpha(max(stage.inside(distance - 1 - fading), glow) * smoothstep(0, 0.5, fading))
     }
     :dab => @color.with_alpha(stage.inside(abs(distance - front) - 0.5) * fading * 0.5)
+    :wipe => @color.with_alpha(smoothstep(front + 2, 0, distance) * fading * 0.8)
     :theft => @color.with_alpha(stage.inside(abs(distance - front) - fading * 1.5) * fading)
     :scuffle => {
       spokes = smoothstep(0.55, 0.95, cos(offset.y.atan2(offset.x) * 8 + @at.x))

@@ -2,7 +2,7 @@
 import shading { Vec2, vec2 }
 import ../rules/colony { Colony }
 import ../rules/nectar { Ledger }
-import ../rules/scent { Scent }
+import ../rules/scent { Mark, Scent }
 import ./canopy { Canopy }
 import ./dice { Dice }
 import ./flowers { Flowers, patch_radius }
@@ -13,6 +13,12 @@ import ./traces { Sign, Trace }
 // The trees flower by themselves whenever there are fewer patches than this.
 const wild_patches = 6
 
+const cloth_radius: F32 = 36
+const wiped_drying_time = seconds(8)
+
+// A wet leaf takes no scent. `age` is the ticks since it got wet.
+pub data Damp { dries_in: Int, age: Int = 0 }
+
 pub data Forest {
   canopy: Canopy,
   nests: List<Nest>,
@@ -20,6 +26,7 @@ pub data Forest {
   flowers: Flowers = Flowers(),
   ledger: Ledger = Ledger(),
   scent: Scent = Scent(),
+  dampness: Map<Size, Damp> = Map(),
   traces: List<Trace> = [],
   tick: Int = 0,
 }
@@ -36,6 +43,7 @@ pub fn Forest.nest(self, colony: Colony) -> edit Nest { @nests[Int(colony)] }
 pub fn Forest.step(edit self) {
   for edit nest in @nests { nest.step(@tick, edit @ledger) }
   @scent.fade()
+  @dry_leaves()
   traces.age(edit @traces)
   @flowers.age(edit @ledger)
   if @tick % seconds(7) == 0 and @flowers.patches.size < wild_patches {
@@ -45,17 +53,48 @@ pub fn Forest.step(edit self) {
   @tick += 1
 }
 
+fn Forest.dry_leaves(edit self) {
+  for _, edit damp in @dampness {
+    damp = Damp { dries_in: damp.dries_in - 1, age: damp.age + 1 }
+  }
+
+  @dampness.retain((_, damp) => damp.dries_in > 0)
+}
+
+pub fn Forest.dab(edit self, mark: Mark) {
+  if @dampness.has(mark.leaf) { return }
+  @scent.dab(mark)
+  @show(:dab, mark.at.place(), mark.colony)
+}
+
+// Draws a wet cloth along a line.
+pub fn Forest.wipe(edit self, from: Vec2, to: Vec2) {
+  steps = ((to - from).length() / (cloth_radius / 3)).to_int_clamped(0, 1000) + 1
+  for k in 0..=steps {
+    for perch in @canopy.perches_near(from.mix(to, F32(k) / F32(steps)), cloth_radius) {
+      @wash(perch.leaf, wiped_drying_time)
+    }
+  }
+}
+
+fn Forest.wash(edit self, leaf: Size, drying_time: Int) {
+  for mark in @scent.wipe(leaf) { @show(:wipe, mark.at.place(), mark.colony) }
+
+  edit damp = @dampness.get_or_insert(leaf, Damp { dries_in: 0 })
+  damp.dries_in = max(damp.dries_in, drying_time)
+}
+
 pub fn Forest.show(edit self, sign: Sign, at: Vec2, colony: Colony) {
   @traces.push(Trace { sign, at, colony })
 }
 
-// Blossoms open as near to `wanted` as they can, without covering a nest or leaving the canopy.
+// Blossoms that would cover a nest open beside it, on the side that's away from the canopy's edge.
 pub fn Forest.open_blossoms(edit self, wanted: Vec2) {
   clearance = nest_radius + patch_radius
   var at = @canopy.confine(wanted, patch_radius)
   for nest in @nests {
     if (at - nest.at).length() < clearance {
-      at = nest.at + ((at - nest.at).normalize() else vec2(1, 0)) * clearance
+      at = nest.at + (@canopy.size / 2 - nest.at).normalize_or_zero() * clearance
     }
   }
 

@@ -6,6 +6,7 @@ import ../rules/colony { Colony }
 pub table Sign | lifetime: Int {
   footprint    | 420
   dab          | 30
+  wipe         | 60
   theft        | 70
   scuffle      | 45
 }

@@ -49,10 +49,13 @@ pub fn Scent.fade(edit self) {
   @marks.retain(mark => mark.strength > 0)
 }
 
-pub fn Scent.wipe(edit self, leaf: Size) {
+// Returns the marks that came off.
+pub fn Scent.wipe(edit self, leaf: Size) -> ignorable List<Mark> {
   claim @marks == (old @marks).filter(mark => mark.leaf != leaf)
 
+  wiped = @marks.filter(mark => mark.leaf == leaf)
   @marks.retain(mark => mark.leaf != leaf)
+  wiped
 }
 
 // Which marks a bee cares for: one colony's or anyone's, and only those nearer the flowers than
