@@ -1,6 +1,6 @@
 import shading { direction, vec2 }
 import test_tabs { open_tab }
-import ./looking { Visit, colony_in, is_leaf, is_petal }
+import ./looking { Visit, canvas, colony_in, is_leaf, is_petal }
 import ./rules/colony { Colony }
 
 with test_tabs
@@ -92,4 +92,17 @@ test "a patch's ring shows who holds it, and a spy leaves a track in her own col
     trace => visit.colors_near(trace.at, 0.8).any(color => colony_in(color) == trace.colony)
   )
   expect prints.size >= 10 and seen * 2 >= prints.size
+}
+
+test "the plus key zooms in, and the leaves and marks are then where they should be" {
+  set_time_limit(120s)
+  var visit = Visit()
+  visit.tab.press_in(canvas, "+")
+  middle = visit.lens.point_over(visit.twin.forest.canopy.size / 2)
+  visit.lens.pull(middle, middle, 2)
+  visit.look()
+  marks = visit.twin.forest.scent.survey()
+    .filter(mark => mark.strength > 300 and visit.is_clear(mark.at.place()))
+  expect marks.size >= 5
+  expect marks.all(mark => colony_in(visit.color_at(mark.at.place())) == mark.colony)
 }

@@ -2,9 +2,9 @@
 import shading { Vec2, vec2 }
 import test_tabs { BrowserTab, TestColor, css, open_blank_tab, wait }
 import ./forest/ticks { ticks_per_second }
-import ./lens { Lens }
+import ./page/lens { Lens }
 import ./rules/colony { Colony }
-import ./session
+import ./page/session
 import ./world { World }
 
 pub const canvas = css("canvas")
@@ -68,7 +68,10 @@ pub fn Visit.colors_near(self, place: Vec2, gap: F32) -> List<TestColor> {
 
 // Whether the picture shows what's on the leaf at this place, with nothing else over it.
 pub fn Visit.is_clear(self, place: Vec2) -> Bool {
-  not @twin.bees.any(bee => bee.is_near(place, 16))
+  view = @lens.view()
+  inset = (place - view.top_left).min(view.top_left + view.size - place)
+  min(inset.x, inset.y) > 5
+    and not @twin.bees.any(bee => bee.is_near(place, 16))
     and not @twin.forest.flowers.patches.any(patch => (patch.at - place).length() < 68)
     and not @twin.forest.traces.any(trace => (trace.at - place).length() < 8)
 }

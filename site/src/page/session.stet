@@ -4,14 +4,14 @@ import browser
 import gpu
 import graphics
 import shading { Vec2, vec2 }
-import ./draw/painter { Painter }
-import ./draw/stage { Stage }
-import ./forest/ticks { seconds, tick_seconds, to_seconds }
+import ../draw/painter { Painter }
+import ../draw/stage { Stage }
+import ../forest/ticks { seconds, tick_seconds, to_seconds }
 import ./lens { Lens }
-import ./world { World }
+import ../world { World }
 
 // The points are in CSS pixels, from the canvas's top left corner.
-pub type Request = open_blossoms(Vec2) | wipe(from: Vec2, to: Vec2)
+pub type Request = open_blossoms(Vec2) | wipe(from: Vec2, to: Vec2) | pull(from: Vec2, to: Vec2, magnification: F32)
 
 const seed = 1
 const head_start = seconds(50)
@@ -53,7 +53,7 @@ pub fn play(canvas: HTMLCanvasElement) {
     last_frame = now
 
     lens.resize(size_of(canvas))
-    for request in replace(edit @requests, []) { grant(request, edit world, lens) }
+    for request in replace(edit @requests, []) { grant(request, edit world, edit lens) }
     while unspent >= tick_seconds {
       world.step()
       unspent -= tick_seconds
@@ -87,9 +87,10 @@ fn size_of(canvas: HTMLCanvasElement) -> Vec2 {
   vec2(F32(max(canvas.client_width, 1)), F32(max(canvas.client_height, 1)))
 }
 
-fn grant(request: Request, edit world: World, lens: Lens) {
+fn grant(request: Request, edit world: World, edit lens: Lens) {
   match request {
     :open_blossoms(point) => world.forest.open_blossoms(lens.place_under(point))
     :wipe(from, to) => world.forest.wipe(lens.place_under(from), lens.place_under(to))
+    :pull(from, to, magnification) => lens.pull(from, to, magnification)
   }
 }
