@@ -1,10 +1,26 @@
-// The page.
+// The page: a window on the canopy, and a notebook beside it.
 import ./page/canopy_window { CanopyWindow }
+import ./page/notebook { Notebook }
 import ./page/session
 
 view Page() {
-  <main>
-    <CanopyWindow/>
-    if session.has_gpu == false { <p>"This page needs WebGPU."</p> }
+  <main class="dark">
+    <div class="window">
+      <CanopyWindow/>
+      <p class="hint">
+        if session.has_gpu == false {
+          "This page needs WebGPU."
+        } else {
+          <b>"Tap"</b> " to open blossoms. " <b>"Drag"</b> " to wipe leaves."
+        }
+      </p>
+    </div>
+    <aside>
+      <header>
+        <h1>"The Trail That Stops Short"</h1>
+        <p>"A long trail of scent brings help. It also brings spies."</p>
+      </header>
+      if session.report is some(report) { <Notebook report={report}/> }
+    </aside>
   </main>
 }

@@ -1,6 +1,8 @@
 import shading { direction, vec2 }
-import test_tabs { open_tab }
-import ./looking { Visit, canvas, colony_in, is_leaf, is_petal }
+import test_tabs { css, open_tab }
+import ./looking { Visit, canvas, colony_in, is_leaf, is_petal, size_of_canvas }
+import ./page/session
+import ./report { Report }
 import ./rules/colony { Colony }
 
 with test_tabs
@@ -105,4 +107,23 @@ test "the plus key zooms in, and the leaves and marks are then where they should
     .filter(mark => mark.strength > 300 and visit.is_clear(mark.at.place()))
   expect marks.size >= 5
   expect marks.all(mark => colony_in(visit.color_at(mark.at.place())) == mark.colony)
+}
+
+test "the notebook shows the world's own figures" {
+  set_time_limit(120s)
+  visit = Visit()
+  report = Report.of(session.first_world(size_of_canvas(visit.tab)))
+  (tab, nectar) = (visit.tab, report.nectar)
+  expect tab.texts(css(".colonies .name")) == ["Jataí", "Arapuá", "Tubuna", "Mandaçaia"]
+  expect tab.texts(css(".length"))
+    == report.colonies.map(row => "{row.daring.round().to_int_clamped()} leaves")
+  expect tab.count(css(".tubuna .lit")) == report.colonies[2].daring.round().to_int_clamped()
+  expect tab.texts(css(".census")) == report.colonies.map(
+    row => "{row.flying} flying · {row.spying} spying · {row.store} drops stored"
+  )
+  expect report.chain.size >= 2
+    and tab.texts(css(".chain .name")) == report.chain.map(colony => Text(colony.title))
+  expect tab.texts(css(".nectar dd"))
+    == [nectar.in_flowers, nectar.in_bees, nectar.in_nests, nectar.spent].map(n => n.with_commas())
+  expect tab.is_visible("That's all {nectar.secreted.with_commas()} drops that have ever bloomed.")
 }

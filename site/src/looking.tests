@@ -16,14 +16,18 @@ pub data Visit { tab: BrowserTab, twin: World, lens: Lens }
 pub fn Visit.new() -> Visit {
   tab = open_blank_tab()
   tab.add_gpu()
-  tab.resize(900, 560)
+  tab.resize(1160, 560)
   tab.visit("/")
-  box = tab.bounding_box(canvas)
-  window = vec2(F32(box.width), F32(box.height))
+  window = size_of_canvas(tab)
   twin = session.first_world(window)
   var visit = Visit { tab, lens: Lens(window, twin.forest.canopy.size), twin }
   visit.look()
   visit
+}
+
+pub fn size_of_canvas(tab: BrowserTab) -> Vec2 {
+  box = tab.bounding_box(canvas)
+  vec2(F32(box.width), F32(box.height))
 }
 
 pub fn Visit.pass(edit self, time: Duration) {
@@ -88,6 +92,6 @@ pub fn colony_in(color: TestColor) -> Colony? {
   if r > 170 and g > 130 and g - b > 50 { return :jatai }
   if r > 170 and r - g > 70 and r - b > 70 and g - b < 40 { return :arapua }
   if b > 170 and b - g > 40 and r - g > 15 { return :tubuna }
-  if b > 170 and g > 140 and g - r > 50 { return :mandacaia }
+  if b > 200 and g > 140 and g - r > 50 and b - g > 15 { return :mandacaia }
   none
 }

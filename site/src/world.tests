@@ -1,5 +1,4 @@
 import shading { vec2 }
-import ./forest/ticks { seconds }
 
 fn run_for(edit world: World, time: Int) {
   for _ in 0..seconds(time) { world.step() }

@@ -13,7 +13,7 @@ import ./palette { color_of, honey }
 import ./stage { Stage, toward_sun }
 
 const pot_count: F32 = 14
-const drops_per_pot: F32 = 45
+const drops_per_pot: F32 = 100
 const bark = rgb(0.1, 0.055, 0.03)
 const wax = rgb(0.36, 0.19, 0.07)
 const hollow = rgb(0.018, 0.008, 0.004)

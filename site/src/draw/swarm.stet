@@ -63,7 +63,7 @@ fn Figure.body(self, point: Vec2, stage: Stage) -> Rgba {
   stripes = smoothstep(0.45, 0.85, sin(point.x * 2.5 + point.y * point.y * -0.2))
     * smoothstep(1.6, 0.5, stage.pixel)
   belly = @color.mix(chitin, stripes * 0.8) * (0.75 - abdomen * 0.16) + gray(@load * 0.08)
-  back = chitin.mix(@color, 0.03 + smoothstep(0.4, 2.4, -thorax) * 0.4)
+  back = chitin.mix(@color, 0.07 + smoothstep(0.3, 2.2, -min(thorax, head * 1.3)) * 0.4)
   fore = min(min(thorax, head), feeler)
   color = chitin.mix(belly, stage.inside(abdomen)).mix(back, stage.inside(fore))
   color.opaque() * stage.inside(min(abdomen - 0.9, fore))

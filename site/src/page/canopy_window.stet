@@ -1,7 +1,7 @@
 // The canvas, and what the pointer does on it.
 import browser
-import extra/gestures { Motion }
 import shading { Vec2, vec2 }
+import extra/gestures { Motion }
 import ./session
 
 var screen: HTMLCanvasElement? = none
@@ -33,7 +33,9 @@ fn drag(event: PointerEvent) {
 }
 
 fn lift(event: PointerEvent) {
-  if @pointers.lift(event) and not @is_panning { session.ask(:open_blossoms(point(event.x, event.y))) }
+  if @pointers.lift(event) and not @is_panning {
+    session.ask(:open_blossoms(point(event.x, event.y)))
+  }
 }
 
 fn move_view(motion: Motion) {

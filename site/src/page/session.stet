@@ -8,18 +8,24 @@ import ../draw/painter { Painter }
 import ../draw/stage { Stage }
 import ../forest/ticks { seconds, tick_seconds, to_seconds }
 import ./lens { Lens }
+import ../report { Report }
 import ../world { World }
 
 // The points are in CSS pixels, from the canvas's top left corner.
-pub type Request = open_blossoms(Vec2) | wipe(from: Vec2, to: Vec2) | pull(from: Vec2, to: Vec2, magnification: F32)
+pub type Request =
+  | open_blossoms(Vec2)
+  | wipe(from: Vec2, to: Vec2)
+  | pull(from: Vec2, to: Vec2, magnification: F32)
 
 const seed = 1
+const report_interval_ms = 400.0
 const head_start = seconds(50)
 
 // A hidden tab gets no frames, and the world doesn't try to make up for that.
 const longest_frame: F32 = 0.1
 
 pub var has_gpu: Bool? = none
+pub var report: Report? = none
 var requests: List<Request> = []
 
 // This counts the GPUs that the page has had, since what was made on one is no use on the next.
@@ -47,6 +53,7 @@ pub fn play(canvas: HTMLCanvasElement) {
   var world = first_world(window)
   var lens = Lens(window, world.forest.canopy.size)
   var painter: Painter? = none, painted_on = 0, unspent = tick_seconds / 4
+  var report_due = 0.0
   loop {
     now = await Window.next_frame()
     unspent += min(F32((now - last_frame) / 1000), longest_frame)
@@ -57,6 +64,10 @@ pub fn play(canvas: HTMLCanvasElement) {
     while unspent >= tick_seconds {
       world.step()
       unspent -= tick_seconds
+    }
+
+    if now >= report_due {
+      (@report, report_due) = (Report.of(world), now + report_interval_ms)
     }
 
     if @has_gpu != true { continue }

@@ -1,0 +1,101 @@
+// The notebook beside the picture: how daring each colony is, who's spying on whom, and where the
+// nectar is.
+import ../report { ColonyReport, NectarReport, Report }
+import ../rules/colony { Colony }
+import ../rules/marking { longest_trail }
+import ../world { history_length }
+
+pub view Notebook(report: Report) {
+  <section>
+    <h2>"How far they dare mark"</h2>
+    <ul class="colonies">
+      for row in report.colonies { <ColonyRow row={row}/> }
+    </ul>
+    <History history={report.history}/>
+  </section>
+  <section>
+    <h2>"Spies following spies"</h2>
+    <Chain chain={report.chain}/>
+  </section>
+  <section>
+    <h2>"Where the nectar is"</h2>
+    <Nectar nectar={report.nectar}/>
+  </section>
+}
+
+pub view Name(colony: Colony) {
+  <b class="name {colony.name}">{colony.title}</b>
+}
+
+view ColonyRow(row: ColonyReport) {
+  leaves = row.daring.round().to_int_clamped()
+
+  <li class={row.colony.name}>
+    <div class="line">
+      <span><Name colony={row.colony}/> <small>" {row.colony.temper}"</small></span>
+      <span class="length">{leaves.with_noun("leaf", "leaves")}</span>
+    </div>
+    <div class="beads" aria-hidden="true">
+      for k in 0..longest_trail { <i class.lit={k < leaves}></i> }
+    </div>
+    <small class="census">
+      "{row.flying} flying · {row.spying} spying · {row.store.with_commas()} drops stored"
+    </small>
+  </li>
+}
+
+// Each colony's daring over the last few minutes, with the newest at the right.
+view History(history: [List<F32>]) {
+  <svg
+    class="history"
+    viewBox="0 0 {history_length - 1} {longest_trail}"
+    preserveAspectRatio="none"
+    role="img"
+    aria-label="The length of each colony's trails over the last four minutes"
+  >
+    for k, colony in Colony.all key k {
+      <polyline class={colony.name} points={curve(history, k)}/>
+    }
+  </svg>
+  <small class="line" aria-hidden="true"><span>"4 minutes ago"</span><span>"now"</span></small>
+}
+
+fn curve(history: [List<F32>], colony: Int) -> Text {
+  start = history_length - history.size
+  List
+    .filled_by(
+      history.size,
+      k => "{start + k},{(F32(longest_trail) - history[k][colony]).to_fixed(1)}",
+    )
+    .join(" ")
+}
+
+view Chain(chain: [Colony]) {
+  <p class="chain">
+    if chain.size < 2 {
+      "No trail in the canopy is a stolen one, for now."
+    } else {
+      <Name colony={chain[0]}/> " laid a trail."
+      for k in 1..chain.size {
+        " " <Name colony={chain[k]}/>
+        if k == 1 {
+          " followed it, and laid their own."
+        } else {
+          " followed that, and laid theirs."
+        }
+      }
+    }
+  </p>
+}
+
+view Nectar(nectar: NectarReport) {
+  <dl class="nectar">
+    <div><dt>"Flowers"</dt><dd>{nectar.in_flowers.with_commas()}</dd></div>
+    <div><dt>"Bees"</dt><dd>{nectar.in_bees.with_commas()}</dd></div>
+    <div><dt>"Nests"</dt><dd>{nectar.in_nests.with_commas()}</dd></div>
+    <div><dt>"Spent"</dt><dd>{nectar.spent.with_commas()}</dd></div>
+  </dl>
+  <small class="total">
+    "That's all {nectar.secreted.with_commas()} drops that have ever bloomed."
+  </small>
+}
