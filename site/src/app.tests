@@ -14,7 +14,7 @@ test "a tap opens blossoms among the leaves" {
     .filter(leaf => visit.twin.forest.canopy.confine(leaf.base, 250) == leaf.base)[..20]
   expect treetops.count(leaf => is_leaf(visit.color_at(leaf.base + leaf.span / 2))) >= 16
 
-  place = vec2(600, 120)
+  place = visit.emptiest_place()
   expect visit.colors_near(place, 12).count(is_petal) == 0
 
   visit.tap(place)
@@ -79,7 +79,7 @@ test "a patch's ring shows who holds it, and a spy leaves a track in her own col
   set_time_limit(120s)
   visit = Visit()
   held = visit.twin.forest.flowers.patches.filter(
-    patch => patch.presence.sum() > 1 and visit.twin.forest.ledger.flowers[patch.id] > 700
+    patch => patch.presence.sum() > 1 and visit.twin.forest.ledger.flowers[patch.id] > 1000
   )
   expect held.size >= 2
   for patch in held {

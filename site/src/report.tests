@@ -31,5 +31,5 @@ test "the report counts each colony's own bees and nectar" {
     == ColonyReport { colony: :arapua, daring: 4, flying: 2, spying: 1, store: 2, tally: Tally {} }
   expect report.colonies[0].flying == 0 and report.chain == [:jatai, :tubuna]
   expect report.nectar
-    == NectarReport { in_flowers: 1295, in_bees: 2, in_nests: 2, spent: 1, secreted: 1300 }
+    == NectarReport { in_flowers: 1795, in_bees: 2, in_nests: 2, spent: 1, secreted: 1800 }
 }

@@ -23,8 +23,8 @@ test "a trail starts at the flowers, and stops short after as many leaves as she
 }
 
 test "every mark is on its leaf" {
-  (forest, marks) = trail(26, vec2(900, 500))
-  expect marks.size >= 24
+  (forest, marks) = trail(24, vec2(900, 500))
+  expect marks.size == 24
   for mark in marks {
     expect (forest.canopy.leaves[mark.leaf].perch_near(mark.at.place()) - mark.at.place()).length()
       < 0.1
@@ -32,7 +32,7 @@ test "every mark is on its leaf" {
 }
 
 test "a trail ends at the nest, however much more she would dare" {
-  (_, marks) = trail(26, vec2(200, 0))
+  (_, marks) = trail(24, vec2(200, 0))
   expect 3 <= marks.size <= 7
 }
 

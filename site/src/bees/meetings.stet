@@ -12,10 +12,11 @@ import ./bee { Bee }
 const ferocity: F32 = 0.55
 const tumbling_time = seconds(1)
 
-// She brushes against one of the patch's other visitors as she leaves.
+// She brushes against one of the patch's other visitors as she leaves. A stranger stands out, and
+// is twice as likely to be noticed.
 pub fn company(colony: Colony, patch: Patch, edit dice: Dice) -> Meeting {
   friends = max(patch.visitors[Int(colony)] - 1, 0)
-  rivals = patch.visitors.sum() - patch.visitors[Int(colony)]
+  rivals = (patch.visitors.sum() - patch.visitors[Int(colony)]) * 2
   if friends + rivals == 0 { return :nobody }
   if dice.below(friends + rivals) < friends { :friends } else { :rivals }
 }

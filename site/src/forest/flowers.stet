@@ -6,7 +6,7 @@ import ./ticks { seconds, to_seconds }
 
 pub const patch_radius: F32 = 46
 pub const florets_per_patch = 11
-pub const full_patch = 1300
+pub const full_patch = 1800
 pub const closing_time = seconds(3)
 const lifetime = seconds(150)
 
@@ -27,7 +27,7 @@ pub data Patch {
 
 // How far off a bee can smell it. Perfume gathers round a patch that nobody visits, so it's soon
 // found, but a busy one can be missed by a wing's breadth unless a trail leads there.
-pub fn Patch.perfume(self) -> F32 { patch_radius + min(to_seconds(@lonely_for) * 22, 150) }
+pub fn Patch.perfume(self) -> F32 { 24 + min(to_seconds(@lonely_for) * 20, 150) }
 
 pub fn Patch.force(self, colony: Colony) -> Int { @visitors[Int(colony)] * colony.might }
 

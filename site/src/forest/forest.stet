@@ -11,7 +11,7 @@ import ./ticks { seconds }
 import ./traces { Sign, Trace }
 
 // The trees flower by themselves whenever there are fewer patches than this.
-const wild_patches = 6
+const wild_patches = 5
 
 const cloth_radius: F32 = 36
 const wiped_drying_time = seconds(8)

@@ -1,7 +1,7 @@
 // How much of the route a forager dares to mark. A trail starts at the flowers and runs toward her
 // nest, and its length is the number of leaves that she dabs.
 
-pub const longest_trail = 26
+pub const longest_trail = 24
 
 pub type Leaves = Int where 0 <= it <= longest_trail
 
@@ -32,10 +32,11 @@ pub fn Marking.meet(edit self, meeting: Meeting) {
   claim if old @is_shaken { @is_shaken and @daring <= old @daring }
   claim @laid == old @laid
 
+  // Alone, she needs help. Among friends, her trail has done no harm.
   match meeting {
-    :nobody => @embolden(1)
-    :friends => @embolden(2)
-    :rivals => @daring = max(@daring - 2, 0)
+    :nobody => @embolden(2)
+    :friends => @embolden(1)
+    :rivals => @daring = max(@daring - 3, 0)
     :defeat => {
       // Her last trail may have reached the nest before her daring ran out. It's the trail that
       // gave her away, so she halves that if it's the shorter.

@@ -1,13 +1,13 @@
 test "friends lengthen a trail, and rivals shorten it" {
   expect next_trail(Marking(10), [], 99) == 10
-  expect next_trail(Marking(10), [:nobody], 99) == 11
-  expect next_trail(Marking(10), [:friends], 99) == 12
-  expect next_trail(Marking(10), [:rivals], 99) == 8
+  expect next_trail(Marking(10), [:nobody], 99) == 12
+  expect next_trail(Marking(10), [:friends], 99) == 11
+  expect next_trail(Marking(10), [:rivals], 99) == 7
   expect next_trail(Marking(10), [:defeat], 99) == 5
 }
 
 test "a trail has limits at both ends" {
-  expect next_trail(Marking(25), [:friends], 99) == longest_trail
+  expect next_trail(Marking(23), [:nobody], 99) == longest_trail
   expect next_trail(Marking(1), [:rivals], 99) == 0
 }
 
@@ -23,5 +23,5 @@ test "friends only restore her nerve once she has laid her short trail" {
   expect next_trail(forager, [:friends, :friends], 99) == 5
 
   forager.begin_trail()
-  expect next_trail(forager, [:friends], 99) == 7
+  expect next_trail(forager, [:friends], 99) == 6
 }
