@@ -22,6 +22,23 @@ canvas { position: absolute; inset: 0; width: 100%; height: 100%; touch-action: 
   margin: 0; padding: 0.3rem 0.9rem; border-radius: 1rem; background: #06120fc0; pointer-events: none;
 }
 
+.toolbar {
+  position: absolute; bottom: 0.9rem; left: 50%; translate: -50%; display: flex; gap: 0.15rem;
+  padding: 0.3rem; border: 1px solid #1b352c; border-radius: 2rem; background: #06120fe0;
+}
+.toolbar button { border-radius: 2rem; color: #e3ede5; }
+.toolbar [aria-pressed="true"] { background: #fff3d1; color: #06120f; }
+
+/* The guide */
+.guide { width: min(36rem, 92vw); }
+.legend { display: grid; gap: 0.6rem; margin: 0.8rem 0 1.2rem; padding: 0; list-style: none; }
+.legend li { display: grid; grid-template-columns: 2rem 1fr; gap: 0.7rem; align-items: center; margin: 0; }
+.legend i { justify-self: center; }
+.bead { width: 9px; height: 9px; border-radius: 50%; background: var(--colony); box-shadow: 0 0 8px var(--colony); }
+.bead.stolen { outline: 1.5px solid #ffc933; outline-offset: 3px; }
+.track { width: 100%; border-top: 4px dotted var(--colony); }
+.ring { width: 22px; height: 22px; border: 2px solid var(--colony); border-left-color: transparent; border-radius: 50%; rotate: 45deg; }
+
 /* The notebook */
 aside {
   display: flex; flex-direction: column; gap: 1.1rem; padding: 1.2rem 1.3rem; overflow-y: auto;

@@ -1,10 +1,12 @@
 // The page: a window on the canopy, and a notebook beside it.
+import widgets/tooltips { Tooltips }
 import ./page/canopy_window { CanopyWindow }
+import ./page/controls { Toolbar }
 import ./page/notebook { Notebook }
 import ./page/session
 
 view Page() {
-  <main class="dark">
+  <main class="dark" on.keydown={controls.press_key(event)}>
     <div class="window">
       <CanopyWindow/>
       <p class="hint">
@@ -14,6 +16,7 @@ view Page() {
           <b>"Tap"</b> " to open blossoms. " <b>"Drag"</b> " to wipe leaves."
         }
       </p>
+      <Toolbar/>
     </div>
     <aside>
       <header>
@@ -22,5 +25,6 @@ view Page() {
       </header>
       if session.report is some(report) { <Notebook report={report}/> }
     </aside>
+    <Tooltips/>
   </main>
 }

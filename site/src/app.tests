@@ -1,11 +1,25 @@
 import shading { direction, vec2 }
-import test_tabs { css, open_tab }
+import test_tabs { css, open_tab, wait }
 import ./looking { Visit, canvas, colony_in, is_leaf, is_petal, size_of_canvas }
-import ./page/session
+import ./page/viewing { Viewing }
 import ./report { Report }
 import ./rules/colony { Colony }
 
 with test_tabs
+
+// A few may be hidden under other bees.
+fn expect_bees_in_place(visit: Visit) {
+  flying = visit.twin.bees.filter(
+    bee => bee.errand is :scouting(_)
+      and visit.twin.forest.canopy.confine(bee.place(), 20) == bee.place()
+  )
+  seen = flying.count(bee => {
+    visit.colors_near(bee.place() - bee.facing * 4, 2)
+      .any(color => colony_in(color) == bee.colony())
+  })
+
+  expect flying.size >= 8 and seen * 10 >= flying.size * 8
+}
 
 test "a tap opens blossoms among the leaves" {
   set_time_limit(120s)
@@ -33,16 +47,7 @@ test "nests and bees are drawn where they are, in their colony's color" {
 
   visit.pass(1s)
   visit.look()
-  flying = visit.twin.bees.filter(
-    bee => bee.errand is :scouting(_)
-      and visit.twin.forest.canopy.confine(bee.place(), 20) == bee.place()
-  )
-  seen = flying.count(bee => {
-    visit.colors_near(bee.place() - bee.facing * 4, 2)
-      .any(color => colony_in(color) == bee.colony())
-  })
-
-  expect flying.size >= 8 and seen * 10 >= flying.size * 8
+  expect_bees_in_place(visit)
 }
 
 test "a browser with no GPU is told so" {
@@ -112,7 +117,7 @@ test "the plus key zooms in, and the leaves and marks are then where they should
 test "the notebook shows the world's own figures" {
   set_time_limit(120s)
   visit = Visit()
-  report = Report.of(session.first_world(size_of_canvas(visit.tab)))
+  report = Report.of(Viewing(size_of_canvas(visit.tab)).world)
   (tab, nectar) = (visit.tab, report.nectar)
   expect tab.texts(css(".colonies .name")) == ["Jataí", "Arapuá", "Tubuna", "Mandaçaia"]
   expect tab.texts(css(".length"))
@@ -126,4 +131,38 @@ test "the notebook shows the world's own figures" {
   expect tab.texts(css(".nectar dd"))
     == [nectar.in_flowers, nectar.in_bees, nectar.in_nests, nectar.spent].map(n => n.with_commas())
   expect tab.is_visible("That's all {nectar.secreted.with_commas()} drops that have ever bloomed.")
+}
+
+test "Pause holds the picture still, and Dim darkens the leaves but not the bees" {
+  set_time_limit(120s)
+  var visit = Visit()
+  visit.tab.click("Pause")
+  expect visit.tab.attribute("Pause", "aria-pressed") == "true"
+  bright = visit.colors_near(visit.emptiest_place(), 30).sum(color => color.g)
+
+  visit.tab.press("d")
+  wait(1.5s)
+  visit.look_while_paused()
+  expect visit.colors_near(visit.emptiest_place(), 30).sum(color => color.g) < bright * 2 / 3
+  expect_bees_in_place(visit)
+}
+
+test "the guide opens by its key, lists the keys, and closes" {
+  tab = open_tab("/")
+  tab.press("?")
+  expect tab.is_visible("Reading the canopy")
+    and tab.has_text(css("dl.shortcuts"), "Dim the leaves")
+  tab.click("Back to the bees")
+  expect not tab.is_visible("Reading the canopy")
+}
+
+test "the world is drawn again after the GPU is lost" {
+  set_time_limit(120s)
+  var visit = Visit()
+  visit.tab.click("Pause")
+  visit.tab.lose_gpu(missing_for: 1s)
+  visit.tab.set_frame_rate(2)
+  visit.tab.set_gpu_drawing(true)
+  wait(3s)
+  expect_bees_in_place(visit)
 }

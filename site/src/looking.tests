@@ -4,7 +4,7 @@ import test_tabs { BrowserTab, TestColor, css, open_blank_tab, wait }
 import ./forest/ticks { ticks_per_second }
 import ./page/lens { Lens }
 import ./rules/colony { Colony }
-import ./page/session
+import ./page/viewing { Viewing }
 import ./world { World }
 
 pub const canvas = css("canvas")
@@ -18,9 +18,8 @@ pub fn Visit.new() -> Visit {
   tab.add_gpu()
   tab.resize(1160, 560)
   tab.visit("/")
-  window = size_of_canvas(tab)
-  twin = session.first_world(window)
-  var visit = Visit { tab, lens: Lens(window, twin.forest.canopy.size), twin }
+  Viewing { world, lens, .. } = Viewing(size_of_canvas(tab))
+  var visit = Visit { tab, twin: world, lens }
   visit.look()
   visit
 }
@@ -38,6 +37,12 @@ pub fn Visit.pass(edit self, time: Duration) {
 pub fn Visit.look(edit self) {
   @tab.set_gpu_drawing(true)
   @pass(50ms)
+  @tab.set_gpu_drawing(false)
+}
+
+pub fn Visit.look_while_paused(self) {
+  @tab.set_gpu_drawing(true)
+  wait(50ms)
   @tab.set_gpu_drawing(false)
 }
 
@@ -83,8 +88,9 @@ pub fn Visit.is_clear(self, place: Vec2) -> Bool {
 pub fn Visit.emptiest_place(self) -> Vec2 {
   forest = @twin.forest
   taken = forest.flowers.patches.map(patch => patch.at) + forest.nests.map(nest => nest.at)
-  List.filled_by(35, k => forest.canopy.size * vec2(F32(k % 7 + 1) / 8, F32(k / 7 + 2) / 8))
-    .max_by(place => taken.map(other => (other - place).length()).min() else 0)
+  List
+      .filled_by(35, k => forest.canopy.size * vec2(F32(k % 7 + 1) / 8, F32(k / 7 + 2) / 8))
+      .max_by(place => taken.map(other => (other - place).length()).min() else 0)
     else panic("there are places to choose from")
 }
 

@@ -3,8 +3,9 @@ import shading { Camera2d, Rgb, Vec2, noise, rgb, smoothstep, vec2 }
 
 pub const toward_sun = vec2(-0.6, -0.8)
 
-// `pixel` is the size of one pixel, in paces.
-pub data Stage { view: Camera2d, pixel: F32, time: F32 }
+// `pixel` is the size of one pixel, in paces. As `dimness` goes from 0 to 1, the leaves sink into
+// darkness and leave the scent to glow.
+pub data Stage { view: Camera2d, pixel: F32, time: F32, dimness: F32 }
 
 // How much of a pixel a shape covers, given the pixel's distance outside the shape's edge.
 pub fn Stage.inside(self, distance: F32) -> F32 {
@@ -15,7 +16,8 @@ pub fn Stage.inside(self, distance: F32) -> F32 {
 pub fn Stage.daylight(self, place: Vec2) -> Rgb {
   drift = vec2(0.022, 0.009) * @time
   clearness = noise(place / 620 - drift) * 0.7 + noise(place / 190 - drift * 4) * 0.3
-  rgb(0.42, 0.6, 0.78).mix(rgb(1.5, 1.25, 0.8), smoothstep(0.35, 0.75, clearness))
+  light = rgb(0.42, 0.6, 0.78).mix(rgb(1.5, 1.25, 0.8), smoothstep(0.35, 0.75, clearness))
+  light.mix(rgb(0.05, 0.07, 0.2), @dimness)
 }
 
 pub fn Stage.middle(self) -> Vec2 { @view.top_left + @view.size / 2 }

@@ -5,7 +5,7 @@ const closest_zoom: F32 = 5
 
 // `window` is the canvas's size in CSS pixels, as are all points. `bounds` is the canopy's size in
 // paces, as are all places.
-pub type Lens { window: Vec2, bounds: Vec2, middle: Vec2, pub readonly zoom: F32 = 1 }
+pub type Lens { window: Vec2, bounds: Vec2, pub readonly middle: Vec2, pub readonly zoom: F32 = 1 }
 
 pub fn Lens.new(window: Vec2, bounds: Vec2) -> Lens { Lens { window, bounds, middle: bounds / 2 } }
 

@@ -1,0 +1,63 @@
+// What the viewer can do by a button or a key.
+import icons { Drawing, Icon }
+import widgets/shortcuts { Command }
+import ./guide { Guide }
+import ./session
+import ./viewing { Settings }
+
+type Action = pause | hurry | dim | bloom | wipe | guide
+
+const commands: List<Command<Action>> = [
+  Command { id: :pause, label: "Pause", keys: "p" },
+  Command { id: :hurry, label: "Hurry", keys: "h" },
+  Command { id: :dim, label: "Dim the leaves", keys: "d" },
+  Command { id: :bloom, label: "Open blossoms in the middle of the view", keys: "b" },
+  Command { id: :wipe, label: "Wipe across the middle of the view", keys: "w" },
+  Command { id: :guide, label: "Guide", keys: "?" },
+]
+
+var listener = shortcuts.Listener()
+var is_guide_open = false
+
+pub fn press_key(event: KeyEvent) {
+  if @listener.press(event, commands) is some(chosen) { run(chosen) }
+}
+
+fn run(chosen: Action) {
+  now = session.settings
+  match chosen {
+    :pause => session.change(Settings { ..now, is_paused: not now.is_paused })
+    :hurry => session.change(Settings { ..now, is_hurried: not now.is_hurried })
+    :dim => session.change(Settings { ..now, is_dim: not now.is_dim })
+    :bloom => session.ask(:open_in_middle)
+    :wipe => session.ask(:wipe_middle)
+    :guide => @is_guide_open = true
+  }
+}
+
+pub view Toolbar() {
+  <div class="toolbar" role="group" aria-label="Controls">
+    <Tool does={:pause} icon={icons.pause} is_on={session.settings.is_paused}/>
+    <Tool does={:hurry} icon={icons.fast_forward} is_on={session.settings.is_hurried}/>
+    <Tool does={:dim} icon={icons.moon} is_on={session.settings.is_dim}/>
+    <Tool does={:guide} icon={icons.book_open}/>
+  </div>
+  if @is_guide_open {
+    <Guide on.close={@is_guide_open = false}><shortcuts.Sheet commands={commands}/></Guide>
+  }
+}
+
+view Tool(does: Action, icon: Drawing, is_on: Bool? = none) {
+  command = commands.first_where(command => command.id == does) else return
+
+  <button
+    class="ghost icon"
+    aria-label={command.label}
+    aria-pressed={is_on}
+    data-tip={command.label}
+    data-tip-keys={command.keys.upper_ascii()}
+    on.click={run(does)}
+  >
+    <Icon name={icon}/>
+  </button>
+}

@@ -1,0 +1,69 @@
+// The world together with the viewer's place in it. It has no page in it, so tests can drive it.
+import shading { Vec2, mix, vec2 }
+import ../draw/stage { Stage }
+import ../forest/ticks { seconds, tick_seconds, to_seconds }
+import ../world { World }
+import ./lens { Lens }
+
+const seed = 1
+
+// The bees start early, so that there are trails to see at once.
+const head_start = seconds(50)
+
+// The points are in CSS pixels, from the canvas's top left corner.
+pub type Request =
+  | open_blossoms(Vec2)
+  | wipe(from: Vec2, to: Vec2)
+  | open_in_middle
+  | wipe_middle
+  | pull(from: Vec2, to: Vec2, magnification: F32)
+
+pub data Settings { is_paused: Bool = false, is_hurried: Bool = false, is_dim: Bool = false }
+
+// `unspent` is the time that's too short for another tick. It starts partway, so that a frame's
+// jitter doesn't give it two ticks and the next none.
+pub data Viewing { world: World, lens: Lens, unspent: F32 = tick_seconds / 4, dimness: F32 = 0 }
+
+pub fn Viewing.new(window: Vec2) -> Viewing {
+  var world = World(seed, window.x / window.y)
+  for _ in 0..head_start { world.step() }
+  Viewing { lens: Lens(window, world.forest.canopy.size), world }
+}
+
+pub fn Viewing.grant(edit self, request: Request) {
+  match request {
+    :open_blossoms(point) => @world.forest.open_blossoms(@lens.place_under(point))
+    :wipe(from, to) => @world.forest.wipe(@lens.place_under(from), @lens.place_under(to))
+    :open_in_middle => @world.forest.open_blossoms(@lens.middle)
+    :wipe_middle => {
+      half = vec2(@lens.view().size.x / 2, 0)
+      @world.forest.wipe(@lens.middle - half, @lens.middle + half)
+    }
+    :pull(from, to, magnification) => @lens.pull(from, to, magnification)
+  }
+}
+
+// `elapsed` is in the viewer's seconds.
+pub fn Viewing.advance(edit self, elapsed: F32, settings: Settings) {
+  if not settings.is_paused {
+    @unspent += elapsed * (if settings.is_hurried { 4 } else { 1 })
+  }
+
+  while @unspent >= tick_seconds {
+    @world.step()
+    @unspent -= tick_seconds
+  }
+
+  @dimness = mix(@dimness, if settings.is_dim { 1 } else { 0 }, min(elapsed * 5, 1))
+}
+
+// `height` is the canvas's, in its own pixels.
+pub fn Viewing.stage(self, height: Int) -> Stage {
+  view = @lens.view()
+  Stage {
+    view,
+    pixel: view.size.y / F32(height),
+    time: to_seconds(@world.forest.tick),
+    dimness: @dimness,
+  }
+}
