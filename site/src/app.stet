@@ -2,20 +2,14 @@
 import widgets/tooltips { Tooltips }
 import ./page/canopy_window { CanopyWindow }
 import ./page/controls { Toolbar }
-import ./page/notebook { Notebook }
+import ./page/notebook { Name, Notebook }
 import ./page/session
 
 view Page() {
   <main class="dark" on.keydown={controls.press_key(event)}>
     <div class="window">
       <CanopyWindow/>
-      <p class="hint">
-        if session.has_gpu == false {
-          "This page needs WebGPU."
-        } else {
-          <b>"Tap"</b> " to open blossoms. " <b>"Drag"</b> " to wipe leaves."
-        }
-      </p>
+      <Caption/>
       <Toolbar/>
     </div>
     <aside>
@@ -27,4 +21,17 @@ view Page() {
     </aside>
     <Tooltips/>
   </main>
+}
+
+view Caption() {
+  <p class="caption">
+    if session.has_gpu == false {
+      "This page needs WebGPU."
+    } else if session.dossier is some(dossier) {
+      if dossier.colony is some(colony) { <Name colony={colony}/> " spy. " }
+      <span class="story">{dossier.story}</span>
+    } else {
+      <b>"Tap"</b> " to open blossoms. " <b>"Drag"</b> " to wipe leaves."
+    }
+  </p>
 }

@@ -1,6 +1,7 @@
 import shading { direction, vec2 }
 import test_tabs { css, open_tab, wait }
 import ./looking { Visit, canvas, colony_in, is_leaf, is_petal, size_of_canvas }
+import ./page/stakeout { Stakeout }
 import ./page/viewing { Viewing }
 import ./report { Report }
 import ./rules/colony { Colony }
@@ -165,4 +166,27 @@ test "the world is drawn again after the GPU is lost" {
   visit.tab.set_gpu_drawing(true)
   wait(3s)
   expect_bees_in_place(visit)
+}
+
+test "following a spy names her, tells her story and circles her" {
+  set_time_limit(120s)
+  var visit = Visit()
+  while Stakeout.waiting.updated(visit.twin) == :waiting { visit.pass(500ms) }
+  visit.tab.click("Pause")
+  visit.tab.click("Follow a spy")
+  visit.tab.set_frame_rate(10)
+  wait(5s)
+
+  // The leaves were painted anew while nothing was being drawn, so only the bees are looked at.
+  visit.tab.set_gpu_drawing(true)
+  wait(100ms)
+  stakeout = Stakeout.waiting.updated(visit.twin)
+  dossier = stakeout.dossier(visit.twin) else panic("there's a spy")
+  expect visit.tab.texts(css(".caption"))
+    == ["{dossier.colony?.title else ""} spy. {dossier.story}"]
+
+  spy = stakeout.place(visit.twin) else panic("there's a spy")
+  visit.lens.glide(spy, 2.6, 1)
+  circle = List.filled_by(20, k => visit.color_at(spy + direction(F32(k) * 0.31) * 15))
+  expect circle.count(color => min(color.r, min(color.g, color.b)) > 170) >= 4
 }

@@ -1,7 +1,7 @@
 // Draws a whole frame, from the forest floor up.
 import browser
 import graphics { Frame }
-import shading { black }
+import shading { Vec2, black }
 import ../forest/canopy { Canopy }
 import ../world { World }
 import ./blossoms
@@ -10,6 +10,7 @@ import ./halos
 import ./marks
 import ./nests
 import ./signs
+import ./spotlight
 import ./stage { Stage }
 import ./swarm
 import ./wet
@@ -21,7 +22,7 @@ pub fn Painter.new(canopy: Canopy, stage: Stage) -> Painter {
   Painter { foliage: Foliage(canopy, stage) }
 }
 
-pub fn Painter.draw(edit self, canvas: HTMLCanvasElement, world: World, stage: Stage) {
+pub fn Painter.draw(edit self, canvas: HTMLCanvasElement, world: World, spy: Vec2?, stage: Stage) {
   @foliage.keep_up(stage)
   Frame(canvas).render_to_screen(black, (edit pass) => {
     pass.camera = stage.view
@@ -37,5 +38,6 @@ pub fn Painter.draw(edit self, canvas: HTMLCanvasElement, world: World, stage: S
     blossoms.draw(edit pass, world.forest, stage)
     signs.draw(edit pass, world.forest.traces, stage)
     swarm.draw(edit pass, world, stage)
+    if spy is some(place) { spotlight.draw(edit pass, place, stage) }
   })
 }

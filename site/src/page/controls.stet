@@ -5,9 +5,10 @@ import ./guide { Guide }
 import ./session
 import ./viewing { Settings }
 
-type Action = pause | hurry | dim | bloom | wipe | guide
+type Action = follow | pause | hurry | dim | bloom | wipe | guide
 
 const commands: List<Command<Action>> = [
+  Command { id: :follow, label: "Follow a spy", keys: "s" },
   Command { id: :pause, label: "Pause", keys: "p" },
   Command { id: :hurry, label: "Hurry", keys: "h" },
   Command { id: :dim, label: "Dim the leaves", keys: "d" },
@@ -26,6 +27,7 @@ pub fn press_key(event: KeyEvent) {
 fn run(chosen: Action) {
   now = session.settings
   match chosen {
+    :follow => session.ask(:toggle_stakeout)
     :pause => session.change(Settings { ..now, is_paused: not now.is_paused })
     :hurry => session.change(Settings { ..now, is_hurried: not now.is_hurried })
     :dim => session.change(Settings { ..now, is_dim: not now.is_dim })
@@ -37,6 +39,9 @@ fn run(chosen: Action) {
 
 pub view Toolbar() {
   <div class="toolbar" role="group" aria-label="Controls">
+    <button class="ghost" aria-pressed={session.dossier is not none} on.click={run(:follow)}>
+      <Icon name={icons.scan_eye}/>"Follow a spy"
+    </button>
     <Tool does={:pause} icon={icons.pause} is_on={session.settings.is_paused}/>
     <Tool does={:hurry} icon={icons.fast_forward} is_on={session.settings.is_hurried}/>
     <Tool does={:dim} icon={icons.moon} is_on={session.settings.is_dim}/>

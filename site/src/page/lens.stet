@@ -1,5 +1,5 @@
 // Which part of the canopy the window shows. The canopy always fills the window.
-import shading { Camera2d, Vec2 }
+import shading { Camera2d, Vec2, mix }
 
 const closest_zoom: F32 = 5
 
@@ -31,6 +31,12 @@ pub fn Lens.pull(edit self, from: Vec2, to: Vec2, magnification: F32) {
   held = @place_under(from)
   @zoom = (@zoom * magnification).clamp(1, closest_zoom)
   @middle += held - @place_under(to)
+  @settle()
+}
+
+// Goes a `share` of the way toward showing this place at this zoom.
+pub fn Lens.glide(edit self, place: Vec2, zoom: F32, share: F32) {
+  (@middle, @zoom) = (@middle.mix(place, share), mix(@zoom, zoom, share).clamp(1, closest_zoom))
   @settle()
 }
 

@@ -6,6 +6,7 @@ import graphics
 import shading { Vec2, vec2 }
 import ../draw/painter { Painter }
 import ../report { Report }
+import ./stakeout { Dossier }
 import ./viewing { Request, Settings, Viewing }
 
 const report_interval_ms = 400.0
@@ -15,6 +16,7 @@ const longest_frame_ms = 100.0
 
 pub var has_gpu: Bool? = none
 pub var report: Report? = none
+pub var dossier: Dossier? = none
 pub var settings = Settings {}
 var requests: List<Request> = []
 
@@ -50,6 +52,7 @@ pub fn play(canvas: HTMLCanvasElement) {
     viewing.advance(F32(min(now - last_frame, longest_frame_ms) / 1000), @settings)
     last_frame = now
 
+    @dossier = viewing.stakeout.dossier(viewing.world)
     if now >= report_due {
       (@report, report_due) = (Report.of(viewing.world), now + report_interval_ms)
     }
@@ -63,7 +66,9 @@ fn paint(canvas: HTMLCanvasElement, viewing: Viewing, edit painter: Painter?) {
   graphics.resize_to_display(canvas)
   stage = viewing.stage(max(canvas.height, 1))
   if painter is none { painter = Painter(viewing.world.forest.canopy, stage) }
-  if edit painter is some(ready) { ready.draw(canvas, viewing.world, stage) }
+  if edit painter is some(ready) {
+    ready.draw(canvas, viewing.world, viewing.stakeout.place(viewing.world), stage)
+  }
 }
 
 fn size_of(canvas: HTMLCanvasElement) -> Vec2 {

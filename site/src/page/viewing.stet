@@ -4,8 +4,10 @@ import ../draw/stage { Stage }
 import ../forest/ticks { seconds, tick_seconds, to_seconds }
 import ../world { World }
 import ./lens { Lens }
+import ./stakeout { Stakeout }
 
 const seed = 1
+const spying_zoom: F32 = 2.6
 
 // The bees start early, so that there are trails to see at once.
 const head_start = seconds(50)
@@ -14,6 +16,7 @@ const head_start = seconds(50)
 pub type Request =
   | open_blossoms(Vec2)
   | wipe(from: Vec2, to: Vec2)
+  | toggle_stakeout
   | open_in_middle
   | wipe_middle
   | pull(from: Vec2, to: Vec2, magnification: F32)
@@ -22,7 +25,14 @@ pub data Settings { is_paused: Bool = false, is_hurried: Bool = false, is_dim: B
 
 // `unspent` is the time that's too short for another tick. It starts partway, so that a frame's
 // jitter doesn't give it two ticks and the next none.
-pub data Viewing { world: World, lens: Lens, unspent: F32 = tick_seconds / 4, dimness: F32 = 0 }
+pub data Viewing {
+  world: World,
+  lens: Lens,
+  unspent: F32 = tick_seconds / 4,
+  dimness: F32 = 0,
+  stakeout: Stakeout = :off,
+  is_backing_out: Bool = false,
+}
 
 pub fn Viewing.new(window: Vec2) -> Viewing {
   var world = World(seed, window.x / window.y)
@@ -39,7 +49,14 @@ pub fn Viewing.grant(edit self, request: Request) {
       half = vec2(@lens.view().size.x / 2, 0)
       @world.forest.wipe(@lens.middle - half, @lens.middle + half)
     }
-    :pull(from, to, magnification) => @lens.pull(from, to, magnification)
+    :pull(from, to, magnification) => {
+      (@stakeout, @is_backing_out) = (:off, false)
+      @lens.pull(from, to, magnification)
+    }
+    :toggle_stakeout => {
+      @is_backing_out = @stakeout != :off
+      @stakeout = if @is_backing_out { :off } else { :waiting }
+    }
   }
 }
 
@@ -55,6 +72,16 @@ pub fn Viewing.advance(edit self, elapsed: F32, settings: Settings) {
   }
 
   @dimness = mix(@dimness, if settings.is_dim { 1 } else { 0 }, min(elapsed * 5, 1))
+  @stakeout = @stakeout.updated(@world)
+  @glide(min(elapsed * (if settings.is_hurried { 7 } else { 2.5 }), 1))
+}
+
+fn Viewing.glide(edit self, share: F32) {
+  if @stakeout.place(@world) is some(spy) {
+    @lens.glide(spy, spying_zoom, share)
+  } else if @is_backing_out {
+    @lens.glide(@lens.middle, 1, share)
+  }
 }
 
 // `height` is the canvas's, in its own pixels.

@@ -10,3 +10,25 @@ test "the world keeps the viewer's time, unless it's paused or hurried" {
     expect viewing.world.forest.tick == before + ticks
   }
 }
+
+test "the view closes in on a spy, and backs out again when it's asked to" {
+  var viewing = Viewing(vec2(800, 500))
+  viewing.grant(:toggle_stakeout)
+  while viewing.stakeout == :waiting { viewing.advance(0.1, Settings {}) }
+  for _ in 0..30 { viewing.advance(0.1, Settings { is_paused: true }) }
+  spy = viewing.stakeout.place(viewing.world) else panic("there's a spy")
+  point = viewing.lens.point_over(spy)
+  expect viewing.lens.zoom > 2.5 and 0 < point.x < 800 and 0 < point.y < 500
+
+  viewing.grant(:toggle_stakeout)
+  for _ in 0..30 { viewing.advance(0.1, Settings {}) }
+  expect viewing.stakeout == :off and viewing.lens.zoom < 1.01
+}
+
+test "moving the view by hand ends a stakeout, and the view stays put" {
+  var viewing = Viewing(vec2(800, 500))
+  viewing.grant(:toggle_stakeout)
+  viewing.grant(:pull(vec2(400, 250), vec2(400, 250), 2))
+  for _ in 0..30 { viewing.advance(0.1, Settings {}) }
+  expect viewing.stakeout == :off and viewing.lens.zoom == 2
+}

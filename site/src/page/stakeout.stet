@@ -1,0 +1,71 @@
+// Following one spy from the moment that she picks up a rival's trail until she's home.
+import shading { Vec2 }
+import ../bees/bee { Bee }
+import ../rules/colony { BeeId, Colony }
+import ../world { World }
+
+pub type Stakeout = off | waiting | watching(BeeId)
+
+// When one spy's trip is over, the stakeout moves on to the next.
+pub fn Stakeout.updated(self, world: World) -> Stakeout {
+  match self {
+    :off => :off
+    :watching(id) if world.bees[id].errand != :resting => self
+    else => if best_spy(world) is some(id) { :watching(id) } else { :waiting }
+  }
+}
+
+pub fn Stakeout.place(self, world: World) -> Vec2? {
+  if self is :watching(id) { world.bees[id].place() } else { none }
+}
+
+// The spy at the end of the longest chain, and then the one with farthest to go.
+fn best_spy(world: World) -> BeeId? {
+  spies = world.bees.filter(bee => bee.is_spying() and bee.errand == :following)
+  spies.max_by(bee => (bee.flight.lead?.chain.size else 0, bee.flight.lead?.rank else 0))?.id
+}
+
+// What's known of the spy. With no colony, there's no spy to watch yet.
+pub data Dossier { colony: Colony?, story: Text }
+
+pub fn Stakeout.dossier(self, world: World) -> Dossier? {
+  match self {
+    :off => none
+    :waiting => Dossier {
+      colony: none,
+      story: "Waiting for a bee to brush against a rival's mark…",
+    }
+    :watching(id) => Dossier {
+      colony: world.bees[id].colony(),
+      story: story(world.bees[id], world.forest.ledger.crops[id]),
+    }
+  }
+}
+
+fn story(bee: Bee, load: Int) -> Text {
+  marking = bee.marking
+  match bee.errand {
+    :following => tracking_story(bee)
+    :casting => "The next mark is missing. She circles, feeling for it."
+    :scouting(_) | :answering(_) => "She has no trail, and is searching."
+    :approaching(_) => "She smells the flowers."
+    :feeding(_) =>
+      "She's feeding, and has {load} of the {bee.colony().crop} drops that she can carry."
+    :laying(_, _) => "She's laying a trail of her own: {marking.laid} of {leaves(marking.planned)}."
+    :tumbling => "Driven off! Her next trail will be {leaves(marking.daring)} at most."
+    :homing if load > 0 and bee.flowers is not none =>
+      "Her trail stops here, after {leaves(marking.laid)}."
+    :homing if marking.is_shaken =>
+      "She goes home beaten. Her next trail will be {leaves(marking.daring)} at most."
+    :homing => "She goes home with nothing to tell."
+    :resting => "She's home."
+  }
+}
+
+fn tracking_story(bee: Bee) -> Text {
+  lead = bee.flight.lead else panic("a bee only follows once she has a lead")
+  whose = if bee.is_spying() { "{lead.colony.title}'s" } else { "her own colony's" }
+  "She's following {whose} trail, with {leaves(lead.rank)} to go."
+}
+
+fn leaves(count: Int) -> Text { count.with_noun("leaf", "leaves") }
