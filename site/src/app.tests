@@ -190,3 +190,19 @@ test "following a spy names her, tells her story and circles her" {
   circle = List.filled_by(20, k => visit.color_at(spy + direction(F32(k) * 0.31) * 15))
   expect circle.count(color => min(color.r, min(color.g, color.b)) > 170) >= 4
 }
+
+test "rain turns the leaves blue and takes the trails away" {
+  set_time_limit(120s)
+  var visit = Visit()
+  marks = copy visit.twin.forest.scent.survey()
+  sunlit = visit.colors_near(visit.twin.forest.canopy.size / 2, 300).count(is_leaf)
+
+  visit.tab.click("Call the rain")
+  visit.twin.forest.weather.begin_shower()
+  visit.pass(5s)
+  visit.look()
+  washed = marks.filter(mark => mark.leaf % 420 < 200 and visit.is_clear(mark.at.place()))
+  expect washed.size >= 5
+    and washed.all(mark => colony_in(visit.color_at(mark.at.place())) != mark.colony)
+  expect visit.colors_near(visit.twin.forest.canopy.size / 2, 300).count(is_leaf) < sunlit
+}

@@ -9,6 +9,7 @@ import ./foliage { Foliage }
 import ./halos
 import ./marks
 import ./nests
+import ./rain
 import ./signs
 import ./spotlight
 import ./stage { Stage }
@@ -38,6 +39,7 @@ pub fn Painter.draw(edit self, canvas: HTMLCanvasElement, world: World, spy: Vec
     blossoms.draw(edit pass, world.forest, stage)
     signs.draw(edit pass, world.forest.traces, stage)
     swarm.draw(edit pass, world, stage)
+    rain.draw(edit pass, stage)
     if spy is some(place) { spotlight.draw(edit pass, place, stage) }
   })
 }

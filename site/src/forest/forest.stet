@@ -9,12 +9,14 @@ import ./flowers { Flowers, patch_radius }
 import ./nest { Nest, nest_radius }
 import ./ticks { seconds }
 import ./traces { Sign, Trace }
+import ./weather { Weather }
 
 // The trees flower by themselves whenever there are fewer patches than this.
 const wild_patches = 5
 
 const cloth_radius: F32 = 36
 const wiped_drying_time = seconds(8)
+const rained_drying_time = seconds(3)
 
 // A wet leaf takes no scent. `age` is the ticks since it got wet.
 pub data Damp { dries_in: Int, age: Int = 0 }
@@ -27,6 +29,7 @@ pub data Forest {
   ledger: Ledger = Ledger(),
   scent: Scent = Scent(),
   dampness: Map<Size, Damp> = Map(),
+  weather: Weather = Weather(),
   traces: List<Trace> = [],
   tick: Int = 0,
 }
@@ -44,6 +47,8 @@ pub fn Forest.step(edit self) {
   for edit nest in @nests { nest.step(@tick, edit @ledger) }
   @scent.fade()
   @dry_leaves()
+  for leaf in @weather.leaves_washed(@canopy.leaves.size) { @wash(leaf, rained_drying_time) }
+  @weather.step()
   traces.age(edit @traces)
   @flowers.age(edit @ledger)
   if @tick % seconds(7) == 0 and @flowers.patches.size < wild_patches {
@@ -62,7 +67,7 @@ fn Forest.dry_leaves(edit self) {
 }
 
 pub fn Forest.dab(edit self, mark: Mark) {
-  if @dampness.has(mark.leaf) { return }
+  if @weather.is_raining() or @dampness.has(mark.leaf) { return }
   @scent.dab(mark)
   @show(:dab, mark.at.place(), mark.colony)
 }

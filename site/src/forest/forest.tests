@@ -40,3 +40,15 @@ test "blossoms never open on a nest or off the edge" {
     expect forest.nests.all(nest => (nest.at - patch.at).length() > 85)
   }
 }
+
+test "a shower washes off every mark, even those that are dabbed as it falls" {
+  var forest = Forest(1, 1.5)
+  for k in 0..8 { forest.dab(mark_near(vec2(300 + F32(k) * 100, 400), forest)) }
+  forest.weather.begin_shower()
+  while forest.weather.is_raining() {
+    forest.dab(mark_near(vec2(700, 520), forest))
+    forest.step()
+  }
+
+  expect forest.tick == seconds(7) and forest.scent.survey().is_empty()
+}

@@ -5,13 +5,14 @@ import ./guide { Guide }
 import ./session
 import ./viewing { Settings }
 
-type Action = follow | pause | hurry | dim | bloom | wipe | guide
+type Action = follow | pause | hurry | dim | rain | bloom | wipe | guide
 
 const commands: List<Command<Action>> = [
   Command { id: :follow, label: "Follow a spy", keys: "s" },
   Command { id: :pause, label: "Pause", keys: "p" },
   Command { id: :hurry, label: "Hurry", keys: "h" },
   Command { id: :dim, label: "Dim the leaves", keys: "d" },
+  Command { id: :rain, label: "Call the rain", keys: "r" },
   Command { id: :bloom, label: "Open blossoms in the middle of the view", keys: "b" },
   Command { id: :wipe, label: "Wipe across the middle of the view", keys: "w" },
   Command { id: :guide, label: "Guide", keys: "?" },
@@ -31,6 +32,7 @@ fn run(chosen: Action) {
     :pause => session.change(Settings { ..now, is_paused: not now.is_paused })
     :hurry => session.change(Settings { ..now, is_hurried: not now.is_hurried })
     :dim => session.change(Settings { ..now, is_dim: not now.is_dim })
+    :rain => session.ask(:rain)
     :bloom => session.ask(:open_in_middle)
     :wipe => session.ask(:wipe_middle)
     :guide => @is_guide_open = true
@@ -45,6 +47,7 @@ pub view Toolbar() {
     <Tool does={:pause} icon={icons.pause} is_on={session.settings.is_paused}/>
     <Tool does={:hurry} icon={icons.fast_forward} is_on={session.settings.is_hurried}/>
     <Tool does={:dim} icon={icons.moon} is_on={session.settings.is_dim}/>
+    <Tool does={:rain} icon={icons.cloud_rain}/>
     <Tool does={:guide} icon={icons.book_open}/>
   </div>
   if @is_guide_open {

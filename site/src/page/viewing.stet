@@ -16,6 +16,7 @@ const head_start = seconds(50)
 pub type Request =
   | open_blossoms(Vec2)
   | wipe(from: Vec2, to: Vec2)
+  | rain
   | toggle_stakeout
   | open_in_middle
   | wipe_middle
@@ -53,6 +54,7 @@ pub fn Viewing.grant(edit self, request: Request) {
       (@stakeout, @is_backing_out) = (:off, false)
       @lens.pull(from, to, magnification)
     }
+    :rain => @world.forest.weather.begin_shower()
     :toggle_stakeout => {
       @is_backing_out = @stakeout != :off
       @stakeout = if @is_backing_out { :off } else { :waiting }
@@ -92,5 +94,6 @@ pub fn Viewing.stage(self, height: Int) -> Stage {
     pixel: view.size.y / F32(height),
     time: to_seconds(@world.forest.tick),
     dimness: @dimness,
+    downpour: @world.forest.weather.downpour(),
   }
 }
