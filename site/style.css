@@ -29,7 +29,8 @@ canvas { position: absolute; inset: 0; width: 100%; height: 100%; touch-action: 
 .toolbar button { border-radius: 2rem; color: #e3ede5; }
 .toolbar [aria-pressed="true"] { background: #fff3d1; color: #06120f; }
 
-/* The guide */
+/* The field notes and the guide */
+.field-notes { width: min(48rem, 92vw); }
 .guide { width: min(36rem, 92vw); }
 .legend { display: grid; gap: 0.6rem; margin: 0.8rem 0 1.2rem; padding: 0; list-style: none; }
 .legend li { display: grid; grid-template-columns: 2rem 1fr; gap: 0.7rem; align-items: center; margin: 0; }

@@ -1,5 +1,6 @@
 import shading { direction, vec2 }
 import test_tabs { css, open_tab, wait }
+import ./forest/nest { Tally }
 import ./looking { Visit, canvas, colony_in, is_leaf, is_petal, size_of_canvas }
 import ./page/stakeout { Stakeout }
 import ./page/viewing { Viewing }
@@ -115,15 +116,14 @@ test "the plus key zooms in, and the leaves and marks are then where they should
   expect marks.all(mark => colony_in(visit.color_at(mark.at.place())) == mark.colony)
 }
 
-test "the notebook shows the world's own figures" {
+test "the notebook and the field notes show the world's own figures" {
   set_time_limit(120s)
   visit = Visit()
   report = Report.of(Viewing(size_of_canvas(visit.tab)).world)
   (tab, nectar) = (visit.tab, report.nectar)
   expect tab.texts(css(".colonies .name")) == ["Jataí", "Arapuá", "Tubuna", "Mandaçaia"]
-  expect tab.texts(css(".length"))
-    == report.colonies.map(row => "{row.daring.round().to_int_clamped()} leaves")
-  expect tab.count(css(".tubuna .lit")) == report.colonies[2].daring.round().to_int_clamped()
+  expect tab.texts(css(".length")) == report.colonies.map(row => "{row.daring} leaves")
+  expect tab.count(css(".tubuna .lit")) == report.colonies[2].daring
   expect tab.texts(css(".census")) == report.colonies.map(
     row => "{row.flying} flying · {row.spying} spying · {row.store} drops stored"
   )
@@ -132,6 +132,13 @@ test "the notebook shows the world's own figures" {
   expect tab.texts(css(".nectar dd"))
     == [nectar.in_flowers, nectar.in_bees, nectar.in_nests, nectar.spent].map(n => n.with_commas())
   expect tab.is_visible("That's all {nectar.secreted.with_commas()} drops that have ever bloomed.")
+
+  tab.click("Field notes")
+  for k, row in report.colonies {
+    Tally { recruits_arrived, recruits_lost, spies_arrived, defeats } = row.tally
+    figures = [row.daring, recruits_arrived, recruits_lost, spies_arrived, defeats]
+    expect tab.texts(css("tbody td.numeric"))[k * 5..][..5] == figures.map(figure => "{figure}")
+  }
 }
 
 test "Pause holds the picture still, and Dim darkens the leaves but not the bees" {

@@ -7,7 +7,7 @@ import ./world { World }
 // `daring` is the mean length, in leaves, that its workers mean their next trails to have.
 pub data ColonyReport {
   key colony: Colony,
-  daring: F32,
+  daring: Int,
   flying: Int,
   spying: Int,
   store: Int,
@@ -40,7 +40,7 @@ pub fn Report.of(world: World) -> Report {
 fn colony_report(colony: Colony, world: World) -> ColonyReport {
   ColonyReport {
     colony,
-    daring: world.daring(colony),
+    daring: world.daring(colony).round().to_int_clamped(),
     flying: world.bees.count(bee => bee.colony() == colony and bee.errand != :resting),
     spying: world.bees.count(bee => bee.colony() == colony and bee.is_spying()),
     store: world.forest.ledger.store(colony),

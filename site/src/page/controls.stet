@@ -1,11 +1,12 @@
 // What the viewer can do by a button or a key.
 import icons { Drawing, Icon }
 import widgets/shortcuts { Command }
+import ./field_notes { FieldNotes }
 import ./guide { Guide }
 import ./session
 import ./viewing { Settings }
 
-type Action = follow | pause | hurry | dim | rain | bloom | wipe | guide
+type Action = follow | pause | hurry | dim | rain | bloom | wipe | notes | guide
 
 const commands: List<Command<Action>> = [
   Command { id: :follow, label: "Follow a spy", keys: "s" },
@@ -15,11 +16,13 @@ const commands: List<Command<Action>> = [
   Command { id: :rain, label: "Call the rain", keys: "r" },
   Command { id: :bloom, label: "Open blossoms in the middle of the view", keys: "b" },
   Command { id: :wipe, label: "Wipe across the middle of the view", keys: "w" },
+  Command { id: :notes, label: "Field notes", keys: "n" },
   Command { id: :guide, label: "Guide", keys: "?" },
 ]
 
 var listener = shortcuts.Listener()
 var is_guide_open = false
+var are_notes_open = false
 
 pub fn press_key(event: KeyEvent) {
   if @listener.press(event, commands) is some(chosen) { run(chosen) }
@@ -35,6 +38,7 @@ fn run(chosen: Action) {
     :rain => session.ask(:rain)
     :bloom => session.ask(:open_in_middle)
     :wipe => session.ask(:wipe_middle)
+    :notes => @are_notes_open = true
     :guide => @is_guide_open = true
   }
 }
@@ -48,8 +52,12 @@ pub view Toolbar() {
     <Tool does={:hurry} icon={icons.fast_forward} is_on={session.settings.is_hurried}/>
     <Tool does={:dim} icon={icons.moon} is_on={session.settings.is_dim}/>
     <Tool does={:rain} icon={icons.cloud_rain}/>
-    <Tool does={:guide} icon={icons.book_open}/>
+    <Tool does={:notes} icon={icons.notebook_pen}/>
+    <Tool does={:guide} icon={icons.circle_question_mark}/>
   </div>
+  if @are_notes_open and session.report is some(report) {
+    <FieldNotes colonies={report.colonies} on.close={@are_notes_open = false}/>
+  }
   if @is_guide_open {
     <Guide on.close={@is_guide_open = false}><shortcuts.Sheet commands={commands}/></Guide>
   }

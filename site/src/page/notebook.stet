@@ -28,15 +28,14 @@ pub view Name(colony: Colony) {
 }
 
 view ColonyRow(row: ColonyReport) {
-  leaves = row.daring.round().to_int_clamped()
 
   <li class={row.colony.name}>
     <div class="line">
       <span><Name colony={row.colony}/> <small>" {row.colony.temper}"</small></span>
-      <span class="length">{leaves.with_noun("leaf", "leaves")}</span>
+      <span class="length">{row.daring.with_noun("leaf", "leaves")}</span>
     </div>
     <div class="beads" aria-hidden="true">
-      for k in 0..longest_trail { <i class.lit={k < leaves}></i> }
+      for k in 0..longest_trail { <i class.lit={k < row.daring}></i> }
     </div>
     <small class="census">
       "{row.flying} flying · {row.spying} spying · {row.store.with_commas()} drops stored"
