@@ -5,7 +5,6 @@ import ./forest/forest { Forest }
 import ./forest/nest { workforce }
 import ./forest/ticks { seconds }
 import ./rules/colony { Colony, bee_count, bees_per_colony, colony_of }
-import ./rules/scent { Scent }
 
 // This many samples cover four minutes.
 pub const history_length = 81
@@ -21,9 +20,6 @@ pub fn World.new(seed: Int, aspect: F32) -> World {
 }
 
 pub fn World.step(edit self) {
-  // No bee gets the viewer's sight of all the marks, so sniffing is her only way to read one.
-  claim Scent.survey never called
-
   if @forest.tick % sample_interval == 0 { @sample_daring() }
   @forest.step()
   @count_visitors()

@@ -4,6 +4,7 @@ import ../forest/flowers { Patch, florets_per_patch, patch_radius }
 import ../forest/forest { Forest }
 import ../forest/nest { workforce }
 import ../forest/ticks { seconds }
+import ../rules/scent { Scent }
 import ./bee { Bee }
 import ./laying
 import ./meetings
@@ -14,6 +15,9 @@ const calls_per_trip = 2
 const ticks_per_footprint = 8
 
 pub fn step(edit bee: Bee, edit forest: Forest) {
+  // These are the only other ways to learn of a mark, so all that a bee knows comes from sniffing.
+  claim Scent.survey never called and Scent.wipe never called
+
   bee.busy_for += 1
   bee.velocity += forest.canopy.confine(bee.place(), 20) - bee.place()  // She shuns open sky.
   was_spying = bee.is_spying()

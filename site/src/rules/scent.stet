@@ -1,6 +1,6 @@
 // The scent marks on the leaves, and the one way in which a bee can read them: by being there.
 // The marks are private to this module. `Flight.sniff` gives a bee one that she's touching, and
-// `Scent.survey` shows them all to the viewer.
+// `Scent.survey` and `Scent.wipe` show them to the viewer.
 import ./colony { Colony }
 import ./spot { Spot, farthest, grains_per_pace }
 
