@@ -30,8 +30,12 @@ canvas { position: absolute; inset: 0; width: 100%; height: 100%; touch-action: 
 .toolbar [aria-pressed="true"] { background: #fff3d1; color: #06120f; }
 
 /* The field notes and the guide */
-.field-notes { width: min(48rem, 92vw); }
-.guide { width: min(36rem, 92vw); }
+dialog { border-color: #1b352c; background: #0b1d18; --card: #0b1d18; --row-background: #0b1d18; }
+dialog h2 { outline: none; font-weight: 500; font-style: italic; color: #fff3d1; }
+.field-notes { width: min(52rem, 92vw); }
+.guide { width: min(42rem, 92vw); }
+.guide dl.shortcuts { display: block; columns: 2 14rem; column-gap: 2rem; }
+.guide dl.shortcuts > div { break-inside: avoid; }
 .legend { display: grid; gap: 0.6rem; margin: 0.8rem 0 1.2rem; padding: 0; list-style: none; }
 .legend li { display: grid; grid-template-columns: 2rem 1fr; gap: 0.7rem; align-items: center; margin: 0; }
 .legend i { justify-self: center; }

@@ -39,7 +39,7 @@ pub data Bee {
 }
 
 pub fn Bee.new(id: BeeId, home: Vec2) -> Bee {
-  Bee { id, flight: Flight(Spot.of(home)), marking: Marking(9 + id % 7) }
+  Bee { id, flight: Flight(Spot.of(home)), marking: Marking(colony_of(id).nerve + id % 5) }
 }
 
 pub fn Bee.colony(self) -> Colony { colony_of(@id) }

@@ -1,5 +1,5 @@
 // A forager's day: she leaves the nest, finds flowers, feeds and goes home.
-import shading { Vec2 }
+import shading { Vec2, direction }
 import ../forest/flowers { Patch, florets_per_patch, patch_radius }
 import ../forest/forest { Forest }
 import ../forest/nest { workforce }
@@ -74,7 +74,10 @@ fn feed(edit bee: Bee, floret: Int, edit forest: Forest) {
     return
   }
 
-  bee.fly_to(patch.floret(floret))
+  // Each bee has her own side of a floret, so that several can share one.
+  inward = direction(F32(bee.id) * 2.4)
+  bee.fly_to(patch.floret(floret) - inward * 8)
+  bee.facing = (bee.facing + inward * 0.08).normalize() else inward
   if bee.busy_for % ticks_per_sip != 0 { return }
   if not forest.ledger.sip(bee.id, patch.id) {
     bee.marking.meet(meetings.company(bee.colony(), patch, edit forest.dice))

@@ -5,8 +5,7 @@ import math { tau }
 import shading {
   Quad, Rgb, Rgba, Vec2, black, cos, direction, fract, random, rgb, saturate, sin, smoothstep,
 }
-import ../forest/flowers { Patch, closing_time, florets_per_patch, full_patch }
-import ../forest/forest { Forest }
+import ../forest/flowers { Patch, closing_time, florets_per_patch }
 import ../forest/ticks { to_seconds }
 import ./stage { Stage, toward_sun }
 
@@ -19,11 +18,9 @@ const withered = rgb(0.2, 0.12, 0.06)
 // `freshness` falls from 1 to 0 as the floret runs dry.
 data Floret { at: Vec2, radius: F32, turn: F32, tint: Rgb, freshness: F32 }
 
-pub fn draw(edit pass: RenderPass, forest: Forest, stage: Stage) {
-  florets =
-    forest.flowers.patches.flat_map(patch => florets_of(patch, forest.ledger.flowers[patch.id]))
+pub fn draw(edit pass: RenderPass, patches: [Patch], stage: Stage) {
   pass.draw_quads(
-    gpu.Buffer.of(florets),
+    gpu.Buffer.of(patches.flat_map(florets_of)),
     :premultiplied,
     floret => Quad.square(floret.at, floret.radius * 1.5),
     (pixel, floret) => floret.color_at(pixel.position_2d(), stage),
@@ -31,8 +28,8 @@ pub fn draw(edit pass: RenderPass, forest: Forest, stage: Stage) {
 }
 
 // The outer florets come first, so that the inner ones lie on top.
-fn florets_of(patch: Patch, nectar: Int) -> List<Floret> {
-  florets_left = F32(nectar * florets_per_patch) / F32(full_patch)
+fn florets_of(patch: Patch) -> List<Floret> {
+  florets_left = patch.fullness * F32(florets_per_patch)
   remaining = 1 - F32(patch.dry_for) / F32(closing_time)
   List.filled_by(florets_per_patch, k => {
     index = florets_per_patch - 1 - k

@@ -4,8 +4,7 @@ import gpu
 import graphics { RenderPass }
 import math { tau }
 import shading { Quad, Rgba, Vec2, abs, fract, gray, noise, rgb, saturate, smoothstep, transparent }
-import ../forest/flowers { Patch, full_patch, patch_radius }
-import ../forest/forest { Forest }
+import ../forest/flowers { Patch, patch_radius }
 import ../rules/colony { colony_count }
 import ./palette { colony_colors }
 import ./stage { Stage }
@@ -16,22 +15,26 @@ const perfume_tint = rgb(1, 0.75, 0.85)
 // `shares` has each colony's part of the ring, and they add up to no more than `fullness`.
 data Halo { at: Vec2, fullness: F32, shares: [F32; colony_count], perfume: F32 }
 
-pub fn draw(edit pass: RenderPass, forest: Forest, stage: Stage) {
-  halos = forest.flowers.patches.map(patch => halo_of(patch, forest.ledger.flowers[patch.id]))
+pub fn draw(edit pass: RenderPass, patches: [Patch], stage: Stage) {
   pass.draw_quads(
-    gpu.Buffer.of(halos),
+    gpu.Buffer.of(patches.map(halo_of)),
     :premultiplied,
     halo => Quad.square(halo.at, max(halo.perfume, ring_radius + 4)),
     (pixel, halo) => halo.color_at(pixel.position_2d() - halo.at, stage),
   )
 }
 
-fn halo_of(patch: Patch, nectar: Int) -> Halo {
-  fullness = F32(nectar) / F32(full_patch) * smoothstep(0, 60, F32(patch.age))
+fn halo_of(patch: Patch) -> Halo {
+  fullness = patch.fullness * smoothstep(0, 60, F32(patch.age))
   total = max(patch.presence.sum(), 1)
   var shares: [F32; colony_count] = [0; colony_count]
   for k, presence in patch.presence { shares[k] = fullness * presence / total }
-  Halo { at: patch.at, fullness, shares, perfume: if nectar > 0 { patch.perfume() } else { 0 } }
+  Halo {
+    at: patch.at,
+    fullness,
+    shares,
+    perfume: if patch.dry_for == 0 { patch.perfume() } else { 0 },
+  }
 }
 
 fn Halo.color_at(self, offset: Vec2, stage: Stage) -> Rgba {

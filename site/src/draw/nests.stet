@@ -4,7 +4,7 @@ import gpu
 import graphics { RenderPass }
 import math { tau }
 import shading {
-  Quad, Rgb, Rgba, Vec2, abs, black, direction, floor, fract, noise, rgb, saturate, smoothstep,
+  Quad, Rgb, Rgba, Vec2, abs, black, direction, exp, floor, fract, noise, rgb, saturate, smoothstep,
   vec2,
 }
 import ../forest/forest { Forest }
@@ -14,6 +14,8 @@ import ./stage { Stage, toward_sun }
 
 const pot_count: F32 = 14
 const drops_per_pot: F32 = 100
+const bough_length: F32 = 125
+const bough_count: F32 = 5
 const bark = rgb(0.1, 0.055, 0.03)
 const wax = rgb(0.36, 0.19, 0.07)
 const hollow = rgb(0.018, 0.008, 0.004)
@@ -30,7 +32,7 @@ pub fn draw(edit pass: RenderPass, forest: Forest, stage: Stage) {
   pass.draw_quads(
     gpu.Buffer.of(trunks),
     :premultiplied,
-    trunk => Quad.square(trunk.at, nest_radius * 1.7),
+    trunk => Quad.square(trunk.at, bough_length),
     (pixel, trunk) => trunk.color_at(pixel.position_2d() - trunk.at, stage),
   )
 }
@@ -41,13 +43,29 @@ fn Trunk.color_at(self, offset: Vec2, stage: Stage) -> Rgba {
   wood = bark * (0.35 + ridges * 0.7 + outward.dot(toward_sun) * 0.4 + noise(offset * 0.5) * 0.3)
 
   // A lip of resin, in the colony's color, runs round the inside of the bark.
-  lip = stage.inside(abs(distance - 39.5 - ridges * 0.7) - 1.7)
+  lip = stage.inside(abs(distance - 39.5 - ridges * 0.7) - 1.3 - noise(outward * 14) * 0.9)
   inside = @pots(offset, comb(offset, stage), stage)
   color = wood.mix(inside, stage.inside(distance - 40)).mix(@color * (0.7 + ridges * 0.25), lip)
 
   shadow = smoothstep(nest_radius * 1.5, nest_radius * 0.9, (offset + toward_sun * 7).length())
-  black.with_alpha(shadow * 0.8)
+  @boughs(offset, stage)
+    .mix(black.opaque(), shadow * 0.6)
     .mix(color.opaque(), stage.inside(distance - nest_radius - ridges * 5))
+}
+
+// Crooked boughs spread from the trunk, and sink out of sight among the leaves.
+fn Trunk.boughs(self, offset: Vec2, stage: Stage) -> Rgba {
+  distance = offset.length()
+  crook = noise(offset / 55 + @at) * 0.55 * smoothstep(35, 110, distance)
+  around = (offset.y.atan2(offset.x) + @at.x + crook) / tau * bough_count
+  across = (fract(around) - 0.5) * distance * tau / bough_count
+  half_width = 2 + 20 * exp((nest_radius - distance) / 24)
+  grain =
+    noise(vec2(across * 0.8, distance * 0.06)) * 0.7 + 0.75 - (across / half_width).powi(2) * 0.7
+  shadow = smoothstep(9, 0, abs(across) - half_width) * 0.6
+  wood = (bark * grain * stage.daylight(@at)).opaque()
+  black.with_alpha(shadow).mix(wood, stage.inside(abs(across) - half_width))
+    * smoothstep(bough_length, bough_length - 50, distance)
 }
 
 fn comb(offset: Vec2, stage: Stage) -> Rgb {

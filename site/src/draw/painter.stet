@@ -34,9 +34,9 @@ pub fn Painter.draw(edit self, canvas: HTMLCanvasElement, world: World, spy: Vec
 
     wet.draw(edit pass, world.forest, stage)
     nests.draw(edit pass, world.forest, stage)
-    halos.draw(edit pass, world.forest, stage)
+    halos.draw(edit pass, world.forest.flowers.patches, stage)
     marks.draw(edit pass, world.forest.scent, stage)
-    blossoms.draw(edit pass, world.forest, stage)
+    blossoms.draw(edit pass, world.forest.flowers.patches, stage)
     signs.draw(edit pass, world.forest.traces, stage)
     swarm.draw(edit pass, world, stage)
     rain.draw(edit pass, stage)

@@ -11,7 +11,8 @@ pub fn draw(edit pass: RenderPass, spy: Vec2, stage: Stage) {
   pass.fill_with_alpha(:premultiplied, pixel => {
     offset = pixel.position_2d() - spy
     dashes = smoothstep(-0.3, 0.1, cos(offset.y.atan2(offset.x) * 12 - stage.time * 4))
-    circle = stage.inside(abs(offset.length() - radius) - 0.45) * dashes
-    black.with_alpha(smoothstep(50, 260, offset.length()) * 0.55).mix(white.opaque(), circle)
+    off_circle = abs(offset.length() - radius)
+    shade = max(smoothstep(50, 260, offset.length()), stage.inside(off_circle - 1.1)) * 0.55
+    black.with_alpha(shade).mix(white.opaque(), stage.inside(off_circle - 0.5) * dashes)
   })
 }

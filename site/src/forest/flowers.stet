@@ -12,8 +12,8 @@ const lifetime = seconds(150)
 
 // `age` counts from when it opened, and `freshened` is its age when it was last filled. `dry_for`
 // is how long it has been without nectar, and `lonely_for` without a bee. `visitors` counts the
-// bees that are feeding there, by colony, and `presence` follows their force smoothly, for the
-// viewer.
+// bees that are feeding there, by colony. The last two fields are for the viewer, and ease after
+// the patch's nectar and each colony's force.
 pub data Patch {
   id: PatchId,
   at: Vec2,
@@ -22,6 +22,7 @@ pub data Patch {
   dry_for: Int = 0,
   lonely_for: Int = 0,
   visitors: [Int; colony_count] = [0; colony_count],
+  fullness: F32 = 1,
   presence: [F32; colony_count] = [0; colony_count],
 }
 
@@ -77,6 +78,7 @@ pub fn Flowers.age(edit self, edit ledger: Ledger) {
   for edit patch in @patches {
     patch.age += 1
     patch.lonely_for = if patch.visitors.sum() > 0 { 0 } else { patch.lonely_for + 1 }
+    patch.fullness = mix(patch.fullness, F32(ledger.flowers[patch.id]) / F32(full_patch), 0.06)
     for k, colony in Colony.all {
       patch.presence[k] = mix(patch.presence[k], F32(patch.force(colony)), 0.02)
     }

@@ -14,8 +14,8 @@ const commands: List<Command<Action>> = [
   Command { id: :hurry, label: "Hurry", keys: "h" },
   Command { id: :dim, label: "Dim the leaves", keys: "d" },
   Command { id: :rain, label: "Call the rain", keys: "r" },
-  Command { id: :bloom, label: "Open blossoms in the middle of the view", keys: "b" },
-  Command { id: :wipe, label: "Wipe across the middle of the view", keys: "w" },
+  Command { id: :bloom, label: "Open blossoms in the middle", keys: "b" },
+  Command { id: :wipe, label: "Wipe across the middle", keys: "w" },
   Command { id: :notes, label: "Field notes", keys: "n" },
   Command { id: :guide, label: "Guide", keys: "?" },
 ]

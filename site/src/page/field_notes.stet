@@ -1,6 +1,6 @@
 // What each colony's choices have won and cost it.
-import extra/data_table
 import fields
+import extra/data_table
 import widgets/dialog { Dialog }
 import ../report { ColonyReport }
 
@@ -17,10 +17,10 @@ pub Entry is fields.Fields
 
 const columns = [
   data_table.column("colony", "Colony"),
-  data_table.column("trail", "Trail", numeric: true),
-  data_table.column("recruits_arrived", "Recruits arrived", numeric: true),
+  data_table.column("trail", "Trail", width: 80, numeric: true),
+  data_table.column("recruits_arrived", "Recruits arrived", width: 150, numeric: true),
   data_table.column("recruits_lost", "Recruits lost", numeric: true),
-  data_table.column("spies_arrived", "Routes stolen", numeric: true),
+  data_table.column("spies_arrived", "Routes stolen", width: 140, numeric: true),
   data_table.column("defeats", "Driven off", numeric: true),
 ]
 
@@ -36,12 +36,17 @@ fn entry_of(row: ColonyReport) -> Entry {
 }
 
 pub view FieldNotes(colonies: List<ColonyReport>, on.close) {
-  live table = data_table.table(colonies.map(entry_of), entry => entry.colony, columns, is_paged: false)
+  live table =
+    data_table.table(colonies.map(entry_of), entry => entry.colony, columns, is_paged: false)
 
   <Dialog class="dark field-notes" aria-label="Field notes" on.close={on.close()}>
     <h2>"Field notes"</h2>
-    <p>"The trail is how many leaves a colony dares mark now. The rest are counts of bees, since the world began."</p>
+    <p>
+      "The trail is how many leaves a colony dares mark now. The rest are counts of bees, since the world began."
+    </p>
     <data_table.Table table={@table} label="Each colony's fortunes"/>
-    <footer><button class="primary" on.click={on.close()}>"Back to the bees"</button></footer>
+    <footer>
+      <button class="primary" autofocus on.click={on.close()}>"Back to the bees"</button>
+    </footer>
   </Dialog>
 }

@@ -3,7 +3,7 @@ import widgets/dialog { Dialog }
 
 pub view Guide(children: view(), on.close) {
   <Dialog class="dark guide" aria-label="Guide" on.close={on.close()}>
-    <h2>"Reading the canopy"</h2>
+    <h2 tabindex="-1" autofocus>"Reading the canopy"</h2>
     <p>
       "A forager who has fed dabs scent on the leaves, from the flowers toward her nest, and stops "
       "where she dares go no farther. Friends at the flowers make her bolder, and rivals more "

@@ -28,7 +28,6 @@ pub view Name(colony: Colony) {
 }
 
 view ColonyRow(row: ColonyReport) {
-
   <li class={row.colony.name}>
     <div class="line">
       <span><Name colony={row.colony}/> <small>" {row.colony.temper}"</small></span>
