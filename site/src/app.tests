@@ -103,19 +103,6 @@ test "a patch's ring shows who holds it, and a spy leaves a track in her own col
   expect prints.size >= 10 and seen * 2 >= prints.size
 }
 
-test "the plus key zooms in, and the leaves and marks are then where they should be" {
-  set_time_limit(120s)
-  var visit = Visit()
-  visit.tab.press_in(canvas, "+")
-  middle = visit.lens.point_over(visit.twin.forest.canopy.size / 2)
-  visit.lens.pull(middle, middle, 2)
-  visit.look()
-  marks = visit.twin.forest.scent.survey()
-    .filter(mark => mark.strength > 300 and visit.is_clear(mark.at.place()))
-  expect marks.size >= 5
-  expect marks.all(mark => colony_in(visit.color_at(mark.at.place())) == mark.colony)
-}
-
 test "the notebook and the field notes show the world's own figures" {
   set_time_limit(120s)
   visit = Visit()
@@ -212,4 +199,59 @@ test "rain turns the leaves blue and takes the trails away" {
   expect washed.size >= 5
     and washed.all(mark => colony_in(visit.color_at(mark.at.place())) != mark.colony)
   expect visit.colors_near(visit.twin.forest.canopy.size / 2, 300).count(is_leaf) < sunlit
+}
+
+test "zoomed in, each mark is in its place, and ringed by the colony that its route was stolen from" {
+  set_time_limit(120s)
+  var visit = Visit()
+  visit.tab.press_in(canvas, "+")
+  middle = visit.lens.point_over(visit.twin.forest.canopy.size / 2)
+  visit.lens.pull(middle, middle, 2)
+  visit.look()
+  marks = visit.twin.forest.scent.survey()
+    .filter(mark => mark.strength > 300 and visit.is_clear(mark.at.place()))
+  expect marks.size >= 5
+  expect marks.all(mark => colony_in(visit.color_at(mark.at.place())) == mark.colony)
+
+  stolen = marks.filter(mark => mark.chain.size >= 2)
+  expect stolen.size >= 3
+  for mark in stolen {
+    outward = List.filled_by(8, k => visit.color_at(mark.at.place() + vec2(0, 4.5 + F32(k) * 0.5)))
+    expect outward.any(color => colony_in(color) == mark.chain[mark.chain.size - 2])
+  }
+}
+
+test "a nest's pots fill with its store, and a drained floret withers" {
+  set_time_limit(120s)
+  var visit = Visit()
+  visit.tab.click("Hurry")
+  visit.tab.set_frame_rate(20)
+  wait(10s)
+  visit.tab.click("Pause")
+  for _ in 0..40 * 60 { visit.twin.step() }
+  visit.look_while_paused()
+
+  forest = visit.twin.forest
+  richest = forest.nests.max_by(nest => forest.ledger.store(nest.colony)) else panic("no nests")
+  expect 300 < forest.ledger.store(richest.colony) < 1100
+  (second_pot, last_pot) =
+    (richest.at + direction(-0.9) * 30.5, richest.at + direction(-1.8) * 30.5)
+  expect visit.color_at(second_pot).r > 150 and visit.color_at(last_pot).r < 90
+
+  poorest = forest.flowers.patches.min_by(patch => patch.fullness) else panic("no flowers")
+  expect poorest.fullness < 0.7
+  expect List.filled_by(3, k => visit.colors_near(poorest.floret(10 - k), 3).count(is_petal)).sum()
+    < 6
+}
+
+test "the chart ends at each colony's daring" {
+  tab = open_tab("/")
+  wait(50ms)
+  ends = Colony.all.map(
+    colony => tab.attribute(css("polyline.{colony.name}"), "points")?.cut_last(',').1?.to_float()
+  )
+  history = Viewing(size_of_canvas(tab)).world.history
+  for k, daring in history[history.size - 1] {
+    expect ((ends[k] else 0) - (24 - F64(daring))).abs() < 0.06
+  }
 }

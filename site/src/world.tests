@@ -71,3 +71,32 @@ test "no forager dabs more leaves after a defeat than she did before it" {
 
   expect checked > 50
 }
+
+type Meddling = tap(x: i8, y: i8) | wipe(x: i8, y: i8) | rain | wait
+
+test "whatever the viewer does, the nectar is all in place" (meddlings: [Meddling; 40]) {
+  set_time_limit(120s)
+  var world = World(1, 1.5)
+  for meddling in meddlings {
+    match meddling {
+      :tap(x, y) => world.forest.open_blossoms(vec2(F32(x), F32(y)) * 7 + 600)
+      :wipe(x, y) => world.forest.wipe(vec2(700, 500), vec2(F32(x), F32(y)) * 7 + 600)
+      :rain => world.forest.weather.begin_shower()
+      :wait => run_for(edit world, 1)
+    }
+
+    expect_all_in_place(world)
+  }
+}
+
+test "a patch that's replaced under feeding bees sends them home with their nectar" {
+  var world = World(1, 1.5)
+  run_for(edit world, 40)
+  for k in 0..60 {
+    world.forest.open_blossoms(vec2(F32(k % 10) * 130 + 150, F32(k / 10) * 130 + 150))
+    run_for(edit world, 1)
+    expect_all_in_place(world)
+  }
+
+  expect world.forest.flowers.patches.size == 14
+}
