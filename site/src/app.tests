@@ -1,5 +1,6 @@
 import shading { direction, vec2 }
 import test_tabs { css, open_tab, wait }
+import ./draw/rain
 import ./forest/nest { Tally }
 import ./looking { Visit, canvas, colony_in, is_leaf, is_petal, size_of_canvas }
 import ./page/stakeout { Stakeout }
@@ -185,7 +186,7 @@ test "following a spy names her, tells her story and circles her" {
   expect circle.count(color => min(color.r, min(color.g, color.b)) > 170) >= 4
 }
 
-test "rain turns the leaves blue and takes the trails away" {
+test "rain falls in streaks, turns the leaves blue and takes the trails away" {
   set_time_limit(120s)
   var visit = Visit()
   marks = copy visit.twin.forest.scent.survey()
@@ -199,6 +200,13 @@ test "rain turns the leaves blue and takes the trails away" {
   expect washed.size >= 5
     and washed.all(mark => colony_in(visit.color_at(mark.at.place())) != mark.colony)
   expect visit.colors_near(visit.twin.forest.canopy.size / 2, 300).count(is_leaf) < sunlit
+
+  stage = Viewing { world: visit.twin, lens: visit.lens }.stage(560)
+  drops = rain.streaks(stage)
+    .filter(drop => drop.brightness > 0.5)
+    .map(drop => drop.from.mix(drop.to, 0.7))
+    .filter(place => visit.is_clear(place))
+  expect drops.size >= 20 and drops.count(place => visit.color_at(place).r > 60) * 2 > drops.size
 }
 
 test "zoomed in, each mark is in its place, and ringed by the colony that its route was stolen from" {
@@ -254,4 +262,27 @@ test "the chart ends at each colony's daring" {
   for k, daring in history[history.size - 1] {
     expect ((ends[k] else 0) - (24 - F64(daring))).abs() < 0.06
   }
+}
+
+test "a finger's tap and the B key open blossoms, but a pinch and a right click don't" {
+  tab = open_tab("/")
+  wait(50ms)
+  tab.click("Pause")
+  tab.finger_down(canvas, 200, 200)
+  tab.finger_down(canvas, 260, 200, finger: 2)
+  tab.finger_move(canvas, 400, 200, finger: 2)
+  tab.finger_up(finger: 2)
+  tab.finger_up()
+  tab.right_click(canvas)
+  wait(500ms)
+  expect tab.is_visible("That's all 9,000 drops that have ever bloomed.")
+
+  tab.finger_down(canvas, 30, 30)
+  tab.finger_up()
+  wait(500ms)
+  expect tab.is_visible("That's all 10,800 drops that have ever bloomed.")
+
+  tab.press("b")
+  wait(500ms)
+  expect not tab.is_visible("That's all 10,800 drops that have ever bloomed.")
 }

@@ -7,19 +7,21 @@ import ./stage { Stage }
 const most_drops: F32 = 420
 const drop_tint = rgb(0.6, 0.8, 1)
 
-data Streak { from: Vec2, to: Vec2, brightness: F32 }
+pub data Streak { from: Vec2, to: Vec2, brightness: F32 }
 
 pub fn draw(edit pass: RenderPass, stage: Stage) {
-  streaks =
-    List.filled_by((stage.downpour * most_drops).to_int_clamped(0, 1000), k => streak(k, stage))
   pass.draw_quads(
-    gpu.Buffer.of(streaks),
+    gpu.Buffer.of(streaks(stage)),
     :add,
     drop => Quad.stroke(drop.from, drop.to, stage.view.size.y / 700),
     (pixel, drop) => drop_tint.with_alpha(
       drop.brightness * pixel.uv.x * (1 - abs(pixel.uv.y * 2 - 1))
     ),
   )
+}
+
+pub fn streaks(stage: Stage) -> List<Streak> {
+  List.filled_by((stage.downpour * most_drops).to_int_clamped(0, 1000), k => streak(k, stage))
 }
 
 // Each time that a drop has fallen, it starts again over a new place.
