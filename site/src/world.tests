@@ -100,3 +100,26 @@ test "a patch that's replaced under feeding bees sends them home with their nect
 
   expect world.forest.flowers.patches.size == 14
 }
+
+test "no bee gets stuck, even when the flowers are at the very edge" {
+  set_time_limit(120s)
+  var world = World(each(1, 2), each(0.5, 2.2))
+  size = world.forest.canopy.size
+  for k in 1..4 {
+    along = size * (F32(k) / 4)
+    for place in [
+      vec2(along.x, 0),
+      vec2(along.x, size.y),
+      vec2(0, along.y),
+      vec2(size.x, along.y),
+    ] {
+      world.forest.open_blossoms(place)
+    }
+  }
+
+  run_for(edit world, 150)
+  expect world.bees
+      .filter(bee => bee.errand != :resting and bee.busy_for > seconds(45))
+      .map(bee => bee.errand)
+    == []
+}

@@ -7,6 +7,9 @@ import ../rules/marking { Marking }
 import ../rules/scent { Flight }
 import ../rules/spot { Spot }
 
+// Bees shun the open sky, and turn back when they're this near the canopy's edge.
+pub const edge_margin: F32 = 20
+
 // A recruit is `answering` a nestmate's call, and a bee that has lost a trail is `casting` for it.
 pub type Errand =
   | resting

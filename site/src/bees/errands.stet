@@ -5,7 +5,7 @@ import ../forest/forest { Forest }
 import ../forest/nest { workforce }
 import ../forest/ticks { seconds }
 import ../rules/scent { Scent }
-import ./bee { Bee }
+import ./bee { Bee, edge_margin }
 import ./laying
 import ./meetings
 import ./searching
@@ -19,7 +19,7 @@ pub fn step(edit bee: Bee, edit forest: Forest) {
   claim Scent.survey never called and Scent.wipe never called
 
   bee.busy_for += 1
-  bee.velocity += forest.canopy.confine(bee.place(), 20) - bee.place()  // She shuns open sky.
+  bee.velocity += forest.canopy.confine(bee.place(), edge_margin) - bee.place()
   was_spying = bee.is_spying()
   match bee.errand {
     :resting => rest(edit bee, edit forest)

@@ -5,7 +5,7 @@ import ../forest/forest { Forest }
 import ../forest/nest { nest_radius }
 import ../rules/scent { Mark }
 import ../rules/spot { Spot }
-import ./bee { Bee }
+import ./bee { Bee, edge_margin }
 
 const stride: F32 = 27
 const least_progress: F32 = 15
@@ -54,9 +54,11 @@ fn next_perch(from: Vec2, last_leaf: Size?, home: Vec2, forest: Forest) -> Perch
   bend = (noise(from / 170) - 0.5) * 1.7 * saturate(remaining / 300)
   ideal = from + (home - from).rotate(direction(bend)) * (stride / remaining)
   for radius in [stride / 2, stride * 4] {
-    ahead = forest.canopy.perches_near(ideal, radius).filter(
-      perch => perch.leaf != last_leaf and (home - perch.at).length() < remaining - least_progress
-    )
+    ahead = forest.canopy.perches_near(ideal, radius)
+      .filter(perch => forest.canopy.confine(perch.at, edge_margin) == perch.at)
+      .filter(
+        perch => perch.leaf != last_leaf and (home - perch.at).length() < remaining - least_progress
+      )
     if ahead.min_by(perch => (perch.at - ideal).length()) is some(perch) { return perch }
   }
 

@@ -42,7 +42,8 @@ pub view FieldNotes(colonies: List<ColonyReport>, on.close) {
   <Dialog class="dark field-notes" aria-label="Field notes" on.close={on.close()}>
     <h2>"Field notes"</h2>
     <p>
-      "The trail is how many leaves a colony dares mark now. The rest are counts of bees, since the world began."
+      "The trail is how many leaves a colony dares mark now. "
+      "The rest are counts of bees, since the world began."
     </p>
     <data_table.Table table={@table} label="Each colony's fortunes"/>
     <footer>
