@@ -8,7 +8,6 @@ pub const patch_radius: F32 = 46
 pub const florets_per_patch = 11
 pub const full_patch = 1800
 pub const closing_time = seconds(3)
-const lifetime = seconds(150)
 
 // `age` counts from when it opened, and `freshened` is its age when it was last filled. `dry_for`
 // is how long it has been without nectar, and `lonely_for` without a bee. `visitors` counts the
@@ -29,6 +28,9 @@ pub data Patch {
 // How far off a bee can smell it. Perfume gathers round a patch that nobody visits, so it's soon
 // found, but a busy one can be missed by a wing's breadth unless a trail leads there.
 pub fn Patch.perfume(self) -> F32 { 24 + min(to_seconds(@lonely_for) * 20, 150) }
+
+// Patches last for different times, or those that opened together would all wilt together.
+fn Patch.lifetime(self) -> Int { seconds(150 + @id * 47 % 120) }
 
 pub fn Patch.force(self, colony: Colony) -> Int { @visitors[Int(colony)] * colony.might }
 
@@ -83,7 +85,7 @@ pub fn Flowers.age(edit self, edit ledger: Ledger) {
       patch.presence[k] = mix(patch.presence[k], F32(patch.force(colony)), 0.02)
     }
 
-    if patch.age - patch.freshened == lifetime { ledger.wilt(patch.id) }
+    if patch.age - patch.freshened == patch.lifetime() { ledger.wilt(patch.id) }
     if ledger.flowers[patch.id] == 0 { patch.dry_for += 1 }
   }
 

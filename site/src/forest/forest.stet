@@ -125,6 +125,6 @@ fn Forest.lonely_place(edit self) -> Vec2 {
 // Nests get the wider berth, since a patch beside one needs no trail.
 fn Forest.elbow_room(self, place: Vec2) -> F32 {
   to_patches = @flowers.patches.map(patch => (patch.at - place).length())
-  to_nests = @nests.map(nest => (nest.at - place).length() * 0.6)
+  to_nests = @nests.map(nest => (nest.at - place).length() * 0.5)
   (to_patches + to_nests).min() else 0
 }
