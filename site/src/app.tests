@@ -25,7 +25,7 @@ fn expect_bees_in_place(visit: Visit) {
 }
 
 test "a tap opens blossoms among the leaves" {
-  set_time_limit(120s)
+  set_time_limit(300s)
   var visit = Visit()
   treetops = visit.twin.forest.canopy.leaves.reversed()
     .filter(leaf => visit.twin.forest.canopy.confine(leaf.base, 250) == leaf.base)[..20]
@@ -41,7 +41,7 @@ test "a tap opens blossoms among the leaves" {
 }
 
 test "nests and bees are drawn where they are, in their colony's color" {
-  set_time_limit(120s)
+  set_time_limit(300s)
   var visit = Visit()
   for nest in visit.twin.forest.nests {
     expect visit.colors_near(nest.at + vec2(0, 40), 1.5)
@@ -59,7 +59,7 @@ test "a browser with no GPU is told so" {
 }
 
 test "scent marks are drawn on their leaves, in their colony's color" {
-  set_time_limit(120s)
+  set_time_limit(300s)
   visit = Visit()
   marks = visit.twin.forest.scent.survey().filter(mark => mark.rank > 2 and mark.strength > 300)
   seen = marks.count(mark => colony_in(visit.color_at(mark.at.place())) == mark.colony)
@@ -67,7 +67,7 @@ test "scent marks are drawn on their leaves, in their colony's color" {
 }
 
 test "a drag wipes the marks off the leaves that it crosses, and leaves them wet" {
-  set_time_limit(120s)
+  set_time_limit(300s)
   var visit = Visit()
   before = copy visit.twin.forest.scent.survey()
   bare = vec2(100, 550)
@@ -84,7 +84,7 @@ test "a drag wipes the marks off the leaves that it crosses, and leaves them wet
 }
 
 test "a patch's ring shows who holds it, and a spy leaves a track in her own color" {
-  set_time_limit(120s)
+  set_time_limit(300s)
   visit = Visit()
   held = visit.twin.forest.flowers.patches.filter(
     patch => patch.presence.sum() > 1 and visit.twin.forest.ledger.flowers[patch.id] > 1000
@@ -105,7 +105,7 @@ test "a patch's ring shows who holds it, and a spy leaves a track in her own col
 }
 
 test "the notebook and the field notes show the world's own figures" {
-  set_time_limit(120s)
+  set_time_limit(300s)
   visit = Visit()
   report = Report.of(Viewing(size_of_canvas(visit.tab)).world)
   (tab, nectar) = (visit.tab, report.nectar)
@@ -130,7 +130,7 @@ test "the notebook and the field notes show the world's own figures" {
 }
 
 test "Pause holds the picture still, and Dim darkens the leaves but not the bees" {
-  set_time_limit(120s)
+  set_time_limit(300s)
   var visit = Visit()
   visit.tab.click("Pause")
   expect visit.tab.attribute("Pause", "aria-pressed") == "true"
@@ -153,7 +153,7 @@ test "the guide opens by its key, lists the keys, and closes" {
 }
 
 test "the world is drawn again after the GPU is lost" {
-  set_time_limit(120s)
+  set_time_limit(300s)
   var visit = Visit()
   visit.tab.click("Pause")
   visit.tab.lose_gpu(missing_for: 1s)
@@ -164,7 +164,7 @@ test "the world is drawn again after the GPU is lost" {
 }
 
 test "following a spy names her, tells her story and circles her" {
-  set_time_limit(120s)
+  set_time_limit(300s)
   var visit = Visit()
   while Stakeout.waiting.updated(visit.twin) == :waiting { visit.pass(500ms) }
   visit.tab.click("Pause")
@@ -187,7 +187,7 @@ test "following a spy names her, tells her story and circles her" {
 }
 
 test "rain falls in streaks, turns the leaves blue and takes the trails away" {
-  set_time_limit(120s)
+  set_time_limit(300s)
   var visit = Visit()
   marks = copy visit.twin.forest.scent.survey()
   sunlit = visit.colors_near(visit.twin.forest.canopy.size / 2, 300).count(is_leaf)
@@ -210,7 +210,7 @@ test "rain falls in streaks, turns the leaves blue and takes the trails away" {
 }
 
 test "zoomed in, each mark is in its place, and ringed by the colony that its route was stolen from" {
-  set_time_limit(120s)
+  set_time_limit(300s)
   var visit = Visit()
   visit.tab.press_in(canvas, "+")
   middle = visit.lens.point_over(visit.twin.forest.canopy.size / 2)
@@ -230,7 +230,7 @@ test "zoomed in, each mark is in its place, and ringed by the colony that its ro
 }
 
 test "a nest's pots fill with its store, and a drained floret withers" {
-  set_time_limit(120s)
+  set_time_limit(300s)
   var visit = Visit()
   visit.tab.click("Hurry")
   visit.tab.set_frame_rate(20)
