@@ -6,6 +6,7 @@ import ../forest/nest { workforce }
 import ../forest/ticks { seconds }
 import ../rules/scent { Scent }
 import ./bee { Bee, edge_margin }
+import ./conduct
 import ./laying
 import ./meetings
 import ./searching
@@ -17,6 +18,11 @@ const ticks_per_footprint = 8
 pub fn step(edit bee: Bee, edit forest: Forest) {
   // These are the only other ways to learn of a mark, so all that a bee knows comes from sniffing.
   claim Scent.survey never called and Scent.wipe never called
+
+  // She counts every dab, even on a wet leaf, and leaves no other mark.
+  claim Forest.dab.calls.size == conduct.leaves_counted(old bee, bee)
+  claim conduct.marks_what_she_counts(old bee, bee, old forest.scent, forest.scent)
+  claim conduct.keeps_marking(old bee, bee) and conduct.feels_defeat(old bee, bee)
 
   bee.busy_for += 1
   bee.velocity += forest.canopy.confine(bee.place(), edge_margin) - bee.place()

@@ -35,6 +35,8 @@ pub fn Scent.survey(self) -> read List<Mark> { @marks }
 
 // A leaf holds one mark for each colony, so a new one takes the place of the last.
 pub fn Scent.dab(edit self, take mark: Mark) {
+  claim @differs_only_at(mark.leaf, mark.colony, old self)
+
   same_leaf = @marks.find_where(other => other.leaf == mark.leaf and other.colony == mark.colony)
   if same_leaf is some(index) {
     mark.strength = min(mark.strength + @marks[index].strength, most_strength)
@@ -42,6 +44,13 @@ pub fn Scent.dab(edit self, take mark: Mark) {
   } else {
     @marks.push(mark)
   }
+}
+
+// Apart from one colony's mark on one leaf, no mark has come, gone or changed.
+pub spec fn Scent.differs_only_at(self, leaf: Size, colony: Colony, other: Scent) -> Bool {
+  opaque
+  @marks.filter(mark => mark.leaf != leaf or mark.colony != colony)
+    == other.marks.filter(mark => mark.leaf != leaf or mark.colony != colony)
 }
 
 pub fn Scent.fade(edit self) {

@@ -1,0 +1,74 @@
+// What one tick may do to a bee, as it's seen from outside. `errands.step` is proved to keep to
+// this whatever her errand, so none can get round a rule by replacing the value that holds it.
+import ../forest/forest { Forest }
+import ../rules/scent { Scent }
+import ./bee { Bee, Errand }
+import ./errands
+import ./meetings
+
+// A trail begins as she leaves flowers that she means to go back to, even if it will have no dabs.
+pub fn has_begun_trail(before: Errand, after: Bee) -> Bool {
+  before is :feeding(_) and after.errand is :laying(_, _) | :homing and after.flowers is not none
+}
+
+// Her count of leaves only starts again with a new trail, and only that can put a defeat behind
+// her.
+pub spec fn keeps_marking(before: Bee, after: Bee) -> Bool {
+  (was, now) = (before.marking, after.marking)
+  if has_begun_trail(before.errand, after) {
+    now.laid == 0 and if was.is_shaken { now.planned <= was.daring }
+  } else {
+    was.laid <= now.laid <= was.laid + 1
+      and now.planned <= was.planned
+      and if was.is_shaken { now.is_shaken and now.daring <= was.daring }
+  }
+}
+
+// She's shaken whenever she's seen to be driven off.
+pub spec fn feels_defeat(before: Bee, after: Bee) -> Bool {
+  if after.errand is :tumbling and before.errand is not :tumbling {
+    after.marking.is_shaken and after.marking.daring <= before.marking.daring / 2
+  }
+}
+
+// How many leaves she has added to her own count.
+pub spec fn leaves_counted(before: Bee, after: Bee) -> Int {
+  if has_begun_trail(before.errand, after) { 0 } else { after.marking.laid - before.marking.laid }
+}
+
+// The only mark that can be new is one of her own colony's, on the leaf that she has just counted.
+pub spec fn marks_what_she_counts(before: Bee, after: Bee, was: Scent, now: Scent) -> Bool {
+  if before.errand is :laying(perch, _) and leaves_counted(before, after) == 1 {
+    now.differs_only_at(perch.leaf, before.colony(), was)
+  } else {
+    identical(now, was)
+  }
+}
+
+// Losing a patch never makes a forager lengthen her next trail. This drives one off, and runs her
+// real steps until she begins the trail after that. Each step has a forest of its own, so it holds
+// whatever the viewer, the weather and the other bees do in between.
+pub fn live_through_defeat(take bee: Bee, take first: Forest, take later: List<Forest>) {
+  spec last_trail = old bee.marking.laid
+  spec in_mind = old bee.marking.daring
+  claim Forest.dab.calls.size <= last_trail and Forest.dab.calls.size <= in_mind
+
+  meetings.lose_patch(edit bee, edit first)
+  var is_on_next_trail = false
+  for edit forest in later {
+    invariant if is_on_next_trail {
+      Forest.dab.calls.size == bee.marking.laid and bee.marking.planned <= min(last_trail, in_mind)
+    } else {
+      Forest.dab.calls.size == 0
+        and bee.marking.is_shaken
+        and bee.marking.daring <= min(last_trail, in_mind)
+    }
+
+    before = copy bee.errand
+    errands.step(edit bee, edit forest)
+    if has_begun_trail(before, bee) {
+      if is_on_next_trail { return }
+      is_on_next_trail = true
+    }
+  }
+}
