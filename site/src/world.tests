@@ -1,4 +1,5 @@
 import shading { vec2 }
+import ./rules/scent { Mark }
 
 fn run_for(edit world: World, time: Int) {
   for _ in 0..seconds(time) { world.step() }
@@ -44,19 +45,55 @@ test "for ten minutes, every colony forages, spies, fights and keeps its books" 
   }
 }
 
-// This watches the bees from outside, and doesn't ask their Marking what it did.
+type Climate = left_alone | wiped_and_rained_on
+
+// Wipes across the canopy every four seconds, and calls the rain every forty.
+fn meddle(edit world: World, climate: Climate) {
+  if climate == :left_alone { return }
+  (tick, size) = (world.forest.tick, world.forest.canopy.size)
+  if tick % seconds(40) == seconds(39) { world.forest.weather.begin_shower() }
+  if tick % seconds(4) == 0 {
+    height = size.y * F32(tick / seconds(4) * 3 % 10) / 10
+    world.forest.wipe(vec2(0, height), vec2(size.x, size.y - height))
+  }
+}
+
+// Every other mark has faded a little in the tick since `before`.
+fn fresh_marks(before: [Mark], world: World) -> List<Mark> {
+  strengths = Map.of(before, mark => ((mark.leaf, mark.colony), mark.strength))
+  world.forest.scent.survey()
+    .filter(mark => mark.strength >= (strengths.get((mark.leaf, mark.colony)) else 0))
+}
+
+// This watches the bees and the leaves from outside, and doesn't ask a Marking what it did. A dab
+// is a landing on a leaf. Each dab on a dry leaf has to leave a mark there, and nothing else may.
 test "no forager dabs more leaves after a defeat than she did before it" {
   set_time_limit(120s)
-  var world = World(1, 1.5), checked = 0
+  climate = each(Climate.left_alone, Climate.wiped_and_rained_on)
+  var world = World(1, 1.5), checked = 0, wet_dabs = 0
   var dabs = List.filled(bee_count, 99), limits = List<Int?>.filled(bee_count, none)
   for _ in 0..seconds(240) {
+    meddle(edit world, climate)
     before = world.bees.map(bee => bee.errand)
+    marks = copy world.forest.scent.survey()
     world.step()
+
+    fresh = fresh_marks(marks, world)
+    var dry_dabs = Set<(Size, Colony)>()
     for id, bee in world.bees {
       if bee.errand == before[id] { continue }
       if bee.errand == :tumbling { limits[id] = dabs[id] }
       if bee.errand is :laying(_, _) and before[id] is :feeding(_) { dabs[id] = 0 }
-      if before[id] is :laying(_, _) { dabs[id] += 1 }
+      if before[id] is :laying(perch, _) {
+        expect bee.is_near(perch.at, 4)
+        dabs[id] += 1
+        if world.forest.weather.is_raining() or world.forest.dampness.has(perch.leaf) {
+          wet_dabs += 1
+        } else {
+          dry_dabs.add((perch.leaf, bee.colony()))
+        }
+      }
+
       if bee.errand == :homing and before[id] is :feeding(_) and bee.flowers is not none {
         dabs[id] = 0
       }
@@ -67,9 +104,12 @@ test "no forager dabs more leaves after a defeat than she did before it" {
         checked += 1
       }
     }
+
+    expect Set.of(fresh.map(mark => (mark.leaf, mark.colony))) == dry_dabs
   }
 
   expect checked > 50
+  expect (wet_dabs > 500) == (climate == :wiped_and_rained_on)
 }
 
 type Meddling = tap(x: i8, y: i8) | wipe(x: i8, y: i8) | rain | wait

@@ -1,4 +1,5 @@
 import shading { vec2 }
+import ../forest/forest { Damp }
 import ../rules/marking { Leaves, Marking }
 
 // The marks that one Jataí forager leaves on her way home from flowers at `offset` from her nest.
@@ -34,6 +35,19 @@ test "every mark is on its leaf" {
 test "a trail ends at the nest, however much more she would dare" {
   (_, marks) = trail(24, vec2(200, 0))
   expect 3 <= marks.size <= 7
+}
+
+test "a dab on a wet leaf counts toward her trail, though it leaves no mark" {
+  (_, dry) = trail(8, vec2(800, 300))
+  var forest = Forest(1, 1.5)
+  forest.dampness[dry[2].leaf] = Damp { dries_in: 1 }
+  flowers = forest.nest(:jatai).at + vec2(800, 300)
+  var bee = Bee { ..Bee(0, flowers), marking: Marking(8), chain: [:jatai] }
+  begin(edit bee, flowers, forest)
+  while bee.errand is :laying(perch, from) { step(edit bee, perch, from, edit forest) }
+
+  expect bee.marking.laid == 8
+  expect forest.scent.survey() == dry.filter(mark => mark.rank != 3)
 }
 
 test "a forager who dares nothing leaves no trail" {
