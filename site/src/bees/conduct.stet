@@ -6,6 +6,21 @@ import ./bee { Bee, Errand }
 import ./errands
 import ./meetings
 
+// The distances here are README.md's, in grains, and on purpose not the constants that the code
+// uses.
+pub spec fn hops_once(before: Bee, after: Bee) -> Bool {
+  (was, now) = (before.flight.at, after.flight.at)
+  (now.x - was.x).abs() <= 400 and (now.y - was.y).abs() <= 400
+}
+
+// A mark that she has taken up is really on a leaf, and within reach of where she was or now is.
+pub spec fn touches_new_lead(before: Bee, after: Bee, scent: Scent) -> Bool {
+  (was, now) = (before.flight, after.flight)
+  if now.lead is some(mark) and now.lead != was.lead {
+    scent.holds(mark) and (was.at.is_within(1500, mark.at) or now.at.is_within(1500, mark.at))
+  }
+}
+
 // A trail begins as she leaves flowers that she means to go back to, even if it will have no dabs.
 pub fn has_begun_trail(before: Errand, after: Bee) -> Bool {
   before is :feeding(_) and after.errand is :laying(_, _) | :homing and after.flowers is not none

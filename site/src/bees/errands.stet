@@ -4,7 +4,7 @@ import ../forest/flowers { Patch, florets_per_patch, patch_radius }
 import ../forest/forest { Forest }
 import ../forest/nest { workforce }
 import ../forest/ticks { seconds }
-import ../rules/scent { Scent }
+import ../rules/scent { Flight, Scent }
 import ./bee { Bee, edge_margin }
 import ./conduct
 import ./laying
@@ -16,8 +16,15 @@ const calls_per_trip = 2
 const ticks_per_footprint = 8
 
 pub fn step(edit bee: Bee, edit forest: Forest) {
-  // These are the only other ways to learn of a mark, so all that a bee knows comes from sniffing.
+  // These show marks from afar, and are for the viewer and the weather.
   claim Scent.survey never called and Scent.wipe never called
+
+  // She makes one hop at most, and only sniffs from one end of it or the other.
+  claim conduct.hops_once(old bee, bee)
+  claim conduct.touches_new_lead(old bee, bee, old forest.scent)
+  claim every Flight.sniff(flight, _, _) returned _ {
+    flight.at == old bee.flight.at or flight.at == bee.flight.at
+  }
 
   // She counts every dab, even on a wet leaf, and leaves no other mark.
   claim Forest.dab.calls.size == conduct.leaves_counted(old bee, bee)

@@ -33,6 +33,11 @@ pub fn Scent.new() -> Scent { Scent {} }
 
 pub fn Scent.survey(self) -> read List<Mark> { @marks }
 
+pub spec fn Scent.holds(self, mark: Mark) -> Bool {
+  opaque
+  @marks.has(mark)
+}
+
 // A leaf holds one mark for each colony, so a new one takes the place of the last.
 pub fn Scent.dab(edit self, take mark: Mark) {
   claim @differs_only_at(mark.leaf, mark.colony, old self)
@@ -103,8 +108,9 @@ pub fn Flight.hop(edit self, offset: Spot) {
 // Takes up a mark that she's touching, if there's one of interest.
 pub fn Flight.sniff(edit self, scent: Scent, interest: Interest) -> Bool {
   claim result == scent.marks.any(mark => interest.covers(mark) and @at.is_within(reach, mark.at))
+  claim @at == old @at
   claim if result {
-    @lead is some(mark) and scent.marks.has(mark) and interest.covers(mark)
+    @lead is some(mark) and scent.holds(mark) and interest.covers(mark)
   } else {
     identical(self, old self)
   }
