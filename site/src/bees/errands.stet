@@ -1,9 +1,11 @@
 // A forager's day: she leaves the nest, finds flowers, feeds and goes home.
 import shading { Vec2, direction }
-import ../forest/flowers { Patch, florets_per_patch, patch_radius }
+import ../forest/canopy { Canopy }
+import ../forest/flowers { Flowers, Patch, florets_per_patch, patch_radius }
 import ../forest/forest { Forest }
-import ../forest/nest { workforce }
+import ../forest/nest { Nest, workforce }
 import ../forest/ticks { seconds }
+import ../forest/traces { Trace }
 import ../rules/scent { Flight, Scent }
 import ./bee { Bee, edge_margin }
 import ./conduct
@@ -31,9 +33,18 @@ pub fn step(edit bee: Bee, edit forest: Forest) {
   claim conduct.marks_what_she_counts(old bee, bee, old forest.scent, forest.scent)
   claim conduct.keeps_marking(old bee, bee) and conduct.feels_defeat(old bee, bee)
 
-  bee.busy_for += 1
-  bee.velocity += forest.canopy.confine(bee.place(), edge_margin) - bee.place()
   was_spying = bee.is_spying()
+  begin_tick(edit bee, forest.canopy)
+  carry_on(edit bee, edit forest)
+  show_spying(bee, was_spying, forest.tick, edit forest.traces)
+}
+
+fn begin_tick(edit bee: Bee, canopy: Canopy) {
+  bee.busy_for += 1
+  bee.velocity += canopy.confine(bee.place(), edge_margin) - bee.place()
+}
+
+fn carry_on(edit bee: Bee, edit forest: Forest) {
   match bee.errand {
     :resting => rest(edit bee, edit forest)
     :scouting(toward) => searching.scout(edit bee, toward, edit forest)
@@ -46,11 +57,13 @@ pub fn step(edit bee: Bee, edit forest: Forest) {
     :tumbling => meetings.tumble(edit bee)
     :homing => go_home(edit bee, edit forest)
   }
+}
 
-  if bee.is_spying() and not was_spying { forest.show(:theft, bee.place(), bee.colony()) }
-  if bee.is_spying() and forest.tick % ticks_per_footprint == 0 {
-    forest.show(:footprint, bee.place(), bee.colony())
-  }
+fn show_spying(bee: Bee, was_spying: Bool, tick: Int, edit traces: List<Trace>) {
+  if not bee.is_spying() { return }
+  (at, colony) = (bee.place(), bee.colony())
+  if not was_spying { traces.push(Trace { sign: :theft, at, colony }) }
+  if tick % ticks_per_footprint == 0 { traces.push(Trace { sign: :footprint, at, colony }) }
 }
 
 fn rest(edit bee: Bee, edit forest: Forest) {
@@ -76,7 +89,7 @@ fn approach(edit bee: Bee, flowers: Vec2, edit forest: Forest) {
 }
 
 fn feed(edit bee: Bee, floret: Int, edit forest: Forest) {
-  patch = patch_of(bee, forest) else {
+  patch = patch_of(bee, forest.flowers) else {
     bee.flowers = none
     bee.begin(:homing)
     return
@@ -101,7 +114,7 @@ fn feed(edit bee: Bee, floret: Int, edit forest: Forest) {
 }
 
 // The patch that she remembers, unless it has run dry.
-fn patch_of(bee: Bee, forest: Forest) -> Patch? { forest.flowers.patch_at(try bee.flowers) }
+fn patch_of(bee: Bee, flowers: Flowers) -> Patch? { flowers.patch_at(try bee.flowers) }
 
 fn go_home(edit bee: Bee, edit forest: Forest) {
   home = forest.nest(bee.colony()).at
@@ -109,13 +122,14 @@ fn go_home(edit bee: Bee, edit forest: Forest) {
   if not bee.is_near(home, 5) { return }
 
   forest.ledger.unload(bee.id)
-  if bee.flowers is not none {
-    for _ in 0..calls_per_trip {
-      forest.nest(bee.colony()).call_for_help((bee.trail_end - home).normalize_or_zero())
-    }
-  }
+  if bee.flowers is not none { call_for_help(bee, edit forest.nests) }
 
   // Sooner or later she leaves her patch to others, and a scout does so soonest.
   if forest.dice.chance(if bee.is_scout() { 0.6 } else { 0.3 }) { bee.flowers = none }
   bee.begin(:resting)
+}
+
+fn call_for_help(bee: Bee, edit nests: List<Nest>) {
+  edit nest = nests[Int(bee.colony())]
+  for _ in 0..calls_per_trip { nest.call_for_help((bee.trail_end - nest.at).normalize_or_zero()) }
 }

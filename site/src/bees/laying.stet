@@ -1,6 +1,6 @@
 // A full forager goes home from leaf to leaf, dabbing each, until she dares go no farther.
 import shading { Vec2, direction, noise, saturate }
-import ../forest/canopy { Perch }
+import ../forest/canopy { Canopy, Perch }
 import ../forest/forest { Forest }
 import ../forest/nest { nest_radius }
 import ../rules/scent { Mark }
@@ -12,7 +12,7 @@ const least_progress: F32 = 15
 
 pub fn begin(edit bee: Bee, flowers: Vec2, forest: Forest) {
   bee.marking.begin_trail()
-  go_on(edit bee, flowers, none, forest)
+  go_on(edit bee, flowers, none, forest.nest(bee.colony()).at, forest.canopy)
 }
 
 // `from` is her last dab, or the flowers.
@@ -31,12 +31,14 @@ pub fn step(edit bee: Bee, perch: Perch, from: Vec2, edit forest: Forest) {
     })
   }
 
-  go_on(edit bee, perch.at, perch.leaf, forest)
+  go_on(edit bee, perch.at, perch.leaf, forest.nest(bee.colony()).at, forest.canopy)
 }
 
-fn go_on(edit bee: Bee, from: Vec2, last_leaf: Size?, forest: Forest) {
-  home = forest.nest(bee.colony()).at
-  if bee.marking.has_more_to_lay() and next_perch(from, last_leaf, home, forest) is some(perch) {
+fn go_on(edit bee: Bee, from: Vec2, last_leaf: Size?, home: Vec2, canopy: Canopy) {
+  claim bee.flight.lead is none and bee.flight.at == old bee.flight.at
+  claim bee.marking == old bee.marking
+
+  if bee.marking.has_more_to_lay() and next_perch(from, last_leaf, home, canopy) is some(perch) {
     bee.begin(:laying(perch, from))
   } else {
     bee.trail_end = from
@@ -46,7 +48,7 @@ fn go_on(edit bee: Bee, from: Vec2, last_leaf: Size?, forest: Forest) {
 
 // The leaf that's nearest to one stride toward home. Nestmates all choose the same one, so their
 // dabs build up into a single trail. She looks farther only if she's at a gap between two trees.
-fn next_perch(from: Vec2, last_leaf: Size?, home: Vec2, forest: Forest) -> Perch? {
+fn next_perch(from: Vec2, last_leaf: Size?, home: Vec2, canopy: Canopy) -> Perch? {
   remaining = (home - from).length()
   if remaining < nest_radius + stride * 1.3 { return none }
 
@@ -54,8 +56,8 @@ fn next_perch(from: Vec2, last_leaf: Size?, home: Vec2, forest: Forest) -> Perch
   bend = (noise(from / 170) - 0.5) * 1.7 * saturate(remaining / 300)
   ideal = from + (home - from).rotate(direction(bend)) * (stride / remaining)
   for radius in [stride / 2, stride * 4] {
-    ahead = forest.canopy.perches_near(ideal, radius)
-      .filter(perch => forest.canopy.confine(perch.at, edge_margin) == perch.at)
+    ahead = canopy.perches_near(ideal, radius)
+      .filter(perch => canopy.confine(perch.at, edge_margin) == perch.at)
       .filter(
         perch => perch.leaf != last_leaf and (home - perch.at).length() < remaining - least_progress
       )

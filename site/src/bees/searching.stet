@@ -1,7 +1,9 @@
 // How a bee finds flowers that she has never been to. A scout roams the whole canopy and will
 // follow anyone's trail. A recruit knows roughly which way to go, and needs a trail for the rest.
 import shading { Vec2, cos, direction }
+import ../forest/flowers { Flowers }
 import ../forest/forest { Forest }
+import ../forest/nest { Nest }
 import ../forest/ticks { seconds, to_seconds }
 import ../rules/scent { Interest }
 import ./bee { Bee }
@@ -30,9 +32,9 @@ pub fn scout(edit bee: Bee, toward: Vec2, edit forest: Forest) {
   bee.fly_to(toward, weave: 0.8)
   bee.patience -= 1
   if bee.is_near(toward, 40) { bee.errand = :scouting(forest.random_place(40)) }
-  if notice_flowers(edit bee, edit forest) { return }
-  if bee.busy_for > sulk and tracking.pick_up(edit bee, Interest {}, forest) { return }
-  if bee.patience <= 0 { give_up(edit bee, edit forest) }
+  if notice_flowers(edit bee, forest.flowers, edit forest.nests) { return }
+  if bee.busy_for > sulk and tracking.pick_up(edit bee, Interest {}, forest.scent) { return }
+  if bee.patience <= 0 { give_up(edit bee, edit forest.nests) }
 }
 
 // She sweeps from side to side, so as to cross the trail. If that takes too long, anyone's will do.
@@ -41,31 +43,37 @@ pub fn answer(edit bee: Bee, bearing: Vec2, edit forest: Forest) {
   ahead = bee.place() + bearing.rotate(direction(sweep)) * 40
   bee.fly_to(ahead)
   bee.patience -= 1
-  if notice_flowers(edit bee, edit forest) { return }
+  if notice_flowers(edit bee, forest.flowers, edit forest.nests) { return }
 
   colony = if bee.busy_for < loyalty { some(bee.colony()) } else { none }
-  if tracking.pick_up(edit bee, Interest { colony }, forest) { return }
+  if tracking.pick_up(edit bee, Interest { colony }, forest.scent) { return }
   if bee.patience <= 0 or forest.canopy.confine(ahead, 0) != ahead {
-    give_up(edit bee, edit forest)
+    give_up(edit bee, edit forest.nests)
   }
 }
 
 pub fn follow(edit bee: Bee, edit forest: Forest) {
-  if not notice_flowers(edit bee, edit forest) { tracking.follow(edit bee, forest) }
+  if not notice_flowers(edit bee, forest.flowers, edit forest.nests) {
+    tracking.follow(edit bee, forest.scent)
+  }
 }
 
 pub fn cast(edit bee: Bee, edit forest: Forest) {
-  if notice_flowers(edit bee, edit forest) or tracking.cast(edit bee, forest) { return }
+  if notice_flowers(edit bee, forest.flowers, edit forest.nests)
+      or tracking.cast(edit bee, forest.scent) {
+    return
+  }
+
   if bee.is_recruit {
-    give_up(edit bee, edit forest)
+    give_up(edit bee, edit forest.nests)
   } else {
     bee.begin(:scouting(forest.random_place(40)))
   }
 }
 
-fn notice_flowers(edit bee: Bee, edit forest: Forest) -> Bool {
-  patch = forest.flowers.smelled_from(bee.place()) else return false
-  edit tally = forest.nest(bee.colony()).tally
+fn notice_flowers(edit bee: Bee, flowers: Flowers, edit nests: List<Nest>) -> Bool {
+  patch = flowers.smelled_from(bee.place()) else return false
+  edit tally = nests[Int(bee.colony())].tally
   if bee.is_recruit { tally.recruits_arrived += 1 }
   if bee.is_spying() { tally.spies_arrived += 1 }
 
@@ -74,7 +82,7 @@ fn notice_flowers(edit bee: Bee, edit forest: Forest) -> Bool {
   true
 }
 
-fn give_up(edit bee: Bee, edit forest: Forest) {
-  if bee.is_recruit { forest.nest(bee.colony()).tally.recruits_lost += 1 }
+fn give_up(edit bee: Bee, edit nests: List<Nest>) {
+  if bee.is_recruit { nests[Int(bee.colony())].tally.recruits_lost += 1 }
   bee.begin(:homing)
 }

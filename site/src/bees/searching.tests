@@ -4,7 +4,7 @@ import ../rules/marking { Leaves, Marking }
 import ./errands
 import ./laying
 
-const flowers = vec2(1000, 520)
+const blossoms = vec2(1000, 520)
 const jatai_bee = 0
 const arapua_bee = 60
 const tubuna_bee = 120
@@ -12,13 +12,13 @@ const tubuna_bee = 120
 // The forest itself is never stepped here, so its marks don't fade and its perfume doesn't spread.
 fn forest_with_trail(daring: Leaves) -> Forest {
   var forest = Forest(1, 1.5)
-  forest.open_blossoms(flowers)
-  lay(Bee { ..Bee(jatai_bee, flowers), marking: Marking(daring), chain: [:jatai] }, edit forest)
+  forest.open_blossoms(blossoms)
+  lay(Bee { ..Bee(jatai_bee, blossoms), marking: Marking(daring), chain: [:jatai] }, edit forest)
   forest
 }
 
 fn lay(take bee: Bee, edit forest: Forest) {
-  laying.begin(edit bee, flowers, forest)
+  laying.begin(edit bee, blossoms, forest)
   while bee.errand is :laying(_, _) { errands.step(edit bee, edit forest) }
 }
 

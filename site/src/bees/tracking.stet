@@ -1,23 +1,25 @@
 // Following a trail, whether it's her own colony's or a rival's. All that a bee knows of it is the
 // last mark that she touched, so she flies the way that one points and hopes to touch another.
-import ../forest/forest { Forest }
 import ../forest/ticks { seconds }
 import ../rules/colony { Colony }
-import ../rules/scent { Interest, Mark }
+import ../rules/scent { Interest, Mark, Scent }
 import ./bee { Bee }
+import ./conduct
 
 const casting_time = seconds(3)
 
 // Starts to follow a mark that she's touching, if there's one of interest.
-pub fn pick_up(edit bee: Bee, interest: Interest, forest: Forest) -> ignorable Bool {
-  if not bee.flight.sniff(forest.scent, interest) { return false }
+pub fn pick_up(edit bee: Bee, interest: Interest, scent: Scent) -> ignorable Bool {
+  claim conduct.touches_new_lead(old bee, bee, scent) and bee.flight.at == old bee.flight.at
+
+  if not bee.flight.sniff(scent, interest) { return false }
   bee.begin(:following)
   true
 }
 
-pub fn follow(edit bee: Bee, forest: Forest) {
+pub fn follow(edit bee: Bee, scent: Scent) {
   lead = bee.flight.lead else panic("a bee only follows once she has a lead")
-  if pick_up(edit bee, beyond(lead), forest) { return }
+  if pick_up(edit bee, beyond(lead), scent) { return }
 
   bee.fly_to(lead.onward.place(), weave: 0.55, effort: 0.7)
   if bee.is_near(lead.onward.place(), 5) { bee.begin(:casting) }
@@ -25,10 +27,10 @@ pub fn follow(edit bee: Bee, forest: Forest) {
 
 // The next mark wasn't where it should have been, so she loops about for it. Returns false once she
 // has given up.
-pub fn cast(edit bee: Bee, forest: Forest) -> Bool {
+pub fn cast(edit bee: Bee, scent: Scent) -> Bool {
   lead = bee.flight.lead else panic("a bee only casts about once she has a lead")
   bee.circle(lead.onward.place())
-  pick_up(edit bee, beyond(lead), forest) or bee.busy_for < casting_time
+  pick_up(edit bee, beyond(lead), scent) or bee.busy_for < casting_time
 }
 
 // She keeps to one colony's scent, and never doubles back along it.

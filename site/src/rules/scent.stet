@@ -99,6 +99,8 @@ pub fn Flight.new(at: Spot) -> Flight {
 
 // Moves by `offset`, or by as much of it as one hop allows.
 pub fn Flight.hop(edit self, offset: Spot) {
+  claim @lead == old @lead
+
   @at = Spot {
     x: (@at.x + offset.x.clamp(-longest_hop, longest_hop)).clamp(-farthest, farthest),
     y: (@at.y + offset.y.clamp(-longest_hop, longest_hop)).clamp(-farthest, farthest),
