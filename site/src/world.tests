@@ -1,5 +1,5 @@
 import shading { vec2 }
-import ./rules/scent { Mark }
+import ./rules/scent { Mark, Scent }
 
 fn run_for(edit world: World, time: Int) {
   for _ in 0..seconds(time) { world.step() }
@@ -110,6 +110,46 @@ test "no forager dabs more leaves after a defeat than she did before it" {
 
   expect checked > 50
   expect (wet_dabs > 500) == (climate == :wiped_and_rained_on)
+}
+
+// Whether a bee could touch this mark in the coming tick, or dab over it. She reaches 15 paces, and
+// a hop takes her less than 6 nearer.
+fn is_at_hand(mark: Mark, bee: Bee) -> Bool {
+  match bee.errand {
+    :scouting(_) | :answering(_) | :following | :casting => bee.is_near(mark.at.place(), 21)
+    :laying(perch, _) => perch.leaf == mark.leaf
+    else => false
+  }
+}
+
+// bees/blindness.stet proves this of a bee's own step. Here the forest steps too, and might pass on
+// what it knows of the marks.
+test "a world goes on just the same without its signs, and the marks that no bee is touching" {
+  set_time_limit(120s)
+  climate = each(Climate.left_alone, Climate.wiped_and_rained_on)
+  var world = World(1, 1.5), twin = World(1, 1.5), hidden = 0, casts = 0
+  for _ in 0..seconds(240) {
+    meddle(edit world, climate)
+    meddle(edit twin, climate)
+    (twin.forest.scent, twin.forest.traces) = (Scent(), [])
+    for mark in world.forest.scent.survey() {
+      if world.bees.any(bee => is_at_hand(mark, bee)) {
+        twin.forest.scent.dab(mark)
+      } else {
+        hidden += 1
+      }
+    }
+
+    world.step()
+    twin.step()
+    (here, there) = (world.forest, twin.forest)
+    expect twin.bees == world.bees
+    expect there.nests == here.nests and there.flowers == here.flowers
+    expect there.ledger == here.ledger and there.dampness == here.dampness
+    casts += world.bees.count(bee => bee.errand == :casting)
+  }
+
+  expect hidden > 50_000 and casts > 1000
 }
 
 type Meddling = tap(x: i8, y: i8) | wipe(x: i8, y: i8) | rain | wait

@@ -13,6 +13,8 @@ import ./laying
 import ./meetings
 import ./searching
 
+part blindness
+
 const ticks_per_sip = 36
 const calls_per_trip = 2
 const ticks_per_footprint = 8
@@ -131,5 +133,7 @@ fn go_home(edit bee: Bee, edit forest: Forest) {
 
 fn call_for_help(bee: Bee, edit nests: List<Nest>) {
   edit nest = nests[Int(bee.colony())]
-  for _ in 0..calls_per_trip { nest.call_for_help((bee.trail_end - nest.at).normalize_or_zero()) }
+  for _ in 0..calls_per_trip {
+    nest.call_for_help((bee.trail_end - nest.at).normalize_or_zero())
+  }
 }

@@ -1,4 +1,5 @@
-// Brief signs of what has just happened. They're only for the viewer, and no bee can sense them.
+// Brief signs of what has just happened. They're only for the viewer, and bees/blindness.stet
+// proves that no bee can sense them.
 import shading { Vec2 }
 import ../rules/colony { Colony }
 

@@ -38,6 +38,12 @@ pub spec fn Scent.holds(self, mark: Mark) -> Bool {
   @marks.has(mark)
 }
 
+// The marks within 15 paces of a place.
+pub spec fn Scent.within_reach(self, at: Spot) -> [Mark] {
+  opaque
+  @marks.filter(mark => at.is_within(1500, mark.at))
+}
+
 // A leaf holds one mark for each colony, so a new one takes the place of the last.
 pub fn Scent.dab(edit self, take mark: Mark) {
   claim @differs_only_at(mark.leaf, mark.colony, old self)
@@ -80,6 +86,11 @@ fn Interest.covers(self, mark: Mark) -> Bool {
   mark.rank < @below_rank and (@colony is none or @colony == mark.colony)
 }
 
+spec fn Interest.first_in(self, marks: [Mark]) -> Mark? {
+  opaque
+  marks.first_where(mark => @covers(mark))
+}
+
 // Where a bee is, and the mark that she's following.
 pub type Flight { pub readonly at: Spot, pub readonly lead: Mark? = none }
   // She can only take up a mark that she's touching.
@@ -110,7 +121,9 @@ pub fn Flight.hop(edit self, offset: Spot) {
 // Takes up a mark that she's touching, if there's one of interest.
 pub fn Flight.sniff(edit self, scent: Scent, interest: Interest) -> Bool {
   claim result == scent.marks.any(mark => interest.covers(mark) and @at.is_within(reach, mark.at))
-  claim @at == old @at
+  spec first = interest.first_in(scent.within_reach(old @at))
+  claim result == (first is not none) and @at == old @at
+  claim if result { identical(@lead, first) }
   claim if result {
     @lead is some(mark) and scent.holds(mark) and interest.covers(mark)
   } else {
