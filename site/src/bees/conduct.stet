@@ -1,6 +1,8 @@
 // What one tick may do to a bee, as it's seen from outside. `errands.step` is proved to keep to
 // this whatever her errand, so none can get round a rule by replacing the value that holds it.
 import ../forest/forest { Forest }
+import ../rules/colony { BeeId, bee_count }
+import ../rules/nectar { Ledger, patch_count }
 import ../rules/scent { Scent }
 import ./bee { Bee, Errand }
 import ./errands
@@ -58,6 +60,20 @@ pub spec fn marks_what_she_counts(before: Bee, after: Bee, was: Scent, now: Scen
   } else {
     identical(now, was)
   }
+}
+
+// She makes no nectar, takes none back from what's spent, puts none in a flower and leaves every
+// other bee's alone.
+pub spec fn only_carries(id: BeeId, was: Ledger, now: Ledger) -> Bool {
+  now.secreted == was.secreted
+    and now.spent >= was.spent
+    and (every patch in 0..patch_count { now.flowers[patch] <= was.flowers[patch] })
+    and every other in 0..bee_count { other == id or now.crops[other] == was.crops[other] }
+}
+
+// A bee in the nest isn't drawn, so nectar in her would seem to have vanished.
+pub spec fn sleeps_empty(bee: Bee, ledger: Ledger) -> Bool {
+  if bee.errand is :resting { ledger.crops[bee.id] == 0 }
 }
 
 // Losing a patch never makes a forager lengthen her next trail. This drives one off, and runs her

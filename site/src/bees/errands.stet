@@ -35,6 +35,13 @@ pub fn step(edit bee: Bee, edit forest: Forest) {
   claim conduct.marks_what_she_counts(old bee, bee, old forest.scent, forest.scent)
   claim conduct.keeps_marking(old bee, bee) and conduct.feels_defeat(old bee, bee)
 
+  // She only moves her own nectar, and never goes to sleep with any.
+  claim bee.id == old bee.id and identical(forest.flowers, old forest.flowers)
+  claim conduct.only_carries(bee.id, old forest.ledger, forest.ledger)
+  claim if conduct.sleeps_empty(old bee, old forest.ledger) {
+    conduct.sleeps_empty(bee, forest.ledger)
+  }
+
   was_spying = bee.is_spying()
   begin_tick(edit bee, forest.canopy)
   carry_on(edit bee, edit forest)

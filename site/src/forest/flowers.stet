@@ -45,11 +45,27 @@ pub fn Patch.floret(self, index: Int) -> Vec2 {
 }
 
 pub type Flowers { pub readonly patches: List<Patch> = [] }
+  // No two patches share their nectar.
+  claim every j in 0..@patches.size {
+    every i in 0..j { @patches[i].id != @patches[j].id }
+  }
+
+// All the nectar that the ledger has in flowers is in a patch that's there, and that isn't closing.
+pub spec fn Flowers.hold_all(self, ledger: Ledger) -> Bool {
+  every id in 0..patch_count {
+    if ledger.flowers[id] > 0 {
+      any patch in @patches { patch.id == id and patch.dry_for == 0 }
+    }
+  }
+}
 
 pub fn Flowers.new() -> Flowers { Flowers {} }
 
 // Opens a patch, or fills the one that's already there.
 pub fn Flowers.open(edit self, at: Vec2, edit ledger: Ledger) {
+  claim if (old self).hold_all(old ledger) { @hold_all(ledger) }
+  claim ledger.crops == old ledger.crops and ledger.follows(old ledger)
+
   for edit patch in @patches {
     if (patch.at - at).length() < patch_radius * 1.5 {
       ledger.bloom(patch.id, max(full_patch - ledger.flowers[patch.id], 0))
@@ -65,6 +81,10 @@ pub fn Flowers.open(edit self, at: Vec2, edit ledger: Ledger) {
 
 // Finds an id that isn't in use. If they all are, the poorest patch wilts and gives up its own.
 fn Flowers.make_room(edit self, edit ledger: Ledger) -> PatchId {
+  claim every patch in @patches { patch.id != result }
+  claim if (old self).hold_all(old ledger) { @hold_all(ledger) }
+  claim ledger.crops == old ledger.crops and ledger.follows(old ledger)
+
   for id in 0..patch_count {
     if not @patches.any(patch => patch.id == id) { return id }
   }
@@ -77,6 +97,9 @@ fn Flowers.make_room(edit self, edit ledger: Ledger) -> PatchId {
 }
 
 pub fn Flowers.age(edit self, edit ledger: Ledger) {
+  claim if (old self).hold_all(old ledger) { @hold_all(ledger) }
+  claim ledger.crops == old ledger.crops and ledger.follows(old ledger)
+
   for edit patch in @patches {
     patch.age += 1
     patch.lonely_for = if patch.visitors.sum() > 0 { 0 } else { patch.lonely_for + 1 }

@@ -32,6 +32,11 @@ pub fn Ledger.new() -> Ledger {
   }
 }
 
+// The books have been kept since `earlier`, and not begun again.
+pub spec fn Ledger.follows(self, earlier: Ledger) -> Bool {
+  @spent >= earlier.spent and @secreted >= earlier.secreted
+}
+
 pub fn Ledger.store(self, colony: Colony) -> Drops { @stores[Int(colony)] }
 
 pub fn Ledger.bloom(edit self, patch: PatchId, amount: Drops) {
