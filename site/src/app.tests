@@ -193,7 +193,7 @@ test "rain falls in streaks, turns the leaves blue and takes the trails away" {
   sunlit = visit.colors_near(visit.twin.forest.canopy.size / 2, 300).count(is_leaf)
 
   visit.tab.click("Call the rain")
-  visit.twin.forest.weather.begin_shower()
+  visit.twin.call_rain()
   visit.pass(5s)
   visit.look()
   washed = marks.filter(mark => mark.leaf % 420 < 200 and visit.is_clear(mark.at.place()))

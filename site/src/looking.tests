@@ -58,7 +58,7 @@ pub fn Visit.tap(self, place: Vec2) {
 }
 
 pub fn Visit.drag(edit self, from: Vec2, to: Vec2) {
-  @twin.forest.wipe(from, to)
+  @twin.wipe(from, to)
   @point_at(from)
   @tab.pointer_down()
   @point_at(to)

@@ -1,17 +1,36 @@
 // The whole simulation. It knows nothing of the page or the GPU.
+import shading { Vec2 }
 import ./bees/bee { Bee }
+import ./bees/conduct
 import ./bees/errands
 import ./forest/forest { Forest }
 import ./forest/nest { workforce }
 import ./forest/ticks { seconds }
 import ./rules/colony { Colony, bee_count, bees_per_colony, colony_of }
+import ./rules/marking { Marking }
+import ./rules/nectar { Ledger }
+import ./rules/scent { Flight, Scent }
 
 // This many samples cover four minutes.
 pub const history_length = 81
 const sample_interval = seconds(3)
 
 // A bee's place in the list is her id. Each sample in `history` has every colony's daring.
-pub data World { forest: Forest, bees: List<Bee>, history: List<List<F32>> = [] }
+// The page can only change a world by its methods, so the rules here hold whatever the viewer does.
+pub type World {
+  pub readonly forest: Forest,
+  pub readonly bees: List<Bee>,
+  pub readonly history: List<List<F32>> = [],
+}
+  // No bee dies, and no two share a crop.
+  claim @bees.size == bee_count and every id, bee in @bees { bee.id == id }
+  // No nectar is in a patch that has gone, or in a bee that's asleep.
+  claim @forest.flowers.hold_all(@forest.ledger)
+  claim every bee in @bees { conduct.sleeps_empty(bee, @forest.ledger) }
+  // What has bloomed is never forgotten, and what's spent never comes back.
+  claim every method { @forest.ledger.follows(old @forest.ledger) }
+  // Only time changes a bee.
+  claim every method except [step] { identical(@bees, old @bees) }
 
 pub fn World.new(seed: Int, aspect: F32) -> World {
   forest = Forest(seed, aspect)
@@ -20,11 +39,35 @@ pub fn World.new(seed: Int, aspect: F32) -> World {
 }
 
 pub fn World.step(edit self) {
+  // Marks are only left and read in the bees' own steps.
+  claim never uses Scent.dab except [errands.step]
+  claim never uses Flight.sniff except [errands.step]
+  claim never uses Scent.survey
+
+  // The proofs would refuse a harmful use of these too, but this way the compiler says so at once.
+  claim never uses Flight.new
+  claim never uses Marking.new
+  claim never uses Ledger.new
+
+  // No bee is put somewhere else, or given a new count of leaves, on the way to or from her step.
+  claim every id in 0..bee_count {
+    (before, after) = ((old @bees)[id], @bees[id])
+    conduct.hops_once(before, after)
+      and conduct.keeps_marking(before, after)
+      and conduct.feels_defeat(before, after)
+  }
+
   if @forest.tick % sample_interval == 0 { @sample_daring() }
   @forest.step()
   @count_visitors()
   for edit bee in @bees { errands.step(edit bee, edit @forest) }
 }
+
+pub fn World.open_blossoms(edit self, at: Vec2) { @forest.open_blossoms(at) }
+
+pub fn World.wipe(edit self, from: Vec2, to: Vec2) { @forest.wipe(from, to) }
+
+pub fn World.call_rain(edit self) { @forest.weather.begin_shower() }
 
 // The mean of its workers' daring, in leaves.
 pub fn World.daring(self, colony: Colony) -> F32 {

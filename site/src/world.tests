@@ -1,5 +1,8 @@
 import shading { vec2 }
-import ./rules/scent { Mark, Scent }
+import ./rules/scent { Mark }
+
+// For tests in other modules, which can't set a world's fields.
+pub fn staged_world(forest: Forest, bees: List<Bee>) -> World { World { forest, bees } }
 
 fn run_for(edit world: World, time: Int) {
   for _ in 0..seconds(time) { world.step() }
@@ -7,7 +10,7 @@ fn run_for(edit world: World, time: Int) {
 
 test "scouts find flowers, and bring their nectar home" {
   var world = World(1, 1.5)
-  world.forest.open_blossoms(world.forest.nest(:jatai).at + vec2(200, 100))
+  world.open_blossoms(world.forest.nest(:jatai).at + vec2(200, 100))
   run_for(edit world, 40)
 
   // Nothing has wilted yet, so all that's spent was eaten in a nest.
@@ -51,10 +54,10 @@ type Climate = left_alone | wiped_and_rained_on
 fn meddle(edit world: World, climate: Climate) {
   if climate == :left_alone { return }
   (tick, size) = (world.forest.tick, world.forest.canopy.size)
-  if tick % seconds(40) == seconds(39) { world.forest.weather.begin_shower() }
+  if tick % seconds(40) == seconds(39) { world.call_rain() }
   if tick % seconds(4) == 0 {
     height = size.y * F32(tick / seconds(4) * 3 % 10) / 10
-    world.forest.wipe(vec2(0, height), vec2(size.x, size.y - height))
+    world.wipe(vec2(0, height), vec2(size.x, size.y - height))
   }
 }
 
@@ -159,9 +162,9 @@ test "whatever the viewer does, the nectar is all in place" (meddlings: [Meddlin
   var world = World(1, 1.5)
   for meddling in meddlings {
     match meddling {
-      :tap(x, y) => world.forest.open_blossoms(vec2(F32(x), F32(y)) * 7 + 600)
-      :wipe(x, y) => world.forest.wipe(vec2(700, 500), vec2(F32(x), F32(y)) * 7 + 600)
-      :rain => world.forest.weather.begin_shower()
+      :tap(x, y) => world.open_blossoms(vec2(F32(x), F32(y)) * 7 + 600)
+      :wipe(x, y) => world.wipe(vec2(700, 500), vec2(F32(x), F32(y)) * 7 + 600)
+      :rain => world.call_rain()
       :wait => run_for(edit world, 1)
     }
 
@@ -173,7 +176,7 @@ test "a patch that's replaced under feeding bees sends them home with their nect
   var world = World(1, 1.5)
   run_for(edit world, 40)
   for k in 0..60 {
-    world.forest.open_blossoms(vec2(F32(k % 10) * 130 + 150, F32(k / 10) * 130 + 150))
+    world.open_blossoms(vec2(F32(k % 10) * 130 + 150, F32(k / 10) * 130 + 150))
     run_for(edit world, 1)
     expect_all_in_place(world)
   }
@@ -193,7 +196,7 @@ test "no bee gets stuck, even when the flowers are at the very edge" {
       vec2(0, along.y),
       vec2(size.x, along.y),
     ] {
-      world.forest.open_blossoms(place)
+      world.open_blossoms(place)
     }
   }
 

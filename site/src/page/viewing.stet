@@ -43,18 +43,18 @@ pub fn Viewing.new(window: Vec2) -> Viewing {
 
 pub fn Viewing.grant(edit self, request: Request) {
   match request {
-    :open_blossoms(point) => @world.forest.open_blossoms(@lens.place_under(point))
-    :wipe(from, to) => @world.forest.wipe(@lens.place_under(from), @lens.place_under(to))
-    :open_in_middle => @world.forest.open_blossoms(@lens.middle)
+    :open_blossoms(point) => @world.open_blossoms(@lens.place_under(point))
+    :wipe(from, to) => @world.wipe(@lens.place_under(from), @lens.place_under(to))
+    :open_in_middle => @world.open_blossoms(@lens.middle)
     :wipe_middle => {
       half = vec2(@lens.view().size.x / 2, 0)
-      @world.forest.wipe(@lens.middle - half, @lens.middle + half)
+      @world.wipe(@lens.middle - half, @lens.middle + half)
     }
     :pull(from, to, magnification) => {
       (@stakeout, @is_backing_out) = (:off, false)
       @lens.pull(from, to, magnification)
     }
-    :rain => @world.forest.weather.begin_shower()
+    :rain => @world.call_rain()
     :toggle_stakeout => {
       @is_backing_out = @stakeout != :off
       @stakeout = if @is_backing_out { :off } else { :waiting }
