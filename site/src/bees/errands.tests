@@ -1,0 +1,104 @@
+import shading { vec2 }
+import ../rules/colony { BeeId, Colony }
+import ../rules/marking { Leaves, Marking }
+
+const blossoms = vec2(400, 700)
+
+// The forest itself is never stepped here, so these visitors stay, and no mark fades.
+fn forest_visited_by(visitors: [Colony]) -> Forest {
+  var forest = Forest(1, 1.5)
+  forest.open_blossoms(blossoms)
+  for colony in visitors { forest.flowers.add_visitor(blossoms, colony) }
+  forest
+}
+
+// An Arapuá forager who's about to land on the blossoms.
+fn forager(daring: Leaves, id: BeeId = 60) -> Bee {
+  Bee {
+    ..Bee(id, blossoms),
+    marking: Marking(daring),
+    errand: :approaching(blossoms),
+    chain: [:arapua],
+  }
+}
+
+fn finish_trip(edit bee: Bee, edit forest: Forest) {
+  while bee.errand != :resting { step(edit bee, edit forest) }
+}
+
+// Returns false if she's still in the nest after twenty seconds.
+fn sets_out(edit bee: Bee, edit forest: Forest) -> Bool {
+  for _ in 0..seconds(20) {
+    step(edit bee, edit forest)
+    if bee.errand != :resting { return true }
+  }
+
+  false
+}
+
+fn marks_after_feeding(visitors: [Colony]) -> Int {
+  var forest = forest_visited_by(visitors), bee = forager(10)
+  finish_trip(edit bee, edit forest)
+  forest.scent.survey().size
+}
+
+test "the trail that a forager lays depends on who she met at the flowers" {
+  expect marks_after_feeding([:arapua]) == 12
+  expect marks_after_feeding([:arapua, :arapua]) == 11
+  expect marks_after_feeding([:arapua, :jatai]) == 7
+}
+
+test "a forager who's driven off lays half a trail, however good her company is next time" {
+  var forest = forest_visited_by(List.filled(50, Colony.tubuna) + [:arapua]), bee = forager(10)
+  while forest.nest(:arapua).tally.defeats == 0 {
+    bee = forager(10)
+    finish_trip(edit bee, edit forest)
+  }
+
+  forest = forest_visited_by([:arapua, :arapua])
+  bee.begin(:approaching(blossoms))
+  finish_trip(edit bee, edit forest)
+  expect forest.scent.survey().size == 5
+}
+
+test "each mark points to the one before it, and only the first to the flowers" {
+  var forest = forest_visited_by([:arapua]), bee = forager(10)
+  finish_trip(edit bee, edit forest)
+  marks = forest.scent.survey()
+  expect marks[0].onward.place() == blossoms
+  for k in 1..12 { expect marks[k].onward == marks[k - 1].at }
+}
+
+test "nestmates are told the way to where a trail stops, and not to the flowers" {
+  var forest = forest_visited_by([:arapua]), bee = forager(10)
+  finish_trip(edit bee, edit forest)
+  nest = forest.nest(:arapua)
+  to_end = (forest.scent.survey()[11].at.place() - nest.at).normalize_or_zero()
+  expect (to_end - (blossoms - nest.at).normalize_or_zero()).length() > 0.01
+  expect nest.calls.size == 2 and nest.calls.all(bearing => (bearing - to_end).length() < 0.001)
+}
+
+test "most foragers go back to their own patch, and need no trail to find it" {
+  var forest = forest_visited_by([:arapua, :jatai]), returns = 0
+  for id in 70..90 {
+    var bee = forager(0, id: id)
+    finish_trip(edit bee, edit forest)
+    if not sets_out(edit bee, edit forest) or bee.errand != :approaching(blossoms) { continue }
+    while bee.errand is :approaching(_) { step(edit bee, edit forest) }
+    expect bee.errand is :feeding(_) and bee.is_near(blossoms, 46)
+    returns += 1
+  }
+
+  expect 10 < returns < 20 and forest.scent.survey().is_empty()
+}
+
+test "a colony's youngest bee only flies once its store is full" {
+  var forest = forest_visited_by([])
+  youngest = Bee { ..Bee(119, forest.nest(:arapua).at), flowers: blossoms }
+  var bee = copy youngest
+  expect not sets_out(edit bee, edit forest)
+
+  while forest.ledger.sip(60, 0) { forest.ledger.unload(60) }
+  bee = youngest
+  expect sets_out(edit bee, edit forest)
+}
