@@ -155,6 +155,29 @@ test "a world goes on just the same without its signs, and the marks that no bee
   expect hidden > 50_000 and casts > 1000
 }
 
+test "nectar only enters a bee at her flowers, and only leaves her at home or in a scuffle" {
+  set_time_limit(120s)
+  var world = World(1, 1.5), sips = 0, unloadings = 0
+  for _ in 0..seconds(240) {
+    meddle(edit world, :wiped_and_rained_on)
+    before = copy world.forest.ledger.crops
+    world.step()
+    for id, bee in world.bees {
+      load = world.forest.ledger.crops[id]
+      if load > before[id] {
+        expect load == before[id] + 1
+        expect world.forest.flowers.patches.any(patch => bee.is_near(patch.at, 60))
+        sips += 1
+      } else if load < before[id] and bee.errand != :tumbling {
+        expect load == 0 and bee.is_near(world.forest.nest(bee.colony()).at, 5)
+        unloadings += 1
+      }
+    }
+  }
+
+  expect sips > 1000 and unloadings > 200
+}
+
 type Meddling = tap(x: i8, y: i8) | wipe(x: i8, y: i8) | rain | wait
 
 test "whatever the viewer does, the nectar is all in place" (meddlings: [Meddling; 40]) {

@@ -1,6 +1,8 @@
 import shading { vec2 }
 import ../rules/colony { BeeId, Colony }
 import ../rules/marking { Leaves, Marking }
+import ../rules/scent { Mark }
+import ../rules/spot { Spot }
 import ./errands
 import ./laying
 
@@ -55,6 +57,71 @@ test "a gap in a trail stops a spy" {
 
   var spy = scout_on_trail(arapua_bee, :jatai, forest)
   expect not finds_flowers(edit spy, edit forest)
+}
+
+test "a spy casts about, and crosses a gap of one leaf" {
+  var forest = forest_with_trail(15), has_cast = false
+  forest.scent.wipe(forest.scent.survey()[6].leaf)
+  var spy = scout_on_trail(arapua_bee, :jatai, forest)
+  while spy.errand is not :approaching(_) | :homing {
+    errands.step(edit spy, edit forest)
+    if spy.errand == :casting { has_cast = true }
+  }
+
+  expect has_cast and spy.errand == :approaching(blossoms)
+}
+
+fn mark_under(bee: Bee, colony: Colony, rank: Int = 5) -> Mark {
+  onward = Spot.of(bee.place() + vec2(30, 0))
+  Mark { colony, leaf: 0, at: bee.flight.at, onward, rank, chain: [colony] }
+}
+
+// Whether a Jataí recruit takes up a mark that she comes to in this tick of her search.
+fn is_taken_up(colony: Colony, tick: Int) -> Bool {
+  var forest = Forest(1, 1.5), bee = Bee(jatai_bee, vec2(700, 500))
+  set_out_as_recruit(edit bee, vec2(1, 0), edit forest)
+  bee.busy_for = tick - 1
+  forest.dab(mark_under(bee, colony))
+  errands.step(edit bee, edit forest)
+  bee.errand == :following
+}
+
+test "a recruit keeps to her own colony's marks for three seconds" {
+  expect is_taken_up(:jatai, 1)
+  expect not is_taken_up(:tubuna, 179)
+  expect is_taken_up(:tubuna, 180)
+}
+
+test "a spy keeps to one colony's trail, and never doubles back along it" {
+  var forest = Forest(1, 1.5), spy = Bee(arapua_bee, vec2(700, 500))
+  first = mark_under(spy, :jatai)
+  forest.dab(first)
+  expect tracking.pick_up(edit spy, Interest {}, forest.scent)
+
+  forest.dab(mark_under(spy, :tubuna, rank: 4))
+  forest.dab(mark_under(spy, :jatai, rank: 6))
+  errands.step(edit spy, edit forest)
+  expect spy.flight.lead == first
+
+  forest.dab(mark_under(spy, :jatai, rank: 4))
+  errands.step(edit spy, edit forest)
+  expect spy.flight.lead?.rank == 4
+}
+
+test "a route that comes back to a colony drops those who stole it since" {
+  lead = Mark { ..mark_under(Bee(0, blossoms), :tubuna), chain: [:jatai, :arapua, :tubuna] }
+  expect tracking.chain_after(lead, :arapua) == [:jatai, :arapua]
+  expect tracking.chain_after(lead, :mandacaia) == [:jatai, :arapua, :tubuna, :mandacaia]
+  expect tracking.chain_after(none, :arapua) == [:arapua]
+}
+
+test "a spy's theft is shown once, where she first touches the trail" {
+  var forest = forest_with_trail(15)
+  var spy = scout_on_trail(arapua_bee, :jatai, forest)
+  start = spy.place()
+  expect finds_flowers(edit spy, edit forest)
+  thefts = forest.traces.filter(trace => trace.sign == :theft)
+  expect thefts.size == 1 and thefts[0].colony == :arapua and (thefts[0].at - start).length() < 5
 }
 
 test "until a scout touches a mark, she flies just as she would if there were none" {

@@ -28,3 +28,17 @@ test "in a full canopy, a new patch takes the place of the poorest" {
   expect not flowers.patches.any(patch => patch.at == vec2(500, 0))
   expect ledger.spent == full_patch - 1 and ledger.flowers[5] == full_patch
 }
+
+test "a busy patch can only be smelled from close by, and a lonely one from farther" {
+  var flowers = Flowers(), ledger = Ledger()
+  flowers.open(vec2(0, 0), edit ledger)
+  expect flowers.smelled_from(vec2(23, 0)) is not none and flowers.smelled_from(vec2(25, 0)) is none
+
+  for _ in 0..seconds(60) { flowers.age(edit ledger) }
+  expect flowers.smelled_from(vec2(173, 0)) is not none
+  expect flowers.smelled_from(vec2(175, 0)) is none
+
+  flowers.add_visitor(vec2(0, 0), :jatai)
+  flowers.age(edit ledger)
+  expect flowers.smelled_from(vec2(25, 0)) is none
+}

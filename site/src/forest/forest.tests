@@ -52,3 +52,20 @@ test "a shower washes off every mark, even those that are dabbed as it falls" {
 
   expect forest.tick == seconds(7) and forest.scent.survey().is_empty()
 }
+
+test "trees flower by themselves until there are five patches" {
+  var forest = Forest(1, 1.5)
+  for _ in 0..seconds(100) { forest.step() }
+  expect forest.flowers.patches.size == 5
+}
+
+test "it rains every five minutes" {
+  var forest = Forest(1, 1.5), showers = List<Int>()
+  for _ in 0..seconds(900) {
+    was_raining = forest.weather.is_raining()
+    forest.step()
+    if forest.weather.is_raining() and not was_raining { showers.push(forest.tick) }
+  }
+
+  expect showers == [seconds(293), seconds(593), seconds(893)]
+}
