@@ -52,7 +52,7 @@ pub fn World.step(edit self) {
   // No bee is put somewhere else, or given a new count of leaves, on the way to or from her step.
   claim every id in 0..bee_count {
     (before, after) = ((old @bees)[id], @bees[id])
-    conduct.hops_once(before, after)
+    conduct.does_not_jump(before, after)
       and conduct.keeps_marking(before, after)
       and conduct.feels_defeat(before, after)
   }

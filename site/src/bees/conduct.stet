@@ -10,7 +10,7 @@ import ./meetings
 
 // The distances here are README.md's, in grains, and on purpose not the constants that the code
 // uses.
-pub spec fn hops_once(before: Bee, after: Bee) -> Bool {
+pub spec fn does_not_jump(before: Bee, after: Bee) -> Bool {
   (was, now) = (before.flight.at, after.flight.at)
   (now.x - was.x).abs() <= 400 and (now.y - was.y).abs() <= 400
 }

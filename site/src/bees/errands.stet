@@ -23,8 +23,8 @@ pub fn step(edit bee: Bee, edit forest: Forest) {
   // These show marks from afar, and are for the viewer and the weather.
   claim Scent.survey never called and Scent.wipe never called
 
-  // She makes one hop at most, and only sniffs from one end of it or the other.
-  claim conduct.hops_once(old bee, bee)
+  // She moves no farther than one hop, and only sniffs from where she was or where she ends up.
+  claim conduct.does_not_jump(old bee, bee)
   claim conduct.touches_new_lead(old bee, bee, old forest.scent)
   claim every Flight.sniff(flight, _, _) returned _ {
     flight.at == old bee.flight.at or flight.at == bee.flight.at

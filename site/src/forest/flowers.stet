@@ -97,6 +97,7 @@ fn Flowers.make_room(edit self, edit ledger: Ledger) -> PatchId {
 }
 
 pub fn Flowers.age(edit self, edit ledger: Ledger) {
+  claim ledger.secreted == old ledger.secreted
   claim if (old self).hold_all(old ledger) { @hold_all(ledger) }
   claim ledger.crops == old ledger.crops and ledger.follows(old ledger)
 

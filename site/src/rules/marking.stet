@@ -83,7 +83,8 @@ fn next_trail(marking: Marking, meetings: [Meeting], leaves_on_route: Size) -> L
 
 // Losing a patch never makes a forager lengthen her next trail. That holds whoever she meets in
 // between and however far she then has to fly, against both the last trail that she laid and the
-// one that she had in mind.
+// one that she had in mind. This is about a Marking alone, and bees/conduct.stet has it of a real
+// bee.
 pub proof fn defeat_never_lengthens(before: Marking, meetings: [Meeting], leaves_on_route: Size) {
   spec length = next_trail(after_defeat(before), meetings, leaves_on_route)
   claim length <= before.laid and length <= before.daring
