@@ -51,11 +51,11 @@ pub spec fn feels_defeat(before: Bee, after: Bee) -> Bool {
 // However she comes to leave a patch while it has nectar and she has room, it counts as a defeat.
 pub spec fn only_leaves_hungry_if_beaten(before: Bee, after: Bee, forest: Forest) -> Bool {
   if before.errand is :feeding(_)
-    and after.errand is not :feeding(_)
-    and before.flowers is some(at)
-    and forest.flowers.patch_at(at) is some(patch)
-    and forest.ledger.flowers[patch.id] > 0
-    and forest.ledger.crops[before.id] < before.colony().crop {
+      and after.errand is not :feeding(_)
+      and before.flowers is some(at)
+      and forest.flowers.patch_at(at) is some(patch)
+      and forest.ledger.flowers[patch.id] > 0
+      and forest.ledger.crops[before.id] < before.colony().crop {
     after.marking.is_shaken
   }
 }
