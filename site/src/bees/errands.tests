@@ -61,6 +61,25 @@ test "a forager who's driven off lays half a trail, however good her company is 
   expect forest.scent.survey().size == 5
 }
 
+test "a forager whose last trail was mostly on wet leaves shows no more marks after a defeat" {
+  var forest = forest_visited_by([:arapua]), bee = forager(10)
+  for k in 0..20 {
+    x = blossoms.x + 90 + F32(k) * 30
+    forest.wipe(vec2(x, 0), vec2(x, 1000))
+  }
+
+  finish_trip(edit bee, edit forest)
+  last_trail = forest.scent.survey().size
+  expect 0 < last_trail < 5
+
+  meetings.lose_patch(edit bee, edit forest)
+  finish_trip(edit bee, edit forest)
+  forest = forest_visited_by([:arapua])
+  bee.begin(:approaching(blossoms))
+  finish_trip(edit bee, edit forest)
+  expect forest.scent.survey().size <= last_trail
+}
+
 test "each mark points to the one before it, and only the first to the flowers" {
   var forest = forest_visited_by([:arapua]), bee = forager(10)
   finish_trip(edit bee, edit forest)
