@@ -70,11 +70,12 @@ fn fresh_marks(before: [Mark], world: World) -> List<Mark> {
 
 // This watches the bees and the leaves from outside, and doesn't ask a Marking what it did. A dab
 // is a landing on a leaf. Each dab on a dry leaf has to leave a mark there, and nothing else may.
-test "no forager dabs more leaves after a defeat than she did before it" {
+test "no forager dabs more leaves after a defeat than she marked before it" {
   set_time_limit(120s)
   climate = each(Climate.left_alone, Climate.wiped_and_rained_on)
   var world = World(1, 1.5), checked = 0, wet_dabs = 0
-  var dabs = List.filled(bee_count, 99), limits = List<Int?>.filled(bee_count, none)
+  var dabs = List.filled(bee_count, 0), marked = List.filled(bee_count, 99)
+  var limits = List<Int?>.filled(bee_count, none)
   for _ in 0..seconds(240) {
     meddle(edit world, climate)
     before = world.bees.map(bee => bee.errand)
@@ -85,20 +86,24 @@ test "no forager dabs more leaves after a defeat than she did before it" {
     var dry_dabs = Set<(Size, Colony)>()
     for id, bee in world.bees {
       if bee.errand == before[id] { continue }
-      if bee.errand == :tumbling { limits[id] = dabs[id] }
-      if bee.errand is :laying(_, _) and before[id] is :feeding(_) { dabs[id] = 0 }
+      if bee.errand == :tumbling { limits[id] = marked[id] }
+      if bee.errand is :laying(_, _) and before[id] is :feeding(_) {
+        (dabs[id], marked[id]) = (0, 0)
+      }
+
       if before[id] is :laying(perch, _) {
         expect bee.is_near(perch.at, 4)
         dabs[id] += 1
         if world.forest.weather.is_raining() or world.forest.dampness.has(perch.leaf) {
           wet_dabs += 1
         } else {
+          marked[id] += 1
           dry_dabs.add((perch.leaf, bee.colony()))
         }
       }
 
       if bee.errand == :homing and before[id] is :feeding(_) and bee.flowers is not none {
-        dabs[id] = 0
+        (dabs[id], marked[id]) = (0, 0)
       }
 
       has_finished = bee.errand == :homing and before[id] != :tumbling and bee.flowers is not none

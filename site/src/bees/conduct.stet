@@ -33,9 +33,10 @@ pub fn has_begun_trail(before: Errand, after: Bee) -> Bool {
 pub spec fn keeps_marking(before: Bee, after: Bee) -> Bool {
   (was, now) = (before.marking, after.marking)
   if has_begun_trail(before.errand, after) {
-    now.laid == 0 and if was.is_shaken { now.planned <= was.daring }
+    now.laid == 0 and now.marked == 0 and if was.is_shaken { now.planned <= was.daring }
   } else {
     was.laid <= now.laid <= was.laid + 1
+      and was.marked <= now.marked <= was.marked + (now.laid - was.laid)
       and now.planned <= was.planned
       and if was.is_shaken { now.is_shaken and now.daring <= was.daring }
   }
@@ -65,6 +66,15 @@ pub spec fn leaves_counted(before: Bee, after: Bee) -> Int {
   if has_begun_trail(before.errand, after) { 0 } else { after.marking.laid - before.marking.laid }
 }
 
+// How many of those she has counted as taking her scent.
+pub spec fn marks_counted(before: Bee, after: Bee) -> Int {
+  if has_begun_trail(before.errand, after) {
+    0
+  } else {
+    after.marking.marked - before.marking.marked
+  }
+}
+
 // The only mark that can be new is one of her own colony's, on the leaf that she has just counted.
 pub spec fn marks_what_she_counts(before: Bee, after: Bee, was: Scent, now: Scent) -> Bool {
   if before.errand is :laying(perch, _) and leaves_counted(before, after) == 1 {
@@ -90,9 +100,10 @@ pub spec fn sleeps_empty(bee: Bee, ledger: Ledger) -> Bool {
 
 // Losing a patch never makes a forager lengthen her next trail. This drives one off, and runs her
 // real steps until she begins the trail after that. Each step has a forest of its own, so it holds
-// whatever the viewer, the weather and the other bees do in between.
+// whatever the viewer, the weather and the other bees do in between. Her last trail is measured by
+// its marks and her next by its dabs, so neither wet leaves nor dry ones can hide a longer one.
 pub fn live_through_defeat(take bee: Bee, take first: Forest, take later: List<Forest>) {
-  spec last_trail = old bee.marking.laid
+  spec last_trail = old bee.marking.marked
   spec in_mind = old bee.marking.daring
   claim Forest.dab.calls.size <= last_trail and Forest.dab.calls.size <= in_mind
 

@@ -30,8 +30,9 @@ pub fn step(edit bee: Bee, edit forest: Forest) {
     flight.at == old bee.flight.at or flight.at == bee.flight.at
   }
 
-  // She counts every dab, even on a wet leaf, and leaves no other mark.
+  // She counts every dab, even on a wet leaf, knows which of them took, and leaves no other mark.
   claim Forest.dab.calls.size == conduct.leaves_counted(old bee, bee)
+  claim Scent.dab.calls.size == conduct.marks_counted(old bee, bee)
   claim conduct.marks_what_she_counts(old bee, bee, old forest.scent, forest.scent)
   claim conduct.keeps_marking(old bee, bee) and conduct.feels_defeat(old bee, bee)
   claim conduct.only_leaves_hungry_if_beaten(old bee, bee, old forest)

@@ -20,7 +20,7 @@ pub fn step(edit bee: Bee, perch: Perch, from: Vec2, edit forest: Forest) {
   bee.fly_to(perch.at, weave: 0)
   if not bee.is_near(perch.at, 4) { return }
 
-  if bee.marking.dab() {
+  if bee.marking.dab(forest.is_dry(perch.leaf)) {
     forest.dab(Mark {
       colony: bee.colony(),
       leaf: perch.leaf,

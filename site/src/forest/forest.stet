@@ -66,8 +66,12 @@ fn Forest.dry_leaves(edit self) {
   @dampness.retain((_, damp) => damp.dries_in > 0)
 }
 
+pub fn Forest.is_dry(self, leaf: Size) -> Bool {
+  not @weather.is_raining() and not @dampness.has(leaf)
+}
+
 pub fn Forest.dab(edit self, mark: Mark) {
-  if @weather.is_raining() or @dampness.has(mark.leaf) { return }
+  if not @is_dry(mark.leaf) { return }
   @scent.dab(mark)
   @show(:dab, mark.at.place(), mark.colony)
 }

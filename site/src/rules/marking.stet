@@ -1,5 +1,5 @@
 // How much of the route a forager dares to mark. A trail starts at the flowers and runs toward her
-// nest, and its length is the number of leaves that she dabs.
+// nest. It's measured both by the leaves that she dabs and by the marks that those dabs leave.
 
 pub const longest_trail = 24
 
@@ -9,18 +9,22 @@ pub type Leaves = Int where 0 <= it <= longest_trail
 pub type Meeting = nobody | friends | rivals | defeat
 
 // `daring` is the length that she means her next trail to have. `laid` is the length of her latest,
-// which may still grow to `planned`. She's shaken from a defeat until her next trail begins.
+// which may still grow to `planned`, and `marked` is how many of those leaves were dry enough to
+// take her scent. She's shaken from a defeat until her next trail begins.
 pub type Marking {
   pub readonly daring: Leaves,
   pub readonly laid: Leaves,
+  pub readonly marked: Leaves,
   pub readonly planned: Leaves,
   pub readonly is_shaken: Bool = false,
 }
-  claim @laid <= @planned
-  claim if @is_shaken { @daring <= @laid and @laid == @planned }
+  claim @marked <= @laid <= @planned
+  claim if @is_shaken { @daring <= @marked and @laid == @planned }
 
 // A new forager behaves as though she had just laid a trail of this length.
-pub fn Marking.new(daring: Leaves) -> Marking { Marking { daring, laid: daring, planned: daring } }
+pub fn Marking.new(daring: Leaves) -> Marking {
+  Marking { daring, laid: daring, marked: daring, planned: daring }
+}
 
 pub fn Marking.meet(edit self, meeting: Meeting) {
   claim if meeting == :defeat { @is_shaken and @daring <= old @daring / 2 }
@@ -30,7 +34,7 @@ pub fn Marking.meet(edit self, meeting: Meeting) {
   }
 
   claim if old @is_shaken { @is_shaken and @daring <= old @daring }
-  claim @laid == old @laid
+  claim @laid == old @laid and @marked == old @marked
 
   // Alone, she needs help. Among friends, her trail has done no harm.
   match meeting {
@@ -55,18 +59,20 @@ fn Marking.embolden(edit self, more: Leaves) {
 pub fn Marking.begin_trail(edit self) {
   claim @planned == old @daring and @laid == 0 and not @is_shaken
 
-  self = Marking { daring: @daring, laid: 0, planned: @daring }
+  self = Marking { daring: @daring, laid: 0, marked: 0, planned: @daring }
 }
 
 pub fn Marking.has_more_to_lay(self) -> Bool { @laid < @planned }
 
 // Counts one more leaf. Returns false if this is where her trail stops.
-pub fn Marking.dab(edit self) -> Bool {
+pub fn Marking.dab(edit self, is_dry: Bool) -> Bool {
   claim result == (old @laid < old @planned)
   claim @laid == old @laid + (if result { 1 } else { 0 }) and @planned == old @planned
+  claim @marked == old @marked + (if result and is_dry { 1 } else { 0 })
 
   if not @has_more_to_lay() { return false }
   @laid += 1
+  if is_dry { @marked += 1 }
   true
 }
 
@@ -77,17 +83,17 @@ fn next_trail(marking: Marking, meetings: [Meeting], leaves_on_route: Size) -> L
   var forager = copy marking
   for meeting in meetings { forager.meet(meeting) }
   forager.begin_trail()
-  for _ in 0..leaves_on_route { _ = forager.dab() }
+  for _ in 0..leaves_on_route { _ = forager.dab(true) }
   forager.laid
 }
 
 // Losing a patch never makes a forager lengthen her next trail. That holds whoever she meets in
-// between and however far she then has to fly, against both the last trail that she laid and the
-// one that she had in mind. This is about a Marking alone, and bees/conduct.stet has it of a real
+// between and however far she then has to fly, against both the marks of her last trail and the
+// trail that she had in mind. This is about a Marking alone, and bees/conduct.stet has it of a real
 // bee.
 pub proof fn defeat_never_lengthens(before: Marking, meetings: [Meeting], leaves_on_route: Size) {
   spec length = next_trail(after_defeat(before), meetings, leaves_on_route)
-  claim length <= before.laid and length <= before.daring
+  claim length <= before.marked and length <= before.daring
 }
 
 fn after_defeat(marking: Marking) -> Marking {

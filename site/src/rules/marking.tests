@@ -14,7 +14,7 @@ test "a trail has limits at both ends" {
 test "a defeat halves the trail that she really laid, even if she had dared more" {
   var forager = Marking(20)
   forager.begin_trail()
-  for _ in 0..6 { expect forager.dab() }
+  for _ in 0..6 { expect forager.dab(true) }
   expect next_trail(forager, [:defeat], 99) == 3
 }
 
