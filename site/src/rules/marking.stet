@@ -42,9 +42,9 @@ pub fn Marking.meet(edit self, meeting: Meeting) {
     :friends => @embolden(1)
     :rivals => @daring = max(@daring - 3, 0)
     :defeat => {
-      // Her last trail may have reached the nest before her daring ran out. It's the trail that
-      // gave her away, so she halves that if it's the shorter.
-      @daring = min(@daring, @laid) / 2
+      // Her last trail may have reached the nest before her daring ran out, or crossed wet leaves.
+      // It's the marks that gave her away, so she halves those if they're the fewer.
+      @daring = min(@daring, @marked) / 2
       @planned = @laid
       @is_shaken = true
     }
