@@ -25,3 +25,7 @@ test "friends only restore her nerve once she has laid her short trail" {
   forager.begin_trail()
   expect next_trail(forager, [:friends], 99) == 6
 }
+
+test "a timid forager who's driven off lays no longer a trail than if she had kept her place" {
+  expect next_trail(Marking(3), [:defeat], 99) <= next_trail(Marking(3), [:rivals], 99)
+}
