@@ -2,6 +2,7 @@
 // this whatever her errand, so none can get round a rule by replacing the value that holds it.
 import ../forest/forest { Forest }
 import ../rules/colony { BeeId, bee_count }
+import ../rules/marking { Meeting }
 import ../rules/nectar { Ledger, patch_count }
 import ../rules/scent { Scent }
 import ./bee { Bee, Errand }
@@ -42,10 +43,12 @@ pub spec fn keeps_marking(before: Bee, after: Bee) -> Bool {
   }
 }
 
-// She's shaken whenever she's seen to be driven off.
+// She's shaken whenever she's seen to be driven off, and no other meeting would leave her warier.
 pub spec fn feels_defeat(before: Bee, after: Bee) -> Bool {
   if after.errand is :tumbling and before.errand is not :tumbling {
-    after.marking.is_shaken and after.marking.daring <= before.marking.daring / 2
+    after.marking.is_shaken
+      and after.marking.daring <= before.marking.daring / 2
+      and every instead: Meeting { after.marking.daring <= before.marking.after(instead).daring }
   }
 }
 

@@ -88,16 +88,18 @@ fn next_trail(marking: Marking, meetings: [Meeting], leaves_on_route: Size) -> L
 }
 
 // Losing a patch never makes a forager lengthen her next trail. That holds whoever she meets in
-// between and however far she then has to fly, against both the marks of her last trail and the
-// trail that she had in mind. This is about a Marking alone, and bees/conduct.stet has it of a real
-// bee.
+// between and however far she then has to fly, against the marks of her last trail, the trail that
+// she had in mind, and any that she might have laid if she had kept her place. This is about a
+// Marking alone, and bees/conduct.stet has it of a real bee.
 pub proof fn defeat_never_lengthens(before: Marking, meetings: [Meeting], leaves_on_route: Size) {
-  spec length = next_trail(after_defeat(before), meetings, leaves_on_route)
+  spec length = next_trail(before.after(:defeat), meetings, leaves_on_route)
   claim length <= before.marked and length <= before.daring
+  claim every instead: Meeting { length <= before.after(instead).daring }
 }
 
-fn after_defeat(marking: Marking) -> Marking {
-  var forager = copy marking
-  forager.meet(:defeat)
+// What a meeting would make of her.
+pub fn Marking.after(self, meeting: Meeting) -> Marking {
+  var forager = copy self
+  forager.meet(meeting)
   forager
 }

@@ -19,7 +19,7 @@ test "a defeat halves the trail that she really laid, even if she had dared more
 }
 
 test "friends only restore her nerve once she has laid her short trail" {
-  var forager = after_defeat(Marking(10))
+  var forager = Marking(10).after(:defeat)
   expect next_trail(forager, [:friends, :friends], 99) == 5
 
   forager.begin_trail()
