@@ -36,15 +36,18 @@ pub fn Marking.meet(edit self, meeting: Meeting) {
   claim if old @is_shaken { @is_shaken and @daring <= old @daring }
   claim @laid == old @laid and @marked == old @marked
 
+  wary = max(@daring - 3, 0)
+
   // Alone, she needs help. Among friends, her trail has done no harm.
   match meeting {
     :nobody => @embolden(2)
     :friends => @embolden(1)
-    :rivals => @daring = max(@daring - 3, 0)
+    :rivals => @daring = wary
     :defeat => {
       // Her last trail may have reached the nest before her daring ran out, or crossed wet leaves.
-      // It's the marks that gave her away, so she halves those if they're the fewer.
-      @daring = min(@daring, @marked) / 2
+      // It's the marks that gave her away, so she halves those if they're the fewer. Half of a
+      // short trail is more than meeting rivals would have left her, and she never keeps more.
+      @daring = min(min(@daring, @marked) / 2, wary)
       @planned = @laid
       @is_shaken = true
     }
