@@ -80,6 +80,16 @@ test "a forager whose last trail was mostly on wet leaves shows no more marks af
   expect forest.scent.survey().size <= last_trail
 }
 
+test "a hungry forager who's beaten to the last drop doesn't grow bolder, or advertise the patch" {
+  var forest = forest_visited_by([:arapua]), bee = forager(10)
+  while bee.busy_for < ticks_per_sip - 1 { step(edit bee, edit forest) }
+  while forest.ledger.sip(0, 0) { forest.ledger.unload(0) }
+
+  finish_trip(edit bee, edit forest)
+  expect bee.marking.daring == 10
+  expect forest.scent.survey().is_empty() and forest.nest(:arapua).calls.is_empty()
+}
+
 test "each mark points to the one before it, and only the first to the flowers" {
   var forest = forest_visited_by([:arapua]), bee = forager(10)
   finish_trip(edit bee, edit forest)
