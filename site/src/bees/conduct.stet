@@ -64,6 +64,13 @@ pub spec fn only_leaves_hungry_if_beaten(before: Bee, after: Bee, forest: Forest
   }
 }
 
+// However she comes to leave hungry, she's no bolder for it and lays no trail.
+pub spec fn only_advertises_when_full(before: Bee, after: Bee, ledger: Ledger) -> Bool {
+  if has_begun_trail(before.errand, after) or after.marking.daring > before.marking.daring {
+    ledger.crops[before.id] >= before.colony().crop
+  }
+}
+
 // How many leaves she has added to her own count.
 pub spec fn leaves_counted(before: Bee, after: Bee) -> Int {
   if has_begun_trail(before.errand, after) { 0 } else { after.marking.laid - before.marking.laid }

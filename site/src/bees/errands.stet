@@ -36,6 +36,7 @@ pub fn step(edit bee: Bee, edit forest: Forest) {
   claim conduct.marks_what_she_counts(old bee, bee, old forest.scent, forest.scent)
   claim conduct.keeps_marking(old bee, bee) and conduct.feels_defeat(old bee, bee)
   claim conduct.only_leaves_hungry_if_beaten(old bee, bee, old forest)
+  claim conduct.only_advertises_when_full(old bee, bee, forest.ledger)
 
   // She only moves her own nectar, and never goes to sleep with any.
   claim bee.id == old bee.id and identical(forest.flowers, old forest.flowers)
