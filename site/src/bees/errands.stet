@@ -6,6 +6,7 @@ import ../forest/forest { Forest }
 import ../forest/nest { Nest, workforce }
 import ../forest/ticks { seconds }
 import ../forest/traces { Trace }
+import ../rules/nectar { Ledger }
 import ../rules/scent { Flight, Scent }
 import ./bee { Bee, edge_margin }
 import ./conduct
@@ -101,7 +102,7 @@ fn approach(edit bee: Bee, flowers: Vec2, edit forest: Forest) {
 }
 
 fn feed(edit bee: Bee, floret: Int, edit forest: Forest) {
-  patch = patch_of(bee, forest.flowers) else {
+  patch = patch_of(bee, forest.flowers, forest.ledger) else {
     bee.flowers = none
     bee.begin(:homing)
     return
@@ -125,8 +126,12 @@ fn feed(edit bee: Bee, floret: Int, edit forest: Forest) {
   }
 }
 
-// The patch that she remembers, unless it has run dry.
-fn patch_of(bee: Bee, flowers: Flowers) -> Patch? { flowers.patch_at(try bee.flowers) }
+// The patch that she remembers, unless it has run dry. Only the ledger knows if another bee has
+// drained it earlier in this tick.
+fn patch_of(bee: Bee, flowers: Flowers, ledger: Ledger) -> Patch? {
+  patch = try flowers.patch_at(try bee.flowers)
+  if ledger.flowers[patch.id] > 0 { patch } else { none }
+}
 
 fn go_home(edit bee: Bee, edit forest: Forest) {
   home = forest.nest(bee.colony()).at
