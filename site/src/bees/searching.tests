@@ -49,6 +49,16 @@ test "a spy follows a spy, and the chain remembers them both" {
   expect forest.nests.map(nest => nest.tally.spies_arrived) == [0, 1, 1, 0]
 }
 
+test "a spy who smells other flowers on her way along a trail has stolen no route to them" {
+  var forest = forest_with_trail(15)
+  wayside = forest.scent.survey()[8].at.place()
+  forest.open_blossoms(wayside)
+
+  var spy = scout_on_trail(arapua_bee, :jatai, forest)
+  expect finds_flowers(edit spy, edit forest) and spy.errand == :approaching(wayside)
+  expect spy.chain == [:arapua] and forest.nest(:arapua).tally.spies_arrived == 0
+}
+
 test "a gap in a trail stops a spy" {
   var forest = forest_with_trail(15)
   for mark in copy forest.scent.survey() {
