@@ -1,5 +1,6 @@
 import shading { vec2 }
 import ./rules/scent { Mark }
+import ./rules/spot { Spot }
 
 // For tests in other modules, which can't set a world's fields.
 pub fn staged_world(forest: Forest, bees: List<Bee>) -> World { World { forest, bees } }
@@ -181,6 +182,42 @@ test "nectar only enters a bee at her flowers, and only leaves her at home or in
   }
 
   expect sips > 1000 and unloadings > 200
+}
+
+// This keeps its own list of who has laid a trail from each patch, and by what chain. The viewer
+// opens blossoms beside the trails, where they tempt followers away.
+test "a route is only shown as stolen from a colony that laid a trail from those very flowers" {
+  set_time_limit(120s)
+  var world = World(each(1, 2, 3), 1.5), thefts = 0
+  var routes = Set<(Spot, List<Colony>)>()
+  for tick in 0..seconds(150) {
+    if tick % seconds(15) == 0 and world.forest.scent.survey().last() is some(mark) {
+      world.open_blossoms(mark.at.place() + vec2(0, 80))
+    }
+
+    before = world.bees.map(bee => bee.errand)
+    stolen_before = world.forest.nests.sum(nest => nest.tally.spies_arrived)
+    world.step()
+
+    var arrivals = 0
+    for id, bee in world.bees {
+      if bee.errand is :laying(_, _) and bee.flowers is some(flowers) {
+        routes.add((Spot.of(flowers), bee.chain))
+      }
+
+      if bee.errand is :approaching(flowers) and before[id] is :following | :casting {
+        if routes.any(route => route.0 == Spot.of(flowers)) { arrivals += 1 }
+        if bee.chain.size >= 2 {
+          expect routes.has((Spot.of(flowers), bee.chain[..bee.chain.size - 1]))
+          thefts += 1
+        }
+      }
+    }
+
+    expect world.forest.nests.sum(nest => nest.tally.spies_arrived) - stolen_before <= arrivals
+  }
+
+  expect thefts > 50
 }
 
 type Meddling = tap(x: i8, y: i8) | wipe(x: i8, y: i8) | rain | wait
