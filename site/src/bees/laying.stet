@@ -3,7 +3,7 @@ import shading { Vec2, direction, noise, saturate }
 import ../forest/canopy { Canopy, Perch }
 import ../forest/forest { Forest }
 import ../forest/nest { nest_radius }
-import ../rules/scent { Mark }
+import ../rules/scent { Bouquet, Mark }
 import ../rules/spot { Spot }
 import ./bee { Bee, edge_margin }
 
@@ -28,6 +28,7 @@ pub fn step(edit bee: Bee, perch: Perch, from: Vec2, edit forest: Forest) {
       onward: Spot.of(from),
       rank: bee.marking.laid,
       chain: bee.chain,
+      bouquet: bee.flowers.map(flowers => Bouquet.of(Spot.of(flowers))),
     })
   }
 

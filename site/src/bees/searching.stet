@@ -75,9 +75,10 @@ fn notice_flowers(edit bee: Bee, flowers: Flowers, edit nests: List<Nest>) -> Bo
   patch = flowers.smelled_from(bee.place()) else return false
   edit tally = nests[Int(bee.colony())].tally
   if bee.is_recruit { tally.recruits_arrived += 1 }
-  if bee.is_spying() { tally.spies_arrived += 1 }
 
-  bee.chain = tracking.chain_after(bee.flight.lead, bee.colony())
+  lead = tracking.lead_to(patch.at, bee)
+  if lead is not none and bee.is_spying() { tally.spies_arrived += 1 }
+  bee.chain = tracking.chain_after(lead, bee.colony())
   bee.begin(:approaching(patch.at))
   true
 }

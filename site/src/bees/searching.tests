@@ -20,6 +20,7 @@ fn forest_with_trail(daring: Leaves) -> Forest {
 }
 
 fn lay(take bee: Bee, edit forest: Forest) {
+  bee.flowers = blossoms
   laying.begin(edit bee, blossoms, forest)
   while bee.errand is :laying(_, _) { errands.step(edit bee, edit forest) }
 }

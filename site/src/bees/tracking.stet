@@ -1,8 +1,10 @@
 // Following a trail, whether it's her own colony's or a rival's. All that a bee knows of it is the
 // last mark that she touched, so she flies the way that one points and hopes to touch another.
+import shading { Vec2 }
 import ../forest/ticks { seconds }
 import ../rules/colony { Colony }
-import ../rules/scent { Interest, Mark, Scent }
+import ../rules/scent { Bouquet, Interest, Mark, Scent }
+import ../rules/spot { Spot }
 import ./bee { Bee }
 import ./conduct
 
@@ -35,6 +37,13 @@ pub fn cast(edit bee: Bee, scent: Scent) -> Bool {
 
 // She keeps to one colony's scent, and never doubles back along it.
 fn beyond(lead: Mark) -> Interest { Interest { colony: lead.colony, below_rank: lead.rank } }
+
+// The mark that she's following, if its trail goes to these flowers. She may only have smelled them
+// on her way to others.
+pub fn lead_to(flowers: Vec2, bee: Bee) -> Mark? {
+  lead = try bee.flight.lead
+  if lead.bouquet == Bouquet.of(Spot.of(flowers)) { lead } else { none }
+}
 
 // Whom a colony has a route from, once one of its bees has followed this lead to the flowers. A
 // colony that's already in the chain knew the way before those that come after it.

@@ -14,9 +14,16 @@ pub const longest_hop = 4 * grains_per_pace
 pub const dab_strength = 14 * 60
 pub const most_strength = 28 * 60
 
+// The smell of one patch of flowers. It tells patches apart, but its place is private, so that no
+// bee can read the far end of a trail from one mark.
+pub type Bouquet { source: Spot }
+
+pub fn Bouquet.of(source: Spot) -> Bouquet { Bouquet { source } }
+
 // `rank` counts leaves from the flowers. The scent is smeared toward `onward`, which is where its
 // maker had just come from. `chain` lists the colonies that the route has passed through, from the
-// one that found the flowers to the one that left this mark. Only the viewer is told of that.
+// one that found the flowers to the one that left this mark, and `bouquet` says which flowers those
+// are. Only the viewer is told of those two.
 pub data Mark {
   colony: Colony,
   leaf: Size,
@@ -24,6 +31,7 @@ pub data Mark {
   onward: Spot,
   rank: Int,
   chain: List<Colony>,
+  bouquet: Bouquet? = none,
   strength: Int = dab_strength,
 }
 
