@@ -1,3 +1,6 @@
+import ../bees/errands
+import ../bees/meetings
+import ../forest/forest { Forest }
 import ../forest/ticks { seconds }
 
 test "a stakeout waits for a spy, stays with her until she's home, and tells each part of her trip" {
@@ -25,6 +28,15 @@ test "a stakeout waits for a spy, stays with her until she's home, and tells eac
   ] {
     expect stories.any(story => story.contains(part))
   }
+}
+
+test "a bee who was driven off on an earlier trip isn't said to be beaten on this one" {
+  var forest = Forest(1, 1.5)
+  var bee = Bee(0, forest.nest(:jatai).at)
+  meetings.lose_patch(edit bee, edit forest)
+  while bee.errand is not :scouting(_) { errands.step(edit bee, edit forest) }
+  while bee.errand != :homing { errands.step(edit bee, edit forest) }
+  expect not story(bee, 0).contains("beaten")
 }
 
 test "a stakeout that's off stays off" {
