@@ -2,6 +2,7 @@ import ../bees/errands
 import ../bees/meetings
 import ../forest/forest { Forest }
 import ../forest/ticks { seconds }
+import ../rules/colony { bee_count }
 
 test "a stakeout waits for a spy, stays with her until she's home, and tells each part of her trip" {
   var world = World(1, 1.5), stakeout = Stakeout.waiting, stories = Set<Text>(), spies = 0
@@ -28,6 +29,47 @@ test "a stakeout waits for a spy, stays with her until she's home, and tells eac
   ] {
     expect stories.any(story => story.contains(part))
   }
+}
+
+// What a viewer has seen of a bee on this trip, and the most that was `promised` of her next trail.
+data Sightings { was_driven_off: Bool = false, dabs: Int = 0, promised: Int? = none }
+
+fn number_after(words: Str, told: Str) -> Int? { told.cut_text(words).1?.cut(' ').0.to_int() }
+
+test "whatever is told of a bee's way home agrees with what she was seen to do" {
+  set_time_limit(120s)
+  var world = World(each(1, 2), 1.5), seen = List.filled(bee_count, Sightings {})
+  var told_of_defeat = 0, told_of_trail = 0, promises_kept = 0
+  for _ in 0..seconds(240) {
+    before = world.bees.map(bee => bee.errand)
+    world.step()
+    for id, bee in world.bees {
+      if bee.errand == before[id] { continue }
+      edit trip = seen[id]
+      if bee.errand == :resting { trip = Sightings { promised: trip.promised } }
+      if bee.errand == :tumbling { trip.was_driven_off = true }
+      if before[id] is :laying(_, _) { trip.dabs += 1 }
+
+      told = story(bee, world.forest.ledger.crops[id])
+      if told.contains("beaten") or told.contains("Driven off") {
+        expect trip.was_driven_off
+        told_of_defeat += 1
+      }
+
+      if told.contains("nothing to tell") { expect trip.dabs == 0 and not trip.was_driven_off }
+      if number_after("next trail will be ", told) is some(most) { trip.promised = most }
+      if number_after("stops here, after ", told) is some(length) {
+        expect length == trip.dabs
+        told_of_trail += 1
+        if trip.promised.take() is some(most) {
+          expect length <= most
+          promises_kept += 1
+        }
+      }
+    }
+  }
+
+  expect told_of_defeat > 50 and told_of_trail > 500 and promises_kept > 30
 }
 
 test "a bee who was driven off on an earlier trip isn't said to be beaten on this one" {
