@@ -44,6 +44,7 @@ pub fn Stakeout.dossier(self, world: World) -> Dossier? {
 
 fn story(bee: Bee, load: Int) -> Text {
   marking = bee.marking
+  outlook = "Her next trail will be {leaves(marking.daring)} at most."
   match bee.errand {
     :following => tracking_story(bee)
     :casting => "The next mark is missing. She circles, feeling for it."
@@ -52,11 +53,11 @@ fn story(bee: Bee, load: Int) -> Text {
     :feeding(_) =>
       "She's feeding, and has {load} of the {bee.colony().crop} drops that she can carry."
     :laying(_, _) => "She's laying a trail of her own: {marking.laid} of {leaves(marking.planned)}."
-    :tumbling => "Driven off! Her next trail will be {leaves(marking.daring)} at most."
+    :tumbling => "Driven off! {outlook}"
     :homing if load > 0 and bee.flowers is not none =>
       "Her trail stops here, after {leaves(marking.laid)}."
-    :homing if marking.is_shaken =>
-      "She goes home beaten. Her next trail will be {leaves(marking.daring)} at most."
+    // That defeat may have been on an earlier trip.
+    :homing if marking.is_shaken => "She goes home, shaken by her last defeat. {outlook}"
     :homing => "She goes home with nothing to tell."
     :resting => "She's home."
   }

@@ -56,6 +56,7 @@ test "whatever is told of a bee's way home agrees with what she was seen to do" 
         told_of_defeat += 1
       }
 
+      if told.contains("last defeat") { expect trip.promised is not none }
       if told.contains("nothing to tell") { expect trip.dabs == 0 and not trip.was_driven_off }
       if number_after("next trail will be ", told) is some(most) { trip.promised = most }
       if number_after("stops here, after ", told) is some(length) {
