@@ -18,6 +18,16 @@ test "opening a patch again tops it up" {
   expect flowers.patches.size == 1 and ledger.secreted == full_patch + 1
 }
 
+test "a tap on a patch tops up that one, and not an older one beside it" {
+  var flowers = Flowers(), ledger = Ledger()
+  flowers.open(vec2(0, 0), edit ledger)
+  flowers.open(vec2(90, 0), edit ledger)
+  expect ledger.sip(0, 0) and ledger.sip(0, 1)
+
+  flowers.open(vec2(65, 0), edit ledger)
+  expect ledger.flowers[..2] == [full_patch - 1, full_patch]
+}
+
 test "in a full canopy, a new patch takes the place of the poorest" {
   var flowers = Flowers(), ledger = Ledger()
   for k in 0..patch_count { flowers.open(vec2(F32(k) * 100, 0), edit ledger) }
