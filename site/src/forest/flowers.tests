@@ -28,6 +28,24 @@ test "a tap on a patch tops up that one, and not an older one beside it" {
   expect ledger.flowers[..2] == [full_patch - 1, full_patch]
 }
 
+test "a tap leaves the nearest patch full, and adds to no other" (taps: List<(u8, u8)>) {
+  var flowers = Flowers(), ledger = Ledger()
+  for (x, y) in taps {
+    for patch in flowers.patches {
+      expect ledger.sip(0, patch.id)
+      ledger.unload(0)
+    }
+
+    at = vec2(F32(x), F32(y))
+    flowers.open(at, edit ledger)
+    [filled] = flowers.patches.filter(patch => ledger.flowers[patch.id] == full_patch) else {
+      panic("just one patch should be full")
+    }
+
+    expect flowers.patches.all(patch => (filled.at - at).length() <= (patch.at - at).length())
+  }
+}
+
 test "in a full canopy, a new patch takes the place of the poorest" {
   var flowers = Flowers(), ledger = Ledger()
   for k in 0..patch_count { flowers.open(vec2(F32(k) * 100, 0), edit ledger) }
