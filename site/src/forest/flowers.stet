@@ -61,13 +61,14 @@ pub spec fn Flowers.hold_all(self, ledger: Ledger) -> Bool {
 
 pub fn Flowers.new() -> Flowers { Flowers {} }
 
-// Opens a patch, or fills the one that's already there.
+// Opens a patch, or fills the nearest if one is already there.
 pub fn Flowers.open(edit self, at: Vec2, edit ledger: Ledger) {
   claim if (old self).hold_all(old ledger) { @hold_all(ledger) }
   claim ledger.crops == old ledger.crops and ledger.follows(old ledger)
 
+  nearest = @patches.min_by(patch => (patch.at - at).length())?.id
   for edit patch in @patches {
-    if (patch.at - at).length() < patch_radius * 1.5 {
+    if patch.id == nearest and (patch.at - at).length() < patch_radius * 1.5 {
       ledger.bloom(patch.id, max(full_patch - ledger.flowers[patch.id], 0))
       (patch.freshened, patch.dry_for) = (patch.age, 0)
       return
