@@ -1,6 +1,7 @@
 import shading { direction, vec2 }
 import test_tabs { css, open_tab, wait }
 import ./draw/rain
+import ./forest/flowers { Patch }
 import ./forest/nest { Tally }
 import ./looking { Visit, canvas, colony_in, is_leaf, is_petal, size_of_canvas }
 import ./page/stakeout { Stakeout }
@@ -38,6 +39,19 @@ test "a tap opens blossoms among the leaves" {
   visit.pass(1.5s)
   visit.look()
   expect visit.colors_near(place, 12).count(is_petal) >= 4
+}
+
+test "a tap shows its blossoms even while the world is paused" {
+  set_time_limit(300s)
+  visit = Visit()
+  visit.tab.click("Pause")
+  place = visit.emptiest_place()
+  visit.tap(place)
+  visit.look_while_paused()
+
+  patch = Patch { id: 5, at: place }
+  shown = List.filled_by(11, k => visit.colors_near(patch.floret(k), 2.5).any(is_petal))
+  expect shown.count(is_shown => is_shown) >= 6
 }
 
 test "nests and bees are drawn where they are, in their colony's color" {
