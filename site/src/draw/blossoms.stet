@@ -3,7 +3,7 @@ import gpu
 import graphics { RenderPass }
 import math { tau }
 import shading {
-  Quad, Rgb, Rgba, Vec2, black, cos, direction, fract, random, rgb, saturate, sin, smoothstep,
+  Quad, Rgb, Rgba, Vec2, black, cos, direction, fract, mix, random, rgb, saturate, sin, smoothstep,
 }
 import ../forest/flowers { Patch, closing_time, florets_per_patch }
 import ../forest/ticks { to_seconds }
@@ -14,6 +14,9 @@ const petal_tints = [rgb(1, 0.62, 0.72), rgb(1, 0.93, 0.74), rgb(0.95, 0.9, 1)]
 const throat = rgb(0.75, 0.1, 0.22)
 const pollen = rgb(1, 0.68, 0.08)
 const withered = rgb(0.2, 0.12, 0.06)
+
+// A floret begins as a bud that's this share of its size, so that a tap shows even when paused.
+const bud: F32 = 0.36
 
 // `freshness` falls from 1 to 0 as the floret runs dry.
 data Floret { at: Vec2, radius: F32, turn: F32, tint: Rgb, freshness: F32 }
@@ -38,7 +41,7 @@ fn florets_of(patch: Patch) -> List<Floret> {
     size = (14 + random(patch.id * 31 + index) * 5) * (0.45 + 0.55 * freshness)
     Floret {
       at: patch.floret(index),
-      radius: max(size * unfolded * remaining, 0.01),
+      radius: max(size * mix(bud, 1, unfolded) * remaining, 0.01),
       turn: F32(index) * 1.7 + unfolded,
       tint: petal_tints[patch.id % petal_tints.size],
       freshness,
