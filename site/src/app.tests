@@ -1,5 +1,5 @@
 import shading { direction, vec2 }
-import test_tabs { css, open_tab, wait }
+import test_tabs { css, open_blank_tab, open_tab, wait }
 import ./draw/rain
 import ./forest/flowers { Patch }
 import ./forest/nest { Tally }
@@ -164,6 +164,15 @@ test "the guide opens by its key, lists the keys, and closes" {
     and tab.has_text(css("dl.shortcuts"), "Dim the leaves")
   tab.click("Back to the bees")
   expect not tab.is_visible("Reading the canopy")
+}
+
+test "on a phone, the field notes open at their top" {
+  tab = open_blank_tab()
+  tab.resize(390, 664)
+  tab.visit("/")
+  wait(50ms)
+  tab.click("Field notes")
+  expect tab.bounding_box(css("dialog h2")).y >= 0
 }
 
 test "the world is drawn again after the GPU is lost" {
