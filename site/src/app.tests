@@ -175,6 +175,27 @@ test "on a phone, the field notes open at their top" {
   expect tab.bounding_box(css("dialog h2")).y >= 0
 }
 
+test "every dialog opens with its heading in sight, whatever the window" {
+  set_time_limit(300s)
+  tab = open_blank_tab()
+  (width, height) = each((320, 480), (664, 320), (1280, 720))
+  tab.resize(width, height)
+  tab.visit("/")
+  wait(50ms)
+
+  var dialogs = 0
+  for key in "abcdefghijklmnopqrstuvwxyz?".chars {
+    tab.press("{key}")
+    if tab.count(css("dialog")) == 0 { continue }
+    heading = tab.bounding_box(css("dialog h2:first-of-type"))
+    expect 0 <= heading.y <= F64(height) - heading.height
+    tab.press("escape")
+    dialogs += 1
+  }
+
+  expect dialogs == 2
+}
+
 test "the world is drawn again after the GPU is lost" {
   set_time_limit(300s)
   var visit = Visit()
