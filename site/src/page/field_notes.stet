@@ -40,14 +40,14 @@ pub view FieldNotes(colonies: List<ColonyReport>, on.close) {
     data_table.table(colonies.map(entry_of), entry => entry.colony, columns, is_paged: false)
 
   <Dialog class="dark field-notes" aria-label="Field notes" on.close={on.close()}>
-    <h2>"Field notes"</h2>
+    <h2 tabindex="-1" autofocus>"Field notes"</h2>
     <p>
       "The trail is how many leaves a colony dares mark now. "
       "The rest are counts of bees, since the world began."
     </p>
     <data_table.Table table={@table} label="Each colony's fortunes"/>
     <footer>
-      <button class="primary" autofocus on.click={on.close()}>"Back to the bees"</button>
+      <button class="primary" on.click={on.close()}>"Back to the bees"</button>
     </footer>
   </Dialog>
 }
