@@ -162,6 +162,7 @@ test "the guide opens by its key, lists the keys, and closes" {
   tab.press("?")
   expect tab.is_visible("Reading the canopy")
     and tab.has_text(css("dl.shortcuts"), "Dim the leaves")
+  expect tab.has_text(css("dialog"), "press + and -")
   tab.click("Back to the bees")
   expect not tab.is_visible("Reading the canopy")
 }
