@@ -25,8 +25,8 @@ pub view Guide(children: view(), on.close) {
     <h2>"Things to try"</h2>
     <p>
       "Tap midway between two nests, and watch both trails shorten. Drag across a busy trail, and "
-      "see who gets lost. Scroll or pinch to look closer, and pan with two fingers, the right "
-      "button or the arrow keys."
+      "see who gets lost. Scroll, pinch or press + and - to zoom, and 0 to zoom right out. Pan "
+      "with two fingers, the right button or the arrow keys."
     </p>
     children()
     <footer><button class="primary" on.click={on.close()}>"Back to the bees"</button></footer>
