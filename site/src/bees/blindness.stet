@@ -1,11 +1,19 @@
 // The proof that nothing steers a bee but the marks that she touches. She takes one step in a
-// forest, and her twin takes one in a forest that has any other marks, and any other signs for the
-// viewer.
+// forest, and her twin takes one in a forest that has any other marks, any other signs for the
+// viewer, and any other news of trails in her rivals' nests.
 part of errands
 
 // `here` and `there` differ in nothing but their marks and signs.
 spec fn is_alike(here: Forest, there: Forest) -> Bool {
   identical(here, Forest { ..there, scent: here.scent, traces: here.traces })
+}
+
+// They may differ in her rivals' nests too.
+spec fn is_alike_to(bee: Bee, here: Forest, there: Forest) -> Bool {
+  is_alike(here, Forest { ..there, nests: here.nests })
+    and here.nests.size == colony_count
+    and there.nests.size == colony_count
+    and identical(here.nest(bee.colony()), there.nest(bee.colony()))
 }
 
 // The same marks are within her reach in both, at each end of her hop.
@@ -16,14 +24,22 @@ spec fn feels_alike(here: Scent, there: Scent, before: Bee, after: Bee) -> Bool 
 
 data Twins { bee: Bee, here: Forest, twin: Bee, there: Forest }
 
-fn Twins.new(bee: Bee, forest: Forest, scent: Scent, traces: List<Trace>) -> Twins {
-  Twins { bee, here: forest, twin: bee, there: Forest { ..forest, scent, traces } }
+fn Twins.new(
+  bee: Bee,
+  forest: Forest,
+  scent: Scent,
+  traces: List<Trace>,
+  nests: List<Nest>,
+) -> Twins {
+  var there = Forest { ..forest, scent, traces, nests }
+  there.nests[Int(bee.colony())] = forest.nest(bee.colony())
+  Twins { bee, here: forest, twin: bee, there }
 }
 
 // If they felt the same marks, they've done the same, both to themselves and to their forests.
 spec fn agree(before: Twins, after: Twins) -> Bool {
   if feels_alike(before.here.scent, before.there.scent, before.bee, after.bee) {
-    identical(after.bee, after.twin) and is_alike(after.here, after.there)
+    identical(after.bee, after.twin) and is_alike_to(before.bee, after.here, after.there)
   }
 }
 
@@ -32,10 +48,12 @@ pub fn ignores_what_she_does_not_touch(
   forest: Forest,
   other_scent: Scent,
   other_traces: List<Trace>,
+  other_nests: List<Nest>,
 ) -> ProofOnly<Bool> {
+  require forest.nests.size == colony_count and other_nests.size == colony_count
   claim result
 
-  before = Twins(bee, forest, other_scent, other_traces)
+  before = Twins(bee, forest, other_scent, other_traces, other_nests)
   var after = copy before
   step(edit after.bee, edit after.here)
   step(edit after.twin, edit after.there)
@@ -43,7 +61,7 @@ pub fn ignores_what_she_does_not_touch(
   // The rest only guides the prover, by going over the same step an errand at a time.
   var ready = copy bee
   begin_tick(edit ready, forest.canopy)
-  var pair = Twins(ready, forest, other_scent, other_traces)
+  var pair = Twins(ready, forest, other_scent, other_traces, other_nests)
   match ready.errand {
     :resting => {
       rest(edit pair.bee, edit pair.here)

@@ -6,6 +6,7 @@ import ../forest/forest { Forest }
 import ../forest/nest { Nest, workforce }
 import ../forest/ticks { seconds }
 import ../forest/traces { Trace }
+import ../rules/colony { colony_count }
 import ../rules/nectar { Ledger }
 import ../rules/scent { Flight, Scent }
 import ./bee { Bee, edge_margin }
@@ -139,15 +140,14 @@ fn go_home(edit bee: Bee, edit forest: Forest) {
   if not bee.is_near(home, 5) { return }
 
   forest.ledger.unload(bee.id)
-  if bee.flowers is not none { call_for_help(bee, edit forest.nests) }
+  if bee.flowers is not none { call_for_help(bee, edit forest.nests[Int(bee.colony())]) }
 
   // Sooner or later she leaves her patch to others, and a scout does so soonest.
   if forest.dice.chance(if bee.is_scout() { 0.6 } else { 0.3 }) { bee.flowers = none }
   bee.begin(:resting)
 }
 
-fn call_for_help(bee: Bee, edit nests: List<Nest>) {
-  edit nest = nests[Int(bee.colony())]
+fn call_for_help(bee: Bee, edit nest: Nest) {
   for _ in 0..calls_per_trip {
     nest.call_for_help((bee.trail_end - nest.at).normalize_or_zero())
   }

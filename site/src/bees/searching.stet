@@ -32,9 +32,9 @@ pub fn scout(edit bee: Bee, toward: Vec2, edit forest: Forest) {
   bee.fly_to(toward, weave: 0.8)
   bee.patience -= 1
   if bee.is_near(toward, 40) { bee.errand = :scouting(forest.random_place(40)) }
-  if notice_flowers(edit bee, forest.flowers, edit forest.nests) { return }
+  if notice_flowers(edit bee, forest.flowers, edit forest.nests[Int(bee.colony())]) { return }
   if bee.busy_for > sulk and tracking.pick_up(edit bee, Interest {}, forest.scent) { return }
-  if bee.patience <= 0 { give_up(edit bee, edit forest.nests) }
+  if bee.patience <= 0 { give_up(edit bee, edit forest.nests[Int(bee.colony())]) }
 }
 
 // She sweeps from side to side, so as to cross the trail. If that takes too long, anyone's will do.
@@ -43,47 +43,46 @@ pub fn answer(edit bee: Bee, bearing: Vec2, edit forest: Forest) {
   ahead = bee.place() + bearing.rotate(direction(sweep)) * 40
   bee.fly_to(ahead)
   bee.patience -= 1
-  if notice_flowers(edit bee, forest.flowers, edit forest.nests) { return }
+  if notice_flowers(edit bee, forest.flowers, edit forest.nests[Int(bee.colony())]) { return }
 
   colony = if bee.busy_for < loyalty { some(bee.colony()) } else { none }
   if tracking.pick_up(edit bee, Interest { colony }, forest.scent) { return }
   if bee.patience <= 0 or forest.canopy.confine(ahead, 0) != ahead {
-    give_up(edit bee, edit forest.nests)
+    give_up(edit bee, edit forest.nests[Int(bee.colony())])
   }
 }
 
 pub fn follow(edit bee: Bee, edit forest: Forest) {
-  if not notice_flowers(edit bee, forest.flowers, edit forest.nests) {
+  if not notice_flowers(edit bee, forest.flowers, edit forest.nests[Int(bee.colony())]) {
     tracking.follow(edit bee, forest.scent)
   }
 }
 
 pub fn cast(edit bee: Bee, edit forest: Forest) {
-  if notice_flowers(edit bee, forest.flowers, edit forest.nests)
+  if notice_flowers(edit bee, forest.flowers, edit forest.nests[Int(bee.colony())])
       or tracking.cast(edit bee, forest.scent) {
     return
   }
 
   if bee.is_recruit {
-    give_up(edit bee, edit forest.nests)
+    give_up(edit bee, edit forest.nests[Int(bee.colony())])
   } else {
     bee.begin(:scouting(forest.random_place(40)))
   }
 }
 
-fn notice_flowers(edit bee: Bee, flowers: Flowers, edit nests: List<Nest>) -> Bool {
+fn notice_flowers(edit bee: Bee, flowers: Flowers, edit nest: Nest) -> Bool {
   patch = flowers.smelled_from(bee.place()) else return false
-  edit tally = nests[Int(bee.colony())].tally
-  if bee.is_recruit { tally.recruits_arrived += 1 }
+  if bee.is_recruit { nest.tally.recruits_arrived += 1 }
 
   lead = tracking.lead_to(patch.at, bee)
-  if lead is not none and bee.is_spying() { tally.spies_arrived += 1 }
+  if lead is not none and bee.is_spying() { nest.tally.spies_arrived += 1 }
   bee.chain = tracking.chain_after(lead, bee.colony())
   bee.begin(:approaching(patch.at))
   true
 }
 
-fn give_up(edit bee: Bee, edit nests: List<Nest>) {
-  if bee.is_recruit { nests[Int(bee.colony())].tally.recruits_lost += 1 }
+fn give_up(edit bee: Bee, edit nest: Nest) {
+  if bee.is_recruit { nest.tally.recruits_lost += 1 }
   bee.begin(:homing)
 }
