@@ -1,7 +1,7 @@
 // What one tick may do to a bee, as it's seen from outside. `errands.step` is proved to keep to
 // this whatever her errand, so none can get round a rule by replacing the value that holds it.
 import ../forest/forest { Forest }
-import ../rules/colony { BeeId, bee_count }
+import ../rules/colony { BeeId, Colony, bee_count, colony_of }
 import ../rules/marking { Meeting }
 import ../rules/nectar { Ledger, patch_count }
 import ../rules/scent { Scent }
@@ -94,11 +94,15 @@ pub spec fn marks_what_she_counts(before: Bee, after: Bee, was: Scent, now: Scen
   }
 }
 
-// She makes no nectar, takes none back from what's spent, puts none in a flower and leaves every
-// other bee's alone.
+// She makes no nectar, spends none but her own load, puts none in a flower, takes none from a nest
+// and leaves every other bee's and colony's alone.
 pub spec fn only_carries(id: BeeId, was: Ledger, now: Ledger) -> Bool {
   now.secreted == was.secreted
-    and now.spent >= was.spent
+    and (now.spent == was.spent or (now.spent == was.spent + was.crops[id] and now.crops[id] == 0))
+    and now.store(colony_of(id)) >= was.store(colony_of(id))
+    and (every rival: Colony {
+      rival == colony_of(id) or now.store(rival) == was.store(rival)
+    })
     and (every patch in 0..patch_count { now.flowers[patch] <= was.flowers[patch] })
     and every other in 0..bee_count { other == id or now.crops[other] == was.crops[other] }
 }
