@@ -71,6 +71,8 @@ pub fn Forest.is_dry(self, leaf: Size) -> Bool {
 }
 
 pub fn Forest.dab(edit self, mark: Mark) {
+  claim @scent.differs_only_at(mark.leaf, mark.colony, old @scent)
+
   if not @is_dry(mark.leaf) { return }
   @scent.dab(mark)
   @show(:dab, mark.at.place(), mark.colony)
