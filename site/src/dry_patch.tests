@@ -1,13 +1,13 @@
 // What becomes of the foragers at a patch as it runs dry.
-import shading { vec2 }
-import ./bees/bee { Bee }
+import shading { Vec2, vec2 }
+import ./bees/bee { Bee, Errand }
 import ./bees/errands
 import ./forest/flowers { full_patch }
 import ./forest/forest { Forest }
 import ./forest/ticks { seconds }
-import ./rules/colony { BeeId, bee_count, colony_of }
+import ./rules/colony { BeeId, Colony, bee_count, bees_per_colony, colony_of }
 import ./rules/marking { Leaves, Marking }
-import ./rules/nectar { patch_count }
+import ./rules/nectar { Ledger, patch_count }
 import ./world { World, staged_world }
 
 const blossoms = vec2(800, 600)
@@ -169,4 +169,122 @@ test "a loss stands, though the viewer fills or replaces the patch before the ne
 
   world.step()
   expect world.bees[jatai].errand == :homing and world.bees[jatai].marking.daring == 1
+}
+
+// What can be seen of a world just before a tick.
+pub data Glimpse { errands: List<Errand>, flowers: List<Vec2?>, ledger: Ledger }
+
+pub fn Glimpse.of(world: World) -> Glimpse {
+  Glimpse {
+    errands: world.bees.map(bee => bee.errand),
+    flowers: world.bees.map(bee => bee.flowers),
+    ledger: world.forest.ledger,
+  }
+}
+
+// Who should have lost a patch by its running dry, in the tick since this glimpse. It goes by the
+// nectar and the bees' comings and goings, and asks neither a Marking nor a Patch's visitors.
+pub fn Glimpse.losers(self, world: World) -> List<BeeId> {
+  var losers = List<BeeId>()
+  for patch in world.forest.flowers.patches {
+    if @ledger.flowers[patch.id] == 0 or world.forest.ledger.flowers[patch.id] > 0 { continue }
+    crowd = @crowd_at_last_drop(patch.at, world)
+    strengths = Colony.all.map(colony => crowd.count(id => colony_of(id) == colony) * colony.might)
+    losers.extend(crowd.filter(id => strengths.any(other => other > strengths[Int(colony_of(id))])))
+  }
+
+  losers
+}
+
+// A patch wilts before any bee moves, and the bees move in order.
+fn Glimpse.crowd_at_last_drop(self, place: Vec2, world: World) -> List<BeeId> {
+  last_drinker = world.bees.find_last_where(
+    bee => @flowers[bee.id] == place and world.forest.ledger.crops[bee.id] > @ledger.crops[bee.id]
+  )
+  world.bees
+    .filter(bee => {
+      was_there = @errands[bee.id] is :feeding(_) and @flowers[bee.id] == place
+      has_arrived = @errands[bee.id] == :approaching(place) and bee.errand is not :approaching(_)
+      has_left = bee.errand == :tumbling or (bee.errand is not :feeding(_) and bee.flowers == place)
+      if last_drinker is some(last) and bee.id < last {
+        (was_there or has_arrived) and not has_left
+      } else {
+        was_there
+      }
+    })
+    .map(bee => bee.id)
+}
+
+// Takes a tick, and expects just the right bees to have lost a dry patch. Returns how many did.
+fn step_and_judge(edit world: World) -> Int {
+  before = Glimpse.of(world)
+  markings = world.bees.map(bee => bee.marking)
+  tally = world.forest.nests.sum(nest => nest.tally.defeats)
+  world.step()
+
+  losers = before.losers(world)
+  var fights = 0
+  for id, bee in world.bees {
+    if losers.has(id) {
+      expect bee.marking == markings[id].after(:defeat)
+      expect bee.errand == :homing and bee.flowers is none
+      expect world.forest.ledger.crops[id] >= before.ledger.crops[id]
+    } else if bee.errand == :tumbling and before.errands[id] != :tumbling {
+      expect bee.marking == markings[id].after(:defeat)
+      fights += 1
+    } else if bee.flowers is none or bee.errand is :feeding(_) {
+      expect bee.marking == markings[id]
+    }
+  }
+
+  expect world.forest.nests.sum(nest => nest.tally.defeats) == tally + fights
+  expect world.forest.traces.count(trace => trace.sign == :scuffle and trace.age == 0) == fights
+  losers.size
+}
+
+// The numbers are small, so that several bees often sip, land or leave in the same tick.
+type Few = Int where 1 <= it <= 3
+type Visit = hungry(sips_in: Few) | full(leaves_in: Few) | landing
+data Visitor { colony: Colony, visit: Visit, daring: Leaves, marks: Leaves }
+type Crowd = List<Visitor> where it.size <= 10
+type Meddling = nothing | fill | replace
+
+test "in any crowd, just the weaker bees that are there for the last drop lose the patch" (
+  crowd: Crowd,
+  drops: Few,
+  wilts_in: Few?,
+  meddling: Meddling,
+  meddles_after: Few,
+) {
+  set_time_limit(120s)
+  var scene = Scene()
+  for k, visitor in crowd {
+    id = Int(visitor.colony) * bees_per_colony + jatai + k
+    marking = after_trail(visitor.daring, min(visitor.marks, visitor.daring))
+    scene.feed(
+      id,
+      marking: marking,
+      load: if visitor.visit is :full(_) { visitor.colony.crop } else { 0 },
+    )
+    match visitor.visit {
+      :hungry(ticks) | :full(ticks) => scene.sip_in(id, ticks)
+      :landing => scene.bees[id].begin(:approaching(blossoms))
+    }
+  }
+
+  scene.drain_to(drops)
+  if wilts_in is some(ticks) { scene.wilt_in(ticks) }
+  var world = scene.run(0)
+  for tick in 1..=6 {
+    _ = step_and_judge(edit world)
+    if tick == meddles_after and meddling == :fill { world.open_blossoms(blossoms) }
+    if tick == meddles_after and meddling == :replace { replace_patch(edit world) }
+  }
+}
+
+test "in a whole world, just the weaker bees that are there for a last drop lose their patch" {
+  set_time_limit(120s)
+  var world = World(each(1, 2), 1.5), losses = 0
+  for _ in 0..seconds(360) { losses += step_and_judge(edit world) }
+  expect losses >= 3
 }

@@ -1,4 +1,5 @@
 import shading { vec2 }
+import ./dry_patch { Glimpse }
 import ./rules/scent { Mark }
 import ./rules/spot { Spot }
 
@@ -70,7 +71,8 @@ fn fresh_marks(before: [Mark], world: World) -> List<Mark> {
 }
 
 // This watches the bees and the leaves from outside, and doesn't ask a Marking what it did. A dab
-// is a landing on a leaf. Each dab on a dry leaf has to leave a mark there, and nothing else may.
+// is a landing on a leaf. Each dab on a dry leaf has to leave a mark there, and nothing else may. A
+// defeat is being driven off, or losing a patch as it runs dry.
 test "no forager dabs more leaves after a defeat than she marked before it" {
   set_time_limit(120s)
   climate = each(Climate.left_alone, Climate.wiped_and_rained_on)
@@ -79,10 +81,12 @@ test "no forager dabs more leaves after a defeat than she marked before it" {
   var limits = List<Int?>.filled(bee_count, none)
   for _ in 0..seconds(240) {
     meddle(edit world, climate)
-    before = world.bees.map(bee => bee.errand)
+    glimpse = Glimpse.of(world)
+    before = glimpse.errands
     marks = copy world.forest.scent.survey()
     world.step()
 
+    for id in glimpse.losers(world) { limits[id] = marked[id] }
     fresh = fresh_marks(marks, world)
     var dry_dabs = Set<(Size, Colony)>()
     for id, bee in world.bees {
