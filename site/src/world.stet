@@ -3,10 +3,11 @@ import shading { Vec2 }
 import ./bees/bee { Bee }
 import ./bees/conduct
 import ./bees/errands
+import ./bees/meetings
 import ./forest/forest { Forest }
 import ./forest/nest { workforce }
 import ./forest/ticks { seconds }
-import ./rules/colony { Colony, bee_count, bees_per_colony, colony_of }
+import ./rules/colony { BeeId, Colony, bee_count, bees_per_colony, colony_of }
 import ./rules/marking { Marking }
 import ./rules/nectar { Ledger }
 import ./rules/scent { Flight, Scent }
@@ -58,9 +59,32 @@ pub fn World.step(edit self) {
   }
 
   if @forest.tick % sample_interval == 0 { @sample_daring() }
-  @forest.step()
+  step_forest(edit @forest, edit @bees)
   @count_visitors()
-  for edit bee in @bees { errands.step(edit bee, edit @forest) }
+  for id in 0..bee_count { step_bee(id, edit @forest, edit @bees) }
+}
+
+// A patch runs dry in the forest's step if it wilts, and in a bee's if she takes its last drop.
+// Either way it's settled at once, before another bee can land or leave.
+fn step_forest(edit forest: Forest, edit bees: List<Bee>) {
+  had = copy forest.ledger.flowers
+  forest.step()
+  for patch in forest.flowers.patches {
+    if had[patch.id] > 0 and forest.ledger.flowers[patch.id] == 0 {
+      meetings.run_dry(patch, edit bees)
+    }
+  }
+}
+
+fn step_bee(id: BeeId, edit forest: Forest, edit bees: List<Bee>) {
+  load = forest.ledger.crops[id]
+  errands.step(edit bees[id], edit forest)
+  if forest.ledger.crops[id] > load
+      and bees[id].flowers is some(place)
+      and forest.flowers.patch_at(place) is some(patch)
+      and forest.ledger.flowers[patch.id] == 0 {
+    meetings.run_dry(patch, edit bees)
+  }
 }
 
 pub fn World.open_blossoms(edit self, at: Vec2) { @forest.open_blossoms(at) }

@@ -69,6 +69,8 @@ pub fn Bee.begin(edit self, errand: Errand) {
   (@errand, @busy_for) = (errand, 0)
 }
 
+pub fn Bee.is_feeding_at(self, place: Vec2) -> Bool { @errand is :feeding(_) and @flowers == place }
+
 pub fn Bee.is_spying(self) -> Bool { @flight.lead is some(mark) and mark.colony != @colony() }
 
 // Flies one tick's worth toward a place, and slows down to land on it. `weave` is how many radians

@@ -42,6 +42,27 @@ pub fn lose_patch(edit bee: Bee, edit forest: Forest) {
   bee.begin(:tumbling)
 }
 
+// The patch's last drop has just gone, so all but the strongest there have lost it. Its visitors
+// are counted again, since some may have come or gone earlier in this tick.
+pub fn run_dry(patch: Patch, edit bees: List<Bee>) {
+  var last = copy patch
+  for k, colony in Colony.all {
+    last.visitors[k] = bees.count(bee => bee.colony() == colony and bee.is_feeding_at(patch.at))
+  }
+
+  for edit bee in bees {
+    if bee.is_feeding_at(patch.at) and last.is_outmatched(bee.colony()) { concede(edit bee) }
+  }
+}
+
+// There's nothing left to fight over, so she keeps her load. She forgets the patch, and leaves no
+// trail to it.
+pub fn concede(edit bee: Bee) {
+  bee.marking.meet(:defeat)
+  bee.flowers = none
+  bee.begin(:homing)
+}
+
 pub fn tumble(edit bee: Bee) {
   bee.steer(bee.velocity * 0.75)
   bee.facing = direction(F32(bee.busy_for) * 0.3)

@@ -39,6 +39,10 @@ pub fn Patch.holder(self) -> Colony? {
   if @visitors.sum() == 0 { none } else { Colony.all.max_by(colony => @force(colony)) }
 }
 
+pub fn Patch.is_outmatched(self, colony: Colony) -> Bool {
+  Colony.all.any(rival => @force(rival) > @force(colony))
+}
+
 // The florets spiral out from the middle, each a golden angle past the last.
 pub fn Patch.floret(self, index: Int) -> Vec2 {
   @at + direction(F32(index) * 2.4 + @at.x) * (sqrt(F32(index) / F32(florets_per_patch)) * 38)

@@ -56,8 +56,8 @@ fn story(bee: Bee, load: Int) -> Text {
     :tumbling => "Driven off! {outlook}"
     :homing if load > 0 and bee.flowers is not none =>
       "Her trail stops here, after {leaves(marking.laid)}."
-    // That defeat may have been on an earlier trip.
-    :homing if marking.is_shaken => "She goes home, shaken by her last defeat. {outlook}"
+    // That may have been on an earlier trip, and with or without a fight.
+    :homing if marking.is_shaken => "She goes home, shaken by losing a patch to rivals. {outlook}"
     :homing => "She goes home with nothing to tell."
     :resting => "She's home."
   }

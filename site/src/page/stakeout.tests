@@ -1,5 +1,6 @@
 import ../bees/errands
 import ../bees/meetings
+import ../dry_patch { Glimpse }
 import ../forest/forest { Forest }
 import ../forest/ticks { seconds }
 import ../rules/colony { bee_count }
@@ -39,10 +40,12 @@ fn number_after(words: Str, told: Str) -> Int? { told.cut_text(words).1?.cut(' '
 test "whatever is told of a bee's way home agrees with what she was seen to do" {
   set_time_limit(120s)
   var world = World(each(1, 2), 1.5), seen = List.filled(bee_count, Sightings {})
-  var told_of_defeat = 0, told_of_trail = 0, promises_kept = 0
+  var told_of_defeat = 0, told_of_dry_patch = 0, told_of_trail = 0, promises_kept = 0
   for _ in 0..seconds(240) {
-    before = world.bees.map(bee => bee.errand)
+    glimpse = Glimpse.of(world)
+    before = glimpse.errands
     world.step()
+    losers = glimpse.losers(world)
     for id, bee in world.bees {
       if bee.errand == before[id] { continue }
       edit trip = seen[id]
@@ -56,7 +59,13 @@ test "whatever is told of a bee's way home agrees with what she was seen to do" 
         told_of_defeat += 1
       }
 
-      if told.contains("last defeat") { expect trip.promised is not none }
+      if losers.has(id) {
+        expect told.contains("losing a patch")
+        told_of_dry_patch += 1
+      } else if told.contains("losing a patch") {
+        expect trip.promised is not none
+      }
+
       if told.contains("nothing to tell") { expect trip.dabs == 0 and not trip.was_driven_off }
       if number_after("next trail will be ", told) is some(most) { trip.promised = most }
       if number_after("stops here, after ", told) is some(length) {
@@ -71,6 +80,7 @@ test "whatever is told of a bee's way home agrees with what she was seen to do" 
   }
 
   expect told_of_defeat > 50 and told_of_trail > 500 and promises_kept > 30
+  expect told_of_dry_patch > 0
 }
 
 test "a bee who was driven off on an earlier trip isn't said to be beaten on this one" {
