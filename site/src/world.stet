@@ -3,14 +3,14 @@ import shading { Vec2 }
 import ./bees/bee { Bee }
 import ./bees/conduct
 import ./bees/errands
-import ./bees/meetings
 import ./forest/forest { Forest }
 import ./forest/nest { workforce }
 import ./forest/ticks { seconds }
-import ./rules/colony { BeeId, Colony, bee_count, bees_per_colony, colony_of }
+import ./rules/colony { Colony, bee_count, bees_per_colony, colony_of }
 import ./rules/marking { Marking }
 import ./rules/nectar { Ledger }
 import ./rules/scent { Flight, Scent }
+import ./turns
 
 // This many samples cover four minutes.
 pub const history_length = 81
@@ -45,45 +45,32 @@ pub fn World.step(edit self) {
   claim never uses Flight.sniff except [errands.step]
   claim never uses Scent.survey
 
+  // No patch runs dry but in the turns that settle who has lost it.
+  claim never uses Ledger.wilt except [turns.step_forest]
+  claim never uses Ledger.sip except [turns.step_bee]
+
   // The proofs would refuse a harmful use of these too, but this way the compiler says so at once.
   claim never uses Flight.new
   claim never uses Marking.new
   claim never uses Ledger.new
 
   // No bee is put somewhere else, or given a new count of leaves, on the way to or from her step.
-  claim every id in 0..bee_count {
-    (before, after) = ((old @bees)[id], @bees[id])
-    conduct.does_not_jump(before, after)
-      and conduct.keeps_marking(before, after)
-      and conduct.feels_defeat(before, after)
-  }
+  claim every id in 0..bee_count { conduct.behaves((old @bees)[id], @bees[id]) }
 
   if @forest.tick % sample_interval == 0 { @sample_daring() }
-  step_forest(edit @forest, edit @bees)
+  turns.step_forest(edit @forest, edit @bees)
   @count_visitors()
-  for id in 0..bee_count { step_bee(id, edit @forest, edit @bees) }
-}
-
-// A patch runs dry in the forest's step if it wilts, and in a bee's if she takes its last drop.
-// Either way it's settled at once, before another bee can land or leave.
-fn step_forest(edit forest: Forest, edit bees: List<Bee>) {
-  had = copy forest.ledger.flowers
-  forest.step()
-  for patch in forest.flowers.patches {
-    if had[patch.id] > 0 and forest.ledger.flowers[patch.id] == 0 {
-      meetings.run_dry(patch, edit bees)
+  for id in 0..bee_count {
+    invariant @bees.size == bee_count
+    invariant every other, bee in old @bees {
+      if other < id {
+        conduct.behaves(bee, @bees[other])
+      } else {
+        conduct.is_left_alone_or_concedes(bee, @bees[other])
+      }
     }
-  }
-}
 
-fn step_bee(id: BeeId, edit forest: Forest, edit bees: List<Bee>) {
-  load = forest.ledger.crops[id]
-  errands.step(edit bees[id], edit forest)
-  if forest.ledger.crops[id] > load
-      and bees[id].flowers is some(place)
-      and forest.flowers.patch_at(place) is some(patch)
-      and forest.ledger.flowers[patch.id] == 0 {
-    meetings.run_dry(patch, edit bees)
+    turns.step_bee(id, edit @forest, edit @bees)
   }
 }
 

@@ -1,5 +1,7 @@
 // What one tick may do to a bee, as it's seen from outside. `errands.step` is proved to keep to
 // this whatever her errand, so none can get round a rule by replacing the value that holds it.
+import shading { Vec2 }
+import ../forest/flowers { Patch }
 import ../forest/forest { Forest }
 import ../rules/colony { BeeId, Colony, bee_count, colony_of }
 import ../rules/marking { Meeting }
@@ -52,6 +54,10 @@ pub spec fn feels_defeat(before: Bee, after: Bee) -> Bool {
   }
 }
 
+pub spec fn behaves(before: Bee, after: Bee) -> Bool {
+  does_not_jump(before, after) and keeps_marking(before, after) and feels_defeat(before, after)
+}
+
 // However she comes to leave a patch while it has nectar and she has room, it counts as a defeat.
 pub spec fn only_leaves_hungry_if_beaten(before: Bee, after: Bee, forest: Forest) -> Bool {
   if before.errand is :feeding(_)
@@ -61,6 +67,92 @@ pub spec fn only_leaves_hungry_if_beaten(before: Bee, after: Bee, forest: Forest
       and forest.ledger.flowers[patch.id] > 0
       and forest.ledger.crops[before.id] < before.colony().crop {
     after.marking.is_shaken
+  }
+}
+
+pub spec fn has_run_dry(patch: Patch, was: Ledger, now: Ledger) -> Bool {
+  was.flowers[patch.id] > 0 and now.flowers[patch.id] == 0
+}
+
+pub spec fn feeds_at(bee: Bee, place: Vec2) -> Bool {
+  bee.errand is :feeding(_) and bee.flowers == place
+}
+
+pub spec fn strength(colony: Colony, place: Vec2, bees: [Bee]) -> Int {
+  bees.count(bee => bee.colony() == colony and feeds_at(bee, place)) * colony.might
+}
+
+// She's feeding at this place, and some rival colony is stronger there than her own.
+pub spec fn is_outmatched(bee: Bee, place: Vec2, bees: [Bee]) -> Bool {
+  feeds_at(bee, place) and any rival: Colony {
+    strength(rival, place, bees) > strength(bee.colony(), place, bees)
+  }
+}
+
+pub spec fn has_same_crowd(place: Vec2, was: [Bee], now: [Bee]) -> Bool {
+  now.size == was.size and every id, bee in was {
+    now[id].id == bee.id and feeds_at(now[id], place) == feeds_at(bee, place)
+  }
+}
+
+pub proof fn same_crowd_same_strength(place: Vec2, was: [Bee], now: [Bee]) {
+  claim if has_same_crowd(place, was, now) {
+    every colony: Colony { strength(colony, place, now) == strength(colony, place, was) }
+  }
+}
+
+// Equal places needn't be identical, since 0.0 equals -0.0.
+pub proof fn same_place_same_strength(place: Vec2, other: Vec2, bees: [Bee]) {
+  claim if place == other {
+    every colony: Colony {
+      strength(colony, place, bees) == strength(colony, other, bees)
+    }
+  }
+}
+
+// She has taken one defeat, and is going home with no trail to lay and no patch to tell of.
+pub spec fn has_conceded(before: Bee, after: Bee) -> Bool {
+  before.errand is :feeding(_)
+    and after.errand is :homing
+    and after.flowers is none
+    and after.marking == before.marking.after(:defeat)
+}
+
+// Only her own step moves her, and nothing else but a lost patch changes her at all.
+pub spec fn is_left_alone_or_concedes(before: Bee, after: Bee) -> Bool {
+  identical(after, before)
+    or (has_conceded(before, after)
+      and after.id == before.id
+      and after.flight.at == before.flight.at)
+}
+
+// Everyone who was outmatched at this place has lost it.
+pub spec fn is_settled(place: Vec2, was: [Bee], now: [Bee]) -> Bool {
+  every id, bee in was {
+    if is_outmatched(bee, place, was) { has_conceded(bee, now[id]) }
+  }
+}
+
+// She only drinks from the patch that she's feeding at, and then goes on feeding there.
+pub spec fn only_drinks_where_she_feeds(before: Bee, after: Bee, was: Forest, now: Ledger) -> Bool {
+  if now.crops[before.id] > was.ledger.crops[before.id] {
+    before.flowers is some(place)
+      and was.flowers.patch_at(place) is some(patch)
+      and feeds_at(before, place)
+      and feeds_at(after, place)
+      and after.marking == before.marking
+      and every id in 0..patch_count {
+        now.flowers[id] == was.ledger.flowers[id] - (if id == patch.id { 1 } else { 0 })
+      }
+  } else {
+    now.flowers == was.ledger.flowers
+  }
+}
+
+// With no patch in mind, her way home ends in the nest.
+pub spec fn goes_quietly(before: Bee, after: Bee) -> Bool {
+  if before.errand is :homing and before.flowers is none {
+    after.errand is :homing | :resting and after.flowers is none
   }
 }
 
@@ -112,18 +204,26 @@ pub spec fn sleeps_empty(bee: Bee, ledger: Ledger) -> Bool {
   if bee.errand is :resting { ledger.crops[bee.id] == 0 }
 }
 
-// Losing a patch never makes a forager lengthen her next trail. This drives one off, and runs her
-// real steps until she begins the trail after that. Each step has a forest of its own, so it holds
-// whatever the viewer, the weather and the other bees do in between. Her last trail is measured by
-// its marks and her next by its dabs, so neither wet leaves nor dry ones can hide a longer one.
-pub fn live_through_defeat(take bee: Bee, take first: Forest, take later: List<Forest>) {
+pub data Tick { loses_dry_patch: Bool, forest: Forest }
+
+// Losing a patch never makes a forager lengthen her next trail. This has one lose hers, in a fight
+// or by its running dry, and runs her real steps until she begins the trail after that. Each step
+// has a forest of its own, and she may lose another dry patch before it, so it holds whatever the
+// viewer, the weather and the other bees do in between. Her last trail is measured by its marks and
+// her next by its dabs, so neither wet leaves nor dry ones can hide a longer one.
+pub fn live_through_defeat(take bee: Bee, take fight: Forest?, take later: List<Tick>) {
   spec last_trail = old bee.marking.marked
   spec in_mind = old bee.marking.daring
   claim Forest.dab.calls.size <= last_trail and Forest.dab.calls.size <= in_mind
 
-  meetings.lose_patch(edit bee, edit first)
+  if edit fight is some(forest) {
+    meetings.lose_patch(edit bee, edit forest)
+  } else {
+    meetings.concede(edit bee)
+  }
+
   var is_on_next_trail = false
-  for edit forest in later {
+  for edit tick in later {
     invariant if is_on_next_trail {
       Forest.dab.calls.size == bee.marking.laid and bee.marking.planned <= min(last_trail, in_mind)
     } else {
@@ -132,8 +232,9 @@ pub fn live_through_defeat(take bee: Bee, take first: Forest, take later: List<F
         and bee.marking.daring <= min(last_trail, in_mind)
     }
 
+    if tick.loses_dry_patch { meetings.concede(edit bee) }
     before = copy bee.errand
-    errands.step(edit bee, edit forest)
+    errands.step(edit bee, edit tick.forest)
     if has_begun_trail(before, bee) {
       if is_on_next_trail { return }
       is_on_next_trail = true

@@ -39,10 +39,12 @@ pub fn step(edit bee: Bee, edit forest: Forest) {
   claim conduct.keeps_marking(old bee, bee) and conduct.feels_defeat(old bee, bee)
   claim conduct.only_leaves_hungry_if_beaten(old bee, bee, old forest)
   claim conduct.only_advertises_when_full(old bee, bee, forest.ledger)
+  claim conduct.goes_quietly(old bee, bee)
 
   // She only moves her own nectar, and never goes to sleep with any.
   claim bee.id == old bee.id and identical(forest.flowers, old forest.flowers)
   claim conduct.only_carries(bee.id, old forest.ledger, forest.ledger)
+  claim conduct.only_drinks_where_she_feeds(old bee, bee, old forest, forest.ledger)
   claim if conduct.sleeps_empty(old bee, old forest.ledger) {
     conduct.sleeps_empty(bee, forest.ledger)
   }

@@ -7,6 +7,7 @@ import ../forest/ticks { seconds, tick_seconds }
 import ../rules/colony { Colony }
 import ../rules/marking { Meeting }
 import ./bee { Bee }
+import ./conduct
 
 // A bee who's hopelessly outnumbered is driven off at this rate, in chances a second.
 const ferocity: F32 = 0.55
@@ -45,12 +46,35 @@ pub fn lose_patch(edit bee: Bee, edit forest: Forest) {
 // The patch's last drop has just gone, so all but the strongest there have lost it. Its visitors
 // are counted again, since some may have come or gone earlier in this tick.
 pub fn run_dry(patch: Patch, edit bees: List<Bee>) {
+  claim bees.size == old bees.size
+  claim every id, before in old bees {
+    conduct.is_left_alone_or_concedes(before, bees[id])
+      and if conduct.is_outmatched(before, patch.at, old bees) {
+        conduct.has_conceded(before, bees[id])
+      } else {
+        identical(bees[id], before)
+      }
+  }
+
   var last = copy patch
   for k, colony in Colony.all {
     last.visitors[k] = bees.count(bee => bee.colony() == colony and bee.is_feeding_at(patch.at))
   }
 
-  for edit bee in bees {
+  prove every colony: Colony {
+    last.force(colony) == conduct.strength(colony, patch.at, bees)
+  }
+
+  for at, edit bee in bees {
+    invariant every id, before in old bees {
+      conduct.is_left_alone_or_concedes(before, bees[id])
+        and if id < at and conduct.is_outmatched(before, patch.at, old bees) {
+          conduct.has_conceded(before, bees[id])
+        } else {
+          identical(bees[id], before)
+        }
+    }
+
     if bee.is_feeding_at(patch.at) and last.is_outmatched(bee.colony()) { concede(edit bee) }
   }
 }

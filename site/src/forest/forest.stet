@@ -44,6 +44,9 @@ pub fn Forest.new(seed: Int, aspect: F32) -> Forest {
 pub fn Forest.nest(self, colony: Colony) -> edit Nest { @nests[Int(colony)] }
 
 pub fn Forest.step(edit self) {
+  claim if (old @flowers).hold_all(old @ledger) { @flowers.hold_all(@ledger) }
+  claim @ledger.crops == old @ledger.crops and @ledger.follows(old @ledger)
+
   for edit nest in @nests { nest.step(@tick, edit @ledger) }
   @scent.fade()
   @dry_leaves()
