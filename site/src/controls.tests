@@ -40,3 +40,38 @@ test "the keys move the view after a click on Pause, and after the guide but not
   visit.lens.pull(middle, middle, 2)
   expect shows_its_view(visit)
 }
+
+const view_keys = ["+", "-", "0", "left", "right", "up", "down"]
+
+// Moving the view by hand ends a stakeout, which can be seen without a GPU.
+fn moves_view(tab: BrowserTab, key: Str) -> Bool {
+  wait(50ms)
+  expect tab.attribute("Follow a spy", "aria-pressed") == "true"
+  tab.press(key)
+  wait(50ms)
+  tab.attribute("Follow a spy", "aria-pressed") == "false"
+}
+
+test "every key that moves the view works from the canopy and from every button" {
+  set_time_limit(120s)
+  tab = open_tab("/")
+  tab.press("p")
+  for button in 0..=tab.count(css(".toolbar button")) {
+    tab.focus(if button == 0 { canvas } else { css(".toolbar button:nth-of-type({button})") })
+    for key in view_keys {
+      tab.press("s")
+      for browser_key in ["ctrl+{key}", "meta+{key}"] { expect not moves_view(tab, browser_key) }
+      expect moves_view(tab, key)
+    }
+  }
+}
+
+test "no key moves the view while a dialog is open" {
+  tab = open_tab("/")
+  tab.press("s")
+  wait(50ms)
+  tab.click(each("Guide", "Field notes"))
+  for key in view_keys { expect not moves_view(tab, key) }
+  tab.focus("Back to the bees")
+  for key in view_keys { expect not moves_view(tab, key) }
+}
