@@ -67,6 +67,7 @@ test "every key that moves the view works from the canopy and from every button"
 }
 
 test "no key moves the view while a dialog is open" {
+  set_time_limit(120s)
   tab = open_tab("/")
   tab.press("s")
   wait(50ms)

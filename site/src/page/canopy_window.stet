@@ -1,4 +1,4 @@
-// The canvas, and what the pointer does on it.
+// The canvas, and what the pointer and the keys do on it.
 import browser
 import shading { Vec2, vec2 }
 import extra/gestures { Motion }
@@ -43,9 +43,12 @@ fn move_view(motion: Motion) {
   session.ask(:pull(to - point(motion.dx, motion.dy), to, F32(motion.scale)))
 }
 
-fn press_key(event: KeyEvent) {
+// The toolbar passes on its keys too. gestures.key would leave those to the button that has the
+// focus, but none has a use for them.
+pub fn press_key(event: KeyEvent) {
   canvas = @screen else return
-  motion = gestures.key(event, F64(canvas.client_width), F64(canvas.client_height)) else return
+  key = KeyEvent { ..event, target_is_self: true }
+  motion = gestures.key(key, F64(canvas.client_width), F64(canvas.client_height)) else return
   event.prevent_default()
   move_view(motion)
 }

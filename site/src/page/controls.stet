@@ -1,6 +1,7 @@
 // What the viewer can do by a button or a key.
 import icons { Drawing, Icon }
 import widgets/shortcuts { Command }
+import ./canopy_window
 import ./field_notes { FieldNotes }
 import ./guide { Guide }
 import ./session
@@ -44,7 +45,12 @@ fn run(chosen: Action) {
 }
 
 pub view Toolbar() {
-  <div class="toolbar" role="group" aria-label="Controls">
+  <div
+    class="toolbar"
+    role="group"
+    aria-label="Controls"
+    on.keydown={canopy_window.press_key(event)}
+  >
     <button class="ghost" aria-pressed={session.dossier is not none} on.click={run(:follow)}>
       <Icon name={icons.scan_eye}/>"Follow a spy"
     </button>
