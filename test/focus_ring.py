@@ -14,14 +14,25 @@ OPEN = (
     'tab.set_frame_rate(2); wait(1s)'
 )
 TAB_AND_BACK = 'tab.press("tab"); tab.press("shift+tab")'
-TAP = 'tab.point_at(css("canvas"), 200.0, 100.0); tab.pointer_down(); tab.pointer_up()'
+PRESS = 'tab.point_at(css("canvas"), 200.0, 100.0); tab.pointer_down()'
+TAP = f"{PRESS}; tab.pointer_up()"
+DRAG = f'{PRESS}; tab.point_at(css("canvas"), 300.0, 200.0); tab.pointer_up()'
 BLOOMED = 'wait(1s); expect tab.is_visible("That\'s all 10,800 drops that have ever bloomed.")'
 
-# What the viewer does, one thing after another, and whether there's then a ring.
+# What the viewer does, one thing after another, and whether there's then a ring. These are all the
+# ways for the focus to come to the canopy, and the ways to use it with a pointer.
 STEPS = [
-    ("Tab and Shift+Tab", f"{OPEN}; {TAB_AND_BACK}", True),
+    ("the page opens", OPEN, False),
+    ("Tab and Shift+Tab", TAB_AND_BACK, True),
     ("Tab", 'tab.press("tab")', False),
     ("a tap", f"{TAP}; {BLOOMED}", False),
+    ("a drag", DRAG, False),
+    ("a drag with Shift", f'tab.key_down("shift"); {DRAG}; tab.key_up("shift")', False),
+    ("Escape from the guide", 'tab.press("?"); tab.press("escape")', True),
+    ("a tap on the ringed canopy", TAP, False),
+    ("a click to close the guide", 'tab.press("?"); tab.click("Back to the bees")', False),
+    ("Shift+Tab from a clicked button", 'tab.click("Follow a spy"); tab.press("shift+tab")', True),
+    ("a finger's tap", 'tab.finger_down(css("canvas"), 200.0, 100.0); tab.finger_up()', False),
 ]
 
 
