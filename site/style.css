@@ -17,6 +17,7 @@ small { color: #92aa9f; }
 /* The window on the canopy */
 .window { position: relative; overflow: hidden; }
 canvas { position: absolute; inset: 0; width: 100%; height: 100%; touch-action: none; cursor: crosshair; outline: none; }
+canvas:focus-visible:not(.quiet) { outline: 3px solid #fff3d1; outline-offset: -3px; }
 .caption {
   position: absolute; top: 0.75rem; left: 50%; translate: -50%; width: max-content; max-width: 90%;
   margin: 0; padding: 0.3rem 0.9rem; border-radius: 1rem; background: #06120fc0; pointer-events: none;

@@ -17,6 +17,8 @@ TAB_AND_BACK = 'tab.press("tab"); tab.press("shift+tab")'
 PRESS = 'tab.point_at(css("canvas"), 200.0, 100.0); tab.pointer_down()'
 TAP = f"{PRESS}; tab.pointer_up()"
 DRAG = f'{PRESS}; tab.point_at(css("canvas"), 300.0, 200.0); tab.pointer_up()'
+TOUCH = 'tab.finger_down(css("canvas"), 200.0, 100.0)'
+SLIDE = 'tab.finger_move(css("canvas"), 300.0, 200.0)'
 BLOOMED = 'wait(1s); expect tab.is_visible("That\'s all 10,800 drops that have ever bloomed.")'
 
 # What the viewer does, one thing after another, and whether there's then a ring. These are all the
@@ -32,7 +34,9 @@ STEPS = [
     ("a tap on the ringed canopy", TAP, False),
     ("a click to close the guide", 'tab.press("?"); tab.click("Back to the bees")', False),
     ("Shift+Tab from a clicked button", 'tab.click("Follow a spy"); tab.press("shift+tab")', True),
-    ("a finger's tap", 'tab.finger_down(css("canvas"), 200.0, 100.0); tab.finger_up()', False),
+    ("a finger's tap", f"{TOUCH}; tab.finger_up()", False),
+    ("a finger's drag", f'tab.press("tab"); {TOUCH}; {SLIDE}; tab.finger_up()', False),
+    ("Tab and Shift+Tab again", TAB_AND_BACK, True),
 ]
 
 

@@ -8,6 +8,10 @@ var screen: HTMLCanvasElement? = none
 var pointers = gestures.Pointers.new()
 var is_panning = false
 
+// The canopy has the focus, and it wasn't the keyboard that brought it. The browser's own guess
+// would ring it as the page opens, and in a drag with Shift.
+var is_quietly_focused = true
+
 task play {
   run while @screen is some(canvas)
 
@@ -20,6 +24,13 @@ fn press(event: PointerEvent) {
   // Once a second finger has landed, the one that's lifted last mustn't wipe.
   @is_panning = event.button != 0 or event.shift or @pointers.count() > 0
   @pointers.press(event)
+  if @screen is some(canvas) { canvas.focus() }
+  @is_quietly_focused = true
+}
+
+// A canvas is blurred when the viewer goes to another window too, but it keeps the page's focus.
+fn blur() {
+  if @screen is some(canvas) and document.active_element != canvas { @is_quietly_focused = false }
 }
 
 fn drag(event: PointerEvent) {
@@ -59,7 +70,9 @@ pub view CanopyWindow() {
     aria-label="A forest canopy with four nests of stingless bees, and their trails of scent."
     tabindex="0"
     autofocus
+    class.quiet={@is_quietly_focused}
     on.mount={@screen = element}
+    on.blur={blur()}
     on.pointerdown={press(event)}
     on.pointermove={drag(event)}
     on.pointerup={lift(event)}
