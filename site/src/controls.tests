@@ -1,7 +1,9 @@
 // The keys, the focus and the toolbar, as a viewer meets them on the whole page.
-import shading { vec2 }
-import test_tabs { BrowserTab, css, open_blank_tab, open_tab, wait }
-import ./looking { Visit, canvas, colony_in }
+import shading { Vec2, vec2 }
+import test_tabs { BoundingBox, BrowserTab, css, open_blank_tab, open_tab, wait }
+import ./looking { Visit, canvas, colony_in, size_of_canvas }
+import ./page/lens { Lens }
+import ./world { World }
 
 with test_tabs
 
@@ -75,4 +77,73 @@ test "no key moves the view while a dialog is open" {
   for key in view_keys { expect not moves_view(tab, key) }
   tab.focus("Back to the bees")
   for key in view_keys { expect not moves_view(tab, key) }
+}
+
+// The look makes buttons and words larger for a finger.
+type Pointer = mouse | finger
+
+// The hint is only shown if there's a GPU.
+fn open_window(width: Int, height: Int, pointer: Pointer) -> BrowserTab {
+  tab = open_blank_tab()
+  tab.add_gpu()
+  if pointer == :finger { tab.add_touch_screen() }
+  tab.resize(width, height)
+  tab.visit("/")
+  tab.set_gpu_drawing(false)
+  wait(50ms)
+  tab
+}
+
+fn covers(box: BoundingBox, x: F64, y: F64) -> Bool {
+  box.x <= x <= box.x + box.width and box.y <= y <= box.y + box.height
+}
+
+fn is_inside(box: BoundingBox, frame: BoundingBox) -> Bool {
+  covers(frame, box.x, box.y) and covers(frame, box.x + box.width, box.y + box.height)
+}
+
+// Whatever hangs over the canopy's edge is cut off.
+fn expect_toolbar_in_sight(tab: BrowserTab) {
+  toolbar = tab.bounding_box(css(".toolbar"))
+  expect is_inside(toolbar, tab.bounding_box(canvas))
+
+  buttons = tab.bounding_boxes(css(".toolbar button"))
+  expect buttons.size == 7
+  expect buttons.all(
+    button => is_inside(button, toolbar) and min(button.width, button.height) >= 32
+  )
+}
+
+fn expect_nests_uncovered(tab: BrowserTab) {
+  expect tab.has_text(css(".caption"), "to open blossoms")
+  size = size_of_canvas(tab)
+  forest = World(1, size.x / size.y).forest
+  lens = Lens(size, forest.canopy.size)
+  for box in tab.bounding_boxes(css(".caption, .toolbar")) {
+    for nest in forest.nests {
+      point = lens.point_over(nest.at)
+      expect not covers(box, F64(point.x), F64(point.y))
+    }
+  }
+}
+
+test "on a small phone, every control can be pressed and every nest can be seen" {
+  set_time_limit(120s)
+  tab = open_window(320, 568, each(Pointer.mouse, Pointer.finger))
+  expect_toolbar_in_sight(tab)
+  expect_nests_uncovered(tab)
+
+  for label in ["Follow a spy", "Pause", "Hurry", "Dim the leaves"] {
+    tab.click(label)
+    wait(50ms)
+    expect tab.attribute(label, "aria-pressed") == "true"
+  }
+
+  tab.click("Call the rain")
+  expect tab.is_focused("Call the rain")
+  for label in ["Field notes", "Guide"] {
+    tab.click(label)
+    expect tab.attribute(css("dialog"), "aria-label") == label
+    tab.press("escape")
+  }
 }
