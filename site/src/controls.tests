@@ -147,3 +147,21 @@ test "on a small phone, every control can be pressed and every nest can be seen"
     tab.press("escape")
   }
 }
+
+test "the whole toolbar is in sight in a window of any width" {
+  set_time_limit(300s)
+  tab = open_window(320, 568, each(Pointer.mouse, Pointer.finger))
+  for width in 320..=840 by 3 {
+    tab.resize(width, if width % 2 == 0 { 568 } else { 320 })
+    expect_toolbar_in_sight(tab)
+  }
+}
+
+test "no nest is covered as the page opens on an upright phone" {
+  set_time_limit(300s)
+  tab = open_window(320, 568, each(Pointer.mouse, Pointer.finger))
+  for (width, height) in [(320, 568), (360, 640), (375, 667), (390, 800), (430, 932)] {
+    tab.resize(width, height)
+    expect_nests_uncovered(tab)
+  }
+}
