@@ -51,8 +51,8 @@ pub view Toolbar() {
     aria-label="Controls"
     on.keydown={canopy_window.press_key(event)}
   >
-    <button class="ghost" aria-pressed={session.dossier is not none} on.click={run(:follow)}>
-      <Icon name={icons.scan_eye}/>"Follow a spy"
+    <button class="ghost follow" aria-label="Follow a spy" aria-pressed={session.dossier is not none} on.click={run(:follow)}>
+      <Icon name={icons.scan_eye}/><span>"Follow a spy"</span>
     </button>
     <Tool does={:pause} icon={icons.pause} is_on={session.settings.is_paused}/>
     <Tool does={:hurry} icon={icons.fast_forward} is_on={session.settings.is_hurried}/>
