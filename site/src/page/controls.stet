@@ -51,7 +51,12 @@ pub view Toolbar() {
     aria-label="Controls"
     on.keydown={canopy_window.press_key(event)}
   >
-    <button class="ghost follow" aria-label="Follow a spy" aria-pressed={session.dossier is not none} on.click={run(:follow)}>
+    <button
+      class="ghost follow"
+      aria-label="Follow a spy"
+      aria-pressed={session.dossier is not none}
+      on.click={run(:follow)}
+    >
       <Icon name={icons.scan_eye}/><span>"Follow a spy"</span>
     </button>
     <Tool does={:pause} icon={icons.pause} is_on={session.settings.is_paused}/>
