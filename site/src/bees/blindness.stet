@@ -116,6 +116,9 @@ pub fn ignores_what_she_does_not_touch(
   }
 
   prove identical(after.bee, pair.bee) and is_alike(after.here, pair.here)
-  prove identical(after.twin, pair.twin) and is_alike(after.there, pair.there)
+  prove identical(after.twin, pair.twin) and is_alike(after.there, pair.there) by {
+    cases ready.errand
+  }
+
   proof_only(agree(before, after))
 }
