@@ -7,7 +7,7 @@ import ./forest/forest { Forest }
 import ./forest/nest { workforce }
 import ./forest/ticks { seconds }
 import ./rules/colony { Colony, bee_count, bees_per_colony, colony_of }
-import ./rules/marking { Marking }
+import ./rules/marking { Leaves, Marking }
 import ./rules/nectar { Ledger }
 import ./rules/scent { Flight, Scent }
 import ./turns
@@ -79,6 +79,11 @@ pub fn World.open_blossoms(edit self, at: Vec2) { @forest.open_blossoms(at) }
 pub fn World.wipe(edit self, from: Vec2, to: Vec2) { @forest.wipe(from, to) }
 
 pub fn World.call_rain(edit self) { @forest.weather.begin_shower() }
+
+// None leaves the colony to choose.
+pub fn World.give_order(edit self, colony: Colony, order: Leaves?) {
+  @forest.nests[Int(colony)].order = order
+}
 
 // The mean of its workers' daring, in leaves.
 pub fn World.daring(self, colony: Colony) -> F32 {

@@ -4,7 +4,7 @@ import shading { Vec2 }
 import ../forest/flowers { Patch }
 import ../forest/forest { Forest }
 import ../rules/colony { BeeId, Colony, bee_count, colony_of }
-import ../rules/marking { Meeting }
+import ../rules/marking { Leaves, Meeting }
 import ../rules/nectar { Ledger, patch_count }
 import ../rules/scent { Scent }
 import ./bee { Bee, Errand }
@@ -42,6 +42,19 @@ pub spec fn keeps_marking(before: Bee, after: Bee) -> Bool {
       and was.marked <= now.marked <= was.marked + (now.laid - was.laid)
       and now.planned <= was.planned
       and if was.is_shaken { now.is_shaken and now.daring <= was.daring }
+  }
+}
+
+// A trail's length is settled as it begins, by the order that stands then.
+pub spec fn obeys(before: Bee, after: Bee, order: Leaves?) -> Bool {
+  (was, now) = (before.marking, after.marking)
+  if has_begun_trail(before.errand, after) {
+    match order {
+      none => now.planned == now.daring
+      some(length) => now.planned == (if was.is_shaken { min(length, now.daring) } else { length })
+    }
+  } else {
+    if before.errand is :laying(_, _) { now.planned == was.planned }
   }
 }
 
@@ -209,8 +222,9 @@ pub data Tick { loses_dry_patch: Bool, forest: Forest }
 // Losing a patch never makes a forager lengthen her next trail. This has one lose hers, in a fight
 // or by its running dry, and runs her real steps until she begins the trail after that. Each step
 // has a forest of its own, and she may lose another dry patch before it, so it holds whatever the
-// viewer, the weather and the other bees do in between. Her last trail is measured by its marks and
-// her next by its dabs, so neither wet leaves nor dry ones can hide a longer one.
+// viewer, the weather and the other bees do in between, and under any orders. Her last trail is
+// measured by its marks and her next by its dabs, so neither wet leaves nor dry ones can hide a
+// longer one.
 pub fn live_through_defeat(take bee: Bee, take fight: Forest?, take later: List<Tick>) {
   spec last_trail = old bee.marking.marked
   spec in_mind = old bee.marking.daring

@@ -11,7 +11,7 @@ const stride: F32 = 27
 const least_progress: F32 = 15
 
 pub fn begin(edit bee: Bee, flowers: Vec2, forest: Forest) {
-  bee.marking.begin_trail()
+  bee.marking.begin_trail(order: forest.nest(bee.colony()).order)
   go_on(edit bee, flowers, none, forest.nest(bee.colony()).at, forest.canopy)
 }
 

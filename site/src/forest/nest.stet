@@ -1,6 +1,7 @@
 // A colony's home. Its store of nectar is in the ledger.
 import shading { Vec2, vec2 }
 import ../rules/colony { Colony, bees_per_colony }
+import ../rules/marking { Leaves }
 import ../rules/nectar { Ledger }
 import ./ticks { seconds }
 
@@ -21,8 +22,14 @@ pub data Tally {
 }
 
 // Each of the `calls` is the way to where a forager's trail stopped, which is all that her
-// nestmates can learn from her.
-pub data Nest { colony: Colony, at: Vec2, calls: List<Vec2> = [], tally: Tally = Tally {} }
+// nestmates can learn from her. With no `order`, each forager chooses how far to mark.
+pub data Nest {
+  colony: Colony,
+  at: Vec2,
+  order: Leaves? = none,
+  calls: List<Vec2> = [],
+  tally: Tally = Tally {},
+}
 
 pub fn Nest.call_for_help(edit self, bearing: Vec2) {
   @calls.push(bearing)

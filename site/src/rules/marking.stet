@@ -8,9 +8,9 @@ pub type Leaves = Int where 0 <= it <= longest_trail
 // What she found at the flowers. With `rivals` she kept her place, and with `defeat` she lost it.
 pub type Meeting = nobody | friends | rivals | defeat
 
-// `daring` is the length that she means her next trail to have. `laid` is the length of her latest,
-// which may still grow to `planned`, and `marked` is how many of those leaves were dry enough to
-// take her scent. She's shaken from a defeat until her next trail begins.
+// `daring` is the length that she would choose for her next trail. `laid` is the length of her
+// latest, which may still grow to `planned`, and `marked` is how many of those leaves were dry
+// enough to take her scent. She's shaken from a defeat until her next trail begins.
 pub type Marking {
   pub readonly daring: Leaves,
   pub readonly laid: Leaves,
@@ -59,10 +59,17 @@ fn Marking.embolden(edit self, more: Leaves) {
   if not @is_shaken { @daring = min(@daring + more, longest_trail) }
 }
 
-pub fn Marking.begin_trail(edit self) {
-  claim @planned == old @daring and @laid == 0 and not @is_shaken
+// An order overrules her daring, but can't make a shaken forager go farther than she dares.
+pub fn Marking.begin_trail(edit self, order: Leaves? = none) {
+  claim @daring == old @daring and @laid == 0 and not @is_shaken
+  claim if order is none { @planned == old @daring }
+  claim if order is some(length) {
+    @planned == (if old @is_shaken { min(length, old @daring) } else { length })
+  }
 
-  self = Marking { daring: @daring, laid: 0, marked: 0, planned: @daring }
+  wanted = order else @daring
+  planned = if @is_shaken { min(wanted, @daring) } else { wanted }
+  self = Marking { daring: @daring, laid: 0, marked: 0, planned }
 }
 
 pub fn Marking.has_more_to_lay(self) -> Bool { @laid < @planned }
@@ -80,24 +87,36 @@ pub fn Marking.dab(edit self, is_dry: Bool) -> Bool {
 }
 
 // The length of the trail that she lays after these meetings, on a way home past this many leaves.
-fn next_trail(marking: Marking, meetings: [Meeting], leaves_on_route: Size) -> Leaves {
+fn next_trail(
+  marking: Marking,
+  meetings: [Meeting],
+  leaves_on_route: Size,
+  order: Leaves? = none,
+) -> Leaves {
   claim if marking.is_shaken { result <= marking.daring }
+  claim if order is some(ordered) { result <= ordered }
 
   var forager = copy marking
   for meeting in meetings { forager.meet(meeting) }
-  forager.begin_trail()
+  forager.begin_trail(order: order)
   for _ in 0..leaves_on_route { _ = forager.dab(true) }
   forager.laid
 }
 
 // Losing a patch never makes a forager lengthen her next trail. That holds whoever she meets in
-// between and however far she then has to fly, against the marks of her last trail, the trail that
-// she had in mind, and any that she might have laid if she had kept her place. This is about a
-// Marking alone, and bees/conduct.stet has it of a real bee.
-pub proof fn defeat_never_lengthens(before: Marking, meetings: [Meeting], leaves_on_route: Size) {
-  spec length = next_trail(before.after(:defeat), meetings, leaves_on_route)
+// between, however far she then has to fly and whatever she's ordered, against the marks of her
+// last trail, the trail that she had in mind, and any that she might have laid if she had kept her
+// place. This is about a Marking alone, and bees/conduct.stet has it of a real bee.
+pub proof fn defeat_never_lengthens(
+  before: Marking,
+  meetings: [Meeting],
+  leaves_on_route: Size,
+  order: Leaves?,
+) {
+  spec length = next_trail(before.after(:defeat), meetings, leaves_on_route, order: order)
   claim length <= before.marked and length <= before.daring
   claim every instead: Meeting { length <= before.after(instead).daring }
+  claim if order is some(ordered) { length <= ordered }
 }
 
 // What a meeting would make of her.
