@@ -27,3 +27,42 @@ test "what's spilled or left to wilt is counted as spent" {
   ledger.wilt(0)
   expect ledger.spent == 10
 }
+
+// The Jataí have gathered this many drops, and have them in store.
+fn ledger_with_store(drops: Drops) -> Ledger {
+  var ledger = Ledger()
+  ledger.bloom(0, drops)
+  while ledger.sip(0, 0) { ledger.unload(0) }
+  ledger
+}
+
+test "loot is lost as it's taken, and plundered as it's unloaded" {
+  var ledger = ledger_with_store(20)
+  expect ledger.rob(60, :jatai) == 5
+  expect ledger.account(:jatai) == Account { gathered: 20, lost: 5 }
+  expect ledger.account(:arapua) == Account {}
+
+  ledger.unload(60)
+  ledger.eat(:jatai, 4)
+  expect ledger.account(:jatai) == Account { gathered: 20, lost: 5, eaten: 4 }
+  expect ledger.account(:arapua) == Account { plundered: 5 }
+  expect ledger.stores == [11, 5, 0, 0] and ledger.account(:jatai).gain() == 15
+}
+
+test "a robber takes no more than there is, and the brood eats no more either" {
+  var ledger = ledger_with_store(3)
+  expect ledger.rob(180, :jatai) == 3 and ledger.rob(181, :jatai) == 0
+  ledger.unload(180)
+  ledger.eat(:mandacaia, 9)
+  expect ledger.account(:mandacaia) == Account { plundered: 3, eaten: 3 }
+}
+
+test "what a robber gathers on her next trip isn't plunder" {
+  var ledger = ledger_with_store(20)
+  expect ledger.rob(60, :jatai) == 5
+  ledger.unload(60)
+  ledger.bloom(0, 2)
+  while ledger.sip(60, 0) {}
+  ledger.unload(60)
+  expect ledger.account(:arapua) == Account { gathered: 2, plundered: 5 }
+}
