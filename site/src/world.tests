@@ -165,7 +165,7 @@ test "a world goes on just the same without its signs, and the marks that no bee
   expect hidden > 50_000 and casts > 1000
 }
 
-test "nectar only enters a bee at her flowers, and only leaves her at home or in a scuffle" {
+test "nectar only enters a bee at her flowers or a rival's nest, and only leaves her at home or in a scuffle" {
   set_time_limit(120s)
   var world = World(1, 1.5), sips = 0, unloadings = 0
   for _ in 0..seconds(240) {
@@ -174,7 +174,10 @@ test "nectar only enters a bee at her flowers, and only leaves her at home or in
     world.step()
     for id, bee in world.bees {
       load = world.forest.ledger.crops[id]
-      if load > before[id] {
+      if load > before[id] and bee.errand is :escaping(raid) {
+        expect before[id] == 0 and raid.victim != bee.colony()
+        expect bee.is_near(world.forest.nest(raid.victim).at, 5)
+      } else if load > before[id] {
         expect load == before[id] + 1
         expect world.forest.flowers.patches.any(patch => bee.is_near(patch.at, 60))
         sips += 1

@@ -10,7 +10,12 @@ import ../rules/spot { Spot }
 // Bees shun the open sky, and turn back when they're this near the canopy's edge.
 pub const edge_margin: F32 = 20
 
+// A robber is either the scout who found the victim's doorstep, or one of the party that she
+// called.
+pub data Raid { victim: Colony, is_scout: Bool }
+
 // A recruit is `answering` a nestmate's call, and a bee that has lost a trail is `casting` for it.
+// A robber is `raiding` on her way to the victim's nest, and `escaping` on her way home.
 pub type Errand =
   | resting
   | scouting(toward: Vec2)
@@ -22,6 +27,8 @@ pub type Errand =
   | laying(perch: Perch, from: Vec2)
   | tumbling
   | homing
+  | raiding(Raid)
+  | escaping(Raid)
 
 // `busy_for` is the ticks that she has spent on this errand, and `patience` is the ticks that she
 // will go on searching for. `flowers` is where she last fed, if she means to go back, and
@@ -72,6 +79,13 @@ pub fn Bee.begin(edit self, errand: Errand) {
 pub fn Bee.is_feeding_at(self, place: Vec2) -> Bool { @errand is :feeding(_) and @flowers == place }
 
 pub fn Bee.is_spying(self) -> Bool { @flight.lead is some(mark) and mark.colony != @colony() }
+
+pub fn Bee.raid(self) -> Raid? {
+  match @errand {
+    :raiding(raid) | :escaping(raid) => raid
+    else => none
+  }
+}
 
 // Flies one tick's worth toward a place, and slows down to land on it. `weave` is how many radians
 // she swings to each side on the way.

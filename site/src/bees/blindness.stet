@@ -113,6 +113,16 @@ pub fn ignores_what_she_does_not_touch(
       go_home(edit pair.twin, edit pair.there)
       prove agree(before, pair)
     }
+    :raiding(raid) => {
+      robbing.raid(edit pair.bee, raid, edit pair.here)
+      robbing.raid(edit pair.twin, raid, edit pair.there)
+      prove agree(before, pair)
+    }
+    :escaping(_) => {
+      robbing.escape(edit pair.bee, edit pair.here)
+      robbing.escape(edit pair.twin, edit pair.there)
+      prove agree(before, pair)
+    }
   }
 
   prove identical(after.bee, pair.bee) and is_alike(after.here, pair.here)

@@ -4,7 +4,7 @@ import shading { Vec2 }
 import ../forest/flowers { Patch }
 import ../forest/forest { Forest }
 import ../rules/colony { BeeId, Colony, bee_count, colony_of }
-import ../rules/marking { Leaves, Meeting }
+import ../rules/marking { Meeting }
 import ../rules/nectar { Ledger, patch_count }
 import ../rules/scent { Scent }
 import ./bee { Bee, Errand }
@@ -46,10 +46,10 @@ pub spec fn keeps_marking(before: Bee, after: Bee) -> Bool {
 }
 
 // A trail's length is settled as it begins, by the order that stands then.
-pub spec fn obeys(before: Bee, after: Bee, order: Leaves?) -> Bool {
+pub spec fn obeys(before: Bee, after: Bee, forest: Forest) -> Bool {
   (was, now) = (before.marking, after.marking)
   if has_begun_trail(before.errand, after) {
-    match order {
+    match forest.nest(before.colony()).order {
       none => now.planned == now.daring
       some(length) => now.planned == (if was.is_shaken { min(length, now.daring) } else { length })
     }

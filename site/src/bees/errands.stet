@@ -13,6 +13,7 @@ import ./bee { Bee, edge_margin }
 import ./conduct
 import ./laying
 import ./meetings
+import ./robbing
 import ./searching
 
 part blindness
@@ -37,7 +38,7 @@ pub fn step(edit bee: Bee, edit forest: Forest) {
   claim Scent.dab.calls.size == conduct.marks_counted(old bee, bee)
   claim conduct.marks_what_she_counts(old bee, bee, old forest.scent, forest.scent)
   claim conduct.keeps_marking(old bee, bee) and conduct.feels_defeat(old bee, bee)
-  claim conduct.obeys(old bee, bee, (old forest).nest(bee.colony()).order)
+  claim conduct.obeys(old bee, bee, old forest)
   claim conduct.only_leaves_hungry_if_beaten(old bee, bee, old forest)
   claim conduct.only_advertises_when_full(old bee, bee, forest.ledger)
   claim conduct.goes_quietly(old bee, bee)
@@ -73,6 +74,8 @@ fn carry_on(edit bee: Bee, edit forest: Forest) {
     :laying(perch, from) => laying.step(edit bee, perch, from, edit forest)
     :tumbling => meetings.tumble(edit bee)
     :homing => go_home(edit bee, edit forest)
+    :raiding(raid) => robbing.raid(edit bee, raid, edit forest)
+    :escaping(_) => robbing.escape(edit bee, edit forest)
   }
 }
 

@@ -7,6 +7,7 @@ import ../forest/nest { Nest }
 import ../forest/ticks { seconds, to_seconds }
 import ../rules/scent { Interest }
 import ./bee { Bee }
+import ./robbing
 import ./tracking
 
 const scout_patience = seconds(30)
@@ -33,7 +34,11 @@ pub fn scout(edit bee: Bee, toward: Vec2, edit forest: Forest) {
   bee.patience -= 1
   if bee.is_near(toward, 40) { bee.errand = :scouting(forest.random_place(40)) }
   if notice_flowers(edit bee, forest.flowers, edit forest.nests[Int(bee.colony())]) { return }
-  if bee.busy_for > sulk and tracking.pick_up(edit bee, Interest {}, forest.scent) { return }
+  if bee.busy_for > sulk and tracking.pick_up(edit bee, Interest {}, forest.scent) {
+    robbing.notice_doorstep(edit bee, forest.nests)
+    return
+  }
+
   if bee.patience <= 0 { give_up(edit bee, edit forest.nests[Int(bee.colony())]) }
 }
 

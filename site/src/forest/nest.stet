@@ -3,9 +3,13 @@ import shading { Vec2, vec2 }
 import ../rules/colony { Colony, bees_per_colony }
 import ../rules/marking { Leaves }
 import ../rules/nectar { Ledger }
+import ../rules/spot { Spot, grains_per_pace }
 import ./ticks { seconds }
 
 pub const nest_radius: F32 = 44
+
+// In paces, from the nest's middle.
+pub const doorstep_radius = 200
 
 // Even a starving colony sends out this many bees, so none can die out.
 const fewest_workers = 34
@@ -34,6 +38,10 @@ pub data Nest {
 pub fn Nest.call_for_help(edit self, bearing: Vec2) {
   @calls.push(bearing)
   if @calls.size > most_calls { _ = @calls.remove(0) }
+}
+
+pub fn Nest.has_on_doorstep(self, spot: Spot) -> Bool {
+  Spot.of(@at).is_within(doorstep_radius * grains_per_pace, spot)
 }
 
 // Where each nest is, as a share of the canopy's width and height.

@@ -59,6 +59,11 @@ fn story(bee: Bee, load: Int) -> Text {
     // That may have been on an earlier trip, and with or without a fight.
     :homing if marking.is_shaken => "She goes home, shaken by losing a patch to rivals. {outlook}"
     :homing => "She goes home with nothing to tell."
+    :raiding(raid) => "She's off to rob {raid.victim.title}'s nest."
+    :escaping(raid) if load == 0 =>
+      "{raid.victim.title}'s store was empty, and she goes home with nothing."
+    :escaping(raid) =>
+      "She's flying home with {load.with_noun("drop", "drops")} from {raid.victim.title}'s store."
     :resting => "She's home."
   }
 }

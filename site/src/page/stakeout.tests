@@ -41,7 +41,7 @@ test "whatever is told of a bee's way home agrees with what she was seen to do" 
   set_time_limit(120s)
   var world = World(each(1, 2), 1.5), seen = List.filled(bee_count, Sightings {})
   var told_of_defeat = 0, told_of_dry_patch = 0, told_of_trail = 0, promises_kept = 0
-  for _ in 0..seconds(240) {
+  for _ in 0..seconds(480) {
     glimpse = Glimpse.of(world)
     before = glimpse.errands
     world.step()

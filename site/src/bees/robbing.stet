@@ -1,0 +1,32 @@
+// A trail that comes too near its nest gives the nest away. A robber flies straight there, fills
+// her crop from the store and flies home, and heeds no mark, flower or rival on the way.
+import ../forest/forest { Forest }
+import ../forest/nest { Nest }
+import ./bee { Bee, Raid }
+
+// A scout has just taken up a mark. If it's a rival's, and on that rival's doorstep, she has no
+// need of the trail.
+pub fn notice_doorstep(edit bee: Bee, nests: [Nest]) {
+  mark = bee.flight.lead else panic("she has just taken up a mark")
+  if bee.is_spying() and nests[Int(mark.colony)].has_on_doorstep(mark.at) {
+    bee.begin(:raiding(Raid { victim: mark.colony, is_scout: true }))
+  }
+}
+
+pub fn raid(edit bee: Bee, raid: Raid, edit forest: Forest) {
+  target = forest.nest(raid.victim).at
+  bee.fly_to(target)
+  if not bee.is_near(target, 5) { return }
+
+  _ = forest.ledger.rob(bee.id, raid.victim)
+  bee.begin(:escaping(raid))
+}
+
+pub fn escape(edit bee: Bee, edit forest: Forest) {
+  home = forest.nest(bee.colony()).at
+  bee.fly_to(home)
+  if not bee.is_near(home, 5) { return }
+
+  forest.ledger.unload(bee.id)
+  bee.begin(:resting)
+}
