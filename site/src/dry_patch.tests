@@ -285,6 +285,6 @@ test "in any crowd, just the weaker bees that are there for the last drop lose t
 test "in a whole world, just the weaker bees that are there for a last drop lose their patch" {
   set_time_limit(120s)
   var world = World(each(1, 2), 1.5), losses = 0
-  for _ in 0..seconds(360) { losses += step_and_judge(edit world) }
+  for _ in 0..seconds(720) { losses += step_and_judge(edit world) }
   expect losses >= 3
 }

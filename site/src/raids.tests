@@ -11,7 +11,7 @@ import ./rules/colony { BeeId, Colony, bees_per_colony }
 import ./rules/nectar { Account }
 import ./rules/scent { Interest, Mark }
 import ./rules/spot { Spot }
-import ./world { World }
+import ./world { World, staged_world }
 
 // Each of these is her colony's first scout.
 const jatai = 0
@@ -135,4 +135,109 @@ test "rain hides a nest from the next scout, but turns no robber back" {
 
   scene.bring_home(arapua)
   expect scene.account(:arapua).plundered == 5
+}
+
+// Leaves a robber one step from unloading.
+fn Scene.bring_to_door(edit self, id: BeeId) {
+  home = @forest.nest(@bees[id].colony()).at
+  @bees[id].flight = Bee(id, home).flight
+  @bees[id].velocity = Vec2.zero()
+}
+
+// Of this colony's other resting bees, all but `idle` have a patch to go back to. Those that are
+// left run from its first scouts to its youngest, whom a low store keeps at home.
+fn Scene.leave_idle(edit self, colony: Colony, idle: Int) {
+  var left = idle
+  for k in 0..bees_per_colony {
+    edit bee = @bees[Int(colony) * bees_per_colony + k * 7 % bees_per_colony]
+    if bee.errand != :resting { continue }
+    if left == 0 { bee.flowers = vec2(800, 600) } else { left -= 1 }
+  }
+}
+
+// Everyone who sets out in a party in the next three seconds, and the nest that she's to rob.
+fn parties(edit world: World) -> Map<BeeId, Colony> {
+  var victims = Map<BeeId, Colony>()
+  for tick in 0..seconds(3) {
+    world.step()
+    for bee in world.bees {
+      if bee.errand is :raiding(raid) and not raid.is_scout and not victims.has(bee.id) {
+        expect tick < seconds(2)
+        victims[bee.id] = raid.victim
+      }
+    }
+  }
+
+  victims
+}
+
+test "a scout with loot calls up to twenty idle nestmates, and each robs once and calls nobody" {
+  var scene = Scene(600)
+  scout = each(arapua, arapua + 5)
+  (idle, size) = each((25, 20), (20, 20), (7, 7), (0, 0))
+  scene.rob(scout)
+  scene.bring_to_door(scout)
+  scene.leave_idle(:arapua, idle)
+  var world = staged_world(scene.forest, scene.bees)
+  party = parties(edit world)
+  expect party.size == size and not party.has(scout)
+  expect party.all((id, victim) => victim == :jatai and scene.bees[id].flowers is none)
+  if idle > 0 {
+    expect party.any((id, _) => scene.bees[id].seniority() >= 35)
+  }
+
+  // With no marks, no other scout can find the nest.
+  for colony in Colony.all { world.give_order(colony, 0) }
+  world.wipe(world.forest.nest(:jatai).at, world.forest.nest(:jatai).at + vec2(200, 0))
+  world.call_rain()
+  for _ in 0..seconds(50) { world.step() }
+  expect world.bees.all(bee => bee.raid() is none)
+  expect world.forest.ledger.account(:arapua).plundered == 5 + size * 5
+  expect world.forest.ledger.account(:jatai).lost == 5 + size * 5
+}
+
+test "a nestmate who gets home after the scout isn't called" {
+  var scene = Scene(100)
+  scout = arapua + 5
+  scene.rob(scout)
+  scene.bring_to_door(scout)
+  (late, paces) = each((scout + 1, 0), (scout + 1, 30), (scout - 1, 6), (scout - 1, 30))
+  scene.bees[late] = Bee {
+    ..Bee(late, scene.forest.nest(:arapua).at + vec2(F32(paces), 0)),
+    errand: :homing,
+  }
+
+  scene.leave_idle(:arapua, 7)
+  var world = staged_world(scene.forest, scene.bees)
+  party = parties(edit world)
+  expect party.size == 7 and not party.has(late)
+}
+
+test "two scouts who come home together each call a party, and the first fills hers first" {
+  var scene = Scene(100)
+  (first, second) = (arapua + 2, arapua + 7)
+  for id in [first, second] {
+    scene.rob(id)
+    scene.bring_to_door(id)
+  }
+
+  scene.bees[second].errand = :escaping(Raid { victim: :tubuna, is_scout: true })
+  scene.leave_idle(:arapua, 27)
+  var world = staged_world(scene.forest, scene.bees)
+  party = parties(edit world)
+
+  // The first is resting by the time that the second comes in, so she's called too.
+  expect party.count((_, victim) => victim == :jatai) == 20
+  expect party.count((_, victim) => victim == :tubuna) == 8 and party.get(first) == :tubuna
+}
+
+test "a scout calls a party for three drops, but not for none" {
+  drops = each(3, 0)
+  var scene = Scene(drops)
+  scene.rob(mandacaia)
+  expect scene.forest.ledger.crops[mandacaia] == drops and scene.account(:jatai).lost == drops
+
+  scene.bring_to_door(mandacaia)
+  var world = staged_world(scene.forest, scene.bees)
+  expect parties(edit world).size == (if drops > 0 { 20 } else { 0 })
 }

@@ -118,9 +118,9 @@ pub fn ignores_what_she_does_not_touch(
       robbing.raid(edit pair.twin, raid, edit pair.there)
       prove agree(before, pair)
     }
-    :escaping(_) => {
-      robbing.escape(edit pair.bee, edit pair.here)
-      robbing.escape(edit pair.twin, edit pair.there)
+    :escaping(raid) => {
+      robbing.escape(edit pair.bee, raid, edit pair.here)
+      robbing.escape(edit pair.twin, raid, edit pair.there)
       prove agree(before, pair)
     }
   }

@@ -75,7 +75,7 @@ fn carry_on(edit bee: Bee, edit forest: Forest) {
     :tumbling => meetings.tumble(edit bee)
     :homing => go_home(edit bee, edit forest)
     :raiding(raid) => robbing.raid(edit bee, raid, edit forest)
-    :escaping(_) => robbing.escape(edit bee, edit forest)
+    :escaping(raid) => robbing.escape(edit bee, raid, edit forest)
   }
 }
 
@@ -87,6 +87,8 @@ fn show_spying(bee: Bee, was_spying: Bool, tick: Int, edit traces: List<Trace>) 
 }
 
 fn rest(edit bee: Bee, edit forest: Forest) {
+  if robbing.join_party(edit bee, edit forest.nests[Int(bee.colony())]) { return }
+
   // Each bee stirs about once a second, so they leave in a trickle.
   if bee.busy_for < seconds(1) or not forest.dice.chance(0.02) { return }
   if bee.seniority() >= workforce(bee.colony(), forest.ledger) {

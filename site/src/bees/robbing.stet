@@ -13,6 +13,16 @@ pub fn notice_doorstep(edit bee: Bee, nests: [Nest]) {
   }
 }
 
+// A scout's call stands until her own next step. So each nestmate who was resting as she came home
+// hears it once, and she and those who come later don't. Returns true if this bee has set out.
+pub fn join_party(edit bee: Bee, edit nest: Nest) -> Bool {
+  nest.summonses.retain(summons => summons.scout != bee.id)
+  if bee.flowers is not none or nest.summonses.is_empty() { return false }
+
+  bee.begin(:raiding(Raid { victim: nest.summonses.remove(0).victim, is_scout: false }))
+  true
+}
+
 pub fn raid(edit bee: Bee, raid: Raid, edit forest: Forest) {
   target = forest.nest(raid.victim).at
   bee.fly_to(target)
@@ -22,10 +32,14 @@ pub fn raid(edit bee: Bee, raid: Raid, edit forest: Forest) {
   bee.begin(:escaping(raid))
 }
 
-pub fn escape(edit bee: Bee, edit forest: Forest) {
+pub fn escape(edit bee: Bee, raid: Raid, edit forest: Forest) {
   home = forest.nest(bee.colony()).at
   bee.fly_to(home)
   if not bee.is_near(home, 5) { return }
+
+  if raid.is_scout and forest.ledger.crops[bee.id] > 0 {
+    forest.nest(bee.colony()).call_party(bee.id, raid.victim)
+  }
 
   forest.ledger.unload(bee.id)
   bee.begin(:resting)

@@ -1,6 +1,6 @@
 // A colony's home. Its store of nectar is in the ledger.
 import shading { Vec2, vec2 }
-import ../rules/colony { Colony, bees_per_colony }
+import ../rules/colony { BeeId, Colony, bees_per_colony }
 import ../rules/marking { Leaves }
 import ../rules/nectar { Ledger }
 import ../rules/spot { Spot, grains_per_pace }
@@ -16,6 +16,7 @@ const fewest_workers = 34
 const drops_per_worker = 30
 
 const most_calls = 6
+const party_size = 20
 
 // A colony's fortunes since the world began.
 pub data Tally {
@@ -25,6 +26,9 @@ pub data Tally {
   defeats: Int = 0,
 }
 
+// A place in a party of robbers, for one of the nestmates of the scout who has called it.
+pub data Summons { scout: BeeId, victim: Colony }
+
 // Each of the `calls` is the way to where a forager's trail stopped, which is all that her
 // nestmates can learn from her. With no `order`, each forager chooses how far to mark.
 pub data Nest {
@@ -32,12 +36,17 @@ pub data Nest {
   at: Vec2,
   order: Leaves? = none,
   calls: List<Vec2> = [],
+  summonses: List<Summons> = [],
   tally: Tally = Tally {},
 }
 
 pub fn Nest.call_for_help(edit self, bearing: Vec2) {
   @calls.push(bearing)
   if @calls.size > most_calls { _ = @calls.remove(0) }
+}
+
+pub fn Nest.call_party(edit self, scout: BeeId, victim: Colony) {
+  @summonses.grow_by(party_size, Summons { scout, victim })
 }
 
 pub fn Nest.has_on_doorstep(self, spot: Spot) -> Bool {
