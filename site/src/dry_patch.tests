@@ -172,14 +172,34 @@ test "a loss stands, though the viewer fills or replaces the patch before the ne
 }
 
 // What can be seen of a world just before a tick.
-pub data Glimpse { errands: List<Errand>, flowers: List<Vec2?>, ledger: Ledger }
+pub data Glimpse {
+  errands: List<Errand>,
+  flowers: List<Vec2?>,
+  ledger: Ledger,
+  robbed_at: List<Int?>,
+}
 
 pub fn Glimpse.of(world: World) -> Glimpse {
   Glimpse {
     errands: world.bees.map(bee => bee.errand),
     flowers: world.bees.map(bee => bee.flowers),
     ledger: world.forest.ledger,
+    robbed_at: world.forest.nests.map(nest => nest.robbed_at),
   }
+}
+
+// Whether this bee has brought nectar from flowers to a nest that was robbed in the last ten
+// seconds, in the tick since this glimpse. A robber who moves before her in that tick counts.
+pub fn Glimpse.has_had_fright(self, bee: Bee, world: World) -> Bool {
+  if @errands[bee.id] != :homing or bee.errand != :resting or @ledger.crops[bee.id] == 0 {
+    return false
+  }
+
+  (@robbed_at[Int(bee.colony())] is some(tick) and world.forest.tick - tick <= 600)
+    or world.bees[..bee.id].any(
+      other => other.raid()?.victim == bee.colony()
+        and world.forest.ledger.crops[other.id] > @ledger.crops[other.id]
+    )
 }
 
 // Who should have lost a patch by its running dry, in the tick since this glimpse. It goes by the
@@ -232,6 +252,8 @@ fn step_and_judge(edit world: World) -> Int {
     } else if bee.errand == :tumbling and before.errands[id] != :tumbling {
       expect bee.marking == markings[id].after(:defeat)
       fights += 1
+    } else if before.has_had_fright(bee, world) {
+      expect bee.marking == markings[id].after(:rivals)
     } else if bee.flowers is none or bee.errand is :feeding(_) {
       expect bee.marking == markings[id]
     }
@@ -285,6 +307,6 @@ test "in any crowd, just the weaker bees that are there for the last drop lose t
 test "in a whole world, just the weaker bees that are there for a last drop lose their patch" {
   set_time_limit(120s)
   var world = World(each(1, 2), 1.5), losses = 0
-  for _ in 0..seconds(720) { losses += step_and_judge(edit world) }
+  for _ in 0..seconds(1080) { losses += step_and_judge(edit world) }
   expect losses >= 3
 }

@@ -8,8 +8,9 @@ import ./forest/forest { Forest }
 import ./forest/nest { Tally }
 import ./forest/ticks { seconds }
 import ./rules/colony { BeeId, Colony, bees_per_colony }
+import ./rules/marking { Leaves, Marking }
 import ./rules/nectar { Account }
-import ./rules/scent { Interest, Mark }
+import ./rules/scent { Mark, Scent }
 import ./rules/spot { Spot }
 import ./world { World, staged_world }
 
@@ -240,4 +241,52 @@ test "a scout calls a party for three drops, but not for none" {
   scene.bring_to_door(mandacaia)
   var world = staged_world(scene.forest, scene.bees)
   expect parties(edit world).size == (if drops > 0 { 20 } else { 0 })
+}
+
+// Has a Jataí forager get home with this many drops from the flowers, and returns what she dares.
+fn Scene.come_home(edit self, id: BeeId, daring: Leaves, load: Int = 1) -> Leaves {
+  @bees[id] = Bee { ..Bee(id, @forest.nest(:jatai).at), marking: Marking(daring), errand: :homing }
+  for _ in 0..load { expect @forest.ledger.sip(id, 0) }
+  @step(id)
+  expect @bees[id].errand == :resting and not @bees[id].marking.is_shaken
+  @bees[id].marking.daring
+}
+
+test "foragers who get home just after a robbery dare three fewer leaves, and that's no defeat" {
+  var scene = Scene(100)
+  scene.rob(mandacaia)
+  scene.forest.tick += seconds(9)
+  scene.rob(arapua)
+  scene.forest.tick += seconds(4)
+  expect scene.come_home(50, 9) == 6 and scene.come_home(51, 2) == 0
+  expect scene.come_home(52, 9, load: 0) == 9
+  expect scene.forest.nest(:jatai).tally.defeats == 0
+
+  scene.forest.tick += seconds(6)
+  expect scene.come_home(53, 9) == 6
+  scene.forest.tick += each(1, seconds(1))
+  expect scene.come_home(54, 9) == 9
+
+  scene.forest.scent = Scent()
+  scene.bees[50].begin(:approaching(vec2(800, 600)))
+  scene.bring_home(50)
+  expect scene.forest.scent.survey().size == 8
+}
+
+test "a robber who finds nothing frightens nobody" {
+  var scene = Scene(0)
+  scene.rob(mandacaia)
+  expect scene.come_home(50, 9) == 9
+}
+
+test "a robbery frightens neither a robber who's bringing loot home, nor another colony's forager" {
+  var scene = Scene(100)
+  scene.rob(arapua)
+  scene.forest.nests[1].robbed_at = scene.forest.tick
+  marking = copy scene.bees[arapua].marking
+  scene.bring_home(arapua)
+  expect scene.bees[arapua].marking == marking
+
+  scene.forest.nests[0].robbed_at = none
+  expect scene.come_home(50, 9) == 9
 }

@@ -147,6 +147,10 @@ fn go_home(edit bee: Bee, edit forest: Forest) {
   bee.fly_to(home)
   if not bee.is_near(home, 5) { return }
 
+  if forest.ledger.harvest(bee.id) > 0 and forest.nest(bee.colony()).is_alarmed(forest.tick) {
+    bee.marking.take_fright()
+  }
+
   forest.ledger.unload(bee.id)
   if bee.flowers is not none { call_for_help(bee, edit forest.nests[Int(bee.colony())]) }
 

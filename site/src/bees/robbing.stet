@@ -28,7 +28,8 @@ pub fn raid(edit bee: Bee, raid: Raid, edit forest: Forest) {
   bee.fly_to(target)
   if not bee.is_near(target, 5) { return }
 
-  _ = forest.ledger.rob(bee.id, raid.victim)
+  if forest.ledger.rob(bee.id, raid.victim) > 0 { forest.nest(raid.victim).robbed_at = forest.tick }
+
   bee.begin(:escaping(raid))
 }
 

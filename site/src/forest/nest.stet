@@ -17,6 +17,7 @@ const drops_per_worker = 30
 
 const most_calls = 6
 const party_size = 20
+const alarm_time = seconds(10)
 
 // A colony's fortunes since the world began.
 pub data Tally {
@@ -31,12 +32,14 @@ pub data Summons { scout: BeeId, victim: Colony }
 
 // Each of the `calls` is the way to where a forager's trail stopped, which is all that her
 // nestmates can learn from her. With no `order`, each forager chooses how far to mark.
+// `robbed_at` is the last tick in which a robber took any of its nectar.
 pub data Nest {
   colony: Colony,
   at: Vec2,
   order: Leaves? = none,
   calls: List<Vec2> = [],
   summonses: List<Summons> = [],
+  robbed_at: Int? = none,
   tally: Tally = Tally {},
 }
 
@@ -47,6 +50,10 @@ pub fn Nest.call_for_help(edit self, bearing: Vec2) {
 
 pub fn Nest.call_party(edit self, scout: BeeId, victim: Colony) {
   @summonses.grow_by(party_size, Summons { scout, victim })
+}
+
+pub fn Nest.is_alarmed(self, tick: Int) -> Bool {
+  @robbed_at is some(robbed_at) and tick - robbed_at <= alarm_time
 }
 
 pub fn Nest.has_on_doorstep(self, spot: Spot) -> Bool {

@@ -59,6 +59,14 @@ fn Marking.embolden(edit self, more: Leaves) {
   if not @is_shaken { @daring = min(@daring + more, longest_trail) }
 }
 
+// She has come home to a nest that's just been robbed. That's no defeat.
+pub fn Marking.take_fright(edit self) {
+  claim self == Marking { ..old self, daring: @daring }
+  claim @daring == max(old @daring - 3, 0)
+
+  @daring = max(@daring - 3, 0)
+}
+
 // An order overrules her daring, but can't make a shaken forager go farther than she dares.
 pub fn Marking.begin_trail(edit self, order: Leaves? = none) {
   claim @daring == old @daring and @laid == 0 and not @is_shaken
