@@ -38,7 +38,7 @@ fn Scene.new(store: Int) -> Scene {
 // Leaves a mark this many paces east of the Jataí's nest, and returns its place.
 fn Scene.mark(edit self, colony: Colony, paces: Int, rank: Int = 9) -> Vec2 {
   nest = Spot.of(@forest.nest(:jatai).at)
-  (at, onward) = (Spot { ..nest, x: nest.x + paces * 100 }, Spot { ..nest, x: nest.x + 30_000 })
+  (at, onward) = (Spot { ..nest, x: nest.x + paces * 100 }, Spot { ..nest, x: nest.x + 35_000 })
   @forest.dab(Mark { colony, leaf: rank, at, onward, rank, chain: [colony] })
   at.place()
 }
@@ -59,7 +59,7 @@ fn Scene.roam(edit self, id: BeeId, place: Vec2) {
 
 // Takes a scout from the Jataí's doorstep to their store.
 fn Scene.rob(edit self, id: BeeId) {
-  place = @mark(:jatai, 190)
+  place = @mark(:jatai, 240)
   @roam(id, place)
   while @bees[id].errand is :raiding(_) { @step(id) }
 }
@@ -89,7 +89,7 @@ test "a scout who finds a mark on its doorstep robs the nest, and does nothing e
 test "it's the mark's place that counts, and not the scout's" {
   var scene = Scene(100)
   (paces, offset, robs) =
-    each((190, 0, true), (190, 13, true), (200, 13, true), (201, -13, false), (210, -13, false))
+    each((240, 0, true), (240, 13, true), (250, 13, true), (251, -13, false), (260, -13, false))
   place = scene.mark(:jatai, paces)
   scene.roam(arapua, place + vec2(F32(offset), 0))
   expect scene.bees[arapua].errand
@@ -100,14 +100,14 @@ test "a scout follows her own colony's mark on its doorstep, and a third colony'
   var scene = Scene(100)
   (scout, colony) =
     each((jatai, Colony.jatai), (jatai, :tubuna), (arapua, :tubuna), (arapua, :arapua))
-  place = scene.mark(colony, 190)
+  place = scene.mark(colony, 240)
   scene.roam(scout, place)
   expect scene.bees[scout].errand == :following
 }
 
 test "a recruit follows a rival's mark on its doorstep" {
   var scene = Scene(100)
-  place = scene.mark(:jatai, 190)
+  place = scene.mark(:jatai, 240)
   scene.bees[110] = Bee(110, place)
   searching.set_out_as_recruit(edit scene.bees[110], vec2(1, 0), edit scene.forest)
   scene.bees[110].busy_for = seconds(4)
@@ -117,17 +117,17 @@ test "a recruit follows a rival's mark on its doorstep" {
 
 test "a scout who's on a trail follows it across the doorstep" {
   var scene = Scene(100)
-  place = scene.mark(:jatai, 205)
+  place = scene.mark(:jatai, 255)
   scene.roam(arapua, place)
   scene.bees[arapua].begin(each(:following, :casting))
-  _ = scene.mark(:jatai, 195, rank: 8)
+  _ = scene.mark(:jatai, 245, rank: 8)
   scene.step(arapua)
   expect scene.bees[arapua].errand == :following and scene.bees[arapua].flight.lead?.rank == 8
 }
 
 test "rain hides a nest from the next scout, but turns no robber back" {
   var scene = Scene(100)
-  place = scene.mark(:jatai, 190)
+  place = scene.mark(:jatai, 240)
   scene.roam(arapua, place)
   scene.forest.weather.begin_shower()
   while scene.forest.weather.is_raining() { scene.forest.step() }
@@ -172,10 +172,10 @@ fn parties(edit world: World) -> Map<BeeId, Colony> {
   victims
 }
 
-test "a scout with loot calls up to twenty idle nestmates, and each robs once and calls nobody" {
+test "a scout with loot calls up to thirty idle nestmates, and each robs once and calls nobody" {
   var scene = Scene(600)
   scout = each(arapua, arapua + 5)
-  (idle, size) = each((25, 20), (20, 20), (7, 7), (0, 0))
+  (idle, size) = each((35, 30), (30, 30), (7, 7), (0, 0))
   scene.rob(scout)
   scene.bring_to_door(scout)
   scene.leave_idle(:arapua, idle)
@@ -189,7 +189,7 @@ test "a scout with loot calls up to twenty idle nestmates, and each robs once an
 
   // With no marks, no other scout can find the nest.
   for colony in Colony.all { world.give_order(colony, 0) }
-  world.wipe(world.forest.nest(:jatai).at, world.forest.nest(:jatai).at + vec2(200, 0))
+  world.wipe(world.forest.nest(:jatai).at, world.forest.nest(:jatai).at + vec2(250, 0))
   world.call_rain()
   for _ in 0..seconds(50) { world.step() }
   expect world.bees.all(bee => bee.raid() is none)
@@ -223,12 +223,12 @@ test "two scouts who come home together each call a party, and the first fills h
   }
 
   scene.bees[second].errand = :escaping(Raid { victim: :tubuna, is_scout: true })
-  scene.leave_idle(:arapua, 27)
+  scene.leave_idle(:arapua, 37)
   var world = staged_world(scene.forest, scene.bees)
   party = parties(edit world)
 
   // The first is resting by the time that the second comes in, so she's called too.
-  expect party.count((_, victim) => victim == :jatai) == 20
+  expect party.count((_, victim) => victim == :jatai) == 30
   expect party.count((_, victim) => victim == :tubuna) == 8 and party.get(first) == :tubuna
 }
 
@@ -240,7 +240,7 @@ test "a scout calls a party for three drops, but not for none" {
 
   scene.bring_to_door(mandacaia)
   var world = staged_world(scene.forest, scene.bees)
-  expect parties(edit world).size == (if drops > 0 { 20 } else { 0 })
+  expect parties(edit world).size == (if drops > 0 { 30 } else { 0 })
 }
 
 // Has a Jataí forager get home with this many drops from the flowers, and returns what she dares.

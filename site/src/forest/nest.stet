@@ -8,15 +8,16 @@ import ./ticks { seconds }
 
 pub const nest_radius: F32 = 44
 
-// In paces, from the nest's middle.
-pub const doorstep_radius = 200
+// In paces, from the nest's middle. This and the party's size set the price of a long trail, so
+// that a middling one pays best (fortunes.tests).
+pub const doorstep_radius = 250
 
 // Even a starving colony sends out this many bees, so none can die out.
 const fewest_workers = 34
 const drops_per_worker = 30
 
 const most_calls = 6
-const party_size = 20
+const party_size = 30
 const alarm_time = seconds(10)
 
 // A colony's fortunes since the world began.
