@@ -1,10 +1,13 @@
 // The figures that the page shows beside the picture.
 import ./forest/nest { Tally }
 import ./rules/colony { Colony }
+import ./rules/nectar { Account }
 import ./rules/scent { Mark }
 import ./world { World }
 
-// `daring` is the mean length, in leaves, that its workers mean their next trails to have.
+// `daring` is the mean length, in leaves, that its workers would choose for their next trails.
+// `gain` is over the last minute, and `robbers` counts those of its bees that are out on a raid, by
+// their victim.
 pub data ColonyReport {
   key colony: Colony,
   daring: Int,
@@ -12,6 +15,9 @@ pub data ColonyReport {
   spying: Int,
   store: Int,
   tally: Tally,
+  account: Account,
+  gain: Int,
+  robbers: List<Int>,
 }
 
 pub data NectarReport { in_flowers: Int, in_bees: Int, in_nests: Int, spent: Int, secreted: Int }
@@ -38,6 +44,13 @@ pub fn Report.of(world: World) -> Report {
 }
 
 fn colony_report(colony: Colony, world: World) -> ColonyReport {
+  // The store on the page agrees with the four counts that are shown for it.
+  claim result.store
+    == result.account.gathered
+      + result.account.plundered
+      - result.account.lost
+      - result.account.eaten
+
   ColonyReport {
     colony,
     daring: world.daring(colony).round().to_int_clamped(),
@@ -45,6 +58,11 @@ fn colony_report(colony: Colony, world: World) -> ColonyReport {
     spying: world.bees.count(bee => bee.colony() == colony and bee.is_spying()),
     store: world.forest.ledger.store(colony),
     tally: world.forest.nest(colony).tally,
+    account: world.forest.ledger.account(colony),
+    gain: world.recent_gain(colony),
+    robbers: Colony.all.map(
+      victim => world.bees.count(bee => bee.colony() == colony and bee.raid()?.victim == victim)
+    ),
   }
 }
 

@@ -8,20 +8,23 @@ import ./forest/nest { workforce }
 import ./forest/ticks { seconds }
 import ./rules/colony { Colony, bee_count, bees_per_colony, colony_of }
 import ./rules/marking { Leaves, Marking }
-import ./rules/nectar { Ledger }
+import ./rules/nectar { Account, Ledger }
 import ./rules/scent { Flight, Scent }
 import ./turns
 
 // This many samples cover four minutes.
 pub const history_length = 81
 const sample_interval = seconds(3)
+const gain_period = seconds(60)
 
 // A bee's place in the list is her id. Each sample in `history` has every colony's daring.
+// `past_accounts` has the ledger's accounts as they stood before each tick of the last minute.
 // The page can only change a world by its methods, so the rules here hold whatever the viewer does.
 pub type World {
   pub readonly forest: Forest,
   pub readonly bees: List<Bee>,
   pub readonly history: List<List<F32>> = [],
+  past_accounts: Deque<List<Account>> = Deque(),
 }
   // No bee dies, and no two share a crop.
   claim @bees.size == bee_count and every id, bee in @bees { bee.id == id }
@@ -58,6 +61,7 @@ pub fn World.step(edit self) {
   claim every id in 0..bee_count { conduct.behaves((old @bees)[id], @bees[id]) }
 
   if @forest.tick % sample_interval == 0 { @sample_daring() }
+  @remember_accounts()
   turns.step_forest(edit @forest, edit @bees)
   @count_visitors()
   for id in 0..bee_count {
@@ -94,6 +98,17 @@ pub fn World.daring(self, colony: Colony) -> F32 {
 fn World.sample_daring(edit self) {
   @history.push(Colony.all.map(colony => @daring(colony)))
   if @history.size > history_length { _ = @history.remove(0) }
+}
+
+// What a colony has gathered and plundered in the last minute, less what robbers have taken.
+pub fn World.recent_gain(self, colony: Colony) -> Int {
+  earlier = @past_accounts.first() else return 0
+  @forest.ledger.account(colony).gain() - earlier[Int(colony)].gain()
+}
+
+fn World.remember_accounts(edit self) {
+  @past_accounts.push_back(@forest.ledger.accounts)
+  if @past_accounts.size > gain_period { _ = @past_accounts.pop_front() }
 }
 
 fn World.count_visitors(edit self) {
