@@ -71,6 +71,12 @@ aside h2 { margin: 0 0 0.6rem; font-size: 1.02rem; font-weight: 500; font-style:
 .beads { display: flex; justify-content: space-between; margin: 0.2rem 0 0.1rem; }
 .beads i { width: 7px; height: 7px; border-radius: 50%; background: #29453b; scale: 0.5; transition: all 0.6s; }
 .beads .lit { background: var(--colony); box-shadow: 0 0 5px var(--colony); scale: 1; }
+.beads .ordered { outline: 1px solid #fff3d1; outline-offset: 1px; scale: 1; }
+.order { align-items: center; gap: 0.5rem; margin: 0.35rem 0 0.1rem; }
+.order label { display: flex; align-items: center; gap: 0.4rem; min-width: 0; margin: 0; }
+.order select { width: auto; min-width: 0; padding-left: 0.5rem; background-color: #0b1d18; color: inherit; }
+.order > small { display: grid; line-height: 1.15; text-align: right; white-space: nowrap; }
+.gain { font-weight: 600; color: #e3ede5; }
 
 .history { display: block; width: 100%; height: 4.5rem; margin-top: 0.8rem; border-radius: 4px; background: #ffffff08; }
 .history polyline { fill: none; stroke: var(--colony); stroke-width: 1.5; stroke-linejoin: round; vector-effect: non-scaling-stroke; }

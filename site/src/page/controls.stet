@@ -25,8 +25,11 @@ var listener = shortcuts.Listener()
 var is_guide_open = false
 var are_notes_open = false
 
+// The listener would leave its keys to an order's menu, which has no use for these.
 pub fn press_key(event: KeyEvent) {
-  if @listener.press(event, commands) is some(chosen) { run(chosen) }
+  if @listener.press(KeyEvent { ..event, in_text_field: false }, commands) is some(chosen) {
+    run(chosen)
+  }
 }
 
 fn run(chosen: Action) {

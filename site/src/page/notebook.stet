@@ -1,9 +1,10 @@
-// The notebook beside the picture: how daring each colony is, who's spying on whom, and where the
-// nectar is.
+// The notebook beside the picture: how daring each colony is, what it's ordered and what it gains,
+// who's spying on whom, and where the nectar is.
 import ../report { ColonyReport, NectarReport, Report }
 import ../rules/colony { Colony }
 import ../rules/marking { longest_trail }
 import ../world { history_length }
+import ./session
 
 pub view Notebook(report: Report) {
   <section>
@@ -28,19 +29,46 @@ pub view Name(colony: Colony) {
 }
 
 view ColonyRow(row: ColonyReport) {
+  live order = session.settings.orders[Int(row.colony)]
+
   <li class={row.colony.name}>
     <div class="line">
       <span><Name colony={row.colony}/> <small>" {row.colony.temper}"</small></span>
-      <span class="length">{row.daring.with_noun("leaf", "leaves")}</span>
+      <span><small>"dares "</small><span class="length">{leaves(row.daring)}</span></span>
     </div>
     <div class="beads" aria-hidden="true">
-      for k in 0..longest_trail { <i class.lit={k < row.daring}></i> }
+      for k in 0..longest_trail {
+        <i class.lit={k < row.daring} class.ordered={k < (@order else 0)}></i>
+      }
+    </div>
+    <div class="line order">
+      <label>
+        <small>"Order"</small>
+        <select
+          aria-label="Order for {row.colony.title}"
+          value={@order}
+          on.change={session.give_order(row.colony, value)}
+        >
+          <option value="">"Left to choose"</option>
+          for length in 0..=longest_trail { <option value="{length}">{leaves(length)}</option> }
+        </select>
+      </label>
+      <small><span><b class="gain">{signed(row.gain)}</b> " drops"</span> <span>"last minute"</span></small>
     </div>
     <small class="census">
       "{row.flying} flying · {row.spying} spying · {row.store.with_commas()} drops stored"
     </small>
   </li>
 }
+
+fn leaves(count: Int) -> Text { count.with_noun("leaf", "leaves") }
+
+fn signed(drops: Int) -> Text {
+  sign = if drops > 0 { "+" } else if drops < 0 { "−" } else { "" }
+  "{sign}{drops.abs().with_commas()}"
+}
+
+expect [1200, 0, -35].map(signed) == ["+1,200", "0", "−35"]
 
 // Each colony's daring over the last few minutes, with the newest at the right.
 view History(history: [List<F32>]) {

@@ -6,6 +6,8 @@ import graphics
 import shading { Vec2, vec2 }
 import ../draw/painter { Painter }
 import ../report { Report }
+import ../rules/colony { Colony }
+import ../rules/marking { Leaves }
 import ./stakeout { Dossier }
 import ./viewing { Request, Settings, Viewing }
 
@@ -26,6 +28,8 @@ var gpu_number = 0
 pub fn ask(request: Request) { @requests.push(request) }
 
 pub fn change(settings: Settings) { @settings = settings }
+
+pub fn give_order(colony: Colony, order: Leaves?) { @settings.orders[Int(colony)] = order }
 
 // A browser may take its GPU away, as after a long sleep, and then have none for a while.
 task find_gpu {

@@ -2,6 +2,8 @@
 import shading { Vec2, mix, vec2 }
 import ../draw/stage { Stage }
 import ../forest/ticks { seconds, tick_seconds, to_seconds }
+import ../rules/colony { Colony, colony_count }
+import ../rules/marking { Leaves }
 import ../world { World }
 import ./lens { Lens }
 import ./stakeout { Stakeout }
@@ -22,7 +24,13 @@ pub type Request =
   | wipe_middle
   | pull(from: Vec2, to: Vec2, magnification: F32)
 
-pub data Settings { is_paused: Bool = false, is_hurried: Bool = false, is_dim: Bool = false }
+// `orders` has one for each colony, which is none if it's left to choose.
+pub data Settings {
+  is_paused: Bool = false,
+  is_hurried: Bool = false,
+  is_dim: Bool = false,
+  orders: [Leaves?; colony_count] = [none; colony_count],
+}
 
 // `unspent` is the time that's too short for another tick. It starts partway, so that a frame's
 // jitter doesn't give it two ticks and the next none.
@@ -64,6 +72,7 @@ pub fn Viewing.grant(edit self, request: Request) {
 
 // `elapsed` is in the viewer's seconds.
 pub fn Viewing.advance(edit self, elapsed: F32, settings: Settings) {
+  for k, colony in Colony.all { @world.give_order(colony, settings.orders[k]) }
   if not settings.is_paused {
     @unspent += elapsed * (if settings.is_hurried { 4 } else { 1 })
   }

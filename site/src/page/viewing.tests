@@ -32,3 +32,16 @@ test "moving the view by hand ends a stakeout, and the view stays put" {
   for _ in 0..30 { viewing.advance(0.1, Settings {}) }
   expect viewing.stakeout == :off and viewing.lens.zoom == 2
 }
+
+test "the world takes its orders from the settings, even while it's paused" {
+  var viewing = Viewing(vec2(800, 500))
+  expect viewing.world.forest.nests.all(nest => nest.order is none)
+
+  var settings = Settings { is_paused: true, orders: [none, 24, 0, none] }
+  viewing.advance(0.1, settings)
+  expect viewing.world.forest.nests.map(nest => nest.order) == [none, 24, 0, none]
+
+  settings.orders[1] = none
+  viewing.advance(0.1, settings)
+  expect viewing.world.forest.nests.map(nest => nest.order) == [none, none, 0, none]
+}
