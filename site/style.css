@@ -78,9 +78,17 @@ aside h2 { margin: 0 0 0.6rem; font-size: 1.02rem; font-weight: 500; font-style:
 .order > small { display: grid; line-height: 1.15; text-align: right; white-space: nowrap; }
 .gain { font-weight: 600; color: #e3ede5; }
 
-.history { display: block; width: 100%; height: 4.5rem; margin-top: 0.8rem; border-radius: 4px; background: #ffffff08; }
+.chart { display: grid; grid-template-columns: auto minmax(0, 1fr); column-gap: 0.4rem; margin-top: 1.1rem; }
+.chart .line { grid-column: 2; }
+
+/* Its labels have no height, so that each is centered on its own level. */
+.scale { display: grid; align-content: space-between; line-height: 0; text-align: right; }
+.history line { stroke: #ffffff1c; vector-effect: non-scaling-stroke; }
+.history { display: block; width: 100%; height: 4.5rem; border-radius: 4px; background: #ffffff08; }
 .history polyline { fill: none; stroke: var(--colony); stroke-width: 1.5; stroke-linejoin: round; vector-effect: non-scaling-stroke; }
 
+.raids { min-height: 4.5em; margin: 0; padding: 0; list-style: none; }
+.raids li { margin: 0; }
 .chain { min-height: 4.5em; margin: 0; }
 
 .nectar { display: flex; justify-content: space-between; margin: 0 0 0.3rem; }

@@ -1,5 +1,5 @@
 // The notebook beside the picture: how daring each colony is, what it's ordered and what it gains,
-// who's spying on whom, and where the nectar is.
+// who's robbing and spying on whom, and where the nectar is.
 import ../report { ColonyReport, NectarReport, Report }
 import ../rules/colony { Colony }
 import ../rules/marking { longest_trail }
@@ -13,6 +13,10 @@ pub view Notebook(report: Report) {
       for row in report.colonies { <ColonyRow row={row}/> }
     </ul>
     <History history={report.history}/>
+  </section>
+  <section>
+    <h2>"Who's robbing whom"</h2>
+    <Raids colonies={report.colonies}/>
   </section>
   <section>
     <h2>"Spies following spies"</h2>
@@ -53,7 +57,9 @@ view ColonyRow(row: ColonyReport) {
           for length in 0..=longest_trail { <option value="{length}">{leaves(length)}</option> }
         </select>
       </label>
-      <small><span><b class="gain">{signed(row.gain)}</b> " drops"</span> <span>"last minute"</span></small>
+      <small>
+        <span><b class="gain">{signed(row.gain)}</b> {if row.gain.abs() == 1 { " drop" } else { " drops" }}</span> <span>"last minute"</span>
+      </small>
     </div>
     <small class="census">
       "{row.flying} flying · {row.spying} spying · {row.store.with_commas()} drops stored"
@@ -72,18 +78,24 @@ expect [1200, 0, -35].map(signed) == ["+1,200", "0", "−35"]
 
 // Each colony's daring over the last few minutes, with the newest at the right.
 view History(history: [List<F32>]) {
-  <svg
-    class="history"
-    viewBox="0 0 {history_length - 1} {longest_trail}"
-    preserveAspectRatio="none"
-    role="img"
-    aria-label="The length of each colony's trails over the last four minutes"
-  >
-    for k, colony in Colony.all key k {
-      <polyline class={colony.name} points={curve(history, k)}/>
-    }
-  </svg>
-  <small class="line" aria-hidden="true"><span>"4 minutes ago"</span><span>"now"</span></small>
+  <div class="chart">
+    <small class="scale">
+      <span>{leaves(longest_trail)}</span><span>"{longest_trail / 2}"</span><span>"0"</span>
+    </small>
+    <svg
+      class="history"
+      viewBox="0 0 {history_length - 1} {longest_trail}"
+      preserveAspectRatio="none"
+      role="img"
+      aria-label="How many leaves each colony has dared mark over the last four minutes"
+    >
+      <line x1="0" x2="{history_length - 1}" y1="{longest_trail / 2}" y2="{longest_trail / 2}"/>
+      for k, colony in Colony.all key k {
+        <polyline class={colony.name} points={curve(history, k)}/>
+      }
+    </svg>
+    <small class="line" aria-hidden="true"><span>"4 minutes ago"</span><span>"now"</span></small>
+  </div>
 }
 
 fn curve(history: [List<F32>], colony: Int) -> Text {
@@ -94,6 +106,21 @@ fn curve(history: [List<F32>], colony: Int) -> Text {
       k => "{start + k},{(F32(longest_trail) - history[k][colony]).to_fixed(1)}",
     )
     .join(" ")
+}
+
+view Raids(colonies: [ColonyReport]) {
+  <ul class="raids">
+    if colonies.all(row => row.robbers.sum() == 0) { <li>"No robbers are out, for now."</li> }
+    for row in colonies {
+      for k, victim in Colony.all key k {
+        if row.robbers[k] == 0 { continue }
+        <li>
+          <Name colony={row.colony}/> " are robbing " <Name colony={victim}/>
+          <small>" · {row.robbers[k].with_noun("bee", "bees")}"</small>
+        </li>
+      }
+    }
+  </ul>
 }
 
 view Chain(chain: [Colony]) {
