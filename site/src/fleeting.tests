@@ -1,4 +1,4 @@
-// Looks in the picture for the things that come and go: perfume, and the flashes.
+// Looks in the picture for the things that come and go: perfume, the flashes and raids.
 import math { tau }
 import shading { Vec2, direction, sqrt, vec2 }
 import test_tabs { TestColor }
@@ -145,4 +145,61 @@ test "perfume ripples round a patch that nobody has visited" {
   blush = List.filled_by(around.size, k => now[k].r - before[k].r).sorted()
   (trough, crest) = (blush[12], blush[52])
   expect trough > 5 and crest > trough + 15
+}
+
+test "each doorstep has a faint edge, 250 paces from its nest" {
+  set_time_limit(300s)
+  visit = Visit()
+  for nest in visit.twin.forest.nests {
+    // These are the middles of the dashes.
+    ways = circle(vec2(0, 0), 1, 72).filter(way => visit.is_clear(nest.at + way * 250))
+    edge = ways.map(way => visit.color_at(nest.at + way * 250))
+    beyond = ways.map(way => visit.color_at(nest.at + way * 256))
+    lift = List.filled_by(ways.size, k => brightness(edge[k]) - brightness(beyond[k])).sorted()
+    expect ways.size >= 15 and 30 < lift[ways.size / 2] < 200
+  }
+}
+
+test "a robber is black, with a streak of her colony's color behind her" {
+  set_time_limit(300s)
+  var visit = zoomed_visit()
+  view = visit.lens.view()
+  loop {
+    found = visit.twin.bees.first_where(bee => {
+      inset = (bee.place() - view.top_left).min(view.top_left + view.size - bee.place())
+      bee.raid() is not none
+        and min(inset.x, inset.y) > 50
+        and visit.twin.bees.count(other => other.is_near(bee.place(), 45)) == 1
+    })
+
+    if found?.id is some(id) {
+      visit.look()
+      robber = visit.twin.bees[id]
+      expect brightness(visit.color_at(robber.place() - robber.facing * 4)) < 200
+      expect colony_in(visit.color_at(robber.place() - robber.facing * 13)) == robber.colony()
+      return
+    }
+
+    visit.pass(250ms)
+  }
+}
+
+test "a nest flashes as it's robbed, with a ring in the robber's color" {
+  set_time_limit(300s)
+  var visit = Visit()
+  robbery = catch_sight(
+    edit visit,
+    8,
+    (trace, forest) => trace.sign == :robbery
+      and forest.traces.count(other => other.sign == :robbery) == 1,
+  )
+  expect visit.twin.forest.nests.any(
+    nest => nest.at == robbery.at and nest.colony != robbery.colony
+  )
+  ring = colors_at(visit, circle(robbery.at, spread(robbery) * 108, 16))
+  expect ring.count(color => colony_in(color) == robbery.colony) >= 12
+
+  // Between the comb and the pots, a nest is dark.
+  hollow = colors_at(visit, circle(robbery.at, 23, 16))
+  expect hollow.count(color => brightness(color) > 300) >= 12
 }

@@ -273,10 +273,10 @@ test "foragers who get home just after a robbery dare three fewer leaves, and th
   expect scene.forest.scent.survey().size == 8
 }
 
-test "a robber who finds nothing frightens nobody" {
+test "a robber who finds nothing frightens nobody, and makes no flash" {
   var scene = Scene(0)
   scene.rob(mandacaia)
-  expect scene.come_home(50, 9) == 9
+  expect scene.come_home(50, 9) == 9 and scene.forest.traces.all(trace => trace.sign != :robbery)
 }
 
 test "a robbery frightens neither a robber who's bringing loot home, nor another colony's forager" {

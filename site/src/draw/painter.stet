@@ -5,6 +5,7 @@ import shading { Vec2, black }
 import ../forest/canopy { Canopy }
 import ../world { World }
 import ./blossoms
+import ./doorsteps
 import ./foliage { Foliage }
 import ./halos
 import ./marks
@@ -33,6 +34,7 @@ pub fn Painter.draw(edit self, canvas: HTMLCanvasElement, world: World, spy: Vec
     })
 
     wet.draw(edit pass, world.forest, stage)
+    doorsteps.draw(edit pass, world.forest.nests, stage)
     nests.draw(edit pass, world.forest, stage)
     halos.draw(edit pass, world.forest.flowers.patches, stage)
     marks.draw(edit pass, world.forest.scent, stage)

@@ -1,5 +1,5 @@
 // Draws the signs of what has just happened: a spy's dotted track, and the flash of a dab, a wipe,
-// a theft or a scuffle.
+// a theft, a scuffle or a robbery.
 import gpu
 import graphics { RenderPass }
 import shading { Quad, Rgb, Rgba, Vec2, abs, cos, exp, smoothstep, sqrt, white }
@@ -16,6 +16,7 @@ table radius_of(sign: Sign) -> F32 {
   :wipe      => 22
   :theft     => 34
   :scuffle   => 26
+  :robbery   => 110
 }
 
 pub fn draw(edit pass: RenderPass, traces: [Trace], stage: Stage) {
@@ -49,6 +50,12 @@ fn Flash.color_at(self, offset: Vec2, stage: Stage) -> Rgba {
       spokes = smoothstep(0.55, 0.95, cos(offset.y.atan2(offset.x) * 8 + @at.x))
       white.mix(@color, sqrt(@progress))
         .with_alpha(spokes * stage.inside(abs(distance - front * 0.85) - fading * 5) * sqrt(fading))
+    }
+    // The nest lights up, and a ring in the robber's color bursts out of it.
+    :robbery => {
+      blaze = smoothstep(60, 20, distance) * fading.powi(4) * 0.5
+      ring = stage.inside(abs(distance - front) - fading * 4) * sqrt(fading)
+      @color.mix(white, blaze * (1 - ring)).with_alpha(max(blaze, ring))
     }
   }
 }

@@ -1,8 +1,10 @@
-// Draws the bees that are out of their nests.
+// Draws the bees that are out of their nests. A forager has her colony's color. A robber is black,
+// and wears it as an outline and a streak behind her.
 import gpu
 import graphics { RenderPass }
 import shading {
-  Quad, Rgb, Rgba, Vec2, abs, black, direction, gray, rgb, saturate, sin, smoothstep, vec2,
+  Quad, Rgb, Rgba, Vec2, abs, black, direction, gray, rgb, saturate, sin, smoothstep, transparent,
+  vec2,
 }
 import ../bees/bee { Bee }
 import ../world { World }
@@ -11,16 +13,26 @@ import ./stage { Stage, toward_sun }
 
 const chitin = rgb(0.03, 0.018, 0.012)
 const wing_tint = rgb(0.85, 0.92, 1)
+const streak_length: F32 = 42
 
 // `load` is how full her crop is, and `lift` is how far she's off the leaves. Both run from 0 to 1.
-data Figure { at: Vec2, facing: Vec2, color: Rgb, size: F32, load: F32, lift: F32, phase: F32 }
+data Figure {
+  at: Vec2,
+  facing: Vec2,
+  color: Rgb,
+  size: F32,
+  load: F32,
+  lift: F32,
+  phase: F32,
+  is_robber: Bool,
+}
 
 pub fn draw(edit pass: RenderPass, world: World, stage: Stage) {
   figures = world.bees.filter_map(bee => figure_of(bee, world.forest.ledger.crops[bee.id]))
   pass.draw_quads(
     gpu.Buffer.of(figures),
     :premultiplied,
-    figure => Quad.square(figure.at, 19),
+    figure => Quad.square(figure.at, if figure.is_robber { streak_length } else { 19 }),
     (pixel, figure) => figure.color_at(pixel.position_2d() - figure.at, stage),
   )
 }
@@ -35,6 +47,7 @@ fn figure_of(bee: Bee, load: Int) -> Figure? {
     load: F32(load) / F32(bee.colony().crop),
     lift: saturate(bee.velocity.length() / 50),
     phase: F32(bee.id),
+    is_robber: bee.raid() is not none,
   }
 }
 
@@ -44,7 +57,15 @@ fn Figure.color_at(self, offset: Vec2, stage: Stage) -> Rgba {
   shadow = smoothstep(8, 2, (offset + toward_sun * (2 + @lift * 7)).length()) * 0.45
   body = @body(point, stage)
   wings = wing_tint.opaque() * @wing_cover(point, stage)
-  over(wings, over(body, black.with_alpha(shadow)))
+  over(wings, over(body, over(@streak(offset, stage), black.with_alpha(shadow))))
+}
+
+fn Figure.streak(self, offset: Vec2, stage: Stage) -> Rgba {
+  if not @is_robber { return transparent }
+  behind = -offset.dot(@facing)
+  left = saturate(1 - behind / streak_length)
+  cover = stage.inside(abs(offset.cross(@facing)) - left * 3.6) * smoothstep(2, 6, behind)
+  @color.opaque() * (cover * left * @lift)
 }
 
 fn over(top: Rgba, bottom: Rgba) -> Rgba { top + bottom * (1 - top.a) }
@@ -65,6 +86,12 @@ fn Figure.body(self, point: Vec2, stage: Stage) -> Rgba {
   belly = @color.mix(chitin, stripes * 0.8) * (0.75 - abdomen * 0.16) + gray(@load * 0.08)
   back = chitin.mix(@color, 0.07 + smoothstep(0.3, 2.2, -min(thorax, head * 1.3)) * 0.4)
   fore = min(min(thorax, head), feeler)
+  if @is_robber {
+    outline = min(abdomen, min(thorax, head))
+    return @color.mix(chitin, stage.inside(outline + 0.2)).opaque()
+      * stage.inside(min(outline - 1.3, feeler))
+  }
+
   color = chitin.mix(belly, stage.inside(abdomen)).mix(back, stage.inside(fore))
   color.opaque() * stage.inside(min(abdomen - 0.9, fore))
 }

@@ -10,6 +10,7 @@ pub table Sign | lifetime: Int {
   wipe         | 60
   theft        | 70
   scuffle      | 45
+  robbery      | 60
 }
 
 pub data Trace { sign: Sign, at: Vec2, colony: Colony, age: Int = 0 }

@@ -58,7 +58,11 @@ view ColonyRow(row: ColonyReport) {
         </select>
       </label>
       <small>
-        <span><b class="gain">{signed(row.gain)}</b> {if row.gain.abs() == 1 { " drop" } else { " drops" }}</span> <span>"last minute"</span>
+        <span>
+          <b class="gain">{signed(row.gain)}</b> {
+            if row.gain.abs() == 1 { " drop" } else { " drops" }
+          }
+        </span> <span>"last minute"</span>
       </small>
     </div>
     <small class="census">
