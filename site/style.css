@@ -53,6 +53,8 @@ dialog h2 { outline: none; font-weight: 500; font-style: italic; color: #fff3d1;
 .bead.stolen { outline: 1.5px solid #ffc933; outline-offset: 3px; }
 .track { width: 100%; border-top: 4px dotted var(--colony); }
 .ring { width: 22px; height: 22px; border: 2px solid var(--colony); border-left-color: transparent; border-radius: 50%; rotate: 45deg; }
+.doorstep { width: 26px; height: 26px; border: 1px dashed var(--colony); border-radius: 50%; opacity: 0.7; }
+.robber { width: 14px; height: 9px; border: 1.5px solid var(--colony); border-radius: 50%; background: #000; box-shadow: -8px 0 4px -2px var(--colony); }
 
 /* The notebook */
 aside {

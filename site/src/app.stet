@@ -28,7 +28,10 @@ view Caption() {
     if session.has_gpu == false {
       "This page needs WebGPU."
     } else if session.dossier is some(dossier) {
-      if dossier.colony is some(colony) { <Name colony={colony}/> " spy. " }
+      if dossier.colony is some(colony) {
+        <Name colony={colony}/>
+        if dossier.is_robber { " robber. " } else { " spy. " }
+      }
       <span class="story">{dossier.story}</span>
     } else {
       <b>"Tap"</b> " to open blossoms. " <b>"Drag"</b> " to wipe leaves."

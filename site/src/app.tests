@@ -1,5 +1,5 @@
 import shading { direction, vec2 }
-import test_tabs { css, open_blank_tab, open_tab, wait }
+import test_tabs { becomes_true, css, open_blank_tab, open_tab, wait }
 import ./draw/rain
 import ./forest/flowers { Patch }
 import ./forest/nest { Tally }
@@ -14,7 +14,7 @@ with test_tabs
 // A few may be hidden under other bees.
 fn expect_bees_in_place(visit: Visit) {
   flying = visit.twin.bees.filter(
-    bee => bee.errand is :scouting(_)
+    bee => bee.errand is :scouting(_) | :answering(_) | :approaching(_)
       and visit.twin.forest.canopy.confine(bee.place(), 20) == bee.place()
   )
   seen = flying.count(bee => {
@@ -162,7 +162,10 @@ test "the guide opens by its key, lists the keys, and closes" {
   tab.press("?")
   expect tab.is_visible("Reading the canopy")
     and tab.has_text(css("dl.shortcuts"), "Dim the leaves")
-  expect tab.has_text(css("dialog"), "press + and -")
+  for words in ["press + and -", "from 0 to 24 leaves", "A nest's doorstep", "A robber"] {
+    expect tab.has_text(css("dialog"), words)
+  }
+
   tab.click("Back to the bees")
   expect not tab.is_visible("Reading the canopy")
 }
@@ -222,13 +225,23 @@ test "following a spy names her, tells her story and circles her" {
   wait(100ms)
   stakeout = Stakeout.waiting.updated(visit.twin)
   dossier = stakeout.dossier(visit.twin) else panic("there's a spy")
+  role = if dossier.is_robber { "robber" } else { "spy" }
   expect visit.tab.texts(css(".caption"))
-    == ["{dossier.colony?.title else ""} spy. {dossier.story}"]
+    == ["{dossier.colony?.title else ""} {role}. {dossier.story}"]
 
   spy = stakeout.place(visit.twin) else panic("there's a spy")
   visit.lens.glide(spy, 2.6, 1)
   circle = List.filled_by(20, k => visit.color_at(spy + direction(F32(k) * 0.31) * 15))
   expect circle.count(color => min(color.r, min(color.g, color.b)) > 170) >= 4
+}
+
+test "following a spy comes to ride along with a robber, and calls her one" {
+  set_time_limit(300s)
+  tab = Visit().tab
+  tab.set_frame_rate(10)
+  tab.click("Follow a spy")
+  tab.click("Hurry")
+  expect becomes_true(2m, () => tab.has_text(css(".caption"), " robber. She's flying home with"))
 }
 
 test "rain falls in streaks, turns the leaves blue and takes the trails away" {

@@ -43,7 +43,12 @@ pub fn raid(edit bee: Bee, raid: Raid, edit forest: Forest) {
 
 // A party comes all at once, and a flash for each of them would hide the nest.
 fn show_robbery(at: Vec2, colony: Colony, edit traces: List<Trace>) {
-  if traces.any(trace => trace.sign == :robbery and trace.at == at and trace.age < ticks_per_flash) { return }
+  if traces.any(
+    trace => trace.sign == :robbery and trace.at == at and trace.age < ticks_per_flash
+  ) {
+    return
+  }
+
   traces.push(Trace { sign: :robbery, at, colony })
 }
 

@@ -17,7 +17,7 @@ const fewest_workers = 34
 const drops_per_worker = 30
 
 const most_calls = 6
-const party_size = 30
+pub const party_size = 30
 const alarm_time = seconds(10)
 
 // A colony's fortunes since the world began.

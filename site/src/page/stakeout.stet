@@ -1,4 +1,5 @@
-// Following one spy from the moment that she picks up a rival's trail until she's home.
+// Following one spy or robber, from the moment that she picks up a rival's trail or sets out to rob
+// their nest until she's home.
 import shading { Vec2 }
 import ../bees/bee { Bee }
 import ../rules/colony { BeeId, Colony }
@@ -11,12 +12,24 @@ pub fn Stakeout.updated(self, world: World) -> Stakeout {
   match self {
     :off => :off
     :watching(id) if world.bees[id].errand != :resting => self
-    else => if best_spy(world) is some(id) { :watching(id) } else { :waiting }
+    else => if best_subject(world) is some(id) { :watching(id) } else { :waiting }
   }
 }
 
 pub fn Stakeout.place(self, world: World) -> Vec2? {
   if self is :watching(id) { world.bees[id].place() } else { none }
+}
+
+// A scout is only on her way to a nest for a moment, so she comes first. Parties are out for so
+// much of the time that they'd crowd out the spies, so they come last.
+fn best_subject(world: World) -> BeeId? {
+  if outbound_robber(world, is_scout: true) is some(id) { return id }
+  if best_spy(world) is some(id) { return id }
+  outbound_robber(world, is_scout: false)
+}
+
+fn outbound_robber(world: World, is_scout: Bool) -> BeeId? {
+  world.bees.first_where(bee => bee.errand is :raiding(raid) and raid.is_scout == is_scout)?.id
 }
 
 // The spy at the end of the longest chain, and then the one with farthest to go.
@@ -26,7 +39,7 @@ fn best_spy(world: World) -> BeeId? {
 }
 
 // What's known of the spy. With no colony, there's no spy to watch yet.
-pub data Dossier { colony: Colony?, story: Text }
+pub data Dossier { colony: Colony?, story: Text, is_robber: Bool = false }
 
 pub fn Stakeout.dossier(self, world: World) -> Dossier? {
   match self {
@@ -38,6 +51,7 @@ pub fn Stakeout.dossier(self, world: World) -> Dossier? {
     :watching(id) => Dossier {
       colony: world.bees[id].colony(),
       story: story(world.bees[id], world.forest.ledger.crops[id]),
+      is_robber: world.bees[id].raid() is not none,
     }
   }
 }
@@ -59,7 +73,9 @@ fn story(bee: Bee, load: Int) -> Text {
     // That may have been on an earlier trip, and with or without a fight.
     :homing if marking.is_shaken => "She goes home, shaken by losing a patch to rivals. {outlook}"
     :homing => "She goes home with nothing to tell."
-    :raiding(raid) => "She's off to rob {raid.victim.title}'s nest."
+    :raiding(raid) if raid.is_scout =>
+      "She found a mark on {raid.victim.title}'s doorstep, and is off to rob their nest."
+    :raiding(raid) => "A scout has called her to rob {raid.victim.title}'s nest."
     :escaping(raid) if load == 0 =>
       "{raid.victim.title}'s store was empty, and she goes home with nothing."
     :escaping(raid) =>

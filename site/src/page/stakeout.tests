@@ -3,21 +3,26 @@ import ../bees/meetings
 import ../dry_patch { Glimpse }
 import ../forest/forest { Forest }
 import ../forest/ticks { seconds }
-import ../rules/colony { bee_count }
+import ../rules/colony { Colony, bee_count }
 
 test "a stakeout waits for a spy, stays with her until she's home, and tells each part of her trip" {
   var world = World(1, 1.5), stakeout = Stakeout.waiting, stories = Set<Text>(), spies = 0
   expect stakeout.updated(world) == :waiting
-  for _ in 0..seconds(240) {
+  for _ in 0..seconds(600) {
     world.step()
     next = stakeout.updated(world)
     if next != stakeout and stakeout is :watching(id) { expect world.bees[id].errand == :resting }
     if next != stakeout and next is :watching(id) {
-      expect world.bees[id].is_spying()
+      expect world.bees[id].is_spying() or world.bees[id].errand is :raiding(_)
       spies += 1
     }
 
     stakeout = next
+    if stakeout is :watching(id) {
+      expect stakeout.dossier(world)?.is_robber
+        == (world.bees[id].errand is :raiding(_) | :escaping(_))
+    }
+
     stories.add(stakeout.dossier(world)?.story else panic("the stakeout is on"))
   }
 
@@ -27,6 +32,9 @@ test "a stakeout waits for a spy, stays with her until she's home, and tells eac
     "She's feeding",
     "Driven off!",
     "Her trail stops here",
+    "'s doorstep, and is off to rob their nest.",
+    "A scout has called her to rob",
+    "She's flying home with",
   ] {
     expect stories.any(story => story.contains(part))
   }
@@ -40,8 +48,15 @@ fn number_after(words: Str, told: Str) -> Int? { told.cut_text(words).1?.cut(' '
 test "whatever is told of a bee's way home agrees with what she was seen to do" {
   set_time_limit(120s)
   var world = World(each(1, 2), 1.5), seen = List.filled(bee_count, Sightings {})
+  has_orders = each(false, true)
   var told_of_defeat = 0, told_of_dry_patch = 0, told_of_trail = 0, promises_kept = 0
-  for _ in 0..seconds(480) {
+  var told_of_robbery = 0
+  for tick in 0..seconds(480) {
+    if has_orders and tick % seconds(5) == 0 {
+      turn = tick / seconds(5)
+      world.give_order(Colony.all[turn % 4], if turn % 7 == 0 { none } else { turn * 11 % 25 })
+    }
+
     glimpse = Glimpse.of(world)
     before = glimpse.errands
     world.step()
@@ -66,6 +81,19 @@ test "whatever is told of a bee's way home agrees with what she was seen to do" 
         expect trip.promised is not none
       }
 
+      if bee.errand is :raiding(raid) {
+        expect told.contains("rob ") and told.contains(raid.victim.title)
+        expect told.contains("doorstep") == (before[id] is :scouting(_))
+        expect told.contains("has called her") == (before[id] == :resting)
+      }
+
+      if before[id] is :raiding(raid) {
+        haul = world.forest.ledger.crops[id] - glimpse.ledger.crops[id]
+        expect told.contains(raid.victim.title) and told.contains("was empty") == (haul == 0)
+        expect (number_after("flying home with ", told) else 0) == haul
+        told_of_robbery += 1
+      }
+
       if told.contains("nothing to tell") { expect trip.dabs == 0 and not trip.was_driven_off }
       if number_after("next trail will be ", told) is some(most) { trip.promised = most }
       if number_after("stops here, after ", told) is some(length) {
@@ -80,7 +108,7 @@ test "whatever is told of a bee's way home agrees with what she was seen to do" 
   }
 
   expect told_of_defeat > 50 and told_of_trail > 500 and promises_kept > 30
-  expect told_of_dry_patch > 0
+  expect told_of_dry_patch > 0 and told_of_robbery > 100
 }
 
 test "a bee who was driven off on an earlier trip isn't said to be beaten on this one" {
