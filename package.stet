@@ -5,5 +5,7 @@ limits site
   may connect to self
   // Only a blossom makes nectar.
   only site/src/forest/flowers may use site/src/rules/nectar.Ledger.bloom
+  // Only a robber takes nectar out of a nest.
+  only site/src/bees/robbing may use site/src/rules/nectar.Ledger.rob
 
 ui site/

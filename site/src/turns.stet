@@ -71,6 +71,7 @@ pub fn step_bee(id: BeeId, edit forest: Forest, edit bees: List<Bee>) {
   load = forest.ledger.crops[id]
   errands.step(edit bees[id], edit forest)
   if forest.ledger.crops[id] > load
+      and bees[id].errand is :feeding(_)
       and bees[id].flowers is some(place)
       and forest.flowers.patch_at(place) is some(patch)
       and forest.ledger.flowers[patch.id] == 0 {

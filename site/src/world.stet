@@ -4,7 +4,7 @@ import ./bees/bee { Bee }
 import ./bees/conduct
 import ./bees/errands
 import ./forest/forest { Forest }
-import ./forest/nest { workforce }
+import ./forest/nest { Nest, workforce }
 import ./forest/ticks { seconds }
 import ./rules/colony { Colony, bee_count, bees_per_colony, colony_of }
 import ./rules/marking { Leaves, Marking }
@@ -35,6 +35,12 @@ pub type World {
   claim every method { @forest.ledger.follows(old @forest.ledger) }
   // Only time changes a bee.
   claim every method except [step] { identical(@bees, old @bees) }
+  // Nor can the viewer touch a store or its accounts, or call a party.
+  claim every method except [step] {
+    @forest.ledger.accounts == old @forest.ledger.accounts
+      and @forest.nests.map(nest => nest.summonses)
+        == (old @forest.nests).map(nest => nest.summonses)
+  }
 
 pub fn World.new(seed: Int, aspect: F32) -> World {
   forest = Forest(seed, aspect)
@@ -51,6 +57,10 @@ pub fn World.step(edit self) {
   // No patch runs dry but in the turns that settle who has lost it.
   claim never uses Ledger.wilt except [turns.step_forest]
   claim never uses Ledger.sip except [turns.step_bee]
+
+  // Nor is a nest robbed, or a party called, but in the bees' own steps.
+  claim never uses Ledger.rob except [errands.step]
+  claim never uses Nest.call_party except [errands.step]
 
   // The proofs would refuse a harmful use of these too, but this way the compiler says so at once.
   claim never uses Flight.new

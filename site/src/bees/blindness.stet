@@ -1,6 +1,7 @@
 // The proof that nothing steers a bee but the marks that she touches. She takes one step in a
 // forest, and her twin takes one in a forest that has any other marks, any other signs for the
-// viewer, and any other news of trails in her rivals' nests.
+// viewer, and anything else at all in her rivals' nests. Those stand in the same places, since a
+// robber flies to one.
 part of errands
 
 // `here` and `there` differ in nothing but their marks and signs.
@@ -51,14 +52,12 @@ pub fn ignores_what_she_does_not_touch(
   other_nests: List<Nest>,
 ) -> ProofOnly<Bool> {
   require forest.nests.size == colony_count and other_nests.size == colony_count
+  proved require every k in 0..colony_count { identical(other_nests[k].at, forest.nests[k].at) }
   claim result
 
   before = Twins(bee, forest, other_scent, other_traces, other_nests)
-  var after = copy before
-  step(edit after.bee, edit after.here)
-  step(edit after.twin, edit after.there)
 
-  // The rest only guides the prover, by going over the same step an errand at a time.
+  // This only guides the prover, by going over their step an errand at a time.
   var ready = copy bee
   begin_tick(edit ready, forest.canopy)
   var pair = Twins(ready, forest, other_scent, other_traces, other_nests)
@@ -125,7 +124,11 @@ pub fn ignores_what_she_does_not_touch(
     }
   }
 
-  prove identical(after.bee, pair.bee) and is_alike(after.here, pair.here)
+  var after = copy before
+  step(edit after.bee, edit after.here)
+  step(edit after.twin, edit after.there)
+  prove identical(after.bee, pair.bee) and is_alike(after.here, pair.here) by { cases ready.errand }
+
   prove identical(after.twin, pair.twin) and is_alike(after.there, pair.there) by {
     cases ready.errand
   }

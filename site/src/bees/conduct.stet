@@ -47,6 +47,7 @@ pub spec fn keeps_marking(before: Bee, after: Bee) -> Bool {
 
 // A trail's length is settled as it begins, by the order that stands then.
 pub spec fn obeys(before: Bee, after: Bee, forest: Forest) -> Bool {
+  opaque
   (was, now) = (before.marking, after.marking)
   if has_begun_trail(before.errand, after) {
     match forest.nest(before.colony()).order {
@@ -146,9 +147,10 @@ pub spec fn is_settled(place: Vec2, was: [Bee], now: [Bee]) -> Bool {
   }
 }
 
-// She only drinks from the patch that she's feeding at, and then goes on feeding there.
+// Unless she's raiding, she only drinks from the patch that she's feeding at, and then goes on
+// feeding there.
 pub spec fn only_drinks_where_she_feeds(before: Bee, after: Bee, was: Forest, now: Ledger) -> Bool {
-  if now.crops[before.id] > was.ledger.crops[before.id] {
+  if now.crops[before.id] > was.ledger.crops[before.id] and before.errand is not :raiding(_) {
     before.flowers is some(place)
       and was.flowers.patch_at(place) is some(patch)
       and feeds_at(before, place)
@@ -199,14 +201,15 @@ pub spec fn marks_what_she_counts(before: Bee, after: Bee, was: Scent, now: Scen
   }
 }
 
-// She makes no nectar, spends none but her own load, puts none in a flower, takes none from a nest
-// and leaves every other bee's and colony's alone.
+// She makes no nectar, spends none but her own load, puts none in a flower or a rival's nest, takes
+// none from her own and leaves every other bee's alone. raid_conduct.stet says when she may take a
+// rival's.
 pub spec fn only_carries(id: BeeId, was: Ledger, now: Ledger) -> Bool {
   now.secreted == was.secreted
     and (now.spent == was.spent or (now.spent == was.spent + was.crops[id] and now.crops[id] == 0))
     and now.store(colony_of(id)) >= was.store(colony_of(id))
     and (every rival: Colony {
-      rival == colony_of(id) or now.store(rival) == was.store(rival)
+      rival == colony_of(id) or now.store(rival) <= was.store(rival)
     })
     and (every patch in 0..patch_count { now.flowers[patch] <= was.flowers[patch] })
     and every other in 0..bee_count { other == id or now.crops[other] == was.crops[other] }
@@ -248,7 +251,21 @@ pub fn live_through_defeat(take bee: Bee, take fight: Forest?, take later: List<
 
     if tick.loses_dry_patch { meetings.concede(edit bee) }
     before = copy bee.errand
+    spec was = bee
+    spec dabs = Forest.dab.calls.size
+    prove if is_on_next_trail {
+      dabs == was.marking.laid and was.marking.planned <= min(last_trail, in_mind)
+    } else {
+      dabs == 0 and was.marking.is_shaken and was.marking.daring <= min(last_trail, in_mind)
+    }
+
     errands.step(edit bee, edit tick.forest)
+    prove keeps_marking(was, bee)
+    prove Forest.dab.calls.size == dabs + leaves_counted(was, bee)
+    prove if was.marking.is_shaken and not has_begun_trail(before, bee) {
+      bee.marking.laid == was.marking.laid
+    }
+
     if has_begun_trail(before, bee) {
       if is_on_next_trail { return }
       is_on_next_trail = true

@@ -13,6 +13,7 @@ import ./bee { Bee, edge_margin }
 import ./conduct
 import ./laying
 import ./meetings
+import ./raid_conduct
 import ./robbing
 import ./searching
 
@@ -43,13 +44,20 @@ pub fn step(edit bee: Bee, edit forest: Forest) {
   claim conduct.only_advertises_when_full(old bee, bee, forest.ledger)
   claim conduct.goes_quietly(old bee, bee)
 
-  // She only moves her own nectar, and never goes to sleep with any.
+  // Unless she robs, she only moves her own nectar. She never goes to sleep with any.
   claim bee.id == old bee.id and identical(forest.flowers, old forest.flowers)
   claim conduct.only_carries(bee.id, old forest.ledger, forest.ledger)
   claim conduct.only_drinks_where_she_feeds(old bee, bee, old forest, forest.ledger)
   claim if conduct.sleeps_empty(old bee, old forest.ledger) {
     conduct.sleeps_empty(bee, forest.ledger)
   }
+
+  // A nest is only robbed by a scout who has touched a mark on its doorstep, or by her party.
+  claim raid_conduct.only_robs_her_victim(old bee, bee, old forest.ledger, forest.ledger)
+  claim raid_conduct.has_cause_to_raid(old bee, bee, old forest, forest)
+  claim raid_conduct.has_cause_to_call(old bee, bee, old forest, forest)
+  claim raid_conduct.keeps_to_raid(old bee, bee)
+  claim raid_conduct.heeds_alarm(old bee, bee, old forest)
 
   was_spying = bee.is_spying()
   begin_tick(edit bee, forest.canopy)

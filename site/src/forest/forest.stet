@@ -46,6 +46,7 @@ pub fn Forest.nest(self, colony: Colony) -> edit Nest { @nests[Int(colony)] }
 pub fn Forest.step(edit self) {
   claim if (old @flowers).hold_all(old @ledger) { @flowers.hold_all(@ledger) }
   claim @ledger.crops == old @ledger.crops and @ledger.follows(old @ledger)
+  claim identical(@nests, old @nests)
 
   for edit nest in @nests { nest.step(@tick, edit @ledger) }
   @scent.fade()
