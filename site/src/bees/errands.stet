@@ -63,6 +63,7 @@ pub fn step(edit bee: Bee, edit forest: Forest) {
   begin_tick(edit bee, forest.canopy)
   carry_on(edit bee, edit forest)
   show_spying(bee, was_spying, forest.tick, edit forest.traces)
+  prove conduct.obeys(old bee, bee, old forest) by { cases old bee.errand }
 }
 
 fn begin_tick(edit bee: Bee, canopy: Canopy) {
