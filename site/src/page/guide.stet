@@ -11,11 +11,6 @@ pub view Guide(children: view(), on.close) {
       "where she dares go no farther. Friends at the flowers make her bolder, and rivals more "
       "secretive. Any bee who brushes against a mark can follow it."
     </p>
-    <p>
-      "A trail that runs too far gives its nest away. A scout who finds a rival's mark on that "
-      "rival's doorstep robs the nest, and if she brings any nectar home, up to {party_size} nestmates "
-      "go back for more. Foragers who come home to a robbed nest dare three fewer leaves."
-    </p>
     <ul class="legend">
       <li><i class="bead jatai"></i>"A scent mark, in its colony's color."</li>
       <li>
@@ -36,6 +31,12 @@ pub view Guide(children: view(), on.close) {
         <i class="robber arapua"></i>"A robber. The nest flashes in her color as she robs it."
       </li>
     </ul>
+    <h2>"Robbers"</h2>
+    <p>
+      "A trail that runs too far gives its nest away. A scout who finds a rival's mark on that "
+      "rival's doorstep robs the nest, and if she brings any nectar home, up to {party_size} nestmates "
+      "go back for more. Foragers who come home to a robbed nest dare three fewer leaves."
+    </p>
     <h2>"Orders"</h2>
     <p>
       "In the notebook, order a colony to mark from 0 to {longest_trail} leaves, or leave it to choose. Each "
