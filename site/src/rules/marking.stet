@@ -10,16 +10,22 @@ pub type Meeting = nobody | friends | rivals | defeat
 
 // `daring` is the length that she would choose for her next trail. `laid` is the length of her
 // latest, which may still grow to `planned`, and `marked` is how many of those leaves were dry
-// enough to take her scent. She's shaken from a defeat until her next trail begins.
+// enough to take her scent. She's shaken from a defeat until her next trail begins, and that trail
+// is no longer than `ceiling`, however much of her daring has come back by then.
 pub type Marking {
   pub readonly daring: Leaves,
   pub readonly laid: Leaves,
   pub readonly marked: Leaves,
   pub readonly planned: Leaves,
   pub readonly is_shaken: Bool = false,
+  pub readonly ceiling: Leaves = longest_trail,
 }
   claim @marked <= @laid <= @planned
-  claim if @is_shaken { @daring <= @marked and @laid == @planned }
+  claim if @is_shaken {
+    @ceiling <= @marked and @laid == @planned
+  } else {
+    @ceiling == longest_trail
+  }
 
 // A new forager behaves as though she had just laid a trail of this length.
 pub fn Marking.new(daring: Leaves) -> Marking {
@@ -34,7 +40,7 @@ pub fn Marking.meet(edit self, meeting: Meeting) {
   }
 
   claim if old @is_shaken { @is_shaken and @daring <= old @daring }
-  claim @laid == old @laid and @marked == old @marked
+  claim @laid == old @laid and @marked == old @marked and @ceiling <= old @ceiling
 
   wary = max(@daring - 3, 0)
 
@@ -48,6 +54,9 @@ pub fn Marking.meet(edit self, meeting: Meeting) {
       // It's the marks that gave her away, so she halves those if they're the fewer. Half of a
       // short trail is more than meeting rivals would have left her, and she never keeps more.
       @daring = min(min(@daring, @marked) / 2, wary)
+
+      // Time may restore her daring before she next feeds, but mustn't undo either of those bounds.
+      @ceiling = min(@ceiling, min(@marked, wary))
       @planned = @laid
       @is_shaken = true
     }
@@ -67,16 +76,27 @@ pub fn Marking.take_fright(edit self) {
   @daring = max(@daring - 3, 0)
 }
 
+// Fear wears off, a leaf at a time, until she dares as many as she was born daring.
+pub fn Marking.regain_nerve(edit self, born_daring: Leaves) {
+  claim self == Marking { ..old self, daring: @daring }
+  claim @daring == old @daring + (if old @daring < born_daring { 1 } else { 0 })
+
+  // Time alone never lowers her daring, or takes it past what she was born with.
+  claim old @daring <= @daring <= max(old @daring, born_daring)
+
+  if @daring < born_daring { @daring += 1 }
+}
+
 // An order overrules her daring, but can't make a shaken forager go farther than she dares.
 pub fn Marking.begin_trail(edit self, order: Leaves? = none) {
   claim @daring == old @daring and @laid == 0 and not @is_shaken
-  claim if order is none { @planned == old @daring }
+  claim if order is none { @planned == min(old @daring, old @ceiling) }
   claim if order is some(length) {
-    @planned == (if old @is_shaken { min(length, old @daring) } else { length })
+    @planned == (if old @is_shaken { min(length, min(old @daring, old @ceiling)) } else { length })
   }
 
   wanted = order else @daring
-  planned = if @is_shaken { min(wanted, @daring) } else { wanted }
+  planned = if @is_shaken { min(wanted, min(@daring, @ceiling)) } else { wanted }
   self = Marking { daring: @daring, laid: 0, marked: 0, planned }
 }
 

@@ -29,3 +29,42 @@ test "friends only restore her nerve once she has laid her short trail" {
 test "a timid forager who's driven off lays no longer a trail than if she had kept her place" {
   expect next_trail(Marking(3), [:defeat], 99) <= next_trail(Marking(3), [:rivals], 99)
 }
+
+// A forager who was born daring 15, after this many tens of seconds.
+fn after_waiting(take forager: Marking, waits: Int) -> Marking {
+  for _ in 0..waits { forager.regain_nerve(15) }
+  forager
+}
+
+test "time brings her daring back to what she was born with, and no farther" {
+  expect [0, 13, 14, 15, 16, 24].map(daring => after_waiting(Marking(daring), 2).daring)
+    == [2, 15, 15, 15, 16, 24]
+}
+
+// She dared 12, and left this many marks before she lost her patch.
+fn defeated_after(marks: Leaves) -> Marking {
+  var forager = Marking(12)
+  forager.begin_trail()
+  for _ in 0..marks { expect forager.dab(true) }
+  forager.after(:defeat)
+}
+
+test "after a defeat her daring comes back, but her next trail stops at the marks that she last left" {
+  (waits, daring, length) = each((0, 4, 4), (2, 6, 6), (4, 8, 8), (6, 10, 8), (99, 15, 8))
+  var forager = after_waiting(defeated_after(8), waits)
+  expect forager.daring == daring and next_trail(forager, [:nobody], 99) == length
+  expect next_trail(forager, [], 99, order: 24) == length
+  expect next_trail(forager, [], 99, order: 3) == 3
+
+  forager.begin_trail()
+  expect next_trail(forager, [], 99) == daring
+}
+
+test "however long she waits, her next trail is no longer than if she had kept her place" {
+  expect next_trail(after_waiting(defeated_after(12), 99), [], 99) == 9
+}
+
+test "a second defeat doesn't raise the ceiling that the first one set" {
+  forager = after_waiting(defeated_after(12), 99).after(:defeat)
+  expect forager.daring == 6 and next_trail(after_waiting(forager, 99), [], 99) == 9
+}
