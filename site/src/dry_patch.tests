@@ -5,6 +5,7 @@ import ./bees/errands
 import ./forest/flowers { full_patch }
 import ./forest/forest { Forest }
 import ./forest/ticks { seconds }
+import ./nerve { marking_after_time }
 import ./rules/colony { BeeId, Colony, bee_count, bees_per_colony, colony_of }
 import ./rules/marking { Leaves, Marking }
 import ./rules/nectar { Ledger, patch_count }
@@ -238,7 +239,7 @@ fn Glimpse.crowd_at_last_drop(self, place: Vec2, world: World) -> List<BeeId> {
 // Takes a tick, and expects just the right bees to have lost a dry patch. Returns how many did.
 fn step_and_judge(edit world: World) -> Int {
   before = Glimpse.of(world)
-  markings = world.bees.map(bee => bee.marking)
+  markings = world.bees.map(bee => marking_after_time(bee, world.forest.tick))
   tally = world.forest.nests.sum(nest => nest.tally.defeats)
   world.step()
 

@@ -3,8 +3,10 @@ import math { tau }
 import shading { Vec2, direction, sqrt, vec2 }
 import test_tabs { TestColor }
 import ./forest/forest { Forest }
+import ./forest/ticks { seconds }
 import ./forest/traces { Trace }
 import ./looking { Visit, canvas, colony_in }
+import ./world { World }
 
 with test_tabs
 
@@ -93,7 +95,11 @@ test "a dab flashes a fine ring" {
 test "a wiped mark flashes in its colony's color" {
   set_time_limit(300s)
   var visit = Visit()
-  marks = visit.twin.forest.scent.survey().filter(mark => visit.is_clear(mark.at.place()))
+
+  // No bee is near enough to fly over it before it's looked at.
+  marks = visit.twin.forest.scent.survey()
+    .filter(mark => visit.is_clear(mark.at.place()))
+    .filter(mark => not visit.twin.bees.any(bee => bee.is_near(mark.at.place(), 50)))
   mark = marks.first() else panic("there are marks")
   place = mark.at.place()
   visit.drag(place - vec2(20, 0), place + vec2(20, 0))
@@ -114,7 +120,14 @@ test "a theft flashes a ring in the spy's color" {
 test "a scuffle flashes eight spokes" {
   set_time_limit(300s)
   var visit = zoomed_visit()
-  scuffle = catch_sight(edit visit, 20, (trace, _) => trace.sign == :scuffle)
+
+  // In the thick of a patch, yellow spokes can hardly be told from cream petals.
+  scuffle = catch_sight(
+    edit visit,
+    20,
+    (trace, forest) => trace.sign == :scuffle
+      and forest.flowers.patches.all(patch => (patch.at - trace.at).length() > 35),
+  )
   (radius, turn) = (spread(scuffle) * 20.4, -scuffle.at.x / 8)
   spokes = circle(scuffle.at, radius, 8, turn: turn)
   gaps = circle(scuffle.at, radius, 8, turn: turn + tau / 16)
@@ -127,10 +140,18 @@ test "a scuffle flashes eight spokes" {
     > usual_change(unlit, colors_at(visit, gaps)) + 100
 }
 
+// Whether no bee would find blossoms in six seconds, if they opened here.
+fn stays_lonely(take world: World, place: Vec2) -> Bool {
+  world.open_blossoms(place)
+  for _ in 0..seconds(6) { world.step() }
+  (world.forest.flowers.patch_at(place)?.lonely_for else 0) >= seconds(6)
+}
+
 test "perfume ripples round a patch that nobody has visited" {
   set_time_limit(300s)
   var visit = Visit()
-  place = visit.emptiest_place()
+  place = visit.empty_places().first_where(place => stays_lonely(visit.twin, place))
+    else panic("the scouts can't be everywhere")
   around = circle(place, 70, 20) + circle(place, 80, 20) + circle(place, 90, 20)
   before = colors_at(visit, around)
 

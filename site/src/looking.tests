@@ -85,13 +85,15 @@ pub fn Visit.is_clear(self, place: Vec2) -> Bool {
     and not @twin.forest.traces.any(trace => (trace.at - place).length() < 8)
 }
 
-pub fn Visit.emptiest_place(self) -> Vec2 {
+pub fn Visit.emptiest_place(self) -> Vec2 { @empty_places()[0] }
+
+// The farthest from any patch or nest comes first.
+pub fn Visit.empty_places(self) -> List<Vec2> {
   forest = @twin.forest
   taken = forest.flowers.patches.map(patch => patch.at) + forest.nests.map(nest => nest.at)
   List
       .filled_by(35, k => forest.canopy.size * vec2(F32(k % 7 + 1) / 8, F32(k / 7 + 2) / 8))
-      .max_by(place => taken.map(other => (other - place).length()).min() else 0)
-    else panic("there are places to choose from")
+      .sorted_by(place => -(taken.map(other => (other - place).length()).min() else 0))
 }
 
 pub fn is_leaf(color: TestColor) -> Bool {

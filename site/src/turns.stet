@@ -1,12 +1,21 @@
 // A tick is a turn for the forest, and then one for each bee. A patch runs dry in the forest's turn
 // if it wilts, and in a bee's if she takes its last drop. Either way, who has lost it is settled at
 // once, before another bee can land or leave, or the viewer can fill it again.
-import ./bees/bee { Bee }
+import ./bees/bee { Bee, born_daring }
 import ./bees/conduct
 import ./bees/errands
 import ./bees/meetings
 import ./forest/forest { Forest }
+import ./forest/ticks { seconds }
 import ./rules/colony { BeeId, bee_count }
+
+const recovery_interval = seconds(10)
+
+// Fear wears off before anyone's turn, in each tick that brings the world to a tenth second.
+pub fn wear_off_fear(ticks_so_far: Int, edit bees: List<Bee>) {
+  if (ticks_so_far + 1) % recovery_interval != 0 { return }
+  for edit bee in bees { bee.marking.regain_nerve(born_daring(bee.id)) }
+}
 
 pub fn step_forest(edit forest: Forest, edit bees: List<Bee>) {
   // The weaker bees lose every patch that runs dry, and no bystander is changed.

@@ -3,8 +3,10 @@
 // never asks a Raid who's the scout, or a nest whom it has called or when it was robbed.
 import shading { vec2 }
 import ./bees/bee { Bee }
+import ./dry_patch { Glimpse }
 import ./forest/dice { Dice }
 import ./forest/ticks { seconds }
+import ./nerve { marking_after_time }
 import ./rules/colony { Colony, bee_count, bees_per_colony, colony_count }
 import ./rules/marking { Leaves }
 import ./rules/nectar { Account }
@@ -15,16 +17,19 @@ import ./world { World }
 // A bee's leave to rob one nest once. A scout has it from a mark, and any other bee from a scout.
 data Licence { victim: Colony, is_scout: Bool, is_used: Bool = false }
 
-// The last three fields count what has been judged.
+// `ceilings` has the most that each bee's next trail may be, if she has lost a patch since her
+// last. The last four fields count what has been judged.
 data Watch {
   world: World,
   orders: List<Leaves?> = List.filled(colony_count, none),
   accounts: List<Account> = List.filled(colony_count, Account {}),
   robbed_at: List<Int?> = List.filled(colony_count, none),
   licences: List<Licence?> = List.filled(bee_count, none),
+  ceilings: List<Int?> = List.filled(bee_count, none),
   parties: Int = 0,
   frights: Int = 0,
   ordered_trails: Int = 0,
+  capped_trails: Int = 0,
 }
 
 fn Watch.give_order(edit self, colony: Colony, order: Leaves?) {
@@ -32,9 +37,11 @@ fn Watch.give_order(edit self, colony: Colony, order: Leaves?) {
   @world.give_order(colony, order)
 }
 
-// The brood eats first, and then the bees move in order.
+// Fear wears off and the brood eats first, and then the bees move in order.
 fn Watch.step(edit self) {
-  before = copy @world.bees
+  var before = copy @world.bees
+  for edit bee in before { bee.marking = marking_after_time(bee, @world.forest.tick) }
+  glimpse = Glimpse.of(@world)
   ledger = copy @world.forest.ledger
   marks = copy @world.forest.scent.survey()
   if @world.forest.tick % seconds(1) == 0 {
@@ -42,7 +49,12 @@ fn Watch.step(edit self) {
   }
 
   @world.step()
+  for id in glimpse.losers(@world) { @note_defeat(before[id]) }
   for id, was in before {
+    if was.errand == @world.bees[id].errand or was.errand is not :feeding(_) | :homing {
+      expect @world.bees[id].marking.daring == was.marking.daring or glimpse.losers(@world).has(id)
+    }
+
     if was.errand == :resting {
       expect (@world.bees[id].errand is :raiding(_)) == (@licences[id] is not none)
     }
@@ -127,15 +139,23 @@ fn Watch.judge_homecoming(edit self, was: Bee, bee: Bee, load: Int) {
 }
 
 fn Watch.judge_trail(edit self, was: Bee, bee: Bee) {
+  if bee.errand == :tumbling { @note_defeat(was) }
   if bee.errand is :feeding(_) or bee.flowers is none { return }
-  length = @orders[Int(bee.colony())] else {
-    expect bee.marking.planned == bee.marking.daring
-    return
+  order = @orders[Int(bee.colony())]
+  wanted = order else bee.marking.daring
+  if order is not none { @ordered_trails += 1 }
+  if @ceilings[bee.id].take() is some(ceiling) {
+    dared = min(wanted, bee.marking.daring)
+    expect bee.marking.planned == min(dared, ceiling)
+    if ceiling < dared { @capped_trails += 1 }
+  } else {
+    expect bee.marking.planned == wanted
   }
+}
 
-  expect bee.marking.planned
-    == (if was.marking.is_shaken { min(length, bee.marking.daring) } else { length })
-  @ordered_trails += 1
+fn Watch.note_defeat(edit self, was: Bee) {
+  ceiling = min(was.marking.marked, max(was.marking.daring - 3, 0))
+  @ceilings[was.id] = min(ceiling, @ceilings[was.id] else ceiling)
 }
 
 test "with every colony ordered to mark nothing, no nest is robbed in ten minutes" {
@@ -150,7 +170,7 @@ test "with no orders, nests are robbed, and only by scouts from their doorsteps 
   set_time_limit(300s)
   var watch = Watch { world: World(1, 1.5) }
   for _ in 0..seconds(600) { watch.step() }
-  expect watch.parties > 20 and watch.frights > 100
+  expect watch.parties > 20 and watch.frights > 100 and watch.capped_trails > 20
 }
 
 test "whatever the viewer does, robbers keep to their rules and every store to its accounts" {

@@ -72,6 +72,7 @@ pub fn World.step(edit self) {
 
   if @forest.tick % sample_interval == 0 { @sample_daring() }
   @remember_accounts()
+  turns.wear_off_fear(@forest.tick, edit @bees)
   turns.step_forest(edit @forest, edit @bees)
   @count_visitors()
   for id in 0..bee_count {

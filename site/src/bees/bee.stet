@@ -3,7 +3,7 @@ import shading { Vec2, direction, random, saturate, sin }
 import ../forest/canopy { Perch }
 import ../forest/ticks { tick_seconds, to_seconds }
 import ../rules/colony { BeeId, Colony, bees_per_colony, colony_of }
-import ../rules/marking { Marking }
+import ../rules/marking { Leaves, Marking }
 import ../rules/scent { Flight }
 import ../rules/spot { Spot }
 
@@ -49,8 +49,10 @@ pub data Bee {
 }
 
 pub fn Bee.new(id: BeeId, home: Vec2) -> Bee {
-  Bee { id, flight: Flight(Spot.of(home)), marking: Marking(colony_of(id).nerve + id % 5) }
+  Bee { id, flight: Flight(Spot.of(home)), marking: Marking(born_daring(id)) }
 }
+
+pub fn born_daring(id: BeeId) -> Leaves { colony_of(id).nerve + id % 5 }
 
 pub fn Bee.colony(self) -> Colony { colony_of(@id) }
 

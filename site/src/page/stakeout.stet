@@ -1,7 +1,7 @@
 // Following one spy or robber, from the moment that she picks up a rival's trail or sets out to rob
 // their nest until she's home.
 import shading { Vec2 }
-import ../bees/bee { Bee }
+import ../bees/bee { Bee, born_daring }
 import ../rules/colony { BeeId, Colony }
 import ../world { World }
 
@@ -58,7 +58,10 @@ pub fn Stakeout.dossier(self, world: World) -> Dossier? {
 
 fn story(bee: Bee, load: Int) -> Text {
   marking = bee.marking
-  outlook = "Her next trail will be {leaves(marking.daring)} at most."
+
+  // Time may bring her daring back before she next feeds.
+  longest = min(max(marking.daring, born_daring(bee.id)), marking.ceiling)
+  outlook = "Her next trail will be {leaves(longest)} at most."
   match bee.errand {
     :following => tracking_story(bee)
     :casting => "The next mark is missing. She circles, feeling for it."

@@ -4,6 +4,7 @@ import ../dry_patch { Glimpse }
 import ../forest/forest { Forest }
 import ../forest/ticks { seconds }
 import ../rules/colony { Colony, bee_count }
+import ../rules/marking { Marking }
 
 test "a stakeout waits for a spy, stays with her until she's home, and tells each part of her trip" {
   var world = World(1, 1.5), stakeout = Stakeout.waiting, stories = Set<Text>(), spies = 0
@@ -118,6 +119,16 @@ test "a bee who was driven off on an earlier trip isn't said to be beaten on thi
   while bee.errand is not :scouting(_) { errands.step(edit bee, edit forest) }
   while bee.errand != :homing { errands.step(edit bee, edit forest) }
   expect not story(bee, 0).contains("beaten")
+}
+
+test "what's promised of a beaten bee's next trail allows for her nerve coming back" {
+  var forest = Forest(1, 1.5)
+
+  // The first was born daring 15, and the others 5.
+  (id, daring, most) = each((0, 12, 9), (60, 20, 10), (60, 9, 5))
+  var bee = Bee { ..Bee(id, forest.nest(:jatai).at), marking: Marking(daring) }
+  meetings.lose_patch(edit bee, edit forest)
+  expect story(bee, 0) == "Driven off! Her next trail will be {most} leaves at most."
 }
 
 test "a stakeout that's off stays off" {

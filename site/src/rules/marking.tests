@@ -1,3 +1,6 @@
+// For tests in other modules, which can't set a marking's fields.
+pub fn with_daring(marking: Marking, daring: Leaves) -> Marking { Marking { ..marking, daring } }
+
 test "friends lengthen a trail, and rivals shorten it" {
   expect next_trail(Marking(10), [], 99) == 10
   expect next_trail(Marking(10), [:nobody], 99) == 12
