@@ -166,6 +166,7 @@ test "the guide opens by its key, lists the keys, and closes" {
     expect tab.has_text(css("dialog"), words)
   }
 
+  expect tab.has_text(css("dialog"), "Fear wears off: every ten seconds")
   tab.click("Back to the bees")
   expect not tab.is_visible("Reading the canopy")
 }

@@ -35,12 +35,15 @@ pub view Guide(children: view(), on.close) {
     <p>
       "A trail that runs too far gives its nest away. A scout who finds a rival's mark on that "
       "rival's doorstep robs the nest, and if she brings any nectar home, up to {party_size} nestmates "
-      "go back for more. Foragers who come home to a robbed nest dare three fewer leaves."
+      "go back for more. Foragers who come home to a robbed nest dare three fewer leaves. "
+      "Fear wears off: every ten seconds, a bee who dares fewer leaves than she was born daring "
+      "gains one."
     </p>
     <h2>"Orders"</h2>
     <p>
       "In the notebook, order a colony to mark from 0 to {longest_trail} leaves, or leave it to choose. Each "
-      "new trail obeys, though a forager who has just lost a patch goes no farther than she dares. "
+      "new trail obeys, though a forager who has just lost a patch goes no farther than she dares, "
+      "or than she last marked. "
       "Beside the order is the colony's gain in the last minute: what it gathered and plundered, "
       "less what robbers took."
     </p>
