@@ -92,8 +92,8 @@ pub fn Visit.empty_places(self) -> List<Vec2> {
   forest = @twin.forest
   taken = forest.flowers.patches.map(patch => patch.at) + forest.nests.map(nest => nest.at)
   List
-      .filled_by(35, k => forest.canopy.size * vec2(F32(k % 7 + 1) / 8, F32(k / 7 + 2) / 8))
-      .sorted_by(place => -(taken.map(other => (other - place).length()).min() else 0))
+    .filled_by(35, k => forest.canopy.size * vec2(F32(k % 7 + 1) / 8, F32(k / 7 + 2) / 8))
+    .sorted_by(place => -(taken.map(other => (other - place).length()).min() else 0))
 }
 
 pub fn is_leaf(color: TestColor) -> Bool {

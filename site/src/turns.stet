@@ -13,6 +13,14 @@ const recovery_interval = seconds(10)
 
 // Fear wears off before anyone's turn, in each tick that brings the world to a tenth second.
 pub fn wear_off_fear(ticks_so_far: Int, edit bees: List<Bee>) {
+  claim bees.size == old bees.size
+  claim every id, bee in old bees { identical(bees[id], conduct.after_time(bee, ticks_so_far)) }
+
+  // Time alone never lowers a bee's daring, or takes it past what she was born with.
+  claim every id, bee in old bees {
+    bee.marking.daring <= bees[id].marking.daring <= max(bee.marking.daring, born_daring(bee.id))
+  }
+
   if (ticks_so_far + 1) % recovery_interval != 0 { return }
   for edit bee in bees { bee.marking.regain_nerve(born_daring(bee.id)) }
 }

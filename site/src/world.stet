@@ -68,16 +68,20 @@ pub fn World.step(edit self) {
   claim never uses Ledger.new
 
   // No bee is put somewhere else, or given a new count of leaves, on the way to or from her step.
-  claim every id in 0..bee_count { conduct.behaves((old @bees)[id], @bees[id]) }
+  // Time has its effect on her just once.
+  claim every id in 0..bee_count {
+    conduct.behaves(conduct.after_time((old @bees)[id], old @forest.tick), @bees[id])
+  }
 
   if @forest.tick % sample_interval == 0 { @sample_daring() }
   @remember_accounts()
   turns.wear_off_fear(@forest.tick, edit @bees)
+  spec ready = @bees
   turns.step_forest(edit @forest, edit @bees)
   @count_visitors()
   for id in 0..bee_count {
     invariant @bees.size == bee_count
-    invariant every other, bee in old @bees {
+    invariant every other, bee in ready {
       if other < id {
         conduct.behaves(bee, @bees[other])
       } else {

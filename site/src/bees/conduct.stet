@@ -7,7 +7,7 @@ import ../rules/colony { BeeId, Colony, bee_count, colony_of }
 import ../rules/marking { Meeting }
 import ../rules/nectar { Ledger, patch_count }
 import ../rules/scent { Scent }
-import ./bee { Bee, Errand }
+import ./bee { Bee, Errand, born_daring }
 import ./errands
 import ./meetings
 
@@ -36,12 +36,23 @@ pub fn has_begun_trail(before: Errand, after: Bee) -> Bool {
 pub spec fn keeps_marking(before: Bee, after: Bee) -> Bool {
   (was, now) = (before.marking, after.marking)
   if has_begun_trail(before.errand, after) {
-    now.laid == 0 and now.marked == 0 and if was.is_shaken { now.planned <= was.daring }
+    now.laid == 0
+      and now.marked == 0
+      and if was.is_shaken { now.planned <= min(was.daring, was.ceiling) }
   } else {
     was.laid <= now.laid <= was.laid + 1
       and was.marked <= now.marked <= was.marked + (now.laid - was.laid)
       and now.planned <= was.planned
+      and now.ceiling <= was.ceiling
       and if was.is_shaken { now.is_shaken and now.daring <= was.daring }
+  }
+}
+
+// Her daring is only changed at the flowers or on her way home. She may land and lose a dry patch
+// in the same tick.
+pub spec fn keeps_daring(before: Bee, after: Bee) -> Bool {
+  if before.errand is not :approaching(_) | :feeding(_) | :homing {
+    after.marking.daring == before.marking.daring and after.errand is not :feeding(_)
   }
 }
 
@@ -50,10 +61,8 @@ pub spec fn obeys(before: Bee, after: Bee, forest: Forest) -> Bool {
   opaque
   (was, now) = (before.marking, after.marking)
   if has_begun_trail(before.errand, after) {
-    match forest.nest(before.colony()).order {
-      none => now.planned == now.daring
-      some(length) => now.planned == (if was.is_shaken { min(length, now.daring) } else { length })
-    }
+    wanted = forest.nest(before.colony()).order else now.daring
+    now.planned == (if was.is_shaken { min(wanted, min(now.daring, was.ceiling)) } else { wanted })
   } else {
     if before.errand is :laying(_, _) { now.planned == was.planned }
   }
@@ -68,8 +77,20 @@ pub spec fn feels_defeat(before: Bee, after: Bee) -> Bool {
   }
 }
 
+// What time alone makes of her, as the tick after this many begins.
+pub spec fn after_time(bee: Bee, ticks: Int) -> Bee {
+  if (ticks + 1) % 600 == 0 {
+    Bee { ..bee, marking: bee.marking.after_regaining_nerve(born_daring(bee.id)) }
+  } else {
+    bee
+  }
+}
+
 pub spec fn behaves(before: Bee, after: Bee) -> Bool {
-  does_not_jump(before, after) and keeps_marking(before, after) and feels_defeat(before, after)
+  does_not_jump(before, after)
+    and keeps_marking(before, after)
+    and keeps_daring(before, after)
+    and feels_defeat(before, after)
 }
 
 // However she comes to leave a patch while it has nectar and she has room, it counts as a defeat.
@@ -220,18 +241,23 @@ pub spec fn sleeps_empty(bee: Bee, ledger: Ledger) -> Bool {
   if bee.errand is :resting { ledger.crops[bee.id] == 0 }
 }
 
-pub data Tick { loses_dry_patch: Bool, forest: Forest }
+pub data Tick { regains_nerve: Bool, loses_dry_patch: Bool, forest: Forest }
 
 // Losing a patch never makes a forager lengthen her next trail. This has one lose hers, in a fight
 // or by its running dry, and runs her real steps until she begins the trail after that. Each step
-// has a forest of its own, and she may lose another dry patch before it, so it holds whatever the
-// viewer, the weather and the other bees do in between, and under any orders. Her last trail is
-// measured by its marks and her next by its dabs, so neither wet leaves nor dry ones can hide a
-// longer one.
+// has a forest of its own, and she may regain some nerve or lose another dry patch before it, so it
+// holds whatever the viewer, the weather and the other bees do in between, and under any orders.
+// Her last trail is measured by its marks and her next by its dabs, so neither wet leaves nor dry
+// ones can hide a longer one.
 pub fn live_through_defeat(take bee: Bee, take fight: Forest?, take later: List<Tick>) {
   spec last_trail = old bee.marking.marked
   spec in_mind = old bee.marking.daring
   claim Forest.dab.calls.size <= last_trail and Forest.dab.calls.size <= in_mind
+
+  // Nor is it longer than she would have dared if she had kept her place, in any company.
+  claim every instead: Meeting {
+    instead == :defeat or Forest.dab.calls.size <= (old bee.marking).after(instead).daring
+  }
 
   if edit fight is some(forest) {
     meetings.lose_patch(edit bee, edit forest)
@@ -239,24 +265,24 @@ pub fn live_through_defeat(take bee: Bee, take fight: Forest?, take later: List<
     meetings.concede(edit bee)
   }
 
+  spec most = bee.marking.ceiling
   var is_on_next_trail = false
   for edit tick in later {
     invariant if is_on_next_trail {
-      Forest.dab.calls.size == bee.marking.laid and bee.marking.planned <= min(last_trail, in_mind)
+      Forest.dab.calls.size == bee.marking.laid and bee.marking.planned <= most
     } else {
-      Forest.dab.calls.size == 0
-        and bee.marking.is_shaken
-        and bee.marking.daring <= min(last_trail, in_mind)
+      Forest.dab.calls.size == 0 and bee.marking.is_shaken and bee.marking.ceiling <= most
     }
 
+    if tick.regains_nerve { bee.marking.regain_nerve(born_daring(bee.id)) }
     if tick.loses_dry_patch { meetings.concede(edit bee) }
     before = copy bee.errand
     spec was = bee
     spec dabs = Forest.dab.calls.size
     prove if is_on_next_trail {
-      dabs == was.marking.laid and was.marking.planned <= min(last_trail, in_mind)
+      dabs == was.marking.laid and was.marking.planned <= most
     } else {
-      dabs == 0 and was.marking.is_shaken and was.marking.daring <= min(last_trail, in_mind)
+      dabs == 0 and was.marking.is_shaken and was.marking.ceiling <= most
     }
 
     errands.step(edit bee, edit tick.forest)

@@ -39,6 +39,7 @@ pub fn step(edit bee: Bee, edit forest: Forest) {
   claim Scent.dab.calls.size == conduct.marks_counted(old bee, bee)
   claim conduct.marks_what_she_counts(old bee, bee, old forest.scent, forest.scent)
   claim conduct.keeps_marking(old bee, bee) and conduct.feels_defeat(old bee, bee)
+  claim conduct.keeps_daring(old bee, bee)
   claim conduct.obeys(old bee, bee, old forest)
   claim conduct.only_leaves_hungry_if_beaten(old bee, bee, old forest)
   claim conduct.only_advertises_when_full(old bee, bee, forest.ledger)

@@ -40,7 +40,13 @@ pub fn Marking.meet(edit self, meeting: Meeting) {
   }
 
   claim if old @is_shaken { @is_shaken and @daring <= old @daring }
-  claim @laid == old @laid and @marked == old @marked and @ceiling <= old @ceiling
+  claim @laid == old @laid and @marked == old @marked
+  claim @ceiling
+    == (if meeting == :defeat {
+      min(old @ceiling, min(old @marked, max(old @daring - 3, 0)))
+    } else {
+      old @ceiling
+    })
 
   wary = max(@daring - 3, 0)
 
@@ -134,7 +140,7 @@ fn next_trail(
 // Losing a patch never makes a forager lengthen her next trail. That holds whoever she meets in
 // between, however far she then has to fly and whatever she's ordered, against the marks of her
 // last trail, the trail that she had in mind, and any that she might have laid if she had kept her
-// place. This is about a Marking alone, and bees/conduct.stet has it of a real bee.
+// place. This is about a Marking alone, and bees/conduct.stet has it of a real bee, as time passes.
 pub proof fn defeat_never_lengthens(
   before: Marking,
   meetings: [Meeting],
@@ -151,5 +157,12 @@ pub proof fn defeat_never_lengthens(
 pub fn Marking.after(self, meeting: Meeting) -> Marking {
   var forager = copy self
   forager.meet(meeting)
+  forager
+}
+
+// What a tenth second would make of her.
+pub fn Marking.after_regaining_nerve(self, born_daring: Leaves) -> Marking {
+  var forager = copy self
+  forager.regain_nerve(born_daring)
   forager
 }
