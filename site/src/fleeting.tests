@@ -121,13 +121,9 @@ test "a scuffle flashes eight spokes" {
   set_time_limit(300s)
   var visit = zoomed_visit()
 
-  // In the thick of a patch, yellow spokes can hardly be told from cream petals.
-  scuffle = catch_sight(
-    edit visit,
-    20,
-    (trace, forest) => trace.sign == :scuffle
-      and forest.flowers.patches.all(patch => (patch.at - trace.at).length() > 35),
-  )
+  // A Jataí's yellow spokes can hardly be told from cream petals.
+  scuffle =
+    catch_sight(edit visit, 20, (trace, _) => trace.sign == :scuffle and trace.colony != :jatai)
   (radius, turn) = (spread(scuffle) * 20.4, -scuffle.at.x / 8)
   spokes = circle(scuffle.at, radius, 8, turn: turn)
   gaps = circle(scuffle.at, radius, 8, turn: turn + tau / 16)
