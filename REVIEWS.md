@@ -15,7 +15,7 @@
 
 I saw each of these, and an owner could fairly want any of them.
 
-1. **A defeat's ceiling never wears off, though the fear does.** Open the page at 1280 by 760 and leave it. At 771 seconds of the world's time, a Mandaçaia who dares 10 sets out to lay 1 leaf, for a patch that she lost 284 seconds before. In worlds left alone, the ceiling cuts about half of all first trails after a defeat, which is 4% of all trails. README.md gives the rule, and the brief needs some ceiling. But the ticket says that nothing else changes, and the guide says that only a forager who has "just" lost a patch is held back.
+1. **A defeat's ceiling never wears off, though the fear does.** Open the page at 1280 by 760 and leave it. At 437 seconds of the world's time, a Mandaçaia who dares 13 sets out to lay 4 leaves, over three minutes after her latest defeat. In worlds left alone, the ceiling cuts about half of all first trails after a defeat, which is 4% of all trails. README.md gives the rule, and the brief needs some ceiling. But the ticket says that nothing else changes, and the guide says that only a forager who has "just" lost a patch is held back.
 2. **A middling trail doesn't lead by a tenth in the tallest or the widest canopy.** With seeds 1 to 8, case 7's mean gains at 0, 8 and 24 are 3,685, 3,977 and 3,394 where the width is half the height, a lead of 8%. Where it's 2.2 times the height they're 3,075, 3,651 and 3,337, a lead of 9%. README.md only reports a shortfall in tall worlds. In the four shapes between, 8 led by 14% or more.
 3. **In a hurry, a nest flashes more than three times a second.** README.md's limit holds only in the world's time. At 1280 by 760 with Hurry on from the start, Tubuna's nest flashed 4 times in one of the viewer's seconds after 8 of them, and 7 times after 119. That matters if the limit is for people who are sensitive to flashing.
 4. **After a phone is turned, no zoom shows the whole canopy.** Open the page at 390 by 800, turn it to 800 by 390 and press 0, which the guide says zooms right out. The middles of all four nests are out of sight, and the viewer has to pan to them or reload.
