@@ -22,3 +22,36 @@ I saw each of these, and an owner could fairly want any of them.
 5. **A trail after a defeat can reach farther than her last,** since its length is its leaves. That was 2% to 3% of them in worlds left alone and up to 7% with meddling, by as much as 77 paces. Most had just as many leaves as her last, where README.md speaks only of fewer.
 6. **A tap on a patch beside a nest can open another patch instead of filling it.** Tap 100 paces above Jataí's nest, and then 20 paces lower, among those same blossoms. A second patch opens on the nest's inner side. README.md has both rules, and doesn't say which wins.
 7. **Holding P pauses and plays by turns,** once for each repeat of the key.
+
+## 2027-01-09, of 217eda8
+
+**I found two bugs, both small.** Neither loses nectar or breaks a rule of the brief.
+
+### What I tried
+
+I looked where the review above didn't: at the built site in Chromium, at how bees follow trails, and at what the captions say.
+
+- The built site against a native run. After twenty minutes, the nectar and all four stores agreed to the drop. Through forty more of taps, wipes, rain, zooming and orders at random, the notebook added up at each of 500 readings, nothing panicked and the heap stayed under 7 MB. A tick took about a quarter of a millisecond.
+- Every time that a bee lost a trail, in twelve windows for twenty minutes each, both left alone and with all ordered to mark 24. In sixteen more worlds, half of them crowded with patches, no trail ended early at a gap between trees, none dabbed a leaf twice, and no mark pointed over 78 paces.
+- Going Back to the page and reloading it with an order given, an order's list opened by the mouse while the world ran, Caps Lock and modifier keys, two fingers on one spot, three fingers, and huge turns of the wheel. All were right.
+- The toolbar and the hint in 371 upright windows. They covered the middle of a nest only on a touch screen 441 to 540 wide and under 600 high, which is no usual phone's shape.
+- Very wide windows, and a small phone's notebook and field notes after an hour. The GPU was a software one again.
+
+### Bugs
+
+1. **A bee can lose an unbroken trail, and the caption says that a mark is missing while she's touching it.** I saw it where two trails of one colony run together.
+   - *Input:* open the page at 1920 by 900, touch nothing, and press S at 481 seconds of the world's time. In a test, that's `Viewing(vec2(1600, 900))` with `:toggle_stakeout` at tick 28,850, which picks bee 54.
+   - *Right answer:* she follows Mandaçaia's marks on to the flowers, since each points to another and the last to a patch with nectar. At the least, she isn't said to have found one missing. README.md says that she follows a trail, that it's a wide gap which stops her, and that what's told of a spy's trip is true.
+   - *What it did:* at tick 28,904, "with 8 leaves to go" turned to "The next mark is missing. She circles, feeling for it." The next mark was glowing inside her dashed circle, with a whole chain beyond it. She circled for three seconds and went home.
+   - *How often:* a colony's own recruits are lost this way too. In twenty minutes, bees gave up on an unbroken trail to nectar in six of twelve worlds that were left alone, up to 20 times. With all ordered to mark 24 they did in all twelve, 4 to 50 times. It's rarely the bee who's being followed.
+2. **A very wide window opens with its nests out of sight, and can't be zoomed out.**
+   - *Input:* open the page at 3840 by 950, which is a full window on a 32:9 screen.
+   - *Right answer:* the whole canopy, with its four nests. README.md says that "the canopy takes the shape of the window when the page opens", and gives no limit.
+   - *What it did:* it showed the middle three fifths of the canopy's height, with Arapuá's nest wholly hidden and only the edges of the other three. That's already as far out as it zooms. A small phone that's held sideways, at 640 by 280, opens without the middle of Arapuá's nest. Point 4 above is alike, but this needs no turning, and a reload doesn't cure it.
+
+### For the owner to decide
+
+1. **"The next mark is missing" is mostly said when it's the flowers that have gone.** She has followed every mark to the trail's end. That was 34 of the 52 times that it was said in two hours of following spies, in worlds left alone.
+2. **A spy who reached no flowers "goes home, shaken by losing a patch to rivals".** The bee in bug 1 is said to, though her defeat was on an earlier trip, two minutes before. It's true of her, but reads as what the viewer has just watched.
+3. **"Routes it stole" counts a colony's own finds.** If a rival steals a route and one of the finder's bees then follows the rival's trail, that's counted, though the marks that she lays have no ring. It was 94 of 665 in some twenty minutes at 1280 by 760.
+4. **After an order is given, + and - don't zoom** until the focus leaves its menu. README.md says that the menu keeps only the arrows and digits and that "the page's other keys still work from it", but also that + and - need the canopy or the toolbar to have the focus.
