@@ -4,21 +4,61 @@ import ./bees/bee { Bee }
 import ./bees/errands
 import ./bees/laying
 import ./bees/tracking
+import ./forest/dice { Dice }
 import ./forest/forest { Forest }
 import ./forest/ticks { seconds }
 import ./page/stakeout { Stakeout }
-import ./rules/colony { bee_count }
+import ./rules/colony { Colony, bee_count }
 import ./rules/marking { Leaves, Marking }
 import ./rules/scent { Interest, Mark, Scent }
-import ./world { staged_world }
+import ./rules/spot { Spot }
+import ./world { World, staged_world }
+
+// The leaf under each spot that a forager was seen to land on. With it, a test can tell where the
+// marks lead without asking the code that follows them.
+data Landings { leaves: Map<Spot, Size> = Map() }
+
+fn Landings.note(edit self, bee: Bee) {
+  if bee.errand is :laying(perch, _) { @leaves[Spot.of(perch.at)] = perch.leaf }
+}
+
+// Its colony's mark on the leaf that it points to.
+fn Landings.next(self, mark: Mark, forest: Forest) -> Mark? {
+  leaf = try @leaves.get(mark.onward)
+  forest.scent.survey().first_where(other => other.colony == mark.colony and other.leaf == leaf)
+}
+
+fn points_to_nectar(mark: Mark, forest: Forest) -> Bool {
+  forest.flowers.patches.any(
+    patch => Spot.of(patch.at) == mark.onward and forest.ledger.flowers[patch.id] > 0
+  )
+}
+
+// The leaves that the marks lead through, from this one on, if they reach nectar with no gap.
+fn Landings.route(self, start: Mark, forest: Forest) -> List<Size>? {
+  var mark = start, leaves: List<Size> = [start.leaf]
+  while not points_to_nectar(mark, forest) {
+    mark = try @next(mark, forest)
+    if leaves.has(mark.leaf) { return none }
+    leaves.push(mark.leaf)
+  }
+
+  leaves
+}
 
 // A Mandaçaia opens blossoms here and lays a trail from them. The forest itself is never stepped,
 // so no mark fades and no perfume spreads.
-fn lay_trail(edit forest: Forest, flowers: Vec2, length: Leaves) {
+fn lay_trail(edit forest: Forest, flowers: Vec2, length: Leaves) -> ignorable Landings {
   forest.open_blossoms(flowers)
   var bee = Bee { ..Bee(180, flowers), marking: Marking(length), chain: [:mandacaia], flowers }
   laying.begin(edit bee, flowers, forest)
-  while bee.errand is :laying(_, _) { errands.step(edit bee, edit forest) }
+  var landings = Landings {}
+  while bee.errand is :laying(_, _) {
+    landings.note(bee)
+    errands.step(edit bee, edit forest)
+  }
+
+  landings
 }
 
 // An Arapuá recruit who has just taken up this mark, and will go home if she loses the trail.
@@ -66,4 +106,89 @@ test "a spy goes on from a leaf that a forager from a farther patch has dabbed s
   expect trip.captions.filter(caption => caption.contains("missing")) == []
   expect trip.leaves[..2] == [first[7].leaf, first[6].leaf]
   expect spy.errand == :approaching(far)
+}
+
+test "however trails run together, a spy goes leaf by leaf as the marks point" (seed: u16) {
+  set_time_limit(120s)
+  var dice = Dice(seed)
+  var forest = Forest(seed, 1.5), landings = Landings {}
+
+  // The patches are roughly in line with the nest, and are visited in any order.
+  home = forest.nest(:mandacaia).at
+  var distances: List<F32> = [550, 720, 890, 1060]
+  while not distances.is_empty() {
+    distance = distances.remove(dice.below(distances.size))
+    flowers = home + vec2(0.9, -0.44) * distance + dice.in_disc(40)
+    for spot, leaf in lay_trail(edit forest, flowers, 12 + dice.below(13)).leaves {
+      landings.leaves[spot] = leaf
+    }
+  }
+
+  for mark in copy forest.scent.survey() {
+    route = landings.route(mark, forest) else continue
+    var spy = spy_on(mark), leaves: List<Size> = [mark.leaf]
+    while spy.errand == :following {
+      errands.step(edit spy, edit forest)
+      if spy.flight.lead is some(lead) and leaves.last() != lead.leaf { leaves.push(lead.leaf) }
+      expect spy.busy_for < seconds(5) and leaves.size <= route.size
+    }
+
+    // She may smell flowers before the marks run out.
+    expect spy.errand is :approaching(_) and leaves == route[..leaves.size]
+  }
+}
+
+// One bee's time on a trail. `had_way_on` is whether marks have led from the place that she's
+// circling to nectar, without a gap, ever since she began to.
+data Pursuit { since: Int, leaves: List<Size> = [], had_way_on: Bool = true }
+
+// The way on may be any of that colony's marks that's within reach of where her own points.
+fn Landings.has_way_on(self, lead: Mark, forest: Forest) -> Bool {
+  @route(lead, forest) is not none
+    or forest.scent.survey().any(
+      mark => mark.colony == lead.colony
+        and mark.at.is_within(1500, lead.onward)
+        and @route(mark, forest) is not none
+    )
+}
+
+test "in twenty minutes, no bee gives up an unbroken trail, doubles back or follows for ever" {
+  set_time_limit(10m)
+
+  // These are the page's own worlds, at 1920 by 900 and at 390 by 800.
+  var world = World(1, each(F32(1600) / 900, F32(390) / 560))
+  order: Leaves? = each(none, 24)
+  var landings = Landings {}, pursuits = List<Pursuit?>.filled(bee_count, none)
+  var given_up = 0, given_up_unbroken = 0, revisits = 0, merges = 0
+  for colony in Colony.all { world.give_order(colony, order) }
+  for tick in 0..seconds(1200) {
+    leads = world.bees.map(bee => bee.flight.lead)
+    world.step()
+    for id, bee in world.bees {
+      landings.note(bee)
+      lead = bee.flight.lead else {
+        if pursuits[id].take() is some(pursuit) and bee.errand is not :approaching(_) {
+          given_up += 1
+          if pursuit.had_way_on { given_up_unbroken += 1 }
+        }
+
+        continue
+      }
+
+      var pursuit = pursuits[id].take() else Pursuit { since: tick }
+      if lead != leads[id] {
+        if pursuit.leaves.has(lead.leaf) { revisits += 1 }
+        if leads[id] is some(last) and lead.rank >= last.rank { merges += 1 }
+        pursuit.leaves.push(lead.leaf)
+      }
+
+      pursuit.had_way_on =
+        bee.errand != :casting or (pursuit.had_way_on and landings.has_way_on(lead, world.forest))
+      expect tick - pursuit.since < seconds(60)
+      pursuits[id] = pursuit
+    }
+  }
+
+  expect (given_up_unbroken, revisits) == (0, 0)
+  expect given_up > 100 and merges > 0
 }
