@@ -121,9 +121,9 @@ test "a scuffle flashes eight spokes" {
   set_time_limit(300s)
   var visit = zoomed_visit()
 
-  // A Jataí's yellow spokes can hardly be told from cream petals.
+  // Petals are cream or pink, and only a Mandaçaia's blue spokes stand out from them all.
   scuffle =
-    catch_sight(edit visit, 20, (trace, _) => trace.sign == :scuffle and trace.colony != :jatai)
+    catch_sight(edit visit, 20, (trace, _) => trace.sign == :scuffle and trace.colony == :mandacaia)
   (radius, turn) = (spread(scuffle) * 20.4, -scuffle.at.x / 8)
   spokes = circle(scuffle.at, radius, 8, turn: turn)
   gaps = circle(scuffle.at, radius, 8, turn: turn + tau / 16)

@@ -39,7 +39,7 @@ fn Scene.new(store: Int) -> Scene {
 fn Scene.mark(edit self, colony: Colony, paces: Int, rank: Int = 9) -> Vec2 {
   nest = Spot.of(@forest.nest(:jatai).at)
   (at, onward) = (Spot { ..nest, x: nest.x + paces * 100 }, Spot { ..nest, x: nest.x + 35_000 })
-  @forest.dab(Mark { colony, leaf: rank, at, onward, rank, chain: [colony] })
+  @forest.dab(Mark { colony, leaf: rank, at, onward, next_leaf: rank - 1, rank, chain: [colony] })
   at.place()
 }
 

@@ -79,7 +79,7 @@ test "no forager dabs more leaves after a defeat than she marked before it" {
   var world = World(1, 1.5), checked = 0, wet_dabs = 0
   var dabs = List.filled(bee_count, 0), marked = List.filled(bee_count, 99)
   var limits = List<Int?>.filled(bee_count, none)
-  for _ in 0..seconds(240) {
+  for _ in 0..seconds(285) {
     meddle(edit world, climate)
     glimpse = Glimpse.of(world)
     before = glimpse.errands

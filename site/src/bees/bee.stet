@@ -33,6 +33,8 @@ pub type Errand =
 // `busy_for` is the ticks that she has spent on this errand, and `patience` is the ticks that she
 // will go on searching for. `flowers` is where she last fed, if she means to go back, and
 // `chain` lists the colonies that the route there has passed through, ending with her own.
+// `last_dabbed` is the latest leaf of the trail that she's laying, and `places_tried` counts where
+// she has felt for the next mark of one that she's following.
 pub data Bee {
   id: BeeId,
   flight: Flight,
@@ -45,6 +47,8 @@ pub data Bee {
   flowers: Vec2? = none,
   chain: List<Colony> = [],
   trail_end: Vec2 = Vec2.zero(),
+  last_dabbed: Size? = none,
+  places_tried: Int = 0,
   is_recruit: Bool = false,
 }
 
@@ -75,7 +79,7 @@ pub fn Bee.is_near(self, place: Vec2, radius: F32) -> Bool { (place - @place()).
 
 pub fn Bee.begin(edit self, errand: Errand) {
   if errand is not :following | :casting { @flight.drop_lead() }
-  (@errand, @busy_for) = (errand, 0)
+  (@errand, @busy_for, @places_tried) = (errand, 0, 0)
 }
 
 pub fn Bee.is_feeding_at(self, place: Vec2) -> Bool { @errand is :feeding(_) and @flowers == place }

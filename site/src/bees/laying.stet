@@ -26,6 +26,7 @@ pub fn step(edit bee: Bee, perch: Perch, from: Vec2, edit forest: Forest) {
       leaf: perch.leaf,
       at: Spot.of(perch.at),
       onward: Spot.of(from),
+      next_leaf: bee.last_dabbed,
       rank: bee.marking.laid,
       chain: bee.chain,
       bouquet: bee.flowers.map(flowers => Bouquet.of(Spot.of(flowers))),
@@ -39,6 +40,7 @@ fn go_on(edit bee: Bee, from: Vec2, last_leaf: Size?, home: Vec2, canopy: Canopy
   claim bee.flight.lead is none and bee.flight.at == old bee.flight.at
   claim bee.marking == old bee.marking
 
+  bee.last_dabbed = last_leaf
   if bee.marking.has_more_to_lay() and next_perch(from, last_leaf, home, canopy) is some(perch) {
     bee.begin(:laying(perch, from))
   } else {

@@ -59,13 +59,13 @@ pub fn answer(edit bee: Bee, bearing: Vec2, edit forest: Forest) {
 
 pub fn follow(edit bee: Bee, edit forest: Forest) {
   if not notice_flowers(edit bee, forest.flowers, edit forest.nests[Int(bee.colony())]) {
-    tracking.follow(edit bee, forest.scent)
+    tracking.follow(edit bee, forest.scent, forest.canopy)
   }
 }
 
 pub fn cast(edit bee: Bee, edit forest: Forest) {
   if notice_flowers(edit bee, forest.flowers, edit forest.nests[Int(bee.colony())])
-      or tracking.cast(edit bee, forest.scent) {
+      or tracking.cast(edit bee, forest.scent, forest.nests) {
     return
   }
 

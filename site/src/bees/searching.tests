@@ -84,7 +84,7 @@ test "a spy casts about, and crosses a gap of one leaf" {
 
 fn mark_under(bee: Bee, colony: Colony, rank: Int = 5) -> Mark {
   onward = Spot.of(bee.place() + vec2(30, 0))
-  Mark { colony, leaf: 0, at: bee.flight.at, onward, rank, chain: [colony] }
+  Mark { colony, leaf: rank, at: bee.flight.at, onward, next_leaf: rank - 1, rank, chain: [colony] }
 }
 
 // Whether a Jataí recruit takes up a mark that she comes to in this tick of her search.
@@ -117,6 +117,34 @@ test "a spy keeps to one colony's trail, and never doubles back along it" {
   forest.dab(mark_under(spy, :jatai, rank: 4))
   errands.step(edit spy, edit forest)
   expect spy.flight.lead?.rank == 4
+}
+
+test "a spy who's circling takes up that colony's marks, but none that's nearer its nest" {
+  var forest = Forest(1, 1.5), spy = Bee(arapua_bee, vec2(700, 500))
+  forest.dab(mark_under(spy, :jatai))
+  expect tracking.pick_up(edit spy, Interest {}, forest.scent)
+  spy.begin(:casting)
+
+  // The Jataí's nest is to the west, and her own to the east.
+  (colony, east, is_taken) =
+    each((Colony.jatai, 5, true), (Colony.jatai, -5, false), (Colony.tubuna, 5, false))
+  at = Spot.of(spy.place() + vec2(F32(east), 0))
+  forest.dab(Mark { ..mark_under(spy, colony, rank: each(2, 20)), at })
+  errands.step(edit spy, edit forest)
+  expect (spy.errand == :following) == is_taken
+}
+
+test "a spy doesn't go round for ever on marks that point to each other" {
+  var forest = Forest(1, 1.5), spy = Bee { ..Bee(arapua_bee, vec2(700, 500)), is_recruit: true }
+  [one, other, ..] = forest.canopy.perches_near(spy.place(), 14) else panic("leaves overlap here")
+  for (from, to) in [(one, other), (other, one)] {
+    (at, onward) = (Spot.of(from.at), Spot.of(to.at))
+    forest.dab(Mark { ..mark_under(spy, :jatai), leaf: from.leaf, at, onward, next_leaf: to.leaf })
+  }
+
+  expect tracking.pick_up(edit spy, Interest {}, forest.scent)
+  for _ in 0..seconds(6) { errands.step(edit spy, edit forest) }
+  expect spy.errand == :homing
 }
 
 test "a route that comes back to a colony drops those who stole it since" {

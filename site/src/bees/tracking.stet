@@ -1,11 +1,13 @@
 // Following a trail, whether it's her own colony's or a rival's. All that a bee knows of it is the
 // last mark that she touched, so she flies the way that one points and hopes to touch another.
 import shading { Vec2 }
+import ../forest/canopy { Canopy }
+import ../forest/nest { Nest }
 import ../forest/ticks { seconds }
 import ../rules/colony { Colony }
-import ../rules/scent { Bouquet, Interest, Mark, Scent }
+import ../rules/scent { Bouquet, Interest, Mark, Outward, Scent }
 import ../rules/spot { Spot }
-import ./bee { Bee }
+import ./bee { Bee, edge_margin }
 import ./conduct
 
 const casting_time = seconds(3)
@@ -19,24 +21,39 @@ pub fn pick_up(edit bee: Bee, interest: Interest, scent: Scent) -> ignorable Boo
   true
 }
 
-pub fn follow(edit bee: Bee, scent: Scent) {
+pub fn follow(edit bee: Bee, scent: Scent, canopy: Canopy) {
   lead = bee.flight.lead else panic("a bee only follows once she has a lead")
-  if pick_up(edit bee, beyond(lead), scent) { return }
+  if pick_up_next(edit bee, lead, scent) { return }
 
-  bee.fly_to(lead.onward.place(), weave: 0.55, effort: 0.7)
-  if bee.is_near(lead.onward.place(), 5) { bee.begin(:casting) }
+  places = places_to_try(lead, canopy)
+  place = places[bee.places_tried]
+  bee.fly_to(place, weave: 0.55, effort: 0.7)
+  if bee.is_near(place, 5) { bee.places_tried += 1 }
+  if bee.places_tried == places.size { bee.begin(:casting) }
 }
 
-// The next mark wasn't where it should have been, so she loops about for it. Returns false once she
-// has given up.
-pub fn cast(edit bee: Bee, scent: Scent) -> Bool {
+// A later forager may have dabbed the next leaf somewhere else, so she feels all along it.
+fn places_to_try(lead: Mark, canopy: Canopy) -> List<Vec2> {
+  leaf = lead.next_leaf else return [lead.onward.place()]
+  [lead.onward.place()]
+    + canopy.leaves[leaf].end_perches().map(end => canopy.confine(end, edge_margin))
+}
+
+// There was nothing where her mark pointed, so she loops about. Any of that colony's marks will do
+// now, unless it would take her back toward its nest. Returns false once she has given up.
+pub fn cast(edit bee: Bee, scent: Scent, nests: [Nest]) -> Bool {
   lead = bee.flight.lead else panic("a bee only casts about once she has a lead")
   bee.circle(lead.onward.place())
-  pick_up(edit bee, beyond(lead), scent) or bee.busy_for < casting_time
+  outward = Outward { nest: Spot.of(nests[Int(lead.colony)].at), past: lead.at }
+  pick_up_next(edit bee, lead, scent)
+    or pick_up(edit bee, Interest { colony: lead.colony, outward }, scent)
+    or bee.busy_for < casting_time
 }
 
-// She keeps to one colony's scent, and never doubles back along it.
-fn beyond(lead: Mark) -> Interest { Interest { colony: lead.colony, below_rank: lead.rank } }
+// Trails of one colony share leaves, so the next mark may be from other flowers, and of any rank.
+fn pick_up_next(edit bee: Bee, lead: Mark, scent: Scent) -> Bool {
+  lead.next_leaf is some(leaf) and pick_up(edit bee, Interest { colony: lead.colony, leaf }, scent)
+}
 
 // The mark that she's following, if its trail goes to these flowers. She may only have smelled them
 // on her way to others.

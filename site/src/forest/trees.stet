@@ -32,6 +32,10 @@ const whorl_spacing: F32 = 60
 const crown_gap: F32 = 20
 const new_growth = rgb(0.21, 0.27, 0.035)
 
+// Bees land on a leaf's midrib, clear of its stalk and its tip. These are shares of its length.
+const first_perch: F32 = 0.3
+const last_perch: F32 = 0.75
+
 // The leaves of a forest of this size, from the lowest to the highest.
 pub fn grow(size: Vec2, edit dice: Dice) -> List<Leaf> {
   trees = scatter(size, tree_spacing, edit dice)
@@ -92,7 +96,13 @@ fn add_whorl(
   }
 }
 
-// The place on the leaf's midrib, clear of its stalk and its tip, that's nearest to `place`.
+// The perch on this leaf that's nearest to `place`.
 pub fn Leaf.perch_near(self, place: Vec2) -> Vec2 {
-  @base + @span * ((place - @base).dot(@span) / @span.length_squared()).clamp(0.3, 0.75)
+  @base
+    + @span * ((place - @base).dot(@span) / @span.length_squared()).clamp(first_perch, last_perch)
+}
+
+// Every perch on this leaf is on the line between these two.
+pub fn Leaf.end_perches(self) -> [Vec2; 2] {
+  [@base + @span * first_perch, @base + @span * last_perch]
 }

@@ -20,15 +20,17 @@ pub type Bouquet { source: Spot }
 
 pub fn Bouquet.of(source: Spot) -> Bouquet { Bouquet { source } }
 
-// `rank` counts leaves from the flowers. The scent is smeared toward `onward`, which is where its
-// maker had just come from. `chain` lists the colonies that the route has passed through, from the
-// one that found the flowers to the one that left this mark, and `bouquet` says which flowers those
-// are. Only the viewer is told of those two.
+// The scent is smeared toward `onward`, which is where its maker had just come from. That's on
+// `next_leaf`, or else at the flowers. `rank` counts her leaves from the flowers. `chain` lists the
+// colonies that the route has passed through, from the one that found the flowers to the one that
+// left this mark, and `bouquet` says which flowers those are. Only the viewer is told of those
+// three.
 pub data Mark {
   colony: Colony,
   leaf: Size,
   at: Spot,
   onward: Spot,
+  next_leaf: Size? = none,
   rank: Int,
   chain: List<Colony>,
   bouquet: Bouquet? = none,
@@ -86,21 +88,35 @@ pub fn Scent.wipe(edit self, leaf: Size) -> ignorable List<Mark> {
   wiped
 }
 
-// Which marks a bee cares for: one colony's or anyone's, and only those nearer the flowers than
-// some rank.
-pub data Interest { colony: Colony? = none, below_rank: Int = Int.max_value() }
+// The places that are farther from a nest than `past` is.
+pub data Outward { nest: Spot, past: Spot }
+
+fn Outward.has(self, spot: Spot) -> Bool {
+  @nest.distance_squared(spot) > @nest.distance_squared(@past)
+}
+
+// Which marks a bee cares for: one colony's or anyone's, on one leaf or any, and far out or
+// anywhere.
+pub data Interest { colony: Colony? = none, leaf: Size? = none, outward: Outward? = none }
 
 fn Interest.covers(self, mark: Mark) -> Bool {
-  mark.rank < @below_rank and (@colony is none or @colony == mark.colony)
+  (@colony is none or @colony == mark.colony)
+    and (@leaf is none or @leaf == mark.leaf)
+    and (@outward is not some(outward) or outward.has(mark.at))
 }
 
-spec fn Interest.first_in(self, marks: [Mark]) -> Mark? {
+spec fn Interest.first_in(self, marks: [Mark], passed: [Size]) -> Mark? {
   opaque
-  marks.first_where(mark => @covers(mark))
+  marks.first_where(mark => @covers(mark) and not passed.has(mark.leaf))
 }
 
-// Where a bee is, and the mark that she's following.
-pub type Flight { pub readonly at: Spot, pub readonly lead: Mark? = none }
+// Where a bee is, and the mark that she's following. `passed` has the leaf of each mark that she
+// has taken up since she last had no lead.
+pub type Flight {
+  pub readonly at: Spot,
+  pub readonly lead: Mark? = none,
+  pub readonly passed: List<Size> = [],
+}
   // She can only take up a mark that she's touching.
   claim every method {
     if @lead is some(mark) and @lead != old @lead { (old @at).is_within(reach, mark.at) }
@@ -126,21 +142,28 @@ pub fn Flight.hop(edit self, offset: Spot) {
   }
 }
 
-// Takes up a mark that she's touching, if there's one of interest.
+// Takes up a mark that she's touching, if there's one of interest on a leaf that she hasn't passed.
 pub fn Flight.sniff(edit self, scent: Scent, interest: Interest) -> Bool {
-  claim result == scent.marks.any(mark => interest.covers(mark) and @at.is_within(reach, mark.at))
-  spec first = interest.first_in(scent.within_reach(old @at))
+  claim result == scent.marks.any(mark => {
+    interest.covers(mark) and @at.is_within(reach, mark.at) and not (old @passed).has(mark.leaf)
+  })
+
+  spec first = interest.first_in(scent.within_reach(old @at), old @passed)
   claim result == (first is not none) and @at == old @at
   claim if result { identical(@lead, first) }
   claim if result {
-    @lead is some(mark) and scent.holds(mark) and interest.covers(mark)
+    @lead is some(mark)
+      and scent.holds(mark)
+      and interest.covers(mark)
+      and @passed == old @passed + [mark.leaf]
   } else {
     identical(self, old self)
   }
 
   for mark in scent.marks {
-    if interest.covers(mark) and @at.is_within(reach, mark.at) {
+    if interest.covers(mark) and @at.is_within(reach, mark.at) and not @passed.has(mark.leaf) {
       @lead = mark
+      @passed.push(mark.leaf)
       return true
     }
   }
@@ -148,4 +171,4 @@ pub fn Flight.sniff(edit self, scent: Scent, interest: Interest) -> Bool {
   false
 }
 
-pub fn Flight.drop_lead(edit self) { @lead = none }
+pub fn Flight.drop_lead(edit self) { (@lead, @passed) = (none, []) }

@@ -1,5 +1,5 @@
-fn mark_at(x: Int, colony: Colony = :jatai, leaf: Size = 0, rank: Int = 1) -> Mark {
-  Mark { colony, leaf, at: Spot { x, y: 0 }, onward: Spot { x: 0, y: 0 }, rank, chain: [colony] }
+fn mark_at(x: Int, colony: Colony = :jatai, leaf: Size = 0) -> Mark {
+  Mark { colony, leaf, at: Spot { x, y: 0 }, onward: Spot { x: 0, y: 0 }, rank: 1, chain: [colony] }
 }
 
 fn scent_of(marks: [Mark]) -> Scent {
@@ -16,11 +16,25 @@ test "a bee reads a mark that she touches, but not one that's a grain farther" {
 }
 
 test "a bee passes over marks that she has no interest in" {
-  scent = scent_of([mark_at(0, colony: :arapua, rank: 4)])
+  scent = scent_of([mark_at(0, colony: :arapua, leaf: 4)])
+  nest = Spot { x: -9000, y: 0 }
   var flight = Flight(Spot { x: 0, y: 0 })
   expect not flight.sniff(scent, Interest { colony: :jatai })
-  expect not flight.sniff(scent, Interest { below_rank: 4 })
-  expect flight.sniff(scent, Interest { colony: :arapua, below_rank: 5 })
+  expect not flight.sniff(scent, Interest { leaf: 3 })
+  expect not flight.sniff(scent, Interest { outward: Outward { nest, past: Spot { x: 0, y: 0 } } })
+
+  outward = Outward { nest, past: Spot { x: -1, y: 0 } }
+  expect flight.sniff(scent, Interest { colony: :arapua, leaf: 4, outward })
+}
+
+test "a bee doesn't go back to a leaf until she has left its trail" {
+  scent = scent_of([mark_at(0, leaf: 1), mark_at(0, leaf: 2)])
+  var flight = Flight(Spot { x: 0, y: 0 })
+  expect flight.sniff(scent, Interest {}) and flight.sniff(scent, Interest {})
+  expect flight.lead?.leaf == 2 and not flight.sniff(scent, Interest {})
+
+  flight.drop_lead()
+  expect flight.sniff(scent, Interest {}) and flight.lead?.leaf == 1
 }
 
 test "a hop is cut short" {

@@ -26,7 +26,12 @@ pub fn Spot.is_within(self, radius: Grains, other: Spot) -> Bool {
   across * across + down * down <= radius * radius
 }
 
+pub fn Spot.distance_squared(self, other: Spot) -> Int {
+  (@x - other.x) * (@x - other.x) + (@y - other.y) * (@y - other.y)
+}
+
 expect Spot.of(vec2(1.5, -2)) == Spot { x: 150, y: -200 }
 expect Spot { x: 150, y: -200 }.place() == vec2(1.5, -2)
+expect Spot { x: 4, y: 3 }.distance_squared(Spot { x: 1, y: -1 }) == 25
 expect Spot { x: 3, y: 4 }.is_within(5, Spot { x: 0, y: 0 })
 expect not Spot { x: 4, y: 4 }.is_within(5, Spot { x: 0, y: 0 })
