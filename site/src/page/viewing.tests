@@ -45,3 +45,41 @@ test "the world takes its orders from the settings, even while it's paused" {
   viewing.advance(0.1, settings)
   expect viewing.world.forest.nests.map(nest => nest.order) == [none, none, 0, none]
 }
+
+// The canopy's corners are all in the window, give or take a hundredth of a pixel.
+fn shows_whole_canopy(viewing: Viewing, window: Vec2) -> Bool {
+  near = viewing.lens.point_over(vec2(0, 0))
+  far = viewing.lens.point_over(viewing.world.forest.canopy.size)
+  min(near.x, near.y) > -0.01 and far.x < window.x + 0.01 and far.y < window.y + 0.01
+}
+
+// These are the canvases of a window that's 390 by 800, and of the same one turned.
+const upright = vec2(390, 560)
+const turned = vec2(480, 390)
+
+test "a phone that's turned shows the whole canopy, and does again after a zoom or a stakeout" {
+  var viewing = Viewing(upright)
+  first = viewing.lens.view()
+  viewing.lens.resize(turned)
+  expect shows_whole_canopy(viewing, turned)
+
+  viewing.grant(:pull(turned / 2, turned / 2, 2))
+  expect not shows_whole_canopy(viewing, turned)
+  viewing.grant(:pull(turned / 2, turned / 2, 0))
+  expect shows_whole_canopy(viewing, turned)
+
+  viewing.grant(:toggle_stakeout)
+  while viewing.lens.zoom < 2.5 { viewing.advance(0.02, Settings {}) }
+  viewing.grant(:toggle_stakeout)
+  for _ in 0..200 { viewing.advance(0.02, Settings { is_paused: true }) }
+  expect shows_whole_canopy(viewing, turned)
+
+  viewing.lens.resize(upright)
+  expect viewing.lens.view() == first
+}
+
+test "a very wide window opens on the whole canopy" {
+  // These are the canvases at 3840 by 950, and at 640 by 280.
+  window = each(vec2(3520, 950), vec2(640, 196))
+  expect shows_whole_canopy(Viewing(window), window)
+}
