@@ -54,6 +54,9 @@ pub fn Canopy.perches_near(self, place: Vec2, radius: F32) -> List<Perch> {
   perches
 }
 
+// The pace to spare is for rounding, in a place that's on the very edge.
+pub fn Canopy.contains(self, place: Vec2) -> Bool { @confine(place, -1) == place }
+
 // The nearest place that's at least `margin` inside the canopy's edge.
 pub fn Canopy.confine(self, place: Vec2, margin: F32) -> Vec2 {
   place.max(vec2(margin, margin)).min(@size - margin)

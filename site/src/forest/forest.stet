@@ -82,13 +82,13 @@ pub fn Forest.dab(edit self, mark: Mark) {
   @show(:dab, mark.at.place(), mark.colony)
 }
 
-// Draws a wet cloth along a line.
+// Draws a wet cloth along as much of a line as is in the canopy.
 pub fn Forest.wipe(edit self, from: Vec2, to: Vec2) {
   steps = ((to - from).length() / (cloth_radius / 3)).to_int_clamped(0, 1000) + 1
   for k in 0..=steps {
-    for perch in @canopy.perches_near(from.mix(to, F32(k) / F32(steps)), cloth_radius) {
-      @wash(perch.leaf, wiped_drying_time)
-    }
+    place = from.mix(to, F32(k) / F32(steps))
+    if not @canopy.contains(place) { continue }
+    for perch in @canopy.perches_near(place, cloth_radius) { @wash(perch.leaf, wiped_drying_time) }
   }
 }
 

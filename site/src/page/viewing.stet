@@ -51,7 +51,10 @@ pub fn Viewing.new(window: Vec2) -> Viewing {
 
 pub fn Viewing.grant(edit self, request: Request) {
   match request {
-    :open_blossoms(point) => @world.open_blossoms(@lens.place_under(point))
+    :open_blossoms(point) => {
+      place = @lens.place_under(point)
+      if @world.forest.canopy.contains(place) { @world.open_blossoms(place) }
+    }
     :wipe(from, to) => @world.wipe(@lens.place_under(from), @lens.place_under(to))
     :open_in_middle => @world.open_blossoms(@lens.middle)
     :wipe_middle => {
@@ -89,7 +92,7 @@ pub fn Viewing.advance(edit self, elapsed: F32, settings: Settings) {
 
 fn Viewing.glide(edit self, share: F32) {
   if @stakeout.place(@world) is some(spy) {
-    @lens.glide(spy, spying_zoom, share)
+    @lens.glide(spy, spying_zoom * @lens.filling_zoom(), share)
   } else if @is_backing_out {
     @lens.glide(@lens.middle, 1, share)
   }

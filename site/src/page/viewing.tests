@@ -83,3 +83,31 @@ test "a very wide window opens on the whole canopy" {
   window = each(vec2(3520, 950), vec2(640, 196))
   expect shows_whole_canopy(Viewing(window), window)
 }
+
+test "a tap or a drag on the margin does nothing, and a drag across it wipes what it passes" {
+  var viewing = Viewing(upright)
+  viewing.lens.resize(turned)
+  before = copy viewing.world.forest
+
+  // The canopy runs from 104.2 to 375.8 across the window.
+  for x in [F32(0), 103, 377, 480] {
+    viewing.grant(:open_blossoms(vec2(x, 200)))
+    viewing.grant(:wipe(vec2(x, 0), vec2(x, 390)))
+  }
+
+  expect viewing.world.forest.ledger == before.ledger and viewing.world.forest.dampness.is_empty()
+
+  viewing.grant(:wipe(vec2(0, 100), vec2(480, 100)))
+  line = viewing.lens.place_under(vec2(0, 100)).y
+  wet = viewing.world.forest.dampness.keys().map(leaf => before.canopy.leaves[leaf].base)
+  expect wet.all(base => (base.y - line).abs() < 90)
+  expect wet.any(base => base.x < 50) and wet.any(base => base.x > before.canopy.size.x - 50)
+}
+
+test "where there's no margin, a tap opens blossoms even in the window's very corner" {
+  window = each(upright, turned, vec2(960, 760), vec2(1600, 900))
+  var viewing = Viewing(window)
+  before = viewing.world.forest.ledger.secreted
+  viewing.grant(:open_blossoms(each(vec2(0, 0), window)))
+  expect viewing.world.forest.ledger.secreted > before
+}
