@@ -13,10 +13,10 @@ pub const canvas = css("canvas")
 pub data Visit { tab: BrowserTab, twin: World, lens: Lens }
 
 // The test's GPU is slow, so it only draws the first frames, and those that a test looks at.
-pub fn Visit.new() -> Visit {
+pub fn Visit.new(width: Int = 1160, height: Int = 560) -> Visit {
   tab = open_blank_tab()
   tab.add_gpu()
-  tab.resize(1160, 560)
+  tab.resize(width, height)
   tab.visit("/")
   Viewing { world, lens, .. } = Viewing(size_of_canvas(tab))
   var visit = Visit { tab, twin: world, lens }

@@ -8,6 +8,7 @@ import ./blossoms
 import ./doorsteps
 import ./foliage { Foliage }
 import ./halos
+import ./margin
 import ./marks
 import ./nests
 import ./rain
@@ -42,6 +43,7 @@ pub fn Painter.draw(edit self, canvas: HTMLCanvasElement, world: World, spy: Vec
     signs.draw(edit pass, world.forest.traces, stage)
     swarm.draw(edit pass, world, stage)
     rain.draw(edit pass, stage)
+    margin.draw(edit pass, world.forest.canopy, stage)
     if spy is some(place) { spotlight.draw(edit pass, place, stage) }
   })
 }
