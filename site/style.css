@@ -15,7 +15,7 @@ main { position: fixed; inset: 0; display: grid; grid-template: minmax(0, 1fr) /
 small { color: #92aa9f; }
 
 /* The window on the canopy */
-.window { position: relative; overflow: hidden; container-type: inline-size; }
+.window { position: relative; overflow: hidden; container-type: size; }
 canvas { position: absolute; inset: 0; width: 100%; height: 100%; touch-action: none; cursor: crosshair; outline: none; }
 canvas:focus-visible:not(.quiet) { outline: 3px solid #fff3d1; outline-offset: -3px; }
 .caption {
@@ -30,9 +30,9 @@ canvas:focus-visible:not(.quiet) { outline: 3px solid #fff3d1; outline-offset: -
 .toolbar button { border-radius: 2rem; color: #e3ede5; }
 .toolbar [aria-pressed="true"] { background: #fff3d1; color: #06120f; }
 
-/* In a narrow canopy the toolbar is all icons, and it and the hint keep clear of the nests. The
-   width is in ems because a touch screen has larger words and buttons. */
-@container (max-width: 27.5em) {
+/* In a narrow or a low canopy the toolbar is all icons, and it and the hint keep clear of the nests.
+   The sizes are in ems because a touch screen has larger words and buttons. */
+@container (max-width: 27.5em) or (max-height: 25em) {
   .caption { top: 0.4rem; max-width: 97%; padding-inline: 0.7rem; font-size: 0.8125rem; }
   .toolbar { bottom: 0.25rem; gap: 0; padding: 0.15rem; }
   .follow { aspect-ratio: 1; padding: 0; }

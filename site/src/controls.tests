@@ -114,10 +114,12 @@ fn expect_toolbar_in_sight(tab: BrowserTab) {
   )
 }
 
-fn expect_nests_uncovered(tab: BrowserTab) {
+// `opened_at` is the canvas's size as the page opened, if that has changed.
+fn expect_nests_uncovered(tab: BrowserTab, opened_at: Vec2? = none) {
   expect tab.has_text(css(".caption"), "to open blossoms")
   size = size_of_canvas(tab)
-  forest = World(1, size.x / size.y).forest
+  shape = opened_at else size
+  forest = World(1, shape.x / shape.y).forest
   lens = Lens(size, forest.canopy.size)
   for box in tab.bounding_boxes(css(".caption, .toolbar")) {
     for nest in forest.nests {
@@ -164,4 +166,15 @@ test "no nest is covered as the page opens on an upright phone" {
     tab.resize(width, height)
     expect_nests_uncovered(tab)
   }
+}
+
+test "no nest is covered on a phone that's turned, or that opens in a very low window" {
+  set_time_limit(300s)
+  tab = open_window(390, 800, each(Pointer.mouse, Pointer.finger))
+  upright = size_of_canvas(tab)
+  tab.resize(800, 390)
+  expect_nests_uncovered(tab, opened_at: upright)
+
+  tab.resize(640, 280)
+  expect_nests_uncovered(tab)
 }
