@@ -3,6 +3,7 @@ import browser
 import graphics { Frame }
 import shading { Vec2, black }
 import ../forest/canopy { Canopy }
+import ../forest/traces { Trace }
 import ../world { World }
 import ./blossoms
 import ./doorsteps
@@ -25,7 +26,7 @@ pub fn Painter.new(canopy: Canopy, stage: Stage) -> Painter {
   Painter { foliage: Foliage(canopy, stage) }
 }
 
-pub fn Painter.draw(edit self, canvas: HTMLCanvasElement, world: World, spy: Vec2?, stage: Stage) {
+pub fn Painter.draw(edit self, canvas: HTMLCanvasElement, world: World, traces: [Trace], spy: Vec2?, stage: Stage) {
   @foliage.keep_up(stage)
   Frame(canvas).render_to_screen(black, (edit pass) => {
     pass.camera = stage.view
@@ -40,7 +41,7 @@ pub fn Painter.draw(edit self, canvas: HTMLCanvasElement, world: World, spy: Vec
     halos.draw(edit pass, world.forest.flowers.patches, stage)
     marks.draw(edit pass, world.forest.scent, stage)
     blossoms.draw(edit pass, world.forest.flowers.patches, stage)
-    signs.draw(edit pass, world.forest.traces, stage)
+    signs.draw(edit pass, traces, stage)
     swarm.draw(edit pass, world, stage)
     rain.draw(edit pass, stage)
     margin.draw(edit pass, world.forest.canopy, stage)

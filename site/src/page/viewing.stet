@@ -2,6 +2,7 @@
 import shading { Vec2, mix, vec2 }
 import ../draw/stage { Stage }
 import ../forest/ticks { seconds, tick_seconds, to_seconds }
+import ../forest/traces { Trace }
 import ../rules/colony { Colony, colony_count }
 import ../rules/marking { Leaves }
 import ../world { World }
@@ -97,6 +98,9 @@ fn Viewing.glide(edit self, share: F32) {
     @lens.glide(@lens.middle, 1, share)
   }
 }
+
+// The signs to draw.
+pub fn Viewing.traces(self) -> List<Trace> { @world.forest.traces }
 
 // `height` is the canvas's, in its own pixels.
 pub fn Viewing.stage(self, height: Int) -> Stage {

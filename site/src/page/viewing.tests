@@ -111,3 +111,42 @@ test "where there's no margin, a tap opens blossoms even in the window's very co
   viewing.grant(:open_blossoms(each(vec2(0, 0), window)))
   expect viewing.world.forest.ledger.secreted > before
 }
+
+// Watches each frame's picture, with a clock of its own. `began` has the times at which each nest
+// began a flash, in the viewer's seconds.
+data Audience { viewing: Viewing, clock: F64 = 0, began: List<List<F64>> = List.filled(4, []) }
+
+// Returns how many flashes began in this frame.
+fn Audience.watch(edit self, elapsed: F32, settings: Settings) -> ignorable Int {
+  last_tick = @viewing.world.forest.tick
+  @viewing.advance(elapsed, settings)
+  @clock += F64(elapsed)
+
+  ticks = @viewing.world.forest.tick - last_tick
+  fresh = @viewing.traces().filter(trace => trace.sign == :robbery and trace.age < ticks)
+  for k, nest in @viewing.world.forest.nests {
+    @began[k].grow_by(fresh.count(trace => trace.at == nest.at), @clock)
+    expect @began[k].count(time => @clock - time <= 1) <= 3
+  }
+
+  fresh.size
+}
+
+test "hurried on and off for ten minutes, nests flash at most three times a second and fare the same" {
+  set_time_limit(5m)
+  var audience = Audience { viewing: Viewing(vec2(960, 760)) }, twin = Viewing(vec2(960, 760))
+  calm = Settings { orders: [24; 4] }
+  var hurried_flashes = 0, calm_flashes = 0
+  while twin.world.forest.tick < seconds(650) {
+    is_hurried = audience.clock.to_int_clamped() % 7 < 5
+    flashes = audience.watch(1.0 / 60.0, Settings { ..calm, is_hurried })
+    if is_hurried { hurried_flashes += flashes } else { calm_flashes += flashes }
+
+    world = audience.viewing.world
+    while twin.world.forest.tick < world.forest.tick { twin.advance(1.0 / 120.0, calm) }
+    expect world.forest.ledger == twin.world.forest.ledger
+  }
+
+  expect hurried_flashes > 50 and calm_flashes > 10
+  expect audience.viewing.world.bees == twin.world.bees
+}
