@@ -1,3 +1,6 @@
+import ../bees/bee { Bee, Raid }
+import ../world { staged_world }
+
 test "the world keeps the viewer's time, unless it's paused or hurried" {
   var viewing = Viewing(vec2(800, 500))
   for (settings, ticks) in [
@@ -149,4 +152,41 @@ test "hurried on and off for ten minutes, nests flash at most three times a seco
 
   expect hurried_flashes > 50 and calm_flashes > 10
   expect audience.viewing.world.bees == twin.world.bees
+}
+
+// Robbers reach the Jataí's nest every few ticks for ten seconds.
+fn siege() -> Viewing {
+  world = World(1, 1.6)
+  var forest = copy world.forest, bees = copy world.bees
+  forest.open_blossoms(vec2(800, 600))
+  while forest.ledger.sip(0, 0) { forest.ledger.unload(0) }
+  for id in 60..240 {
+    start = forest.nest(:jatai).at + vec2(F32(id - 60) * 5, 0)
+    bees[id] = Bee { ..Bee(id, start), errand: :raiding(Raid { victim: :jatai, is_scout: false }) }
+  }
+
+  Viewing { lens: Lens(vec2(800, 500), forest.canopy.size), world: staged_world(forest, bees) }
+}
+
+// The page never counts a frame as longer than a tenth of a second.
+type FrameMs = Int where 1 <= it <= 100
+type Pace = paused | steady | hurried
+
+test "at any frame rate and pace, a nest flashes just when it's robbed, and never too often" (
+  frames: [(FrameMs, Pace); 6],
+) {
+  set_time_limit(120s)
+  var audience = Audience { viewing: siege() }
+  for k in 0..300 {
+    (ms, pace) = frames[k % frames.size]
+    lost = audience.viewing.world.forest.ledger.account(:jatai).lost
+    audience.watch(F32(ms) / 1000, Settings {
+      is_paused: pace == :paused,
+      is_hurried: pace == :hurried,
+    })
+
+    since_flash = audience.clock - (audience.began[0].last() else -1)
+    is_robbed = audience.viewing.world.forest.ledger.account(:jatai).lost > lost
+    expect if is_robbed { since_flash < 0.35 } else { since_flash > 0 }
+  }
 }
