@@ -1,13 +1,8 @@
 // A trail that comes too near its nest gives the nest away. A robber flies straight there, fills
 // her crop from the store and flies home, and heeds no mark, flower or rival on the way.
-import shading { Vec2 }
 import ../forest/forest { Forest }
 import ../forest/nest { Nest }
-import ../forest/traces { Trace }
-import ../rules/colony { Colony }
 import ./bee { Bee, Raid }
-
-const ticks_per_flash = 20
 
 // A scout has just taken up a mark. If it's a rival's, and on that rival's doorstep, she has no
 // need of the trail.
@@ -35,21 +30,10 @@ pub fn raid(edit bee: Bee, raid: Raid, edit forest: Forest) {
 
   if forest.ledger.rob(bee.id, raid.victim) > 0 {
     forest.nest(raid.victim).robbed_at = forest.tick
-    show_robbery(target, bee.colony(), edit forest.traces)
+    forest.show(:robbery, target, bee.colony())
   }
 
   bee.begin(:escaping(raid))
-}
-
-// A party comes all at once, and a flash for each of them would hide the nest.
-fn show_robbery(at: Vec2, colony: Colony, edit traces: List<Trace>) {
-  if traces.any(
-    trace => trace.sign == :robbery and trace.at == at and trace.age < ticks_per_flash
-  ) {
-    return
-  }
-
-  traces.push(Trace { sign: :robbery, at, colony })
 }
 
 pub fn escape(edit bee: Bee, raid: Raid, edit forest: Forest) {

@@ -6,6 +6,7 @@ import ../forest/traces { Trace }
 import ../rules/colony { Colony, colony_count }
 import ../rules/marking { Leaves }
 import ../world { World }
+import ./flashes { Flashes }
 import ./lens { Lens }
 import ./stakeout { Stakeout }
 
@@ -42,6 +43,7 @@ pub data Viewing {
   dimness: F32 = 0,
   stakeout: Stakeout = :off,
   is_backing_out: Bool = false,
+  flashes: Flashes = Flashes(),
 }
 
 pub fn Viewing.new(window: Vec2) -> Viewing {
@@ -81,8 +83,10 @@ pub fn Viewing.advance(edit self, elapsed: F32, settings: Settings) {
     @unspent += elapsed * (if settings.is_hurried { 4 } else { 1 })
   }
 
+  @flashes.wait(elapsed)
   while @unspent >= tick_seconds {
     @world.step()
+    @flashes.step(@world.forest.traces)
     @unspent -= tick_seconds
   }
 
@@ -99,8 +103,10 @@ fn Viewing.glide(edit self, share: F32) {
   }
 }
 
-// The signs to draw.
-pub fn Viewing.traces(self) -> List<Trace> { @world.forest.traces }
+// The signs to draw. The world has one for every robbery, and only some of those may flash.
+pub fn Viewing.traces(self) -> List<Trace> {
+  @world.forest.traces.filter(trace => trace.sign != :robbery) + @flashes.shown
+}
 
 // `height` is the canvas's, in its own pixels.
 pub fn Viewing.stage(self, height: Int) -> Stage {
