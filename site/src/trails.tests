@@ -192,3 +192,45 @@ test "in twenty minutes, no bee gives up an unbroken trail, doubles back or foll
   expect (given_up_unbroken, revisits) == (0, 0)
   expect given_up > 100 and merges > 0
 }
+
+const missing = "The next mark is missing. She circles, feeling for it."
+const gone = "The trail ends here, but its flowers are gone. She circles, searching."
+
+// What the caption said whenever she wasn't following a trail.
+fn Trip.circlings(self) -> List<Text> {
+  @captions.filter(caption => not caption.contains("following"))
+}
+
+test "a wide gap stops a spy, who's said to be missing a mark" {
+  var forest = Forest(1, 1.5)
+  lay_trail(edit forest, vec2(980, 460), 20)
+  marks = copy forest.scent.survey()
+
+  // The cloth reaches 36 paces beyond each end of its stroke.
+  middle = marks[9].at.place()
+  along = (marks[12].at.place() - marks[6].at.place()).normalize_or_zero() * 39
+  forest.wipe(middle - along, middle + along)
+
+  var spy = spy_on(marks[19])
+  trip = follow_out(edit spy, edit forest)
+  expect trip.circlings() == [missing] and trip.captions.last() == missing
+  expect spy.errand == :homing and (spy.place() - middle).length() < 120
+}
+
+type Ending = drunk | wilted | replaced
+
+test "a spy follows a whole trail to where its flowers were, and is told that they're gone" {
+  var forest = Forest(1, 1.5)
+  lay_trail(edit forest, vec2(980, 460), 20)
+  match each(Ending.drunk, Ending.wilted, Ending.replaced) {
+    :drunk => while forest.ledger.sip(0, 0) { forest.ledger.unload(0) }
+    :wilted => forest.ledger.wilt(0)
+    :replaced => for k in 0..14 { forest.open_blossoms(vec2(300 + F32(k) * 72, 50)) }
+  }
+
+  forest.flowers.age(edit forest.ledger)
+  var spy = spy_on(forest.scent.survey()[19])
+  trip = follow_out(edit spy, edit forest)
+  expect trip.leaves.size == 20 and spy.errand == :homing
+  expect trip.circlings() == [gone] and trip.captions.last() == gone
+}
