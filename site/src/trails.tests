@@ -234,3 +234,45 @@ test "a spy follows a whole trail to where its flowers were, and is told that th
   expect trip.leaves.size == 20 and spy.errand == :homing
   expect trip.circlings() == [gone] and trip.captions.last() == gone
 }
+
+test "whatever the viewer does, what's told of a bee on a trail agrees with the marks and the flowers" {
+  set_time_limit(5m)
+  (seed, order) = each((1, none), (2, some(24)))
+  var world = World(seed, 1.5), dice = Dice(seed), landings = Landings {}
+  var gaps = 0, ends = 0, merges = 0
+  for colony in Colony.all { world.give_order(colony, order) }
+  for tick in 0..seconds(480) {
+    world.step()
+
+    // A tap may fill a patch that a bee has just found dry.
+    if tick % seconds(2) == 0 {
+      place = world.forest.canopy.size * vec2(dice.between(0, 1), dice.between(0, 1))
+      circled = world.bees.first_where(bee => bee.errand == :casting)?.flight.lead?.onward.place()
+      match dice.below(10) {
+        0 => world.wipe(place, place + dice.in_disc(300))
+        1 => world.open_blossoms(circled else place)
+        else => {}
+      }
+    }
+
+    for id, bee in world.bees {
+      landings.note(bee)
+      lead = bee.flight.lead else continue
+      if bee.errand == :following and tick % 10 != 0 { continue }
+
+      told = Stakeout.watching(id).dossier(world)?.story else panic("she's watched")
+      if bee.errand == :casting {
+        is_at_end = not landings.leaves.has(lead.onward)
+        expect (told == gone) == (is_at_end and not points_to_nectar(lead, world.forest))
+        expect (told == missing) == (not is_at_end and landings.next(lead, world.forest) is none)
+        if told == gone { ends += 1 }
+        if told == missing { gaps += 1 }
+      } else if landings.route(lead, world.forest) is some(route) {
+        expect told.ends_with("with {route.size.with_noun("leaf", "leaves")} to go.")
+        if route.size != lead.rank { merges += 1 }
+      }
+    }
+  }
+
+  expect gaps > 1000 and ends > 1000 and merges > 10
+}
