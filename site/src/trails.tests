@@ -247,7 +247,11 @@ test "whatever the viewer does, what's told of a bee on a trail agrees with the 
     // A tap may fill a patch that a bee has just found dry.
     if tick % seconds(2) == 0 {
       place = world.forest.canopy.size * vec2(dice.between(0, 1), dice.between(0, 1))
-      circled = world.bees.first_where(bee => bee.errand == :casting)?.flight.lead?.onward.place()
+      circled = world.bees
+        .first_where(
+          bee => bee.errand == :casting and bee.flight.lead?.rank == 1
+        )?.flight.lead?.onward
+        .place()
       match dice.below(10) {
         0 => world.wipe(place, place + dice.in_disc(300))
         1 => world.open_blossoms(circled else place)
@@ -275,4 +279,19 @@ test "whatever the viewer does, what's told of a bee on a trail agrees with the 
   }
 
   expect gaps > 1000 and ends > 1000 and merges > 10
+}
+
+test "a mark or flowers that come back while a spy circles are no longer said to be lacking" {
+  var forest = Forest(1, 1.5)
+  lay_trail(edit forest, vec2(980, 460), 20)
+  whole = copy forest
+  forest.ledger.wilt(0)
+  forest.flowers.age(edit forest.ledger)
+  forest.scent.wipe(whole.scent.survey()[9].leaf)
+
+  (start, told) = each((10, missing), (0, gone))
+  var spy = spy_on(whole.scent.survey()[start])
+  while spy.errand == :following { errands.step(edit spy, edit forest) }
+  expect caption_of(spy, forest) == told
+  expect caption_of(spy, whole) == "She circles, feeling for the way on."
 }

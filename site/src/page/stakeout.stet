@@ -2,7 +2,10 @@
 // their nest until she's home.
 import shading { Vec2 }
 import ../bees/bee { Bee, born_daring }
+import ../forest/forest { Forest }
 import ../rules/colony { BeeId, Colony }
+import ../rules/scent { Mark, Scent }
+import ../rules/spot { Spot }
 import ../world { World }
 
 pub type Stakeout = off | waiting | watching(BeeId)
@@ -50,21 +53,21 @@ pub fn Stakeout.dossier(self, world: World) -> Dossier? {
     }
     :watching(id) => Dossier {
       colony: world.bees[id].colony(),
-      story: story(world.bees[id], world.forest.ledger.crops[id]),
+      story: story(world.bees[id], world.forest),
       is_robber: world.bees[id].raid() is not none,
     }
   }
 }
 
-fn story(bee: Bee, load: Int) -> Text {
-  marking = bee.marking
+fn story(bee: Bee, forest: Forest) -> Text {
+  (marking, load) = (bee.marking, forest.ledger.crops[bee.id])
 
   // Time may bring her daring back before she next feeds.
   longest = min(max(marking.daring, born_daring(bee.id)), marking.ceiling)
   outlook = "Her next trail will be {leaves(longest)} at most."
   match bee.errand {
-    :following => tracking_story(bee)
-    :casting => "The next mark is missing. She circles, feeling for it."
+    :following => tracking_story(bee, forest.scent)
+    :casting => circling_story(bee, forest)
     :scouting(_) | :answering(_) => "She has no trail, and is searching."
     :approaching(_) => "She smells the flowers."
     :feeding(_) =>
@@ -87,10 +90,40 @@ fn story(bee: Bee, load: Int) -> Text {
   }
 }
 
-fn tracking_story(bee: Bee) -> Text {
+fn tracking_story(bee: Bee, scent: Scent) -> Text {
   lead = bee.flight.lead else panic("a bee only follows once she has a lead")
   whose = if bee.is_spying() { "{lead.colony.title}'s" } else { "her own colony's" }
-  "She's following {whose} trail, with {leaves(lead.rank)} to go."
+  "She's following {whose} trail, with {leaves(leaves_to_go(lead, scent))} to go."
+}
+
+// What she's circling for may have come back since she began, and she has yet to notice it.
+fn circling_story(bee: Bee, forest: Forest) -> Text {
+  lead = bee.flight.lead else panic("a bee only casts about once she has a lead")
+  has_flowers = forest.flowers.patches.any(
+    patch => Spot.of(patch.at) == lead.onward and forest.ledger.flowers[patch.id] > 0
+  )
+  if lead.next_leaf is none and not has_flowers {
+    "The trail ends here, but its flowers are gone. She circles, searching."
+  } else if lead.next_leaf is not none and next_mark(lead, forest.scent) is none {
+    "The next mark is missing. She circles, feeling for it."
+  } else {
+    "She circles, feeling for the way on."
+  }
+}
+
+// This goes as the marks now point, for as far as they do, and then by the last one's rank.
+fn leaves_to_go(lead: Mark, scent: Scent) -> Int {
+  var mark = lead, behind = List<Size>()
+  while next_mark(mark, scent) is some(next) and not behind.has(next.leaf) {
+    behind.push(mark.leaf)
+    mark = next
+  }
+
+  behind.size + mark.rank
+}
+
+fn next_mark(mark: Mark, scent: Scent) -> Mark? {
+  scent.survey().first_where(other => other.colony == mark.colony and mark.next_leaf == other.leaf)
 }
 
 fn leaves(count: Int) -> Text { count.with_noun("leaf", "leaves") }

@@ -1,7 +1,6 @@
 import ../bees/errands
 import ../bees/meetings
 import ../dry_patch { Glimpse }
-import ../forest/forest { Forest }
 import ../forest/ticks { seconds }
 import ../rules/colony { Colony, bee_count }
 import ../rules/marking { Marking }
@@ -69,7 +68,7 @@ test "whatever is told of a bee's way home agrees with what she was seen to do" 
       if bee.errand == :tumbling { trip.was_driven_off = true }
       if before[id] is :laying(_, _) { trip.dabs += 1 }
 
-      told = story(bee, world.forest.ledger.crops[id])
+      told = story(bee, world.forest)
       if told.contains("beaten") or told.contains("Driven off") {
         expect trip.was_driven_off
         told_of_defeat += 1
@@ -118,7 +117,7 @@ test "a bee who was driven off on an earlier trip isn't said to be beaten on thi
   meetings.lose_patch(edit bee, edit forest)
   while bee.errand is not :scouting(_) { errands.step(edit bee, edit forest) }
   while bee.errand != :homing { errands.step(edit bee, edit forest) }
-  expect not story(bee, 0).contains("beaten")
+  expect not story(bee, forest).contains("beaten")
 }
 
 test "what's promised of a beaten bee's next trail allows for her nerve coming back" {
@@ -128,7 +127,7 @@ test "what's promised of a beaten bee's next trail allows for her nerve coming b
   (id, daring, most) = each((0, 12, 9), (60, 20, 10), (60, 9, 5))
   var bee = Bee { ..Bee(id, forest.nest(:jatai).at), marking: Marking(daring) }
   meetings.lose_patch(edit bee, edit forest)
-  expect story(bee, 0) == "Driven off! Her next trail will be {most} leaves at most."
+  expect story(bee, forest) == "Driven off! Her next trail will be {most} leaves at most."
 }
 
 test "a stakeout that's off stays off" {
