@@ -50,6 +50,26 @@ test "a spy follows a spy, and the chain remembers them both" {
   expect forest.nests.map(nest => nest.tally.spies_arrived) == [0, 1, 1, 0]
 }
 
+test "a spy who's led back to her own colony's find has stolen no route" {
+  var forest = forest_with_trail(15)
+  var thief = scout_on_trail(arapua_bee, :jatai, forest)
+  expect finds_flowers(edit thief, edit forest)
+  lay(thief, edit forest)
+  expect forest.nests.map(nest => nest.tally.spies_arrived) == [0, 1, 0, 0]
+  expect forest.scent.survey().last()?.chain == [:jatai, :arapua]
+
+  var finder = scout_on_trail(jatai_bee + 1, :arapua, forest)
+  errands.step(edit finder, edit forest)
+  expect finder.is_spying() and finds_flowers(edit finder, edit forest)
+  lay(finder, edit forest)
+  expect forest.nests.map(nest => nest.tally.spies_arrived) == [0, 1, 0, 0]
+  expect forest.scent.survey().all(mark => mark.colony != :jatai or mark.chain == [:jatai])
+
+  var third = scout_on_trail(tubuna_bee, :arapua, forest)
+  expect finds_flowers(edit third, edit forest)
+  expect forest.nests.map(nest => nest.tally.spies_arrived) == [0, 1, 1, 0]
+}
+
 test "a spy who smells other flowers on her way along a trail has stolen no route to them" {
   var forest = forest_with_trail(15)
   wayside = forest.scent.survey()[8].at.place()
