@@ -1,6 +1,6 @@
 import shading { vec2 }
 import ./dry_patch { Glimpse }
-import ./rules/scent { Mark }
+import ./rules/scent { Bouquet, Mark }
 import ./rules/spot { Spot }
 
 // For tests in other modules, which can't set a world's fields.
@@ -225,6 +225,29 @@ test "a route is only shown as stolen from a colony that laid a trail from those
   }
 
   expect thefts > 50
+}
+
+test "a colony is counted a stolen route just when a rival's trail leads its bee to another's find" {
+  set_time_limit(120s)
+  var world = World(each(1, 2), 1.5), stolen = List.filled(Colony.all.size, 0), own_finds = 0
+  for _ in 0..seconds(300) {
+    leads = world.bees.map(bee => bee.flight.lead)
+    world.step()
+    for id, bee in world.bees {
+      lead = leads[id] else continue
+      :approaching(flowers) = bee.errand else continue
+      if lead.colony == bee.colony() or lead.bouquet != Bouquet.of(Spot.of(flowers)) { continue }
+
+      // A mark has a ring for each colony in its chain but its own.
+      is_own_find = lead.chain.first() == bee.colony()
+      expect (bee.chain.size > 1) == not is_own_find
+      if is_own_find { own_finds += 1 } else { stolen[Int(bee.colony())] += 1 }
+    }
+
+    expect world.forest.nests.map(nest => nest.tally.spies_arrived) == stolen
+  }
+
+  expect stolen.sum() > 50 and own_finds > 5
 }
 
 type Meddling = tap(x: i8, y: i8) | wipe(x: i8, y: i8) | rain | wait
