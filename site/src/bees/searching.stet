@@ -80,9 +80,8 @@ fn notice_flowers(edit bee: Bee, flowers: Flowers, edit nest: Nest) -> Bool {
   patch = flowers.smelled_from(bee.place()) else return false
   if bee.is_recruit { nest.tally.recruits_arrived += 1 }
 
-  lead = tracking.lead_to(patch.at, bee)
-  if lead is not none and bee.is_spying() { nest.tally.spies_arrived += 1 }
-  bee.chain = tracking.chain_after(lead, bee.colony())
+  bee.chain = tracking.chain_after(tracking.lead_to(patch.at, bee), bee.colony())
+  if bee.is_spying() and bee.chain.size > 1 { nest.tally.spies_arrived += 1 }
   bee.begin(:approaching(patch.at))
   true
 }
