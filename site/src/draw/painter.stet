@@ -26,7 +26,14 @@ pub fn Painter.new(canopy: Canopy, stage: Stage) -> Painter {
   Painter { foliage: Foliage(canopy, stage) }
 }
 
-pub fn Painter.draw(edit self, canvas: HTMLCanvasElement, world: World, traces: [Trace], spy: Vec2?, stage: Stage) {
+pub fn Painter.draw(
+  edit self,
+  canvas: HTMLCanvasElement,
+  world: World,
+  traces: [Trace],
+  spy: Vec2?,
+  stage: Stage,
+) {
   @foliage.keep_up(stage)
   Frame(canvas).render_to_screen(black, (edit pass) => {
     pass.camera = stage.view

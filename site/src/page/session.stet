@@ -71,7 +71,13 @@ fn paint(canvas: HTMLCanvasElement, viewing: Viewing, edit painter: Painter?) {
   stage = viewing.stage(max(canvas.height, 1))
   if painter is none { painter = Painter(viewing.world.forest.canopy, stage) }
   if edit painter is some(ready) {
-    ready.draw(canvas, viewing.world, viewing.traces(), viewing.stakeout.place(viewing.world), stage)
+    ready.draw(
+      canvas,
+      viewing.world,
+      viewing.traces(),
+      viewing.stakeout.place(viewing.world),
+      stage,
+    )
   }
 }
 
