@@ -64,6 +64,7 @@ pub fn step(edit bee: Bee, edit forest: Forest) {
   begin_tick(edit bee, forest.canopy)
   carry_on(edit bee, edit forest)
   show_spying(bee, was_spying, forest.tick, edit forest.traces)
+  prove conduct.touches_new_lead(old bee, bee, old forest.scent) by { cases old bee.errand }
   prove conduct.obeys(old bee, bee, old forest) by { cases old bee.errand }
 }
 
@@ -121,6 +122,8 @@ fn approach(edit bee: Bee, flowers: Vec2, edit forest: Forest) {
 }
 
 fn feed(edit bee: Bee, floret: Int, edit forest: Forest) {
+  claim if old bee.errand is :feeding(_) { conduct.obeys(old bee, bee, old forest) }
+
   patch = patch_of(bee, forest.flowers, forest.ledger) else {
     bee.flowers = none
     bee.begin(:homing)

@@ -38,7 +38,8 @@ pub fn step(edit bee: Bee, perch: Perch, from: Vec2, edit forest: Forest) {
 
 fn go_on(edit bee: Bee, from: Vec2, last_leaf: Size?, home: Vec2, canopy: Canopy) {
   claim bee.flight.lead is none and bee.flight.at == old bee.flight.at
-  claim bee.marking == old bee.marking
+  claim bee.marking == old bee.marking and bee.id == old bee.id
+  claim bee.errand is :laying(_, _) | :homing and identical(bee.flowers, old bee.flowers)
 
   bee.last_dabbed = last_leaf
   if bee.marking.has_more_to_lay() and next_perch(from, last_leaf, home, canopy) is some(perch) {

@@ -49,7 +49,7 @@ spec fn touches_doorstep(bee: Bee, victim: Colony, forest: Forest) -> Bool {
 }
 
 // How many more of a nest's bees may set out to rob this victim.
-spec fn places(nest: Nest, victim: Colony) -> Int {
+pub spec fn places(nest: Nest, victim: Colony) -> Int {
   nest.summonses.count(summons => summons.victim == victim)
 }
 

@@ -7,6 +7,7 @@ import ../forest/nest { Nest }
 import ../forest/ticks { seconds, to_seconds }
 import ../rules/scent { Interest }
 import ./bee { Bee }
+import ./conduct
 import ./robbing
 import ./tracking
 
@@ -30,6 +31,8 @@ pub fn set_out_as_recruit(edit bee: Bee, bearing: Vec2, edit forest: Forest) {
 }
 
 pub fn scout(edit bee: Bee, toward: Vec2, edit forest: Forest) {
+  claim conduct.touches_new_lead(old bee, bee, old forest.scent)
+
   bee.fly_to(toward, weave: 0.8)
   bee.patience -= 1
   if bee.is_near(toward, 40) { bee.errand = :scouting(forest.random_place(40)) }
@@ -44,6 +47,8 @@ pub fn scout(edit bee: Bee, toward: Vec2, edit forest: Forest) {
 
 // She sweeps from side to side, so as to cross the trail. If that takes too long, anyone's will do.
 pub fn answer(edit bee: Bee, bearing: Vec2, edit forest: Forest) {
+  claim conduct.touches_new_lead(old bee, bee, old forest.scent)
+
   sweep = cos(to_seconds(bee.busy_for) * bee.tempo() / 2) * 1.1 * bee.handedness()
   ahead = bee.place() + bearing.rotate(direction(sweep)) * 40
   bee.fly_to(ahead)
@@ -64,6 +69,8 @@ pub fn follow(edit bee: Bee, edit forest: Forest) {
 }
 
 pub fn cast(edit bee: Bee, edit forest: Forest) {
+  claim conduct.touches_new_lead(old bee, bee, old forest.scent)
+
   if notice_flowers(edit bee, forest.flowers, edit forest.nests[Int(bee.colony())])
       or tracking.cast(edit bee, forest.scent, forest.nests) {
     return

@@ -22,6 +22,10 @@ pub fn pick_up(edit bee: Bee, interest: Interest, scent: Scent) -> ignorable Boo
 }
 
 pub fn follow(edit bee: Bee, scent: Scent, canopy: Canopy) {
+  claim conduct.touches_new_lead(old bee, bee, scent)
+  claim conduct.goes_as_marks_point(old bee, bee, scent)
+  claim conduct.only_tracks(old bee, bee)
+
   lead = bee.flight.lead else panic("a bee only follows once she has a lead")
   if pick_up_next(edit bee, lead, scent) { return }
 
@@ -42,6 +46,10 @@ fn places_to_try(lead: Mark, canopy: Canopy) -> List<Vec2> {
 // There was nothing where her mark pointed, so she loops about. Any of that colony's marks will do
 // now, unless it would take her back toward its nest. Returns false once she has given up.
 pub fn cast(edit bee: Bee, scent: Scent, nests: [Nest]) -> Bool {
+  claim conduct.touches_new_lead(old bee, bee, scent)
+  claim conduct.never_doubles_back(old bee, bee, nests)
+  claim conduct.only_tracks(old bee, bee)
+
   lead = bee.flight.lead else panic("a bee only casts about once she has a lead")
   bee.circle(lead.onward.place())
   outward = Outward { nest: Spot.of(nests[Int(lead.colony)].at), past: lead.at }

@@ -121,7 +121,13 @@ pub type Flight {
   claim every method {
     if @lead is some(mark) and @lead != old @lead { (old @at).is_within(reach, mark.at) }
   }
-  // She can't jump to one, either.
+  // She never goes back to a leaf that she has passed, so no ring of marks can hold her.
+  claim every method {
+    if @lead is some(mark) and (@lead != old @lead or @passed != old @passed) {
+      not (old @passed).has(mark.leaf) and @passed == old @passed + [mark.leaf]
+    }
+  }
+  // She can't jump to a mark, either.
   claim every method {
     (@at.x - old @at.x).abs() <= longest_hop and (@at.y - old @at.y).abs() <= longest_hop
   }
