@@ -65,6 +65,7 @@ pub fn step(edit bee: Bee, edit forest: Forest) {
   carry_on(edit bee, edit forest)
   show_spying(bee, was_spying, forest.tick, edit forest.traces)
   prove conduct.touches_new_lead(old bee, bee, old forest.scent) by { cases old bee.errand }
+  prove raid_conduct.has_cause_to_raid(old bee, bee, old forest, forest) by { cases old bee.errand }
   prove conduct.obeys(old bee, bee, old forest) by { cases old bee.errand }
 }
 

@@ -8,6 +8,7 @@ import ../forest/ticks { seconds, to_seconds }
 import ../rules/scent { Interest }
 import ./bee { Bee }
 import ./conduct
+import ./raid_conduct
 import ./robbing
 import ./tracking
 
@@ -32,6 +33,9 @@ pub fn set_out_as_recruit(edit bee: Bee, bearing: Vec2, edit forest: Forest) {
 
 pub fn scout(edit bee: Bee, toward: Vec2, edit forest: Forest) {
   claim conduct.touches_new_lead(old bee, bee, old forest.scent)
+  claim if old bee.errand is :scouting(_) {
+    raid_conduct.has_cause_to_raid(old bee, bee, old forest, forest)
+  }
 
   bee.fly_to(toward, weave: 0.8)
   bee.patience -= 1
