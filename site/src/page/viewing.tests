@@ -135,7 +135,7 @@ fn Audience.watch(edit self, elapsed: F32, settings: Settings) -> ignorable Int 
   fresh.size
 }
 
-test "hurried on and off for ten minutes, nests flash at most three times a second and fare the same" {
+test "hurried and zoomed for ten minutes, nests flash at most three times a second and fare the same" {
   set_time_limit(5m)
   var audience = Audience { viewing: Viewing(vec2(960, 760)) }, twin = Viewing(vec2(960, 760))
   calm = Settings { orders: [24; 4] }
@@ -143,6 +143,10 @@ test "hurried on and off for ten minutes, nests flash at most three times a seco
   while twin.world.forest.tick < seconds(650) {
     is_hurried = audience.clock.to_int_clamped() % 7 < 5
     flashes = audience.watch(1.0 / 60.0, Settings { ..calm, is_hurried })
+    if flashes > 0 {
+      audience.viewing.grant(:pull(vec2(99, 99), vec2(400, 300), if is_hurried { 2 } else { 0 }))
+    }
+
     if is_hurried { hurried_flashes += flashes } else { calm_flashes += flashes }
 
     world = audience.viewing.world
