@@ -24,7 +24,8 @@ fn window_of(width: u8, height: u8) -> Vec2 { vec2(F32(width), F32(height)) * 16
 
 // Along one side of the window, the canopy either fills the view or is all in it and centered.
 fn is_framed(start: F32, length: F32, canopy: F32) -> Bool {
-  slack = length / 100_000
+  // An F32 has about seven digits, of the largest place that's in a sum.
+  slack = max(length, canopy) / 1_000_000
   if length <= canopy {
     start > -slack and start + length < canopy + slack
   } else {
