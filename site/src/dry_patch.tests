@@ -1,14 +1,14 @@
 // What becomes of the foragers at a patch as it runs dry.
-import shading { Vec2, vec2 }
-import ./bees/bee { Bee, Errand }
+import shading { vec2 }
+import ./bees/bee { Bee }
 import ./bees/errands
 import ./forest/flowers { full_patch }
 import ./forest/forest { Forest }
 import ./forest/ticks { seconds }
-import ./nerve { marking_after_time }
-import ./rules/colony { BeeId, Colony, bee_count, bees_per_colony, colony_of }
+import ./helpers/models { Glimpse, marking_after_time }
+import ./rules/colony { BeeId, Colony, bees_per_colony }
 import ./rules/marking { Leaves, Marking }
-import ./rules/nectar { Ledger, patch_count }
+import ./rules/nectar { patch_count }
 import ./world { World, staged_world }
 
 const blossoms = vec2(800, 600)
@@ -170,70 +170,6 @@ test "a loss stands, though the viewer fills or replaces the patch before the ne
 
   world.step()
   expect world.bees[jatai].errand == :homing and world.bees[jatai].marking.daring == 1
-}
-
-// What can be seen of a world just before a tick.
-pub data Glimpse {
-  errands: List<Errand>,
-  flowers: List<Vec2?>,
-  ledger: Ledger,
-  robbed_at: List<Int?>,
-}
-
-pub fn Glimpse.of(world: World) -> Glimpse {
-  Glimpse {
-    errands: world.bees.map(bee => bee.errand),
-    flowers: world.bees.map(bee => bee.flowers),
-    ledger: world.forest.ledger,
-    robbed_at: world.forest.nests.map(nest => nest.robbed_at),
-  }
-}
-
-// Whether this bee has brought nectar from flowers to a nest that was robbed in the last ten
-// seconds, in the tick since this glimpse. A robber who moves before her in that tick counts.
-pub fn Glimpse.has_had_fright(self, bee: Bee, world: World) -> Bool {
-  if @errands[bee.id] != :homing or bee.errand != :resting or @ledger.crops[bee.id] == 0 {
-    return false
-  }
-
-  (@robbed_at[Int(bee.colony())] is some(tick) and world.forest.tick - tick <= 600)
-    or world.bees[..bee.id].any(
-      other => other.raid()?.victim == bee.colony()
-        and world.forest.ledger.crops[other.id] > @ledger.crops[other.id]
-    )
-}
-
-// Who should have lost a patch by its running dry, in the tick since this glimpse. It goes by the
-// nectar and the bees' comings and goings, and asks neither a Marking nor a Patch's visitors.
-pub fn Glimpse.losers(self, world: World) -> List<BeeId> {
-  var losers = List<BeeId>()
-  for patch in world.forest.flowers.patches {
-    if @ledger.flowers[patch.id] == 0 or world.forest.ledger.flowers[patch.id] > 0 { continue }
-    crowd = @crowd_at_last_drop(patch.at, world)
-    strengths = Colony.all.map(colony => crowd.count(id => colony_of(id) == colony) * colony.might)
-    losers.extend(crowd.filter(id => strengths.any(other => other > strengths[Int(colony_of(id))])))
-  }
-
-  losers
-}
-
-// A patch wilts before any bee moves, and the bees move in order.
-fn Glimpse.crowd_at_last_drop(self, place: Vec2, world: World) -> List<BeeId> {
-  last_drinker = world.bees.find_last_where(
-    bee => @flowers[bee.id] == place and world.forest.ledger.crops[bee.id] > @ledger.crops[bee.id]
-  )
-  world.bees
-    .filter(bee => {
-      was_there = @errands[bee.id] is :feeding(_) and @flowers[bee.id] == place
-      has_arrived = @errands[bee.id] == :approaching(place) and bee.errand is not :approaching(_)
-      has_left = bee.errand == :tumbling or (bee.errand is not :feeding(_) and bee.flowers == place)
-      if last_drinker is some(last) and bee.id < last {
-        (was_there or has_arrived) and not has_left
-      } else {
-        was_there
-      }
-    })
-    .map(bee => bee.id)
 }
 
 // Takes a tick, and expects just the right bees to have lost a dry patch. Returns how many did.

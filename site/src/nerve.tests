@@ -6,17 +6,9 @@ import ./bees/meetings
 import ./forest/forest { Forest }
 import ./forest/ticks { seconds }
 import ./page/viewing { Settings, Viewing }
-import ./rules/colony { BeeId, Colony }
-import ./rules/marking { Leaves, Marking, with_daring }
+import ./rules/colony { BeeId }
+import ./rules/marking { Leaves, Marking }
 import ./world { World, staged_world }
-
-// What time alone should make of her marking, as the tick after this many begins. It's for the
-// tests that watch whole worlds, and goes by README.md's figures and not the code's.
-pub fn marking_after_time(bee: Bee, ticks: Int) -> Marking {
-  born_daring = [15, 5, 9, 12][bee.id / 60] + bee.id % 5
-  gains = ticks % 600 == 599 and bee.marking.daring < born_daring
-  with_daring(bee.marking, bee.marking.daring + (if gains { 1 } else { 0 }))
-}
 
 // These are over 15 leaves from every nest.
 const blossoms = vec2(800, 600)

@@ -3,10 +3,9 @@
 // never asks a Raid who's the scout, or a nest whom it has called or when it was robbed.
 import shading { vec2 }
 import ./bees/bee { Bee }
-import ./dry_patch { Glimpse }
 import ./forest/dice { Dice }
 import ./forest/ticks { seconds }
-import ./nerve { marking_after_time }
+import ./helpers/models { Glimpse, marking_after_time }
 import ./rules/colony { Colony, bee_count, bees_per_colony, colony_count }
 import ./rules/marking { Leaves }
 import ./rules/nectar { Account }

@@ -1,5 +1,5 @@
 import shading { vec2 }
-import ./dry_patch { Glimpse }
+import ./helpers/models { Glimpse }
 import ./rules/scent { Bouquet, Mark }
 import ./rules/spot { Spot }
 

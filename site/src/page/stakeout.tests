@@ -1,7 +1,7 @@
 import ../bees/errands
 import ../bees/meetings
-import ../dry_patch { Glimpse }
 import ../forest/ticks { seconds }
+import ../helpers/models { Glimpse }
 import ../rules/colony { Colony, bee_count }
 import ../rules/marking { Marking }
 
