@@ -1,72 +1,40 @@
 // What becomes of the foragers at a patch as it runs dry.
 import shading { vec2 }
 import ./bees/bee { Bee }
-import ./bees/errands
 import ./forest/flowers { full_patch }
-import ./forest/forest { Forest }
 import ./forest/ticks { seconds }
 import ./helpers/models { Glimpse, marking_after_time }
+import ./helpers/scenes {
+  Scene, arapua_forager, blossoms, finish_trip, jatai_forager, jatai_scout, mandacaia_forager,
+  tubuna_forager,
+}
 import ./rules/colony { BeeId, Colony, bees_per_colony }
 import ./rules/marking { Leaves, Marking }
 import ./rules/nectar { patch_count }
-import ./world { World, staged_world }
+import ./world { World }
 
-const blossoms = vec2(800, 600)
+// A tree would flower by itself in tick 0, and none does for seven seconds after that.
+fn lone_patch() -> Scene { Scene(tick: 1) }
 
-// Each colony's last few bees stay in the nest unless a test puts them somewhere.
-const jatai = 50
-const arapua = 110
-const tubuna = 170
-const mandacaia = 230
-
-// A world that's being set up, with one patch in it.
-data Scene { forest: Forest, bees: List<Bee> }
-
-fn Scene.new() -> Scene {
-  world = World(1, 1.5)
-  var scene = Scene { forest: Forest { ..world.forest, tick: 1 }, bees: world.bees }
-  scene.forest.open_blossoms(blossoms)
-  scene
-}
-
-// She has just landed, and won't sip for a while.
-fn Scene.feed(edit self, id: BeeId, marking: Marking = Marking(4), load: Int = 0) {
-  @bees[id] = Bee { ..Bee(id, blossoms), marking, errand: :feeding(0), flowers: blossoms }
-  for _ in 0..load { expect @forest.ledger.sip(id, 0) }
-}
-
-// A bee sips in every 36th tick.
-fn Scene.sip_in(edit self, id: BeeId, ticks: Int) { @bees[id].busy_for = 36 - ticks }
-
-fn Scene.drain_to(edit self, drops: Int) {
-  while @forest.ledger.flowers[0] > drops {
-    expect @forest.ledger.sip(0, 0)
-    @forest.ledger.spill(0)
+fn drain_to(edit scene: Scene, drops: Int) {
+  while scene.forest.ledger.flowers[0] > drops {
+    expect scene.forest.ledger.sip(jatai_scout, 0)
+    scene.forest.ledger.spill(jatai_scout)
   }
 }
 
-fn Scene.wilt_in(edit self, ticks: Int) {
-  for _ in 0..seconds(150) - ticks { @forest.flowers.age(edit @forest.ledger) }
+fn wilt_in(edit scene: Scene, ticks: Int) {
+  for _ in 0..seconds(150) - ticks { scene.forest.flowers.age(edit scene.forest.ledger) }
 }
 
 // The patch will run dry in the first tick. If nobody drinks its last drop, it wilts.
-fn Scene.end(edit self, drinker: BeeId?) {
+fn end_patch(edit scene: Scene, drinker: BeeId?) {
   if drinker is some(id) {
-    @drain_to(1)
-    @sip_in(id, 1)
+    drain_to(edit scene, 1)
+    scene.sip_in(id, 1)
   } else {
-    @wilt_in(1)
+    wilt_in(edit scene, 1)
   }
-}
-
-fn Scene.run(self, ticks: Int) -> World {
-  var world = staged_world(@forest, @bees)
-  for _ in 0..ticks { world.step() }
-  world
-}
-
-fn finish_trip(edit bee: Bee, edit forest: Forest) {
-  while bee.errand != :resting { errands.step(edit bee, edit forest) }
 }
 
 fn after_trail(daring: Leaves, marks: Leaves) -> Marking {
@@ -77,51 +45,61 @@ fn after_trail(daring: Leaves, marks: Leaves) -> Marking {
 }
 
 test "a forager who's outdrunk by rivals goes quietly home with her load, and marks half as far" {
-  var scene = Scene()
-  scene.feed(jatai, marking: after_trail(12, 10), load: 3)
-  for k in 0..3 { scene.feed(mandacaia + k) }
-  scene.end(mandacaia)
-  world = scene.run(2)
-  expect world.bees[jatai].marking.daring == 5
-  expect world.bees[mandacaia..][..3].all(bee => bee.marking == Marking(4))
+  var scene = lone_patch()
+  scene.feed(jatai_forager, marking: after_trail(12, 10), load: 3)
+  for k in 0..3 { scene.feed(mandacaia_forager + k) }
+  end_patch(edit scene, mandacaia_forager)
+  scene.run(2)
+  expect scene.daring(jatai_forager) == 5
+  expect scene.bees[mandacaia_forager..][..3].all(bee => bee.marking == Marking(4))
 
-  var bee = copy world.bees[jatai], forest = copy world.forest
+  var bee = copy scene.bees[jatai_forager], forest = copy scene.forest
   finish_trip(edit bee, edit forest)
   expect forest.ledger.store(:jatai) == 3 and forest.nest(:jatai).calls.is_empty()
   expect forest.nest(:jatai).tally.defeats == 0
   expect forest.traces.is_empty() and forest.scent.survey().is_empty()
 
-  forest = Scene().forest
+  forest = lone_patch().forest
   bee.begin(:approaching(blossoms))
   finish_trip(edit bee, edit forest)
   expect forest.scent.survey().size == 5
 }
 
 test "a tie at a dry patch is no loss" {
-  var scene = Scene()
-  feeders = [jatai, jatai + 1, arapua]
+  var scene = lone_patch()
+  feeders = [jatai_forager, jatai_forager + 1, arapua_forager]
   for id in feeders { scene.feed(id) }
-  scene.end(each(none, some(jatai), some(jatai + 1), some(arapua)))
-  world = scene.run(2)
+  end_patch(
+    edit scene,
+    each(none, some(jatai_forager), some(jatai_forager + 1), some(arapua_forager)),
+  )
+  scene.run(2)
   for id in feeders {
-    expect world.bees[id].errand == :homing and world.bees[id].marking == Marking(4)
+    expect scene.bees[id].errand == :homing and scene.bees[id].marking == Marking(4)
   }
 }
 
 test "all but the strongest colony lose a patch, however it runs dry" {
-  var scene = Scene()
-  drinker = each(none, some(jatai), some(tubuna), some(mandacaia), some(mandacaia + 1))
-  scene.feed(jatai, load: if drinker == jatai { each(0, 5) } else { each(0, 6) })
-  for id in [tubuna, mandacaia, mandacaia + 1] { scene.feed(id) }
-  scene.end(drinker)
-  world = scene.run(5)
-  expect [jatai, tubuna, mandacaia, mandacaia + 1].map(id => world.bees[id].marking.daring)
-    == [1, 1, 4, 4]
+  var scene = lone_patch()
+  drinker = each(
+    none,
+    some(jatai_forager),
+    some(tubuna_forager),
+    some(mandacaia_forager),
+    some(mandacaia_forager + 1),
+  )
+  scene.feed(jatai_forager, load: if drinker == jatai_forager { each(0, 5) } else { each(0, 6) })
+  for id in [tubuna_forager, mandacaia_forager, mandacaia_forager + 1] { scene.feed(id) }
+  end_patch(edit scene, drinker)
+  scene.run(5)
+  expect [jatai_forager, tubuna_forager, mandacaia_forager, mandacaia_forager + 1].map(
+    id => scene.daring(id)
+  ) == [1, 1, 4, 4]
 }
 
 test "a forager who arrives after the last drop has lost nothing, even in the same tick" {
-  var scene = Scene()
-  (late, distance) = each((jatai, 300), (jatai, 47), (tubuna, 0))
+  var scene = lone_patch()
+  (late, distance) = each((jatai_forager, 300), (jatai_forager, 47), (tubuna_forager, 0))
   scene.bees[late] = Bee {
     ..Bee(late, blossoms + vec2(F32(distance), 0)),
     marking: Marking(4),
@@ -129,9 +107,9 @@ test "a forager who arrives after the last drop has lost nothing, even in the sa
     flowers: blossoms,
   }
 
-  for k in 0..2 { scene.feed(arapua + k) }
-  scene.end(arapua)
-  var world = scene.run(0)
+  for k in 0..2 { scene.feed(arapua_forager + k) }
+  end_patch(edit scene, arapua_forager)
+  var world = scene.world()
   while world.bees[late].errand != :homing { world.step() }
   expect world.bees[late].is_near(blossoms, 46) and world.bees[late].marking == Marking(4)
 }
@@ -146,21 +124,24 @@ fn replace_patch(edit world: World) {
 }
 
 test "a forager whose patch is replaced by a fifteenth has lost nothing" {
-  var scene = Scene()
-  scene.feed(jatai, load: 1)
-  scene.feed(arapua)
-  var world = scene.run(1)
+  var scene = lone_patch()
+  scene.feed(jatai_forager, load: 1)
+  scene.feed(arapua_forager)
+  scene.run(1)
+  var world = scene.world()
   replace_patch(edit world)
   world.step()
-  expect world.bees[jatai].errand == :homing and world.bees[jatai].marking == Marking(4)
+  expect world.bees[jatai_forager].errand == :homing
+    and world.bees[jatai_forager].marking == Marking(4)
 }
 
 test "a loss stands, though the viewer fills or replaces the patch before the next tick" {
-  var scene = Scene()
-  scene.feed(jatai)
-  scene.feed(arapua)
-  scene.end(each(none, some(arapua)))
-  var world = scene.run(1)
+  var scene = lone_patch()
+  scene.feed(jatai_forager)
+  scene.feed(arapua_forager)
+  end_patch(edit scene, each(none, some(arapua_forager)))
+  scene.run(1)
+  var world = scene.world()
   if each(true, false) {
     world.open_blossoms(blossoms)
     expect world.forest.ledger.flowers[0] == full_patch
@@ -169,7 +150,8 @@ test "a loss stands, though the viewer fills or replaces the patch before the ne
   }
 
   world.step()
-  expect world.bees[jatai].errand == :homing and world.bees[jatai].marking.daring == 1
+  expect world.bees[jatai_forager].errand == :homing
+    and world.bees[jatai_forager].marking.daring == 1
 }
 
 // Takes a tick, and expects just the right bees to have lost a dry patch. Returns how many did.
@@ -216,9 +198,9 @@ test "in any crowd, just the weaker bees that are there for the last drop lose t
   meddles_after: Few,
 ) {
   set_time_limit(120s)
-  var scene = Scene()
+  var scene = lone_patch()
   for k, visitor in crowd {
-    id = Int(visitor.colony) * bees_per_colony + jatai + k
+    id = Int(visitor.colony) * bees_per_colony + jatai_forager + k
     marking = after_trail(visitor.daring, min(visitor.marks, visitor.daring))
     scene.feed(
       id,
@@ -231,9 +213,9 @@ test "in any crowd, just the weaker bees that are there for the last drop lose t
     }
   }
 
-  scene.drain_to(drops)
-  if wilts_in is some(ticks) { scene.wilt_in(ticks) }
-  var world = scene.run(0)
+  drain_to(edit scene, drops)
+  if wilts_in is some(ticks) { wilt_in(edit scene, ticks) }
+  var world = scene.world()
   for tick in 1..=6 {
     _ = step_and_judge(edit world)
     if tick == meddles_after and meddling == :fill { world.open_blossoms(blossoms) }

@@ -1,78 +1,56 @@
 // How fear wears off with the world's time.
 import shading { vec2 }
-import ./bees/bee { Bee, Raid }
-import ./bees/errands
+import ./bees/bee { Raid }
 import ./bees/meetings
-import ./forest/forest { Forest }
 import ./forest/ticks { seconds }
+import ./helpers/scenes { Scene, arapua_forager, jatai_forager, mandacaia_forager, tubuna_forager }
 import ./page/viewing { Settings, Viewing }
-import ./rules/colony { BeeId }
-import ./rules/marking { Leaves, Marking }
-import ./world { World, staged_world }
+import ./rules/colony { BeeId, colony_of }
+import ./rules/marking { Marking }
 
-// These are over 15 leaves from every nest.
-const blossoms = vec2(800, 600)
+// The number is what she was born daring.
+const jatai_15 = jatai_forager
+const jatai_17 = jatai_forager + 2
+const arapuas_5 = [arapua_forager - 5, arapua_forager, arapua_forager + 5]
+const tubunas_11 = [tubuna_forager - 3, tubuna_forager + 2]
+const mandacaia_12 = mandacaia_forager
 
-// A low store keeps each of these at home. The number is what she was born daring.
-const jatai_15 = 50
-const jatai_17 = 52
-const arapuas_5 = [105, 110, 115]
-const tubunas_11 = [167, 172]
-const mandacaia_12 = 230
-
-// A world in which no bee stirs, unless a test sends her somewhere.
-data Scene { forest: Forest, bees: List<Bee> }
-
-fn Scene.new(time: Int) -> Scene {
-  world = World(1, 1.5)
-  var forest = Forest { ..world.forest, tick: seconds(time) }
-  forest.open_blossoms(blossoms)
-  Scene { forest, bees: world.bees.map(bee => Bee { ..bee, busy_for: -seconds(9999) }) }
+// A world of this many seconds in which no bee stirs, unless a test sends her somewhere.
+fn asleep_at(time: Int) -> Scene {
+  var scene = Scene(tick: seconds(time))
+  for edit bee in scene.bees { bee.busy_for = -seconds(9999) }
+  scene
 }
 
-fn Scene.run_to(edit self, time: Int) { @run(seconds(time) - @forest.tick) }
-
-fn Scene.run(edit self, ticks: Int) {
-  var world = staged_world(@forest, @bees)
-  for _ in 0..ticks { world.step() }
-  self = Scene { forest: world.forest, bees: world.bees }
-}
-
-fn Scene.daring(self, id: BeeId) -> Leaves { @bees[id].marking.daring }
+fn run_to(edit scene: Scene, time: Int) { scene.run(seconds(time) - scene.forest.tick) }
 
 // She has a full crop, and finishes feeding in her next step.
-fn Scene.fill_crop(edit self, id: BeeId) {
-  @bees[id] = Bee {
-    ..Bee(id, blossoms),
-    marking: @bees[id].marking,
-    errand: :feeding(0),
-    flowers: blossoms,
-    busy_for: 35,
-  }
-
-  while @forest.ledger.sip(id, 0) {}
+fn fill_crop(edit scene: Scene, id: BeeId) {
+  marking = scene.bees[id].marking
+  scene.feed(id, marking: marking, load: colony_of(id).crop)
+  scene.sip_in(id, 1)
 }
 
 // Runs the world until her trail stops, and returns how many marks are on the leaves.
-fn Scene.finish_trail(edit self, id: BeeId) -> Int {
-  while @bees[id].errand != :homing { @run(1) }
-  @forest.scent.survey().size
+fn finish_trail(edit scene: Scene, id: BeeId) -> Int {
+  while scene.bees[id].errand != :homing { scene.run(1) }
+  scene.mark_count()
 }
 
 test "a frightened forager gains a leaf every ten seconds, and lays what she has come to dare" {
-  var scene = Scene(61)
+  var scene = asleep_at(61)
   scene.bees[jatai_17].marking = Marking(2)
   for (time, daring) in [(69, 2), (71, 3), (91, 5), (95, 5)] {
-    scene.run_to(time)
+    run_to(edit scene, time)
     expect scene.daring(jatai_17) == daring
   }
 
-  scene.fill_crop(jatai_17)
-  expect scene.finish_trail(jatai_17) == 7
+  fill_crop(edit scene, jatai_17)
+  expect finish_trail(edit scene, jatai_17) == 7
 }
 
 test "the first leaf comes back just as the world is ten seconds old" {
-  var scene = Scene(0)
+  var scene = asleep_at(0)
   scene.bees[jatai_17].marking = Marking(2)
   scene.run(seconds(10) - 1)
   expect scene.daring(jatai_17) == 2
@@ -81,49 +59,47 @@ test "the first leaf comes back just as the world is ten seconds old" {
 }
 
 test "time leaves alone a bee who dares what she was born with, or more" {
-  var scene = Scene(105)
+  var scene = asleep_at(105)
   for k, daring in [4, 5, 12] { scene.bees[arapuas_5[k]].marking = Marking(daring) }
   for time in [115, 175] {
-    scene.run_to(time)
+    run_to(edit scene, time)
     expect arapuas_5.map(id => scene.daring(id)) == [5, 5, 12]
   }
 }
 
 test "a trail keeps its length and a robber her errand, as each bee gains a leaf" {
-  var scene = Scene(119)
+  var scene = asleep_at(119)
   (layer, robber) = (tubunas_11[0], tubunas_11[1])
   scene.run(seconds(1) - 1)
   scene.bees[layer].marking = Marking(4)
-  scene.fill_crop(layer)
-  while scene.forest.scent.survey().size < 4 {
-    errands.step(edit scene.bees[layer], edit scene.forest)
-  }
+  fill_crop(edit scene, layer)
+  while scene.mark_count() < 4 { scene.step(layer) }
 
   raid = Raid { victim: :jatai, is_scout: false }
   scene.bees[robber].marking = Marking(3)
   scene.bees[robber].begin(:raiding(raid))
   expect scene.daring(layer) == 6
-  expect scene.finish_trail(layer) == 6 and scene.daring(layer) == 7
+  expect finish_trail(edit scene, layer) == 6 and scene.daring(layer) == 7
   expect scene.bees[robber].errand == :raiding(raid) and scene.daring(robber) == 4
 }
 
 test "fear wears off under an order, and while a low store keeps her at home" {
-  var scene = Scene(201)
+  var scene = asleep_at(201)
   scene.forest.nest(:mandacaia).order = 3
   scene.bees[mandacaia_12].marking = Marking(0)
   scene.bees[mandacaia_12].busy_for = 0
-  scene.run_to(251)
+  run_to(edit scene, 251)
   expect scene.bees[mandacaia_12].busy_for == seconds(50) and scene.daring(mandacaia_12) == 5
 
-  scene.fill_crop(mandacaia_12)
-  expect scene.finish_trail(mandacaia_12) == 3 and scene.daring(mandacaia_12) == 7
+  fill_crop(edit scene, mandacaia_12)
+  expect finish_trail(edit scene, mandacaia_12) == 3 and scene.daring(mandacaia_12) == 7
   expect scene.forest.tick < seconds(260)
 }
 
 test "fear doesn't wear off in a pause, and wears off faster in a hurry" {
-  var scene = Scene(305)
+  var scene = asleep_at(305)
   scene.bees[jatai_15].marking = Marking(1)
-  var viewing = Viewing { ..Viewing(vec2(900, 600)), world: staged_world(scene.forest, scene.bees) }
+  var viewing = Viewing { ..Viewing(vec2(900, 600)), world: scene.world() }
   for _ in 0..seconds(60) { viewing.advance(1.0 / 60.0, Settings { is_paused: true }) }
   expect viewing.world.bees[jatai_15].marking.daring == 1
 
@@ -133,7 +109,7 @@ test "fear doesn't wear off in a pause, and wears off faster in a hurry" {
 }
 
 test "a forager who loses a patch gets her nerve back, but lays no more than she did before" {
-  var scene = Scene(1)
+  var scene = asleep_at(1)
   scene.bees[jatai_17].marking = Marking(8)
   if each(true, false) {
     meetings.lose_patch(edit scene.bees[jatai_17], edit scene.forest)
@@ -143,10 +119,10 @@ test "a forager who loses a patch gets her nerve back, but lays no more than she
 
   expect scene.daring(jatai_17) == 4
   scene.forest.nest(:jatai).order = each(none, some(24))
-  scene.run_to(101)
+  run_to(edit scene, 101)
   expect scene.daring(jatai_17) == 14
 
   // Keeping her place among rivals would have left her 5.
-  scene.fill_crop(jatai_17)
-  expect scene.finish_trail(jatai_17) == 5 and scene.daring(jatai_17) == 14
+  fill_crop(edit scene, jatai_17)
+  expect finish_trail(edit scene, jatai_17) == 5 and scene.daring(jatai_17) == 14
 }

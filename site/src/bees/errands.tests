@@ -1,29 +1,26 @@
 import shading { vec2 }
+import ../helpers/scenes { arapua_scout, finish_trip }
 import ../rules/colony { BeeId, Colony }
 import ../rules/marking { Leaves, Marking }
 
-const blossoms = vec2(400, 700)
+const arapua_patch = vec2(400, 700)
 
 // The forest itself is never stepped here, so these visitors stay, and no mark fades.
 fn forest_visited_by(visitors: [Colony]) -> Forest {
   var forest = Forest(1, 1.5)
-  forest.open_blossoms(blossoms)
-  for colony in visitors { forest.flowers.add_visitor(blossoms, colony) }
+  forest.open_blossoms(arapua_patch)
+  for colony in visitors { forest.flowers.add_visitor(arapua_patch, colony) }
   forest
 }
 
 // An Arapuá forager who's about to land on the blossoms.
-fn forager(daring: Leaves, id: BeeId = 60) -> Bee {
+fn forager(daring: Leaves, id: BeeId = arapua_scout) -> Bee {
   Bee {
-    ..Bee(id, blossoms),
+    ..Bee(id, arapua_patch),
     marking: Marking(daring),
-    errand: :approaching(blossoms),
+    errand: :approaching(arapua_patch),
     chain: [:arapua],
   }
-}
-
-fn finish_trip(edit bee: Bee, edit forest: Forest) {
-  while bee.errand != :resting { step(edit bee, edit forest) }
 }
 
 // Returns false if she's still in the nest after twenty seconds.
@@ -56,7 +53,7 @@ test "a forager who's driven off lays half a trail, however good her company is 
   }
 
   forest = forest_visited_by([:arapua, :arapua])
-  bee.begin(:approaching(blossoms))
+  bee.begin(:approaching(arapua_patch))
   finish_trip(edit bee, edit forest)
   expect forest.scent.survey().size == 5
 }
@@ -64,7 +61,7 @@ test "a forager who's driven off lays half a trail, however good her company is 
 test "a forager whose last trail was mostly on wet leaves shows no more marks after a defeat" {
   var forest = forest_visited_by([:arapua]), bee = forager(10)
   for k in 0..20 {
-    x = blossoms.x + 90 + F32(k) * 30
+    x = arapua_patch.x + 90 + F32(k) * 30
     forest.wipe(vec2(x, 0), vec2(x, 1000))
   }
 
@@ -75,7 +72,7 @@ test "a forager whose last trail was mostly on wet leaves shows no more marks af
   meetings.lose_patch(edit bee, edit forest)
   finish_trip(edit bee, edit forest)
   forest = forest_visited_by([:arapua])
-  bee.begin(:approaching(blossoms))
+  bee.begin(:approaching(arapua_patch))
   finish_trip(edit bee, edit forest)
   expect forest.scent.survey().size <= last_trail
 }
@@ -94,7 +91,7 @@ test "each mark points to the one before it, and only the first to the flowers" 
   var forest = forest_visited_by([:arapua]), bee = forager(10)
   finish_trip(edit bee, edit forest)
   marks = forest.scent.survey()
-  expect marks[0].onward.place() == blossoms
+  expect marks[0].onward.place() == arapua_patch
   for k in 1..12 { expect marks[k].onward == marks[k - 1].at }
 }
 
@@ -103,7 +100,7 @@ test "nestmates are told the way to where a trail stops, and not to the flowers"
   finish_trip(edit bee, edit forest)
   nest = forest.nest(:arapua)
   to_end = (forest.scent.survey()[11].at.place() - nest.at).normalize_or_zero()
-  expect (to_end - (blossoms - nest.at).normalize_or_zero()).length() > 0.01
+  expect (to_end - (arapua_patch - nest.at).normalize_or_zero()).length() > 0.01
   expect nest.calls.size == 2 and nest.calls.all(bearing => (bearing - to_end).length() < 0.001)
 }
 
@@ -112,9 +109,9 @@ test "most foragers go back to their own patch, and need no trail to find it" {
   for id in 70..90 {
     var bee = forager(0, id: id)
     finish_trip(edit bee, edit forest)
-    if not sets_out(edit bee, edit forest) or bee.errand != :approaching(blossoms) { continue }
+    if not sets_out(edit bee, edit forest) or bee.errand != :approaching(arapua_patch) { continue }
     while bee.errand is :approaching(_) { step(edit bee, edit forest) }
-    expect bee.errand is :feeding(_) and bee.is_near(blossoms, 46)
+    expect bee.errand is :feeding(_) and bee.is_near(arapua_patch, 46)
     returns += 1
   }
 
@@ -123,7 +120,7 @@ test "most foragers go back to their own patch, and need no trail to find it" {
 
 test "a colony's youngest bee only flies once its store is full" {
   var forest = forest_visited_by([])
-  youngest = Bee { ..Bee(119, forest.nest(:arapua).at), flowers: blossoms }
+  youngest = Bee { ..Bee(119, forest.nest(:arapua).at), flowers: arapua_patch }
   var bee = copy youngest
   expect not sets_out(edit bee, edit forest)
 

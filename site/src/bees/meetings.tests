@@ -1,6 +1,6 @@
 import shading { vec2 }
+import ../helpers/scenes { finish_trip }
 import ../rules/marking { Marking }
-import ./errands
 
 fn patch_with(visitors: [Int; 4]) -> Patch { Patch { id: 0, at: vec2(0, 0), visitors } }
 
@@ -26,7 +26,7 @@ test "a beaten forager spills her nectar, and goes home without marking" {
   expect forest.ledger.sip(0, 0)
 
   lose_patch(edit bee, edit forest)
-  while bee.errand != :resting { errands.step(edit bee, edit forest) }
+  finish_trip(edit bee, edit forest)
   expect bee.marking.daring == 6 and bee.flowers is none
   expect forest.ledger.spent == 1 and forest.ledger.store(:jatai) == 0
   expect forest.scent.survey().is_empty()
