@@ -1,15 +1,16 @@
-// How a bee follows trails that run together, break or outlast their flowers.
-import shading { Vec2, vec2 }
+// How a bee follows trails that run together, break or outlast their flowers. Where the forest
+// itself isn't stepped, no mark fades and no perfume spreads.
+import shading { vec2 }
 import ./bees/bee { Bee }
 import ./bees/errands
-import ./bees/laying
 import ./bees/tracking
 import ./forest/dice { Dice }
 import ./forest/forest { Forest }
 import ./forest/ticks { seconds }
+import ./helpers/scenes { arapua_forager, mandacaia_scout, open_with_trail }
 import ./page/stakeout { Stakeout }
 import ./rules/colony { Colony, bee_count }
-import ./rules/marking { Leaves, Marking }
+import ./rules/marking { Leaves }
 import ./rules/scent { Interest, Mark, Scent }
 import ./rules/spot { Spot }
 import ./world { World, staged_world }
@@ -46,24 +47,9 @@ fn Landings.route(self, start: Mark, forest: Forest) -> List<Size>? {
   leaves
 }
 
-// A Mandaçaia opens blossoms here and lays a trail from them. The forest itself is never stepped,
-// so no mark fades and no perfume spreads.
-fn lay_trail(edit forest: Forest, flowers: Vec2, length: Leaves) -> ignorable Landings {
-  forest.open_blossoms(flowers)
-  var bee = Bee { ..Bee(180, flowers), marking: Marking(length), chain: [:mandacaia], flowers }
-  laying.begin(edit bee, flowers, forest)
-  var landings = Landings {}
-  while bee.errand is :laying(_, _) {
-    landings.note(bee)
-    errands.step(edit bee, edit forest)
-  }
-
-  landings
-}
-
 // An Arapuá recruit who has just taken up this mark, and will go home if she loses the trail.
 fn spy_on(mark: Mark) -> Bee {
-  var spy = Bee { ..Bee(110, mark.at.place()), is_recruit: true }, scent = Scent()
+  var spy = Bee { ..Bee(arapua_forager, mark.at.place()), is_recruit: true }, scent = Scent()
   scent.dab(mark)
   expect tracking.pick_up(edit spy, Interest {}, scent)
   spy
@@ -95,9 +81,9 @@ test "a spy goes on from a leaf that a forager from a farther patch has dabbed s
   // The second dab is on the very spot of the first, or 16 paces along the leaf and out of reach.
   (near, far) = each((vec2(980, 460), vec2(1220, 340)), (vec2(940, 500), vec2(1260, 460)))
   var forest = Forest(1, 1.5)
-  lay_trail(edit forest, near, 12)
+  open_with_trail(edit forest, near, mandacaia_scout, 12)
   first = copy forest.scent.survey()
-  lay_trail(edit forest, far, 17)
+  open_with_trail(edit forest, far, mandacaia_scout, 17)
   shared = forest.scent.survey().first_where(mark => mark.leaf == first[6].leaf)
   expect first[7].rank == 8 and shared?.rank == 17
 
@@ -119,8 +105,8 @@ test "however trails run together, a spy goes leaf by leaf as the marks point" (
   while not distances.is_empty() {
     distance = distances.remove(dice.below(distances.size))
     flowers = home + vec2(0.9, -0.44) * distance + dice.in_disc(40)
-    for spot, leaf in lay_trail(edit forest, flowers, 12 + dice.below(13)).leaves {
-      landings.leaves[spot] = leaf
+    for perch in open_with_trail(edit forest, flowers, mandacaia_scout, 12 + dice.below(13)) {
+      landings.leaves[Spot.of(perch.at)] = perch.leaf
     }
   }
 
@@ -203,7 +189,7 @@ fn Trip.circlings(self) -> List<Text> {
 
 test "a wide gap stops a spy, who's said to be missing a mark" {
   var forest = Forest(1, 1.5)
-  lay_trail(edit forest, vec2(980, 460), 20)
+  open_with_trail(edit forest, vec2(980, 460), mandacaia_scout, 20)
   marks = copy forest.scent.survey()
 
   // The cloth reaches 36 paces beyond each end of its stroke.
@@ -221,7 +207,7 @@ type Ending = drunk | wilted | replaced
 
 test "a spy follows a whole trail to where its flowers were, and is told that they're gone" {
   var forest = Forest(1, 1.5)
-  lay_trail(edit forest, vec2(980, 460), 20)
+  open_with_trail(edit forest, vec2(980, 460), mandacaia_scout, 20)
   match each(Ending.drunk, Ending.wilted, Ending.replaced) {
     :drunk => while forest.ledger.sip(0, 0) { forest.ledger.unload(0) }
     :wilted => forest.ledger.wilt(0)
@@ -283,7 +269,7 @@ test "whatever the viewer does, what's told of a bee on a trail agrees with the 
 
 test "a mark or flowers that come back while a spy circles are no longer said to be lacking" {
   var forest = Forest(1, 1.5)
-  lay_trail(edit forest, vec2(980, 460), 20)
+  open_with_trail(edit forest, vec2(980, 460), mandacaia_scout, 20)
   whole = copy forest
   forest.ledger.wilt(0)
   forest.flowers.age(edit forest.ledger)

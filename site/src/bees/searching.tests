@@ -1,28 +1,18 @@
 import shading { vec2 }
+import ../helpers/scenes { arapua_scout, jatai_scout, lay_trail, open_with_trail, tubuna_scout }
 import ../rules/colony { BeeId, Colony }
-import ../rules/marking { Leaves, Marking }
+import ../rules/marking { Leaves }
 import ../rules/scent { Mark }
 import ../rules/spot { Spot }
 import ./errands
-import ./laying
 
-const blossoms = vec2(1000, 520)
-const jatai_bee = 0
-const arapua_bee = 60
-const tubuna_bee = 120
+const jatai_patch = vec2(1000, 520)
 
 // The forest itself is never stepped here, so its marks don't fade and its perfume doesn't spread.
 fn forest_with_trail(daring: Leaves) -> Forest {
   var forest = Forest(1, 1.5)
-  forest.open_blossoms(blossoms)
-  lay(Bee { ..Bee(jatai_bee, blossoms), marking: Marking(daring), chain: [:jatai] }, edit forest)
+  open_with_trail(edit forest, jatai_patch, jatai_scout, daring)
   forest
-}
-
-fn lay(take bee: Bee, edit forest: Forest) {
-  bee.flowers = blossoms
-  laying.begin(edit bee, blossoms, forest)
-  while bee.errand is :laying(_, _) { errands.step(edit bee, edit forest) }
 }
 
 // Runs a bee until she has found the flowers or turned for home, and says which.
@@ -40,11 +30,11 @@ fn scout_on_trail(id: BeeId, colony: Colony, forest: Forest) -> Bee {
 
 test "a spy follows a spy, and the chain remembers them both" {
   var forest = forest_with_trail(15)
-  var spy = scout_on_trail(arapua_bee, :jatai, forest)
+  var spy = scout_on_trail(arapua_scout, :jatai, forest)
   expect finds_flowers(edit spy, edit forest)
-  lay(spy, edit forest)
+  lay_trail(edit spy, jatai_patch, edit forest)
 
-  var second = scout_on_trail(tubuna_bee, :arapua, forest)
+  var second = scout_on_trail(tubuna_scout, :arapua, forest)
   expect finds_flowers(edit second, edit forest)
   expect second.chain == [:jatai, :arapua, :tubuna]
   expect forest.nests.map(nest => nest.tally.spies_arrived) == [0, 1, 1, 0]
@@ -52,20 +42,20 @@ test "a spy follows a spy, and the chain remembers them both" {
 
 test "a spy who's led back to her own colony's find has stolen no route" {
   var forest = forest_with_trail(15)
-  var thief = scout_on_trail(arapua_bee, :jatai, forest)
+  var thief = scout_on_trail(arapua_scout, :jatai, forest)
   expect finds_flowers(edit thief, edit forest)
-  lay(thief, edit forest)
+  lay_trail(edit thief, jatai_patch, edit forest)
   expect forest.nests.map(nest => nest.tally.spies_arrived) == [0, 1, 0, 0]
   expect forest.scent.survey().last()?.chain == [:jatai, :arapua]
 
-  var finder = scout_on_trail(jatai_bee + 1, :arapua, forest)
+  var finder = scout_on_trail(jatai_scout + 1, :arapua, forest)
   errands.step(edit finder, edit forest)
   expect finder.is_spying() and finds_flowers(edit finder, edit forest)
-  lay(finder, edit forest)
+  lay_trail(edit finder, jatai_patch, edit forest)
   expect forest.nests.map(nest => nest.tally.spies_arrived) == [0, 1, 0, 0]
   expect forest.scent.survey().all(mark => mark.colony != :jatai or mark.chain == [:jatai])
 
-  var third = scout_on_trail(tubuna_bee, :arapua, forest)
+  var third = scout_on_trail(tubuna_scout, :arapua, forest)
   expect finds_flowers(edit third, edit forest)
   expect forest.nests.map(nest => nest.tally.spies_arrived) == [0, 1, 1, 0]
 }
@@ -75,7 +65,7 @@ test "a spy who smells other flowers on her way along a trail has stolen no rout
   wayside = forest.scent.survey()[8].at.place()
   forest.open_blossoms(wayside)
 
-  var spy = scout_on_trail(arapua_bee, :jatai, forest)
+  var spy = scout_on_trail(arapua_scout, :jatai, forest)
   expect finds_flowers(edit spy, edit forest) and spy.errand == :approaching(wayside)
   expect spy.chain == [:arapua] and forest.nest(:arapua).tally.spies_arrived == 0
 }
@@ -86,20 +76,20 @@ test "a gap in a trail stops a spy" {
     if 6 <= mark.rank <= 9 { forest.scent.wipe(mark.leaf) }
   }
 
-  var spy = scout_on_trail(arapua_bee, :jatai, forest)
+  var spy = scout_on_trail(arapua_scout, :jatai, forest)
   expect not finds_flowers(edit spy, edit forest)
 }
 
 test "a spy casts about, and crosses a gap of one leaf" {
   var forest = forest_with_trail(15), has_cast = false
   forest.scent.wipe(forest.scent.survey()[6].leaf)
-  var spy = scout_on_trail(arapua_bee, :jatai, forest)
+  var spy = scout_on_trail(arapua_scout, :jatai, forest)
   while spy.errand is not :approaching(_) | :homing {
     errands.step(edit spy, edit forest)
     if spy.errand == :casting { has_cast = true }
   }
 
-  expect has_cast and spy.errand == :approaching(blossoms)
+  expect has_cast and spy.errand == :approaching(jatai_patch)
 }
 
 fn mark_under(bee: Bee, colony: Colony, rank: Int = 5) -> Mark {
@@ -109,7 +99,7 @@ fn mark_under(bee: Bee, colony: Colony, rank: Int = 5) -> Mark {
 
 // Whether a Jataí recruit takes up a mark that she comes to in this tick of her search.
 fn is_taken_up(colony: Colony, tick: Int) -> Bool {
-  var forest = Forest(1, 1.5), bee = Bee(jatai_bee, vec2(700, 500))
+  var forest = Forest(1, 1.5), bee = Bee(jatai_scout, vec2(700, 500))
   set_out_as_recruit(edit bee, vec2(1, 0), edit forest)
   bee.busy_for = tick - 1
   forest.dab(mark_under(bee, colony))
@@ -124,7 +114,7 @@ test "a recruit keeps to her own colony's marks for three seconds" {
 }
 
 test "a spy keeps to one colony's trail, and never doubles back along it" {
-  var forest = Forest(1, 1.5), spy = Bee(arapua_bee, vec2(700, 500))
+  var forest = Forest(1, 1.5), spy = Bee(arapua_scout, vec2(700, 500))
   first = mark_under(spy, :jatai)
   forest.dab(first)
   expect tracking.pick_up(edit spy, Interest {}, forest.scent)
@@ -140,7 +130,7 @@ test "a spy keeps to one colony's trail, and never doubles back along it" {
 }
 
 test "a spy who's circling takes up that colony's marks, but none that's nearer its nest" {
-  var forest = Forest(1, 1.5), spy = Bee(arapua_bee, vec2(700, 500))
+  var forest = Forest(1, 1.5), spy = Bee(arapua_scout, vec2(700, 500))
   forest.dab(mark_under(spy, :jatai))
   expect tracking.pick_up(edit spy, Interest {}, forest.scent)
   spy.begin(:casting)
@@ -155,7 +145,7 @@ test "a spy who's circling takes up that colony's marks, but none that's nearer 
 }
 
 test "a spy doesn't go round for ever on marks that point to each other" {
-  var forest = Forest(1, 1.5), spy = Bee { ..Bee(arapua_bee, vec2(700, 500)), is_recruit: true }
+  var forest = Forest(1, 1.5), spy = Bee { ..Bee(arapua_scout, vec2(700, 500)), is_recruit: true }
   [one, other, ..] = forest.canopy.perches_near(spy.place(), 14) else panic("leaves overlap here")
   for (from, to) in [(one, other), (other, one)] {
     (at, onward) = (Spot.of(from.at), Spot.of(to.at))
@@ -168,7 +158,7 @@ test "a spy doesn't go round for ever on marks that point to each other" {
 }
 
 test "a route that comes back to a colony drops those who stole it since" {
-  lead = Mark { ..mark_under(Bee(0, blossoms), :tubuna), chain: [:jatai, :arapua, :tubuna] }
+  lead = Mark { ..mark_under(Bee(0, jatai_patch), :tubuna), chain: [:jatai, :arapua, :tubuna] }
   expect tracking.chain_after(lead, :arapua) == [:jatai, :arapua]
   expect tracking.chain_after(lead, :mandacaia) == [:jatai, :arapua, :tubuna, :mandacaia]
   expect tracking.chain_after(none, :arapua) == [:arapua]
@@ -176,7 +166,7 @@ test "a route that comes back to a colony drops those who stole it since" {
 
 test "a spy's theft is shown once, where she first touches the trail" {
   var forest = forest_with_trail(15)
-  var spy = scout_on_trail(arapua_bee, :jatai, forest)
+  var spy = scout_on_trail(arapua_scout, :jatai, forest)
   start = spy.place()
   expect finds_flowers(edit spy, edit forest)
   thefts = forest.traces.filter(trace => trace.sign == :theft)
@@ -187,7 +177,7 @@ test "until a scout touches a mark, she flies just as she would if there were no
   var marked = forest_with_trail(20), bare = forest_with_trail(0)
   var touches = 0
   for _ in 0..30 {
-    var bee = Bee(tubuna_bee, marked.nest(:tubuna).at)
+    var bee = Bee(tubuna_scout, marked.nest(:tubuna).at)
     set_out_as_scout(edit bee, edit marked)
     var twin = copy bee
     bare.dice = marked.dice
@@ -210,9 +200,9 @@ test "until a scout touches a mark, she flies just as she would if there were no
 fn audience(daring: Leaves) -> (Int, Int) {
   var forest = forest_with_trail(daring)
   home = forest.nest(:jatai).at
-  end = scout_on_trail(arapua_bee, :jatai, forest).place()
+  end = scout_on_trail(arapua_scout, :jatai, forest).place()
   for k in 0..100 {
-    var recruit = Bee(k % 60, home), scout = Bee(arapua_bee + k % 60, forest.nest(:arapua).at)
+    var recruit = Bee(k % 60, home), scout = Bee(arapua_scout + k % 60, forest.nest(:arapua).at)
     set_out_as_recruit(edit recruit, (end - home).normalize_or_zero(), edit forest)
     set_out_as_scout(edit scout, edit forest)
     _ = finds_flowers(edit recruit, edit forest)

@@ -2,8 +2,10 @@
 import shading { Vec2, vec2 }
 import ../bees/bee { Bee }
 import ../bees/errands
+import ../bees/laying
+import ../forest/canopy { Perch }
 import ../forest/forest { Forest }
-import ../rules/colony { BeeId }
+import ../rules/colony { BeeId, colony_of }
 import ../rules/marking { Leaves, Marking }
 import ../world { World, staged_world }
 
@@ -60,4 +62,34 @@ pub fn Scene.mark_count(self) -> Int { @forest.scent.survey().size }
 // Steps her alone until she's home.
 pub fn finish_trip(edit bee: Bee, edit forest: Forest) {
   while bee.errand != :resting { errands.step(edit bee, edit forest) }
+}
+
+// A bee who's at flowers that she found for herself.
+pub fn finder(id: BeeId, flowers: Vec2, daring: Leaves) -> Bee {
+  Bee { ..Bee(id, flowers), marking: Marking(daring), chain: [colony_of(id)] }
+}
+
+// Steps her alone from these flowers until her trail stops. Returns where she landed on the way.
+pub fn lay_trail(edit bee: Bee, flowers: Vec2, edit forest: Forest) -> ignorable List<Perch> {
+  bee.flowers = flowers
+  laying.begin(edit bee, flowers, forest)
+  var perches = List<Perch>()
+  while bee.errand is :laying(perch, _) {
+    if perches.last() != perch { perches.push(perch) }
+    errands.step(edit bee, edit forest)
+  }
+
+  perches
+}
+
+// Opens blossoms, and has this bee find them and lay a trail from them.
+pub fn open_with_trail(
+  edit forest: Forest,
+  flowers: Vec2,
+  id: BeeId,
+  daring: Leaves,
+) -> ignorable List<Perch> {
+  forest.open_blossoms(flowers)
+  var bee = finder(id, flowers, daring)
+  lay_trail(edit bee, flowers, edit forest)
 }
