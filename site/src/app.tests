@@ -1,9 +1,10 @@
 import shading { direction, vec2 }
-import test_tabs { becomes_true, css, open_blank_tab, open_tab, wait }
+import test_tabs { becomes_true, css, open_tab, wait }
 import ./draw/rain
 import ./forest/flowers { Patch }
 import ./forest/nest { Tally }
-import ./looking { Visit, canvas, colony_in, is_leaf, is_petal, size_of_canvas }
+import ./helpers/tabs { canvas, open_window, size_of_canvas }
+import ./helpers/visits { Visit, colony_in, is_leaf, is_petal }
 import ./page/stakeout { Stakeout }
 import ./page/viewing { Viewing }
 import ./report { Report }
@@ -172,21 +173,15 @@ test "the guide opens by its key, lists the keys, and closes" {
 }
 
 test "on a phone, the field notes open at their top" {
-  tab = open_blank_tab()
-  tab.resize(390, 664)
-  tab.visit("/")
-  wait(50ms)
+  tab = open_window(390, 664)
   tab.click("Field notes")
   expect tab.bounding_box(css("dialog h2")).y >= 0
 }
 
 test "every dialog opens with its heading in sight, whatever the window" {
   set_time_limit(300s)
-  tab = open_blank_tab()
   (width, height) = each((320, 480), (664, 320), (1280, 720))
-  tab.resize(width, height)
-  tab.visit("/")
-  wait(50ms)
+  tab = open_window(width, height)
 
   var dialogs = 0
   for key in "abcdefghijklmnopqrstuvwxyz?".chars {

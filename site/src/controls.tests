@@ -1,7 +1,8 @@
 // The keys, the focus and the toolbar, as a viewer meets them on the whole page.
 import shading { Vec2, vec2 }
-import test_tabs { BoundingBox, BrowserTab, css, open_blank_tab, open_tab, wait }
-import ./looking { Visit, canvas, colony_in, size_of_canvas }
+import test_tabs { BoundingBox, BrowserTab, css, open_tab, wait }
+import ./helpers/tabs { Pointer, canvas, open_window, size_of_canvas }
+import ./helpers/visits { Visit, colony_in }
 import ./page/lens { Lens }
 import ./world { World }
 
@@ -79,21 +80,6 @@ test "no key moves the view while a dialog is open" {
   for key in view_keys { expect not moves_view(tab, key) }
 }
 
-// The look makes buttons and words larger for a finger.
-type Pointer = mouse | finger
-
-// The hint is only shown if there's a GPU.
-fn open_window(width: Int, height: Int, pointer: Pointer) -> BrowserTab {
-  tab = open_blank_tab()
-  tab.add_gpu()
-  if pointer == :finger { tab.add_touch_screen() }
-  tab.resize(width, height)
-  tab.visit("/")
-  tab.set_gpu_drawing(false)
-  wait(50ms)
-  tab
-}
-
 fn covers(box: BoundingBox, x: F64, y: F64) -> Bool {
   box.x <= x <= box.x + box.width and box.y <= y <= box.y + box.height
 }
@@ -131,7 +117,7 @@ fn expect_nests_uncovered(tab: BrowserTab, opened_at: Vec2? = none) {
 
 test "on a small phone, every control can be pressed and every nest can be seen" {
   set_time_limit(120s)
-  tab = open_window(320, 568, each(Pointer.mouse, Pointer.finger))
+  tab = open_window(320, 568, pointer: each(Pointer.mouse, Pointer.finger), gpu: :idle)
   expect_toolbar_in_sight(tab)
   expect_nests_uncovered(tab)
 
@@ -152,7 +138,7 @@ test "on a small phone, every control can be pressed and every nest can be seen"
 
 test "the whole toolbar is in sight in a window of any width" {
   set_time_limit(300s)
-  tab = open_window(320, 568, each(Pointer.mouse, Pointer.finger))
+  tab = open_window(320, 568, pointer: each(Pointer.mouse, Pointer.finger), gpu: :idle)
   for width in 320..=840 by 3 {
     tab.resize(width, if width % 2 == 0 { 568 } else { 320 })
     expect_toolbar_in_sight(tab)
@@ -161,7 +147,7 @@ test "the whole toolbar is in sight in a window of any width" {
 
 test "no nest is covered as the page opens on an upright phone" {
   set_time_limit(300s)
-  tab = open_window(320, 568, each(Pointer.mouse, Pointer.finger))
+  tab = open_window(320, 568, pointer: each(Pointer.mouse, Pointer.finger), gpu: :idle)
   for (width, height) in [(320, 568), (360, 640), (375, 667), (390, 800), (430, 932)] {
     tab.resize(width, height)
     expect_nests_uncovered(tab)
@@ -170,7 +156,7 @@ test "no nest is covered as the page opens on an upright phone" {
 
 test "no nest is covered on a phone that's turned, or that opens in a very low window" {
   set_time_limit(300s)
-  tab = open_window(390, 800, each(Pointer.mouse, Pointer.finger))
+  tab = open_window(390, 800, pointer: each(Pointer.mouse, Pointer.finger), gpu: :idle)
   upright = size_of_canvas(tab)
   tab.resize(800, 390)
   expect_nests_uncovered(tab, opened_at: upright)

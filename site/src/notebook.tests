@@ -1,7 +1,7 @@
 // Giving orders in the notebook, and reading what comes of them.
-import test_tabs { BrowserTab, css, open_blank_tab, open_tab, wait }
-import ./looking { canvas, size_of_canvas }
-import ./page/viewing { Settings, Viewing }
+import test_tabs { BrowserTab, css, open_tab, wait }
+import ./helpers/tabs { Pointer, canvas, open_window, size_of_canvas }
+import ./page/viewing { Viewing }
 import ./report { Report }
 import ./rules/colony { Colony }
 import ./rules/nectar { Account }
@@ -12,18 +12,9 @@ fn orders_shown(tab: BrowserTab) -> List<Text> {
   Colony.all.map(colony => tab.value("Order for {colony.title}"))
 }
 
-fn open_small_phone(has_touch_screen: Bool) -> BrowserTab {
-  tab = open_blank_tab()
-  if has_touch_screen { tab.add_touch_screen() }
-  tab.resize(320, 568)
-  tab.visit("/")
-  wait(50ms)
-  tab
-}
-
 test "on a small phone that's paused, the keyboard alone gives an order and moves nothing" {
   set_time_limit(120s)
-  tab = open_small_phone(false)
+  tab = open_window(320, 568)
   expect orders_shown(tab) == ["", "", "", ""]
   window = tab.bounding_box(canvas)
   tab.press("p")
@@ -49,7 +40,7 @@ test "on a small phone that's paused, the keyboard alone gives an order and move
 
 test "on a small phone, each order is large enough to press, and has its gain beside it" {
   set_time_limit(120s)
-  tab = open_small_phone(each(false, true))
+  tab = open_window(320, 568, pointer: each(Pointer.mouse, Pointer.finger))
   expect not tab.overflows_horizontally(css("aside"))
   for colony in Colony.all {
     menu = tab.bounding_box("Order for {colony.title}")
@@ -145,7 +136,7 @@ test "with no trails, the notebook soon says that no robbers are out" {
 
 test "on a phone, every count of drops is within the field notes' width" {
   set_time_limit(300s)
-  tab = open_small_phone(true)
+  tab = open_window(320, 568, pointer: :finger)
   tab.click("Field notes")
   for (width, height) in [(320, 568), (390, 800), (568, 320), (667, 375), (844, 390)] {
     tab.resize(width, height)
@@ -159,7 +150,7 @@ test "on a phone, every count of drops is within the field notes' width" {
 
 test "the chart's scale runs from 0 at its foot to 24 leaves at its top" {
   set_time_limit(120s)
-  tab = open_small_phone(false)
+  tab = open_window(320, 568)
   expect tab.texts(css(".scale span")) == ["24 leaves", "12", "0"]
   chart = tab.bounding_box(css(".history"))
   for k, label in tab.bounding_boxes(css(".scale span")) {

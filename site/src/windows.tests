@@ -1,8 +1,9 @@
 // The whole page in windows that aren't the canopy's shape.
 import shading { Vec2, direction, vec2 }
-import test_tabs { BrowserTab, TestColor, css, open_blank_tab, wait }
+import test_tabs { BrowserTab, TestColor, css, wait }
 import ./forest/flowers { Patch }
-import ./looking { Visit, canvas, colony_in, is_petal, size_of_canvas }
+import ./helpers/tabs { canvas, size_of_canvas }
+import ./helpers/visits { Visit, colony_in, is_petal }
 
 with test_tabs
 

@@ -1,32 +1,23 @@
-// Helpers for the tests that open the page on a GPU and look at its picture.
+// Opens the page on a GPU, and reads the colors in its picture.
 import shading { Vec2, vec2 }
-import test_tabs { BrowserTab, TestColor, css, open_blank_tab, wait }
-import ./forest/ticks { ticks_per_second }
-import ./page/lens { Lens }
-import ./rules/colony { Colony }
-import ./page/viewing { Viewing }
-import ./world { World }
-
-pub const canvas = css("canvas")
+import test_tabs { BrowserTab, TestColor, wait }
+import ../forest/ticks { ticks_per_second }
+import ../page/lens { Lens }
+import ../page/viewing { Viewing }
+import ../rules/colony { Colony }
+import ../world { World }
+import ./tabs { canvas, open_window, opening_ticks, size_of_canvas }
 
 // The world is the same on every run, so `twin` says where things ought to be in the picture.
 pub data Visit { tab: BrowserTab, twin: World, lens: Lens }
 
 // The test's GPU is slow, so it only draws the first frames, and those that a test looks at.
 pub fn Visit.new(width: Int = 1160, height: Int = 560) -> Visit {
-  tab = open_blank_tab()
-  tab.add_gpu()
-  tab.resize(width, height)
-  tab.visit("/")
-  Viewing { world, lens, .. } = Viewing(size_of_canvas(tab))
-  var visit = Visit { tab, twin: world, lens }
-  visit.look()
-  visit
-}
-
-pub fn size_of_canvas(tab: BrowserTab) -> Vec2 {
-  box = tab.bounding_box(canvas)
-  vec2(F32(box.width), F32(box.height))
+  tab = open_window(width, height, gpu: :drawing)
+  tab.set_gpu_drawing(false)
+  var twin = Viewing(size_of_canvas(tab))
+  for _ in 0..opening_ticks { twin.world.step() }
+  Visit { tab, twin: twin.world, lens: twin.lens }
 }
 
 pub fn Visit.pass(edit self, time: Duration) {

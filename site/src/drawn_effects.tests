@@ -1,11 +1,12 @@
-// Looks in the picture for the things that come and go: perfume, the flashes and raids.
+// Looks in the picture for what's drawn over the leaves: traces, perfume, doorsteps and robbers.
 import math { tau }
 import shading { Vec2, direction, sqrt, vec2 }
 import test_tabs { TestColor }
 import ./forest/forest { Forest }
 import ./forest/ticks { seconds }
 import ./forest/traces { Trace }
-import ./looking { Visit, canvas, colony_in }
+import ./helpers/tabs { canvas }
+import ./helpers/visits { Visit, colony_in }
 import ./world { World }
 
 with test_tabs
