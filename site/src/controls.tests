@@ -44,6 +44,42 @@ test "the keys move the view after a click on Pause, and after the guide but not
   expect shows_its_view(visit)
 }
 
+test "W wets the leaves across the middle of the view, even in a pause" {
+  set_time_limit(300s)
+  visit = Visit(width: 1280, height: 760)
+  visit.tab.press("p")
+  visit.look_while_paused()
+  size = visit.twin.forest.canopy.size
+  band = List.filled_by(10, k => vec2(20 + (size.x - 40) * F32(k) / 9, size.y / 2))
+  beside = band.flat_map(place => [place - vec2(0, 130), place + vec2(0, 130)])
+  dry_band = band.map(place => visit.colors_near(place, 15))
+  dry_beside = beside.map(place => visit.color_at(place))
+
+  visit.tab.press("w")
+  visit.look_while_paused()
+  for k, place in band { expect visit.colors_near(place, 15) != dry_band[k] }
+  expect beside.map(place => visit.color_at(place)) == dry_beside
+}
+
+test "+ and then W wets the middle of the canopy, and leaves its sides dry" {
+  set_time_limit(300s)
+  visit = Visit(width: 1280, height: 760)
+  visit.tab.press("p")
+  visit.look_while_paused()
+  size = visit.twin.forest.canopy.size
+  places =
+    [F32(30), 130, 230, size.x - 230, size.x - 130, size.x - 30].map(x => vec2(x, size.y / 2))
+  sides = places.map(place => visit.colors_near(place, 15))
+  middle = visit.colors_near(size / 2, 15)
+
+  // A zoom paints the leaves anew, which the test's GPU would skip if it weren't drawing.
+  visit.tab.set_gpu_drawing(true)
+  for key in ["+", "w", "0"] { visit.tab.press(key) }
+  visit.look_while_paused()
+  expect places.map(place => visit.colors_near(place, 15)) == sides
+  expect visit.colors_near(size / 2, 15) != middle
+}
+
 const view_keys = ["+", "-", "0", "left", "right", "up", "down"]
 
 // Moving the view by hand ends a stakeout, which can be seen without a GPU.
@@ -67,6 +103,15 @@ test "every key that moves the view works from the canopy and from every button"
       expect moves_view(tab, key)
     }
   }
+}
+
+test "no key moves the view from an order's menu" {
+  set_time_limit(120s)
+  tab = open_tab("/")
+  tab.press("s")
+  wait(50ms)
+  tab.focus("Order for Tubuna")
+  for key in view_keys { expect not moves_view(tab, key) }
 }
 
 test "no key moves the view while a dialog is open" {

@@ -1,5 +1,5 @@
 import shading { vec2 }
-import ../helpers/scenes { arapua_scout, finish_trip }
+import ../helpers/scenes { arapua_scout, finish_trip, jatai_forager, jatai_scout }
 import ../rules/colony { BeeId, Colony }
 import ../rules/marking { Leaves, Marking }
 
@@ -102,6 +102,33 @@ test "nestmates are told the way to where a trail stops, and not to the flowers"
   to_end = (forest.scent.survey()[11].at.place() - nest.at).normalize_or_zero()
   expect (to_end - (arapua_patch - nest.at).normalize_or_zero()).length() > 0.01
   expect nest.calls.size == 2 and nest.calls.all(bearing => (bearing - to_end).length() < 0.001)
+}
+
+test "a nest keeps its latest six calls, and each recruit takes the newest" {
+  var forest = Forest(1, 1.5)
+  home = forest.nest(:jatai).at
+  ways = [vec2(0, -1), vec2(1, 0), vec2(0, 1), vec2(-1, 0)]
+  for k, way in ways {
+    var bee = Bee {
+      ..Bee(jatai_forager + k, home),
+      errand: :homing,
+      flowers: vec2(800, 600),
+      trail_end: home + way * 120,
+    }
+
+    finish_trip(edit bee, edit forest)
+  }
+
+  // The ten scouts answer no calls. A recruit may be out by 0.4 radians, whose cosine is over 0.92.
+  first_recruit = jatai_scout + 10
+  for k, caller in [3, 3, 2, 2, 1, 1] {
+    var recruit = Bee(first_recruit + k, home)
+    expect sets_out(edit recruit, edit forest)
+    expect recruit.errand is :answering(bearing) and bearing.dot(ways[caller]) > 0.92
+  }
+
+  var seventh = Bee(first_recruit + 6, home)
+  expect not sets_out(edit seventh, edit forest)
 }
 
 test "most foragers go back to their own patch, and need no trail to find it" {

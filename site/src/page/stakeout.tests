@@ -1,9 +1,13 @@
+import ../bees/bee { Raid }
 import ../bees/errands
 import ../bees/meetings
+import ../bees/tracking
 import ../forest/ticks { seconds }
 import ../helpers/models { Glimpse }
+import ../helpers/scenes { Scene, arapua_scout, jatai_forager, mandacaia_scout, tubuna_scout }
 import ../rules/colony { Colony, bee_count }
 import ../rules/marking { Marking }
+import ../rules/scent { Interest }
 
 test "a stakeout waits for a spy, stays with her until she's home, and tells each part of her trip" {
   var world = World(1, 1.5), stakeout = Stakeout.waiting, stories = Set<Text>(), spies = 0
@@ -133,4 +137,39 @@ test "what's promised of a beaten bee's next trail allows for her nerve coming b
 test "a stakeout that's off stays off" {
   world = World(1, 1.5)
   expect Stakeout.off.updated(world) == :off and Stakeout.off.dossier(world) is none
+}
+
+// She has just taken up a mark of the last colony in this chain.
+fn put_on_trail(edit scene: Scene, id: BeeId, chain: List<Colony>, rank: Int) {
+  at = scene.bees[id].flight.at
+  var scent = Scent()
+  scent.dab(Mark { colony: chain[chain.size - 1], leaf: 0, at, onward: at, rank, chain })
+  expect tracking.pick_up(edit scene.bees[id], Interest {}, scent)
+}
+
+test "a stakeout picks a robbing scout, then the spy on the longest chain, and then one of a party" {
+  var scene = Scene()
+  party = [jatai_forager, jatai_forager + 1]
+  for id in party {
+    scene.bees[id].begin(:raiding(Raid { victim: :tubuna, is_scout: false }))
+  }
+
+  put_on_trail(edit scene, arapua_scout, [:jatai], 12)
+  put_on_trail(edit scene, tubuna_scout, [:mandacaia, :jatai], 3)
+  scene.bees[mandacaia_scout].begin(:raiding(Raid { victim: :arapua, is_scout: true }))
+
+  for id in [mandacaia_scout, tubuna_scout, arapua_scout] {
+    expect Stakeout.waiting.updated(scene.world()) == :watching(id)
+    scene.bees[id].begin(:resting)
+  }
+
+  expect Stakeout.waiting.updated(scene.world()) is :watching(id) and party.has(id)
+}
+
+test "of two spies whose chains are as long, a stakeout picks the one whose mark has the higher rank" {
+  var scene = Scene()
+  (higher, lower) = each((arapua_scout, tubuna_scout), (tubuna_scout, arapua_scout))
+  put_on_trail(edit scene, higher, [:jatai], 12)
+  put_on_trail(edit scene, lower, [:jatai], 3)
+  expect Stakeout.waiting.updated(scene.world()) == :watching(higher)
 }

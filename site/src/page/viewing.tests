@@ -107,6 +107,31 @@ test "a tap or a drag on the margin does nothing, and a drag across it wipes wha
   expect wet.any(base => base.x < 50) and wet.any(base => base.x > before.canopy.size.x - 50)
 }
 
+test "a wipe across the middle wets a narrow band, right across the view and no farther" {
+  // This is the canvas of a window that's 1280 by 760.
+  window = vec2(960, 760)
+  var viewing = Viewing(window)
+  is_zoomed = each(false, true)
+  if is_zoomed { viewing.grant(:pull(window / 2, window / 2, 2)) }
+  viewing.grant(:wipe_middle)
+
+  forest = viewing.world.forest
+  (size, view) = (forest.canopy.size, viewing.lens.view())
+  wet = forest.dampness.keys().map(leaf => forest.canopy.leaves[leaf])
+  for leaf in wet {
+    for end in [leaf.base, leaf.base + leaf.span] {
+      expect (end.y - size.y / 2).abs() <= 100
+      if is_zoomed { expect 250 < end.x < size.x - 250 }
+    }
+  }
+
+  for k in 0..=40 {
+    place = vec2(view.top_left.x + view.size.x * F32(k) / 40, size.y / 2)
+    expect forest.canopy.perches_near(place, 30).all(perch => not forest.is_dry(perch.leaf))
+    expect wet.any(leaf => (leaf.perch_near(place) - place).length() < 60)
+  }
+}
+
 test "where there's no margin, a tap opens blossoms even in the window's very corner" {
   window = each(upright, turned, vec2(960, 760), vec2(1600, 900))
   var viewing = Viewing(window)
