@@ -9,7 +9,7 @@ import ./helpers/scenes {
   tubuna_forager,
 }
 import ./rules/colony { BeeId, Colony, bees_per_colony }
-import ./rules/marking { Leaves, Marking }
+import ./rules/marking { Leaves, Marking, after_trail }
 import ./rules/nectar { patch_count }
 import ./world { World }
 
@@ -35,13 +35,6 @@ fn end_patch(edit scene: Scene, drinker: BeeId?) {
   } else {
     wilt_in(edit scene, 1)
   }
-}
-
-fn after_trail(daring: Leaves, marks: Leaves) -> Marking {
-  var marking = Marking(daring)
-  marking.begin_trail()
-  for _ in 0..marks { expect marking.dab(true) }
-  marking
 }
 
 test "a forager who's outdrunk by rivals goes quietly home with her load, and marks half as far" {

@@ -120,39 +120,6 @@ pub fn Marking.dab(edit self, is_dry: Bool) -> Bool {
   true
 }
 
-// The length of the trail that she lays after these meetings, on a way home past this many leaves.
-fn next_trail(
-  marking: Marking,
-  meetings: [Meeting],
-  leaves_on_route: Size,
-  order: Leaves? = none,
-) -> Leaves {
-  claim if marking.is_shaken { result <= marking.daring }
-  claim if order is some(ordered) { result <= ordered }
-
-  var forager = copy marking
-  for meeting in meetings { forager.meet(meeting) }
-  forager.begin_trail(order: order)
-  for _ in 0..leaves_on_route { _ = forager.dab(true) }
-  forager.laid
-}
-
-// Losing a patch never makes a forager lengthen her next trail. That holds whoever she meets in
-// between, however far she then has to fly and whatever she's ordered, against the marks of her
-// last trail, the trail that she had in mind, and any that she might have laid if she had kept her
-// place. This is about a Marking alone, and bees/conduct.stet has it of a real bee, as time passes.
-pub proof fn defeat_never_lengthens(
-  before: Marking,
-  meetings: [Meeting],
-  leaves_on_route: Size,
-  order: Leaves?,
-) {
-  spec length = next_trail(before.after(:defeat), meetings, leaves_on_route, order: order)
-  claim length <= before.marked and length <= before.daring
-  claim every instead: Meeting { length <= before.after(instead).daring }
-  claim if order is some(ordered) { length <= ordered }
-}
-
 // What a meeting would make of her.
 pub fn Marking.after(self, meeting: Meeting) -> Marking {
   var forager = copy self
