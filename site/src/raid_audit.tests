@@ -133,7 +133,7 @@ fn Watch.judge_homecoming(edit self, was: Bee, bee: Bee, load: Int) {
   @accounts[home].gathered += load
   is_frightened = load > 0 and @robbed_at[home] is some(tick) and @world.forest.tick - tick <= 600
   expect bee.marking.daring == max(was.marking.daring - (if is_frightened { 3 } else { 0 }), 0)
-  expect bee.marking.is_shaken == was.marking.is_shaken
+  expect bee.marking.is_shaken() == was.marking.is_shaken()
   if is_frightened { @frights += 1 }
 }
 

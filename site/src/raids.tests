@@ -247,7 +247,7 @@ fn come_home(edit scene: Scene, id: BeeId, daring: Leaves, load: Int = 1) -> Lea
 
   for _ in 0..load { expect scene.forest.ledger.sip(id, 0) }
   scene.step(id)
-  expect scene.bees[id].errand == :resting and not scene.bees[id].marking.is_shaken
+  expect scene.bees[id].errand == :resting and not scene.bees[id].marking.is_shaken()
   scene.bees[id].marking.daring
 }
 

@@ -5,7 +5,7 @@ import ../forest/flowers { Patch }
 import ../forest/forest { Forest }
 import ../forest/nest { Nest }
 import ../rules/colony { BeeId, Colony, bee_count, colony_of }
-import ../rules/marking { Meeting }
+import ../rules/marking { Marking, Meeting }
 import ../rules/nectar { Ledger, patch_count }
 import ../rules/scent { Scent }
 import ../rules/spot { Spot }
@@ -75,6 +75,11 @@ pub fn has_begun_trail(before: Errand, after: Bee) -> Bool {
   before is :feeding(_) and after.errand is :laying(_, _) | :homing and after.flowers is not none
 }
 
+// She's shaken, and her ceiling is no higher than this.
+spec fn is_held_to(most: Int, marking: Marking) -> Bool {
+  marking.ceiling is some(ceiling) and ceiling <= most
+}
+
 // Her count of leaves only starts again with a new trail, and only that can put a defeat behind
 // her.
 pub spec fn keeps_marking(before: Bee, after: Bee) -> Bool {
@@ -82,13 +87,12 @@ pub spec fn keeps_marking(before: Bee, after: Bee) -> Bool {
   if has_begun_trail(before.errand, after) {
     now.laid == 0
       and now.marked == 0
-      and if was.is_shaken { now.planned <= min(was.daring, was.ceiling) }
+      and if was.ceiling is some(ceiling) { now.planned <= min(was.daring, ceiling) }
   } else {
     was.laid <= now.laid <= was.laid + 1
       and was.marked <= now.marked <= was.marked + (now.laid - was.laid)
       and now.planned <= was.planned
-      and now.ceiling <= was.ceiling
-      and if was.is_shaken { now.is_shaken and now.daring <= was.daring }
+      and if was.ceiling is some(ceiling) { is_held_to(ceiling, now) and now.daring <= was.daring }
   }
 }
 
@@ -106,7 +110,11 @@ pub spec fn obeys(before: Bee, after: Bee, forest: Forest) -> Bool {
   (was, now) = (before.marking, after.marking)
   if has_begun_trail(before.errand, after) {
     wanted = forest.nest(before.colony()).order else now.daring
-    now.planned == (if was.is_shaken { min(wanted, min(now.daring, was.ceiling)) } else { wanted })
+    if was.ceiling is some(ceiling) {
+      now.planned == min(wanted, min(now.daring, ceiling))
+    } else {
+      now.planned == wanted
+    }
   } else {
     if before.errand is :laying(_, _) { now.planned == was.planned }
   }
@@ -115,7 +123,7 @@ pub spec fn obeys(before: Bee, after: Bee, forest: Forest) -> Bool {
 // She's shaken whenever she's seen to be driven off, and no other meeting would leave her warier.
 pub spec fn feels_defeat(before: Bee, after: Bee) -> Bool {
   if after.errand is :tumbling and before.errand is not :tumbling {
-    after.marking.is_shaken
+    after.marking.is_shaken()
       and after.marking.daring <= before.marking.daring / 2
       and every instead: Meeting { after.marking.daring <= before.marking.after(instead).daring }
   }
@@ -145,7 +153,7 @@ pub spec fn only_leaves_hungry_if_beaten(before: Bee, after: Bee, forest: Forest
       and forest.flowers.patch_at(at) is some(patch)
       and forest.ledger.flowers[patch.id] > 0
       and forest.ledger.crops[before.id] < before.colony().crop {
-    after.marking.is_shaken
+    after.marking.is_shaken()
   }
 }
 
@@ -309,13 +317,13 @@ pub fn live_through_defeat(take bee: Bee, take fight: Forest?, take later: List<
     meetings.concede(edit bee)
   }
 
-  spec most = bee.marking.ceiling
+  spec most = bee.marking.ceiling else 0
   var is_on_next_trail = false
   for edit tick in later {
     invariant if is_on_next_trail {
       Forest.dab.calls.size == bee.marking.laid and bee.marking.planned <= most
     } else {
-      Forest.dab.calls.size == 0 and bee.marking.is_shaken and bee.marking.ceiling <= most
+      Forest.dab.calls.size == 0 and is_held_to(most, bee.marking)
     }
 
     if tick.regains_nerve { bee.marking.regain_nerve(born_daring(bee.id)) }
@@ -326,13 +334,13 @@ pub fn live_through_defeat(take bee: Bee, take fight: Forest?, take later: List<
     prove if is_on_next_trail {
       dabs == was.marking.laid and was.marking.planned <= most
     } else {
-      dabs == 0 and was.marking.is_shaken and was.marking.ceiling <= most
+      dabs == 0 and is_held_to(most, was.marking)
     }
 
     errands.step(edit bee, edit tick.forest)
     prove keeps_marking(was, bee)
     prove Forest.dab.calls.size == dabs + leaves_counted(was, bee)
-    prove if was.marking.is_shaken and not has_begun_trail(before, bee) {
+    prove if was.marking.is_shaken() and not has_begun_trail(before, bee) {
       bee.marking.laid == was.marking.laid
     }
 

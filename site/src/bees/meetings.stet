@@ -31,7 +31,7 @@ pub fn peril(colony: Colony, patch: Patch) -> F32 {
 
 // She spills her load, forgets the patch and leaves no trail to it.
 pub fn lose_patch(edit bee: Bee, edit forest: Forest) {
-  claim bee.marking.is_shaken and bee.marking.daring <= old bee.marking.daring
+  claim bee.marking.is_shaken() and bee.marking.daring <= old bee.marking.daring
   claim bee.marking.laid == old bee.marking.laid
 
   bee.marking.meet(:defeat)

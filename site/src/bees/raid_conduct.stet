@@ -90,7 +90,7 @@ pub spec fn heeds_alarm(before: Bee, after: Bee, forest: Forest) -> Bool {
     is_frightened = forest.ledger.crops[before.id] > forest.ledger.loot[before.id]
       and forest.nest(before.colony()).robbed_at is some(tick)
       and forest.tick - tick <= 600
-    after.marking.is_shaken == before.marking.is_shaken
+    after.marking.is_shaken() == before.marking.is_shaken()
       and after.marking.daring
         == max(before.marking.daring - (if is_frightened { 3 } else { 0 }), 0)
   }

@@ -4,6 +4,7 @@ import shading { Vec2 }
 import ../bees/bee { Bee, born_daring }
 import ../forest/forest { Forest }
 import ../rules/colony { BeeId, Colony }
+import ../rules/marking { longest_trail }
 import ../rules/scent { Mark, Scent }
 import ../rules/spot { Spot }
 import ../world { World }
@@ -63,7 +64,7 @@ fn story(bee: Bee, forest: Forest) -> Text {
   (marking, load) = (bee.marking, forest.ledger.crops[bee.id])
 
   // Time may bring her daring back before she next feeds.
-  longest = min(max(marking.daring, born_daring(bee.id)), marking.ceiling)
+  longest = min(max(marking.daring, born_daring(bee.id)), marking.ceiling else longest_trail)
   outlook = "Her next trail will be {leaves(longest)} at most."
   match bee.errand {
     :following => tracking_story(bee, forest.scent)
@@ -77,7 +78,7 @@ fn story(bee: Bee, forest: Forest) -> Text {
     :homing if load > 0 and bee.flowers is not none =>
       "Her trail stops here, after {leaves(marking.laid)}."
     // That may have been on an earlier trip, and with or without a fight.
-    :homing if marking.is_shaken => "She goes home, shaken by losing a patch to rivals. {outlook}"
+    :homing if marking.is_shaken() => "She goes home, shaken by losing a patch to rivals. {outlook}"
     :homing => "She goes home with nothing to tell."
     :raiding(raid) if raid.is_scout =>
       "She found a mark on {raid.victim.title}'s doorstep, and is off to rob their nest."

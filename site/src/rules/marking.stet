@@ -3,6 +3,10 @@
 
 pub const longest_trail = 24
 
+// Meeting rivals, or coming home to a robbed nest, takes this many leaves off her daring. The
+// claims spell out README.md's 3, so that they'd notice a slip here.
+const wariness = 3
+
 pub type Leaves = Int where 0 <= it <= longest_trail
 
 // What she found at the flowers. With `rivals` she kept her place, and with `defeat` she lost it.
@@ -10,45 +14,43 @@ pub type Meeting = nobody | friends | rivals | defeat
 
 // `daring` is the length that she would choose for her next trail. `laid` is the length of her
 // latest, which may still grow to `planned`, and `marked` is how many of those leaves were dry
-// enough to take her scent. She's shaken from a defeat until her next trail begins, and that trail
-// is no longer than `ceiling`, however much of her daring has come back by then.
+// enough to take her scent. She has a `ceiling` from a defeat until her next trail begins, and that
+// trail is no longer than it, however much of her daring has come back by then.
 pub type Marking {
   pub readonly daring: Leaves,
   pub readonly laid: Leaves,
   pub readonly marked: Leaves,
   pub readonly planned: Leaves,
-  pub readonly is_shaken: Bool = false,
-  pub readonly ceiling: Leaves = longest_trail,
+  pub readonly ceiling: Leaves? = none,
 }
   claim @marked <= @laid <= @planned
-  claim if @is_shaken {
-    @ceiling <= @marked and @laid == @planned
-  } else {
-    @ceiling == longest_trail
-  }
+  claim if @ceiling is some(ceiling) { ceiling <= @marked and @laid == @planned }
 
 // A new forager behaves as though she had just laid a trail of this length.
 pub fn Marking.new(daring: Leaves) -> Marking {
   Marking { daring, laid: daring, marked: daring, planned: daring }
 }
 
+// She has lost a patch since her last trail began.
+pub fn Marking.is_shaken(self) -> Bool { @ceiling is not none }
+
 pub fn Marking.meet(edit self, meeting: Meeting) {
-  claim if meeting == :defeat { @is_shaken and @daring <= old @daring / 2 }
+  claim if meeting == :defeat { @daring <= old @daring / 2 }
   claim if meeting == :rivals { @daring < old @daring or @daring == 0 }
-  claim if meeting == :friends and not old @is_shaken {
+  claim if meeting == :friends and old @ceiling is none {
     @daring > old @daring or @daring == longest_trail
   }
 
-  claim if old @is_shaken { @is_shaken and @daring <= old @daring }
+  claim if old @ceiling is not none { @daring <= old @daring }
   claim @laid == old @laid and @marked == old @marked
-  claim @ceiling
-    == (if meeting == :defeat {
-      min(old @ceiling, min(old @marked, max(old @daring - 3, 0)))
-    } else {
-      old @ceiling
-    })
+  spec limit = min(old @marked, max(old @daring - 3, 0))
+  claim if meeting == :defeat {
+    @ceiling == min(limit, old @ceiling else limit)
+  } else {
+    @ceiling == old @ceiling
+  }
 
-  wary = max(@daring - 3, 0)
+  wary = @wary_daring()
 
   // Alone, she needs help. Among friends, her trail has done no harm.
   match meeting {
@@ -62,16 +64,18 @@ pub fn Marking.meet(edit self, meeting: Meeting) {
       @daring = min(min(@daring, @marked) / 2, wary)
 
       // Time may restore her daring before she next feeds, but mustn't undo either of those bounds.
-      @ceiling = min(@ceiling, min(@marked, wary))
+      ceiling = min(@marked, wary)
+      @ceiling = min(ceiling, @ceiling else ceiling)
       @planned = @laid
-      @is_shaken = true
     }
   }
 }
 
+fn Marking.wary_daring(self) -> Leaves { max(@daring - wariness, 0) }
+
 // No company can talk a shaken forager into a longer trail.
 fn Marking.embolden(edit self, more: Leaves) {
-  if not @is_shaken { @daring = min(@daring + more, longest_trail) }
+  if not @is_shaken() { @daring = min(@daring + more, longest_trail) }
 }
 
 // She has come home to a nest that's just been robbed. That's no defeat.
@@ -79,7 +83,7 @@ pub fn Marking.take_fright(edit self) {
   claim self == Marking { ..old self, daring: @daring }
   claim @daring == max(old @daring - 3, 0)
 
-  @daring = max(@daring - 3, 0)
+  @daring = @wary_daring()
 }
 
 // Fear wears off, a leaf at a time, until she dares as many as she was born daring.
@@ -93,16 +97,19 @@ pub fn Marking.regain_nerve(edit self, born_daring: Leaves) {
   if @daring < born_daring { @daring += 1 }
 }
 
-// An order overrules her daring, but can't make a shaken forager go farther than she dares.
+// She plans what she's ordered, or else what she dares. After a defeat she plans the least of that,
+// what she dares and her ceiling, and the ceiling is then gone.
 pub fn Marking.begin_trail(edit self, order: Leaves? = none) {
-  claim @daring == old @daring and @laid == 0 and not @is_shaken
-  claim if order is none { @planned == min(old @daring, old @ceiling) }
-  claim if order is some(length) {
-    @planned == (if old @is_shaken { min(length, min(old @daring, old @ceiling)) } else { length })
+  claim @daring == old @daring and @laid == 0 and @ceiling is none
+  spec asked = order else old @daring
+  claim if old @ceiling is some(ceiling) {
+    @planned == min(asked, min(old @daring, ceiling))
+  } else {
+    @planned == asked
   }
 
-  wanted = order else @daring
-  planned = if @is_shaken { min(wanted, min(@daring, @ceiling)) } else { wanted }
+  var planned = order else @daring
+  if @ceiling is some(ceiling) { planned = min(planned, min(@daring, ceiling)) }
   self = Marking { daring: @daring, laid: 0, marked: 0, planned }
 }
 
