@@ -5,6 +5,7 @@ import ./forest/flowers { Patch }
 import ./forest/nest { Tally }
 import ./helpers/tabs { canvas, open_window, size_of_canvas }
 import ./helpers/visits { Visit, colony_in, is_leaf, is_petal }
+import ./page/dossier { Dossier }
 import ./page/stakeout { Stakeout }
 import ./page/viewing { Viewing }
 import ./report { Report }
@@ -220,7 +221,7 @@ test "following a spy names her, tells her story and circles her" {
   visit.tab.set_gpu_drawing(true)
   wait(100ms)
   stakeout = Stakeout.waiting.updated(visit.twin)
-  dossier = stakeout.dossier(visit.twin) else panic("there's a spy")
+  dossier = Dossier.of(stakeout, visit.twin) else panic("there's a spy")
   role = if dossier.is_robber { "robber" } else { "spy" }
   expect visit.tab.texts(css(".caption"))
     == ["{dossier.colony?.title else ""} {role}. {dossier.story}"]

@@ -8,7 +8,7 @@ import ./forest/dice { Dice }
 import ./forest/forest { Forest }
 import ./forest/ticks { seconds }
 import ./helpers/scenes { arapua_forager, mandacaia_scout, open_with_trail }
-import ./page/stakeout { Stakeout }
+import ./page/dossier { Dossier }
 import ./rules/colony { Colony, bee_count }
 import ./rules/marking { Leaves }
 import ./rules/scent { Interest, Mark, Scent }
@@ -57,7 +57,7 @@ fn spy_on(mark: Mark) -> Bee {
 
 fn caption_of(spy: Bee, forest: Forest) -> Text {
   bees = List.filled_by(bee_count, id => if id == spy.id { spy } else { Bee(id, vec2(0, 0)) })
-  Stakeout.watching(spy.id).dossier(staged_world(forest, bees))?.story else panic("she's watched")
+  Dossier.of(:watching(spy.id), staged_world(forest, bees))?.story else panic("she's watched")
 }
 
 // The leaves whose marks she took up, and each thing that the caption said, in order.
@@ -250,7 +250,7 @@ test "whatever the viewer does, what's told of a bee on a trail agrees with the 
       lead = bee.flight.lead else continue
       if bee.errand == :following and tick % 10 != 0 { continue }
 
-      told = Stakeout.watching(id).dossier(world)?.story else panic("she's watched")
+      told = Dossier.of(:watching(id), world)?.story else panic("she's watched")
       if bee.errand == :casting {
         is_at_end = not landings.leaves.has(lead.onward)
         expect (told == gone) == (is_at_end and not points_to_nectar(lead, world.forest))

@@ -5,6 +5,7 @@ import ../rules/colony { Colony }
 import ../rules/marking { longest_trail }
 import ../world { history_length }
 import ./session
+import ./wording { leaves }
 
 pub view Notebook(report: Report) {
   <section>
@@ -70,8 +71,6 @@ view ColonyRow(row: ColonyReport) {
     </small>
   </li>
 }
-
-fn leaves(count: Int) -> Text { count.with_noun("leaf", "leaves") }
 
 fn signed(drops: Int) -> Text {
   sign = if drops > 0 { "+" } else if drops < 0 { "−" } else { "" }

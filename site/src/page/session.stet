@@ -8,7 +8,7 @@ import ../draw/painter { Painter }
 import ../report { Report }
 import ../rules/colony { Colony }
 import ../rules/marking { Leaves }
-import ./stakeout { Dossier }
+import ./dossier { Dossier }
 import ./viewing { Request, Settings, Viewing }
 
 const report_interval_ms = 400.0
@@ -56,7 +56,7 @@ pub fn play(canvas: HTMLCanvasElement) {
     viewing.advance(F32(min(now - last_frame, longest_frame_ms) / 1000), @settings)
     last_frame = now
 
-    @dossier = viewing.stakeout.dossier(viewing.world)
+    @dossier = Dossier.of(viewing.stakeout, viewing.world)
     if now >= report_due {
       (@report, report_due) = (Report.of(viewing.world), now + report_interval_ms)
     }

@@ -113,6 +113,13 @@ pub fn Marking.begin_trail(edit self, order: Leaves? = none) {
   self = Marking { daring: @daring, laid: 0, marked: 0, planned }
 }
 
+// The most that her next trail can be, whatever she's ordered and however long she waits. While
+// she's shaken, only time can bring her daring back.
+pub fn Marking.longest_next_trail(self, born_daring: Leaves) -> Leaves {
+  ceiling = @ceiling else return longest_trail
+  min(max(@daring, born_daring), ceiling)
+}
+
 pub fn Marking.has_more_to_lay(self) -> Bool { @laid < @planned }
 
 // Counts one more leaf. Returns false if this is where her trail stops.
