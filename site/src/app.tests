@@ -139,8 +139,8 @@ test "the notebook and the field notes show the world's own figures" {
 
   tab.click("Field notes")
   for k, row in report.colonies {
-    Tally { recruits_arrived, recruits_lost, spies_arrived, defeats } = row.tally
-    figures = [row.daring, recruits_arrived, recruits_lost, spies_arrived, defeats]
+    Tally { recruits_arrived, recruits_lost, routes_stolen, driven_off } = row.tally
+    figures = [row.daring, recruits_arrived, recruits_lost, routes_stolen, driven_off]
     expect tab.texts(css("tbody td.numeric"))[k * 5..][..5] == figures.map(figure => "{figure}")
   }
 }

@@ -49,7 +49,7 @@ test "a forager who's outdrunk by rivals goes quietly home with her load, and ma
   var bee = copy scene.bees[jatai_forager], forest = copy scene.forest
   finish_trip(edit bee, edit forest)
   expect forest.ledger.store(:jatai) == 3 and forest.nest(:jatai).calls.is_empty()
-  expect forest.nest(:jatai).tally.defeats == 0
+  expect forest.nest(:jatai).tally.driven_off == 0
   expect forest.traces.is_empty() and forest.scent.survey().is_empty()
 
   forest = lone_patch().forest
@@ -151,7 +151,7 @@ test "a loss stands, though the viewer fills or replaces the patch before the ne
 fn step_and_judge(edit world: World) -> Int {
   before = Glimpse.of(world)
   markings = world.bees.map(bee => marking_after_time(bee, world.forest.tick))
-  tally = world.forest.nests.sum(nest => nest.tally.defeats)
+  tally = world.forest.nests.sum(nest => nest.tally.driven_off)
   world.step()
 
   losers = before.losers(world)
@@ -171,7 +171,7 @@ fn step_and_judge(edit world: World) -> Int {
     }
   }
 
-  expect world.forest.nests.sum(nest => nest.tally.defeats) == tally + fights
+  expect world.forest.nests.sum(nest => nest.tally.driven_off) == tally + fights
   expect world.forest.traces.count(trace => trace.sign == :scuffle and trace.age == 0) == fights
   losers.size
 }

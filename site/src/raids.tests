@@ -260,7 +260,7 @@ test "foragers who get home just after a robbery dare three fewer leaves, and th
   expect come_home(edit scene, jatai_forager, 9) == 6
     and come_home(edit scene, jatai_forager + 1, 2) == 0
   expect come_home(edit scene, jatai_forager + 2, 9, load: 0) == 9
-  expect scene.forest.nest(:jatai).tally.defeats == 0
+  expect scene.forest.nest(:jatai).tally.driven_off == 0
 
   scene.forest.tick += seconds(6)
   expect come_home(edit scene, jatai_forager + 3, 9) == 6

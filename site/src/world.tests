@@ -45,7 +45,7 @@ test "for ten minutes, every colony forages, spies, fights and keeps its books" 
   for nest in world.forest.nests {
     tally = nest.tally
     expect min(tally.recruits_arrived, tally.recruits_lost) > 50
-    expect min(tally.spies_arrived, tally.defeats) > 10
+    expect min(tally.routes_stolen, tally.driven_off) > 10
     expect world.forest.ledger.store(nest.colony) > 0
   }
 }
@@ -203,7 +203,7 @@ test "a route is only shown as stolen from a colony that laid a trail from those
     }
 
     before = world.bees.map(bee => bee.errand)
-    stolen_before = world.forest.nests.sum(nest => nest.tally.spies_arrived)
+    stolen_before = world.forest.nests.sum(nest => nest.tally.routes_stolen)
     world.step()
 
     var arrivals = 0
@@ -221,7 +221,7 @@ test "a route is only shown as stolen from a colony that laid a trail from those
       }
     }
 
-    expect world.forest.nests.sum(nest => nest.tally.spies_arrived) - stolen_before <= arrivals
+    expect world.forest.nests.sum(nest => nest.tally.routes_stolen) - stolen_before <= arrivals
   }
 
   expect thefts > 50
@@ -244,7 +244,7 @@ test "a colony is counted a stolen route just when a rival's trail leads its bee
       if is_own_find { own_finds += 1 } else { stolen[Int(bee.colony())] += 1 }
     }
 
-    expect world.forest.nests.map(nest => nest.tally.spies_arrived) == stolen
+    expect world.forest.nests.map(nest => nest.tally.routes_stolen) == stolen
   }
 
   expect stolen.sum() > 50 and own_finds > 5

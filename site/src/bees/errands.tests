@@ -47,7 +47,7 @@ test "the trail that a forager lays depends on who she met at the flowers" {
 
 test "a forager who's driven off lays half a trail, however good her company is next time" {
   var forest = forest_visited_by(List.filled(50, Colony.tubuna) + [:arapua]), bee = forager(10)
-  while forest.nest(:arapua).tally.defeats == 0 {
+  while forest.nest(:arapua).tally.driven_off == 0 {
     bee = forager(10)
     finish_trip(edit bee, edit forest)
   }

@@ -37,7 +37,7 @@ pub fn lose_patch(edit bee: Bee, edit forest: Forest) {
   bee.marking.meet(:defeat)
   bee.flowers = none
   forest.ledger.spill(bee.id)
-  forest.nest(bee.colony()).tally.defeats += 1
+  forest.nest(bee.colony()).tally.driven_off += 1
   forest.show(:scuffle, bee.place(), bee.colony())
   bee.velocity = direction(forest.dice.angle()) * 230
   bee.begin(:tumbling)

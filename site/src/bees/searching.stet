@@ -92,7 +92,7 @@ fn notice_flowers(edit bee: Bee, flowers: Flowers, edit nest: Nest) -> Bool {
   if bee.is_recruit { nest.tally.recruits_arrived += 1 }
 
   bee.chain = tracking.chain_after(tracking.lead_to(patch.at, bee), bee.colony())
-  if bee.is_spying() and bee.chain.size > 1 { nest.tally.spies_arrived += 1 }
+  if bee.is_spying() and bee.chain.size > 1 { nest.tally.routes_stolen += 1 }
   bee.begin(:approaching(patch.at))
   true
 }

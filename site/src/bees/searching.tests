@@ -37,7 +37,7 @@ test "a spy follows a spy, and the chain remembers them both" {
   var second = scout_on_trail(tubuna_scout, :arapua, forest)
   expect finds_flowers(edit second, edit forest)
   expect second.chain == [:jatai, :arapua, :tubuna]
-  expect forest.nests.map(nest => nest.tally.spies_arrived) == [0, 1, 1, 0]
+  expect forest.nests.map(nest => nest.tally.routes_stolen) == [0, 1, 1, 0]
 }
 
 test "a spy who's led back to her own colony's find has stolen no route" {
@@ -45,19 +45,19 @@ test "a spy who's led back to her own colony's find has stolen no route" {
   var thief = scout_on_trail(arapua_scout, :jatai, forest)
   expect finds_flowers(edit thief, edit forest)
   lay_trail(edit thief, jatai_patch, edit forest)
-  expect forest.nests.map(nest => nest.tally.spies_arrived) == [0, 1, 0, 0]
+  expect forest.nests.map(nest => nest.tally.routes_stolen) == [0, 1, 0, 0]
   expect forest.scent.survey().last()?.chain == [:jatai, :arapua]
 
   var finder = scout_on_trail(jatai_scout + 1, :arapua, forest)
   errands.step(edit finder, edit forest)
   expect finder.is_spying() and finds_flowers(edit finder, edit forest)
   lay_trail(edit finder, jatai_patch, edit forest)
-  expect forest.nests.map(nest => nest.tally.spies_arrived) == [0, 1, 0, 0]
+  expect forest.nests.map(nest => nest.tally.routes_stolen) == [0, 1, 0, 0]
   expect forest.scent.survey().all(mark => mark.colony != :jatai or mark.chain == [:jatai])
 
   var third = scout_on_trail(tubuna_scout, :arapua, forest)
   expect finds_flowers(edit third, edit forest)
-  expect forest.nests.map(nest => nest.tally.spies_arrived) == [0, 1, 1, 0]
+  expect forest.nests.map(nest => nest.tally.routes_stolen) == [0, 1, 1, 0]
 }
 
 test "a spy who smells other flowers on her way along a trail has stolen no route to them" {
@@ -67,7 +67,7 @@ test "a spy who smells other flowers on her way along a trail has stolen no rout
 
   var spy = scout_on_trail(arapua_scout, :jatai, forest)
   expect finds_flowers(edit spy, edit forest) and spy.errand == :approaching(wayside)
-  expect spy.chain == [:arapua] and forest.nest(:arapua).tally.spies_arrived == 0
+  expect spy.chain == [:arapua] and forest.nest(:arapua).tally.routes_stolen == 0
 }
 
 test "a gap in a trail stops a spy" {
@@ -211,7 +211,7 @@ fn audience(daring: Leaves) -> (Int, Int) {
 
   tally = forest.nest(:jatai).tally
   expect tally.recruits_arrived + tally.recruits_lost == 100
-  (tally.recruits_arrived, forest.nest(:arapua).tally.spies_arrived)
+  (tally.recruits_arrived, forest.nest(:arapua).tally.routes_stolen)
 }
 
 test "a long trail brings more recruits than a short one, and more spies" {

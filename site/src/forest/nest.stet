@@ -20,12 +20,12 @@ const most_calls = 6
 pub const party_size = 30
 const alarm_time = seconds(10)
 
-// A colony's fortunes since the world began.
+// A colony's fortunes since the world began. `driven_off` counts only the defeats that were fights.
 pub data Tally {
   recruits_arrived: Int = 0,
   recruits_lost: Int = 0,
-  spies_arrived: Int = 0,
-  defeats: Int = 0,
+  routes_stolen: Int = 0,
+  driven_off: Int = 0,
 }
 
 // A place in a party of robbers, for one of the nestmates of the scout who has called it.

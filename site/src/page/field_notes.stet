@@ -9,8 +9,8 @@ pub data Entry {
   trail: Int,
   recruits_arrived: Int,
   recruits_lost: Int,
-  spies_arrived: Int,
-  defeats: Int,
+  routes_stolen: Int,
+  driven_off: Int,
   gathered: Int,
   plundered: Int,
   lost: Int,
@@ -24,8 +24,8 @@ const bee_columns = [
   data_table.column("trail", "Trail", width: 80, numeric: true),
   data_table.column("recruits_arrived", "Recruits arrived", width: 150, numeric: true),
   data_table.column("recruits_lost", "Recruits lost", numeric: true),
-  data_table.column("spies_arrived", "Routes it stole", width: 150, numeric: true),
-  data_table.column("defeats", "Driven off", numeric: true),
+  data_table.column("routes_stolen", "Routes it stole", width: 150, numeric: true),
+  data_table.column("driven_off", "Driven off", numeric: true),
 ]
 
 const nectar_columns = [
@@ -42,8 +42,8 @@ fn entry_of(row: ColonyReport) -> Entry {
     trail: row.daring,
     recruits_arrived: row.tally.recruits_arrived,
     recruits_lost: row.tally.recruits_lost,
-    spies_arrived: row.tally.spies_arrived,
-    defeats: row.tally.defeats,
+    routes_stolen: row.tally.routes_stolen,
+    driven_off: row.tally.driven_off,
     gathered: row.account.gathered,
     plundered: row.account.plundered,
     lost: row.account.lost,
