@@ -113,7 +113,7 @@ test "a patch's ring shows who holds it, and a spy leaves a track in her own col
   }
 
   prints =
-    visit.twin.forest.traces.filter(trace => trace.sign == :footprint and 30 < trace.age < 150)
+    visit.twin.forest.traces.filter(trace => trace.kind == :footprint and 30 < trace.age < 150)
   seen = prints.count(
     trace => visit.colors_near(trace.at, 0.8).any(color => colony_in(color) == trace.colony)
   )

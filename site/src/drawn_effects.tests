@@ -19,7 +19,7 @@ fn colors_at(visit: Visit, places: [Vec2]) -> List<TestColor> {
   places.map(place => visit.color_at(place))
 }
 
-// A flash's lines are too fine for the whole canopy's picture.
+// A trace's lines are too fine for the whole canopy's picture.
 fn zoomed_visit() -> Visit {
   var visit = Visit()
   visit.tab.press_in(canvas, "+")
@@ -29,7 +29,7 @@ fn zoomed_visit() -> Visit {
   visit
 }
 
-// Waits until a sign is well in view and about this many ticks old, and looks at it.
+// Waits until a trace is well in view and about this many ticks old, and looks at it.
 fn catch_sight(edit visit: Visit, age: Int, is_wanted: fn(Trace, Forest) -> Bool) -> Trace {
   view = visit.lens.view()
   loop {
@@ -49,8 +49,8 @@ fn catch_sight(edit visit: Visit, age: Int, is_wanted: fn(Trace, Forest) -> Bool
   }
 }
 
-// How far a flash has spread, as a share of its full radius. The tests give that in paces.
-fn spread(trace: Trace) -> F32 { sqrt(F32(trace.age) / F32(trace.sign.lifetime)) }
+// How far a trace has spread, as a share of its full radius. The tests give that in paces.
+fn spread(trace: Trace) -> F32 { sqrt(F32(trace.age) / F32(trace.kind.lifetime)) }
 
 // It's the median, so that a bee that flies over a few of the places doesn't count.
 fn usual_change(was: [TestColor], now: [TestColor]) -> Int {
@@ -61,7 +61,7 @@ fn usual_change(was: [TestColor], now: [TestColor]) -> Int {
     .sorted()[was.size / 2]
 }
 
-// A stolen mark has rings of its own, which might pass for the flash.
+// A stolen mark has rings of its own, which might pass for the dab's.
 fn is_plain_dab(dab: Trace, forest: Forest) -> Bool {
   forest.traces.count(other => (other.at - dab.at).length() < 20) == 1
     and forest.flowers.patches.all(patch => (patch.at - dab.at).length() > 80)
@@ -71,13 +71,13 @@ fn is_plain_dab(dab: Trace, forest: Forest) -> Bool {
 
 fn brightness(color: TestColor) -> Int { color.r + color.g + color.b }
 
-test "a dab flashes a fine ring" {
+test "a dab shows a fine ring" {
   set_time_limit(300s)
   var visit = zoomed_visit()
   dab = catch_sight(
     edit visit,
     18,
-    (trace, forest) => trace.sign == :dab and is_plain_dab(trace, forest),
+    (trace, forest) => trace.kind == :dab and is_plain_dab(trace, forest),
   )
   radius = spread(dab) * 12
   (inside, ring, outside) = (
@@ -93,7 +93,7 @@ test "a dab flashes a fine ring" {
   expect is_lit.count(lit => lit) >= 10
 }
 
-test "a wiped mark flashes in its colony's color" {
+test "a wiped mark shows in its colony's color" {
   set_time_limit(300s)
   var visit = Visit()
 
@@ -110,21 +110,21 @@ test "a wiped mark flashes in its colony's color" {
   expect visit.colors_near(place, 1.5).count(color => colony_in(color) == mark.colony) >= 7
 }
 
-test "a theft flashes a ring in the spy's color" {
+test "a theft shows a ring in the spy's color" {
   set_time_limit(300s)
   var visit = zoomed_visit()
-  theft = catch_sight(edit visit, 20, (trace, _) => trace.sign == :theft)
+  theft = catch_sight(edit visit, 20, (trace, _) => trace.kind == :theft)
   ring = colors_at(visit, circle(theft.at, spread(theft) * 32, 16))
   expect ring.count(color => colony_in(color) == theft.colony) >= 12
 }
 
-test "a scuffle flashes eight spokes" {
+test "a scuffle shows eight spokes" {
   set_time_limit(300s)
   var visit = zoomed_visit()
 
   // Petals are cream or pink, and only a Mandaçaia's blue spokes stand out from them all.
   scuffle =
-    catch_sight(edit visit, 20, (trace, _) => trace.sign == :scuffle and trace.colony == :mandacaia)
+    catch_sight(edit visit, 20, (trace, _) => trace.kind == :scuffle and trace.colony == :mandacaia)
   (radius, turn) = (spread(scuffle) * 20.4, -scuffle.at.x / 8)
   spokes = circle(scuffle.at, radius, 8, turn: turn)
   gaps = circle(scuffle.at, radius, 8, turn: turn + tau / 16)
@@ -208,8 +208,8 @@ test "a nest flashes as it's robbed, with a ring in the robber's color" {
   robbery = catch_sight(
     edit visit,
     8,
-    (trace, forest) => trace.sign == :robbery
-      and forest.traces.count(other => other.sign == :robbery) == 1,
+    (trace, forest) => trace.kind == :robbery
+      and forest.traces.count(other => other.kind == :robbery) == 1,
   )
   expect visit.twin.forest.nests.any(
     nest => nest.at == robbery.at and nest.colony != robbery.colony

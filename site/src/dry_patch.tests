@@ -172,7 +172,7 @@ fn step_and_judge(edit world: World) -> Int {
   }
 
   expect world.forest.nests.sum(nest => nest.tally.driven_off) == tally + fights
-  expect world.forest.traces.count(trace => trace.sign == :scuffle and trace.age == 0) == fights
+  expect world.forest.traces.count(trace => trace.kind == :scuffle and trace.age == 0) == fights
   losers.size
 }
 

@@ -277,7 +277,7 @@ test "a robber who finds nothing frightens nobody, and makes no flash" {
   var scene = with_store(0)
   rob(edit scene, mandacaia_scout)
   expect come_home(edit scene, jatai_forager, 9) == 9
-    and scene.forest.traces.all(trace => trace.sign != :robbery)
+    and scene.forest.traces.all(trace => trace.kind != :robbery)
 }
 
 test "a robbery frightens neither a robber who's bringing loot home, nor another colony's forager" {

@@ -137,7 +137,7 @@ fn is_at_hand(mark: Mark, bee: Bee) -> Bool {
 
 // bees/blindness.stet proves this of a bee's own step. Here the forest steps too, and might pass on
 // what it knows of the marks.
-test "a world goes on just the same without its signs, and the marks that no bee is touching" {
+test "a world goes on just the same without its traces, and the marks that no bee is touching" {
   set_time_limit(120s)
   climate = each(Climate.left_alone, Climate.wiped_and_rained_on)
   var world = World(1, 1.5), twin = World(1, 1.5), hidden = 0, casts = 0

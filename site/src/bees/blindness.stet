@@ -1,10 +1,10 @@
 // The proof that nothing steers a bee but the marks that she touches. She takes one step in a
-// forest, and her twin takes one in a forest that has any other marks, any other signs for the
+// forest, and her twin takes one in a forest that has any other marks, any other traces for the
 // viewer, and anything else at all in her rivals' nests. Those stand in the same places, since a
 // robber flies to one.
 part of errands
 
-// `here` and `there` differ in nothing but their marks and signs.
+// `here` and `there` differ in nothing but their marks and traces.
 spec fn is_alike(here: Forest, there: Forest) -> Bool {
   identical(here, Forest { ..there, scent: here.scent, traces: here.traces })
 }

@@ -94,8 +94,8 @@ fn carry_on(edit bee: Bee, edit forest: Forest) {
 fn show_spying(bee: Bee, was_spying: Bool, tick: Int, edit traces: List<Trace>) {
   if not bee.is_spying() { return }
   (at, colony) = (bee.place(), bee.colony())
-  if not was_spying { traces.push(Trace { sign: :theft, at, colony }) }
-  if tick % ticks_per_footprint == 0 { traces.push(Trace { sign: :footprint, at, colony }) }
+  if not was_spying { traces.push(Trace { kind: :theft, at, colony }) }
+  if tick % ticks_per_footprint == 0 { traces.push(Trace { kind: :footprint, at, colony }) }
 }
 
 fn rest(edit bee: Bee, edit forest: Forest) {

@@ -169,7 +169,7 @@ test "a spy's theft is shown once, where she first touches the trail" {
   var spy = scout_on_trail(arapua_scout, :jatai, forest)
   start = spy.place()
   expect finds_flowers(edit spy, edit forest)
-  thefts = forest.traces.filter(trace => trace.sign == :theft)
+  thefts = forest.traces.filter(trace => trace.kind == :theft)
   expect thefts.size == 1 and thefts[0].colony == :arapua and (thefts[0].at - start).length() < 5
 }
 

@@ -7,8 +7,8 @@ import shading {
   Quad, Rgb, Rgba, Vec2, abs, black, direction, exp, floor, fract, noise, rgb, saturate, smoothstep,
   vec2,
 }
-import ../forest/forest { Forest }
-import ../forest/nest { nest_radius }
+import ../forest/nest { Nest, nest_radius }
+import ../rules/nectar { Ledger }
 import ./palette { color_of, honey }
 import ./stage { Stage, toward_sun }
 
@@ -22,11 +22,11 @@ const hollow = rgb(0.018, 0.008, 0.004)
 
 data Trunk { at: Vec2, color: Rgb, full_pots: F32 }
 
-pub fn draw(edit pass: RenderPass, forest: Forest, stage: Stage) {
-  trunks = forest.nests.map(nest => Trunk {
+pub fn draw(edit pass: RenderPass, nests: [Nest], ledger: Ledger, stage: Stage) {
+  trunks = nests.map(nest => Trunk {
     at: nest.at,
     color: color_of(nest.colony),
-    full_pots: F32(forest.ledger.store(nest.colony)) / drops_per_pot,
+    full_pots: F32(ledger.store(nest.colony)) / drops_per_pot,
   })
 
   pass.draw_quads(

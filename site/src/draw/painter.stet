@@ -1,10 +1,8 @@
 // Draws a whole frame, from the forest floor up.
 import browser
 import graphics { Frame }
-import shading { Vec2, black }
+import shading { black }
 import ../forest/canopy { Canopy }
-import ../forest/traces { Trace }
-import ../world { World }
 import ./blossoms
 import ./doorsteps
 import ./foliage { Foliage }
@@ -13,10 +11,11 @@ import ./margin
 import ./marks
 import ./nests
 import ./rain
-import ./signs
+import ./sight { Sight }
 import ./spotlight
 import ./stage { Stage }
 import ./swarm
+import ./traces
 import ./wet
 
 // Everything here lives on the GPU, and has to be made again if that's lost.
@@ -26,14 +25,7 @@ pub fn Painter.new(canopy: Canopy, stage: Stage) -> Painter {
   Painter { foliage: Foliage(canopy, stage) }
 }
 
-pub fn Painter.draw(
-  edit self,
-  canvas: HTMLCanvasElement,
-  world: World,
-  traces: [Trace],
-  spy: Vec2?,
-  stage: Stage,
-) {
+pub fn Painter.draw(edit self, canvas: HTMLCanvasElement, sight: Sight, stage: Stage) {
   @foliage.keep_up(stage)
   Frame(canvas).render_to_screen(black, (edit pass) => {
     pass.camera = stage.view
@@ -42,16 +34,16 @@ pub fn Painter.draw(
       @foliage.color_at(pixel, stage) * stage.daylight(pixel.position_2d()) * vignette
     })
 
-    wet.draw(edit pass, world.forest, stage)
-    doorsteps.draw(edit pass, world.forest.nests, stage)
-    nests.draw(edit pass, world.forest, stage)
-    halos.draw(edit pass, world.forest.flowers.patches, stage)
-    marks.draw(edit pass, world.forest.scent, stage)
-    blossoms.draw(edit pass, world.forest.flowers.patches, stage)
-    signs.draw(edit pass, traces, stage)
-    swarm.draw(edit pass, world, stage)
+    wet.draw(edit pass, sight.dampness, sight.canopy, stage)
+    doorsteps.draw(edit pass, sight.nests, stage)
+    nests.draw(edit pass, sight.nests, sight.ledger, stage)
+    halos.draw(edit pass, sight.patches, stage)
+    marks.draw(edit pass, sight.scent, stage)
+    blossoms.draw(edit pass, sight.patches, stage)
+    traces.draw(edit pass, sight.traces, stage)
+    swarm.draw(edit pass, sight.bees, sight.ledger, stage)
     rain.draw(edit pass, stage)
-    margin.draw(edit pass, world.forest.canopy, stage)
-    if spy is some(place) { spotlight.draw(edit pass, place, stage) }
+    margin.draw(edit pass, sight.canopy, stage)
+    if sight.spotlight is some(place) { spotlight.draw(edit pass, place, stage) }
   })
 }

@@ -7,7 +7,7 @@ import shading {
   vec2,
 }
 import ../bees/bee { Bee }
-import ../world { World }
+import ../rules/nectar { Ledger }
 import ./palette { color_of }
 import ./stage { Stage, toward_sun }
 
@@ -27,8 +27,8 @@ data Figure {
   is_robber: Bool,
 }
 
-pub fn draw(edit pass: RenderPass, world: World, stage: Stage) {
-  figures = world.bees.filter_map(bee => figure_of(bee, world.forest.ledger.crops[bee.id]))
+pub fn draw(edit pass: RenderPass, bees: [Bee], ledger: Ledger, stage: Stage) {
+  figures = bees.filter_map(bee => figure_of(bee, ledger.crops[bee.id]))
   pass.draw_quads(
     gpu.Buffer.of(figures),
     :premultiplied,

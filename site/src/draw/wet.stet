@@ -3,7 +3,8 @@
 import gpu
 import graphics { RenderPass }
 import shading { Rgb, Rgba, Vec2, direction, exp, floor, fract, noise, rgb, sin, smoothstep }
-import ../forest/forest { Forest }
+import ../forest/canopy { Canopy }
+import ../forest/forest { Damp }
 import ../forest/ticks { to_seconds }
 import ../forest/trees { Leaf }
 import ./foliage { sway }
@@ -15,13 +16,13 @@ const droplet_spacing: F32 = 9
 
 data WetLeaf { leaf: Leaf, wetness: F32 }
 
-pub fn draw(edit pass: RenderPass, forest: Forest, stage: Stage) {
+pub fn draw(edit pass: RenderPass, dampness: Map<Size, Damp>, canopy: Canopy, stage: Stage) {
   // The canopy lists its leaves from the lowest up, which is the order that they're drawn in.
-  wet = forest.dampness
+  wet = dampness
     .map((index, damp) => (index, damp))
     .sorted_by(entry => entry.0)
     .map(((index, damp)) => WetLeaf {
-      leaf: shivering(forest.canopy.leaves[index], to_seconds(damp.age), stage.time),
+      leaf: shivering(canopy.leaves[index], to_seconds(damp.age), stage.time),
       wetness: smoothstep(0, 2, to_seconds(damp.dries_in)),
     })
 

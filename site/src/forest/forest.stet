@@ -8,7 +8,7 @@ import ./dice { Dice }
 import ./flowers { Flowers, patch_radius }
 import ./nest { Nest, nest_radius }
 import ./ticks { seconds }
-import ./traces { Sign, Trace }
+import ./traces { Trace, TraceKind }
 import ./weather { Weather }
 
 // The trees flower by themselves whenever there are fewer patches than this.
@@ -99,8 +99,8 @@ fn Forest.wash(edit self, leaf: Size, drying_time: Int) {
   damp.dries_in = max(damp.dries_in, drying_time)
 }
 
-pub fn Forest.show(edit self, sign: Sign, at: Vec2, colony: Colony) {
-  @traces.push(Trace { sign, at, colony })
+pub fn Forest.show(edit self, kind: TraceKind, at: Vec2, colony: Colony) {
+  @traces.push(Trace { kind, at, colony })
 }
 
 // Blossoms that would cover a nest open beside it, on the side that's away from the canopy's edge.

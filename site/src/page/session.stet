@@ -70,15 +70,7 @@ fn paint(canvas: HTMLCanvasElement, viewing: Viewing, edit painter: Painter?) {
   graphics.resize_to_display(canvas)
   stage = viewing.stage(max(canvas.height, 1))
   if painter is none { painter = Painter(viewing.world.forest.canopy, stage) }
-  if edit painter is some(ready) {
-    ready.draw(
-      canvas,
-      viewing.world,
-      viewing.traces(),
-      viewing.stakeout.place(viewing.world),
-      stage,
-    )
-  }
+  if edit painter is some(ready) { ready.draw(canvas, viewing.sight(), stage) }
 }
 
 fn size_of(canvas: HTMLCanvasElement) -> Vec2 {

@@ -1,13 +1,13 @@
 // The world together with the viewer's place in it. It has no page in it, so tests can drive it.
 import shading { Vec2, mix, vec2 }
+import ../draw/sight { Sight }
 import ../draw/stage { Stage }
 import ../forest/ticks { seconds, tick_seconds, to_seconds }
-import ../forest/traces { Trace }
 import ../rules/colony { Colony, colony_count }
 import ../rules/marking { Leaves }
 import ../world { World }
-import ./flashes { Flashes }
 import ./lens { Lens }
+import ./robbery_flashes { RobberyFlashes }
 import ./stakeout { Stakeout }
 
 const seed = 1
@@ -43,7 +43,7 @@ pub data Viewing {
   dimness: F32 = 0,
   stakeout: Stakeout = :off,
   is_backing_out: Bool = false,
-  flashes: Flashes = Flashes(),
+  flashes: RobberyFlashes = RobberyFlashes(),
 }
 
 pub fn Viewing.new(window: Vec2) -> Viewing {
@@ -103,9 +103,19 @@ fn Viewing.glide(edit self, share: F32) {
   }
 }
 
-// The signs to draw. The world has one for every robbery, and only some of those may flash.
-pub fn Viewing.traces(self) -> List<Trace> {
-  @world.forest.traces.filter(trace => trace.sign != :robbery) + @flashes.shown
+pub fn Viewing.sight(self) -> Sight {
+  Sight {
+    canopy: @world.forest.canopy,
+    dampness: @world.forest.dampness,
+    scent: @world.forest.scent,
+    nests: @world.forest.nests,
+    patches: @world.forest.flowers.patches,
+    bees: @world.bees,
+    ledger: @world.forest.ledger,
+    // The world has a trace for every robbery, and only some of those may flash.
+    traces: @world.forest.traces.filter(trace => trace.kind != :robbery) + @flashes.shown,
+    spotlight: @stakeout.place(@world),
+  }
 }
 
 // `height` is the canvas's, in its own pixels.

@@ -151,7 +151,7 @@ fn Audience.watch(edit self, elapsed: F32, settings: Settings) -> ignorable Int 
   @clock += F64(elapsed)
 
   ticks = @viewing.world.forest.tick - last_tick
-  fresh = @viewing.traces().filter(trace => trace.sign == :robbery and trace.age < ticks)
+  fresh = @viewing.sight().traces.filter(trace => trace.kind == :robbery and trace.age < ticks)
   for k, nest in @viewing.world.forest.nests {
     @began[k].grow_by(fresh.count(trace => trace.at == nest.at), @clock)
     expect @began[k].count(time => @clock - time <= 1) <= 3

@@ -1,16 +1,16 @@
-// Draws the signs of what has just happened: a spy's dotted track, and the flash of a dab, a wipe,
-// a theft, a scuffle or a robbery.
+// Draws the traces of what has just happened: a spy's footprint, a dab, a wipe, a theft, a scuffle
+// or a robbery.
 import gpu
 import graphics { RenderPass }
 import shading { Quad, Rgb, Rgba, Vec2, abs, cos, exp, smoothstep, sqrt, white }
-import ../forest/traces { Sign, Trace }
+import ../forest/traces { Trace, TraceKind }
 import ./palette { color_of }
 import ./stage { Stage }
 
-// `progress` runs from 0 to 1 over the sign's lifetime.
-data Flash { sign: Sign, at: Vec2, color: Rgb, progress: F32 }
+// `progress` runs from 0 to 1 over the trace's lifetime.
+data DrawnTrace { kind: TraceKind, at: Vec2, color: Rgb, progress: F32 }
 
-table radius_of(sign: Sign) -> F32 {
+table radius_of(kind: TraceKind) -> F32 {
   :footprint => 7
   :dab       => 14
   :wipe      => 22
@@ -20,25 +20,25 @@ table radius_of(sign: Sign) -> F32 {
 }
 
 pub fn draw(edit pass: RenderPass, traces: [Trace], stage: Stage) {
-  flashes = traces.map(trace => Flash {
-    sign: trace.sign,
+  drawn = traces.map(trace => DrawnTrace {
+    kind: trace.kind,
     at: trace.at,
     color: color_of(trace.colony),
-    progress: F32(trace.age) / F32(trace.sign.lifetime),
+    progress: F32(trace.age) / F32(trace.kind.lifetime),
   })
 
   pass.draw_quads(
-    gpu.Buffer.of(flashes),
+    gpu.Buffer.of(drawn),
     :alpha,
-    flash => Quad.square(flash.at, radius_of(flash.sign)),
-    (pixel, flash) => flash.color_at(pixel.position_2d() - flash.at, stage),
+    trace => Quad.square(trace.at, radius_of(trace.kind)),
+    (pixel, trace) => trace.color_at(pixel.position_2d() - trace.at, stage),
   )
 }
 
-fn Flash.color_at(self, offset: Vec2, stage: Stage) -> Rgba {
+fn DrawnTrace.color_at(self, offset: Vec2, stage: Stage) -> Rgba {
   (distance, fading) = (offset.length(), 1 - @progress)
-  front = sqrt(@progress) * (radius_of(@sign) - 2)
-  match @sign {
+  front = sqrt(@progress) * (radius_of(@kind) - 2)
+  match @kind {
     :footprint => {
       glow = exp(-distance / 2.5) * smoothstep(7, 4, distance) * 0.5
       @color.with_alpha(max(stage.inside(distance - 1 - fading), glow) * smoothstep(0, 0.5, fading))

@@ -1,31 +1,0 @@
-// Which robberies flash. Flashing can hurt people, so no nest begins more than three in a second of
-// the viewer's, however fast the world runs and however many robbers come.
-import shading { Vec2 }
-import ../forest/traces { Trace }
-
-// In the viewer's seconds. A third would let a fourth flash begin just as the second ends.
-const least_gap: F32 = 0.34
-
-// The nest at this place can't flash again until `left` more of the viewer's seconds have passed.
-data Lull { at: Vec2, left: F32 }
-
-pub type Flashes { pub readonly shown: List<Trace> = [], lulls: List<Lull> = [] }
-
-pub fn Flashes.new() -> Flashes { Flashes {} }
-
-// `elapsed` is in the viewer's seconds.
-pub fn Flashes.wait(edit self, elapsed: F32) {
-  for edit lull in @lulls { lull.left -= elapsed }
-  @lulls.retain(lull => lull.left > 0)
-}
-
-// Call this after each tick. Once a flash has begun, it keeps the world's time like any other sign.
-pub fn Flashes.step(edit self, signs: [Trace]) {
-  traces.age(edit @shown)
-  for trace in signs {
-    if trace.sign == :robbery and trace.age == 0 and not @lulls.any(lull => lull.at == trace.at) {
-      @shown.push(trace)
-      @lulls.push(Lull { at: trace.at, left: least_gap })
-    }
-  }
-}
