@@ -2,9 +2,12 @@
 // if it wilts, and in a bee's if she takes its last drop. Either way, who has lost it is settled at
 // once, before another bee can land or leave, or the viewer can fill it again.
 import ./bees/bee { Bee, born_daring }
-import ./bees/conduct
 import ./bees/errands
 import ./bees/meetings
+import ./conduct/carrying
+import ./conduct/dry_patches
+import ./conduct/nerve
+import ./conduct/whole_tick
 import ./forest/forest { Forest }
 import ./forest/ticks { seconds }
 import ./rules/colony { BeeId, bee_count }
@@ -14,7 +17,7 @@ const recovery_interval = seconds(10)
 // Fear wears off before anyone's turn, in each tick that brings the world to a tenth second.
 pub fn wear_off_fear(ticks_so_far: Int, edit bees: List<Bee>) {
   claim bees.size == old bees.size
-  claim every id, bee in old bees { identical(bees[id], conduct.after_time(bee, ticks_so_far)) }
+  claim every id, bee in old bees { identical(bees[id], nerve.after_time(bee, ticks_so_far)) }
 
   // Time alone never lowers a bee's daring, or takes it past what she was born with.
   claim every id, bee in old bees {
@@ -27,36 +30,42 @@ pub fn wear_off_fear(ticks_so_far: Int, edit bees: List<Bee>) {
 
 pub fn step_forest(edit forest: Forest, edit bees: List<Bee>) {
   // The weaker bees lose every patch that runs dry, and no bystander is changed.
-  claim settles_dry_patches(old forest, forest, old bees, bees)
+  claim dry_patches.settles_dry_patches(old forest, forest, old bees, bees)
   claim bees.size == old bees.size
-  claim every id, bee in old bees { spares_bystander(bee, bees[id], old forest, forest) }
-  claim keeps_books(old forest, forest) and forest.ledger.crops == old forest.ledger.crops
+  claim every id, bee in old bees {
+    dry_patches.spares_bystander(bee, bees[id], old forest, forest)
+  }
+
+  claim carrying.keeps_books(old forest, forest) and forest.ledger.crops == old forest.ledger.crops
 
   had = copy forest.ledger.flowers
   forest.step()
   for done, patch in forest.flowers.patches {
     invariant bees.size == old bees.size
-    invariant every id, bee in old bees { spares_bystander(bee, bees[id], old forest, forest) }
+    invariant every id, bee in old bees {
+      dry_patches.spares_bystander(bee, bees[id], old forest, forest)
+    }
+
     invariant every earlier in forest.flowers.patches[..done] {
-      if conduct.has_run_dry(earlier, old forest.ledger, forest.ledger) {
-        conduct.is_settled(earlier.at, old bees, bees)
+      if dry_patches.has_run_dry(earlier, old forest.ledger, forest.ledger) {
+        dry_patches.is_settled(earlier.at, old bees, bees)
       }
     }
 
     // Several may wilt together, but the crowd at one is untouched until it's settled.
     invariant every other in forest.flowers.patches {
-      conduct.has_same_crowd(other.at, old bees, bees)
-        or conduct.is_settled(other.at, old bees, bees)
+      dry_patches.has_same_crowd(other.at, old bees, bees)
+        or dry_patches.is_settled(other.at, old bees, bees)
     }
 
     if had[patch.id] > 0 and forest.ledger.flowers[patch.id] == 0 {
-      proof conduct.same_crowd_same_strength(patch.at, old bees, bees)
+      proof dry_patches.same_crowd_same_strength(patch.at, old bees, bees)
       meetings.run_dry(patch, edit bees)
-      prove conduct.is_settled(patch.at, old bees, bees)
+      prove dry_patches.is_settled(patch.at, old bees, bees)
       prove every other in forest.flowers.patches {
-        if other.at == patch.at { conduct.is_settled(other.at, old bees, bees) }
+        if other.at == patch.at { dry_patches.is_settled(other.at, old bees, bees) }
       } by {
-        conduct.same_place_same_strength(other.at, patch.at, old bees)
+        dry_patches.same_place_same_strength(other.at, patch.at, old bees)
       }
     }
   }
@@ -66,23 +75,23 @@ pub fn step_bee(id: BeeId, edit forest: Forest, edit bees: List<Bee>) {
   proved require bees.size == bee_count and bees[id].id == id
 
   // The weaker bees lose every patch that runs dry, and no bystander is changed.
-  claim settles_dry_patches(old forest, forest, old bees, bees)
+  claim dry_patches.settles_dry_patches(old forest, forest, old bees, bees)
   claim bees.size == old bees.size and bees[id].id == id
   claim every other, bee in old bees {
-    other == id or spares_bystander(bee, bees[other], old forest, forest)
+    other == id or dry_patches.spares_bystander(bee, bees[other], old forest, forest)
   }
 
   // She keeps the rules over the whole tick, even if she lost her patch earlier in it.
   claim every earlier: Bee {
-    if conduct.is_left_alone_or_concedes(earlier, (old bees)[id]) {
-      conduct.behaves(earlier, bees[id])
+    if dry_patches.is_left_alone_or_concedes(earlier, (old bees)[id]) {
+      whole_tick.behaves(earlier, bees[id])
     }
   }
 
-  claim keeps_books(old forest, forest)
-  claim conduct.only_carries(id, old forest.ledger, forest.ledger)
-  claim if conduct.sleeps_empty((old bees)[id], old forest.ledger) {
-    conduct.sleeps_empty(bees[id], forest.ledger)
+  claim carrying.keeps_books(old forest, forest)
+  claim carrying.only_carries(id, old forest.ledger, forest.ledger)
+  claim if carrying.sleeps_empty((old bees)[id], old forest.ledger) {
+    carrying.sleeps_empty(bees[id], forest.ledger)
   }
 
   load = forest.ledger.crops[id]
@@ -92,30 +101,7 @@ pub fn step_bee(id: BeeId, edit forest: Forest, edit bees: List<Bee>) {
       and bees[id].flowers is some(place)
       and forest.flowers.patch_at(place) is some(patch)
       and forest.ledger.flowers[patch.id] == 0 {
-    proof conduct.same_crowd_same_strength(patch.at, old bees, bees)
+    proof dry_patches.same_crowd_same_strength(patch.at, old bees, bees)
     meetings.run_dry(patch, edit bees)
   }
-}
-
-spec fn settles_dry_patches(was: Forest, now: Forest, before: [Bee], after: [Bee]) -> Bool {
-  every patch in now.flowers.patches {
-    if conduct.has_run_dry(patch, was.ledger, now.ledger) {
-      conduct.is_settled(patch.at, before, after)
-    }
-  }
-}
-
-// If another's turn changes a bee at all, it's that she has lost a patch which ran dry in it.
-spec fn spares_bystander(before: Bee, after: Bee, was: Forest, now: Forest) -> Bool {
-  conduct.is_left_alone_or_concedes(before, after)
-    and if not identical(after, before) {
-      any patch in now.flowers.patches {
-        conduct.has_run_dry(patch, was.ledger, now.ledger) and conduct.feeds_at(before, patch.at)
-      }
-    }
-}
-
-spec fn keeps_books(was: Forest, now: Forest) -> Bool {
-  now.ledger.follows(was.ledger)
-    and if was.flowers.hold_all(was.ledger) { now.flowers.hold_all(now.ledger) }
 }

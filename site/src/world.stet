@@ -1,8 +1,11 @@
 // The whole simulation. It knows nothing of the page or the GPU.
 import shading { Vec2 }
 import ./bees/bee { Bee }
-import ./bees/conduct
 import ./bees/errands
+import ./conduct/carrying
+import ./conduct/dry_patches
+import ./conduct/nerve
+import ./conduct/whole_tick
 import ./forest/forest { Forest }
 import ./forest/nest { Nest, workforce }
 import ./forest/ticks { seconds }
@@ -30,7 +33,7 @@ pub type World {
   claim @bees.size == bee_count and every id, bee in @bees { bee.id == id }
   // No nectar is in a patch that has gone, or in a bee that's asleep.
   claim @forest.flowers.hold_all(@forest.ledger)
-  claim every bee in @bees { conduct.sleeps_empty(bee, @forest.ledger) }
+  claim every bee in @bees { carrying.sleeps_empty(bee, @forest.ledger) }
   // What has bloomed is never forgotten, and what's spent never comes back.
   claim every method { @forest.ledger.follows(old @forest.ledger) }
   // Only time changes a bee.
@@ -70,7 +73,7 @@ pub fn World.step(edit self) {
   // No bee is put somewhere else, or given a new count of leaves, on the way to or from her step.
   // Time has its effect on her just once.
   claim every id in 0..bee_count {
-    conduct.behaves(conduct.after_time((old @bees)[id], old @forest.tick), @bees[id])
+    whole_tick.behaves(nerve.after_time((old @bees)[id], old @forest.tick), @bees[id])
   }
 
   if @forest.tick % sample_interval == 0 { @sample_daring() }
@@ -83,9 +86,9 @@ pub fn World.step(edit self) {
     invariant @bees.size == bee_count
     invariant every other, bee in ready {
       if other < id {
-        conduct.behaves(bee, @bees[other])
+        whole_tick.behaves(bee, @bees[other])
       } else {
-        conduct.is_left_alone_or_concedes(bee, @bees[other])
+        dry_patches.is_left_alone_or_concedes(bee, @bees[other])
       }
     }
 

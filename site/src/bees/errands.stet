@@ -1,5 +1,11 @@
 // A forager's day: she leaves the nest, finds flowers, feeds and goes home.
 import shading { Vec2, direction }
+import ../conduct/carrying
+import ../conduct/defeats
+import ../conduct/nerve
+import ../conduct/raids
+import ../conduct/touching
+import ../conduct/trails
 import ../forest/canopy { Canopy }
 import ../forest/flowers { Flowers, Patch, florets_per_patch, patch_radius }
 import ../forest/forest { Forest }
@@ -10,10 +16,8 @@ import ../rules/colony { colony_count }
 import ../rules/nectar { Ledger }
 import ../rules/scent { Flight, Scent }
 import ./bee { Bee, edge_margin }
-import ./conduct
 import ./laying
 import ./meetings
-import ./raid_conduct
 import ./robbing
 import ./searching
 
@@ -28,45 +32,45 @@ pub fn step(edit bee: Bee, edit forest: Forest) {
   claim Scent.survey never called and Scent.wipe never called
 
   // She moves no farther than one hop, and only sniffs from where she was or where she ends up.
-  claim conduct.does_not_jump(old bee, bee)
-  claim conduct.touches_new_lead(old bee, bee, old forest.scent)
+  claim touching.does_not_jump(old bee, bee)
+  claim touching.touches_new_lead(old bee, bee, old forest.scent)
   claim every Flight.sniff(flight, _, _) returned _ {
     flight.at == old bee.flight.at or flight.at == bee.flight.at
   }
 
   // She counts every dab, even on a wet leaf, knows which of them took, and leaves no other mark.
-  claim Forest.dab.calls.size == conduct.leaves_counted(old bee, bee)
-  claim Scent.dab.calls.size == conduct.marks_counted(old bee, bee)
-  claim conduct.marks_what_she_counts(old bee, bee, old forest.scent, forest.scent)
-  claim conduct.keeps_marking(old bee, bee) and conduct.feels_defeat(old bee, bee)
-  claim conduct.keeps_daring(old bee, bee)
-  claim conduct.obeys(old bee, bee, old forest)
-  claim conduct.only_leaves_hungry_if_beaten(old bee, bee, old forest)
-  claim conduct.only_advertises_when_full(old bee, bee, forest.ledger)
-  claim conduct.goes_quietly(old bee, bee)
+  claim Forest.dab.calls.size == trails.leaves_counted(old bee, bee)
+  claim Scent.dab.calls.size == trails.marks_counted(old bee, bee)
+  claim trails.marks_what_she_counts(old bee, bee, old forest.scent, forest.scent)
+  claim defeats.keeps_marking(old bee, bee) and defeats.feels_defeat(old bee, bee)
+  claim nerve.keeps_daring(old bee, bee)
+  claim trails.obeys(old bee, bee, old forest)
+  claim defeats.only_leaves_hungry_if_beaten(old bee, bee, old forest)
+  claim trails.only_advertises_when_full(old bee, bee, forest.ledger)
+  claim trails.goes_quietly(old bee, bee)
 
   // Unless she robs, she only moves her own nectar. She never goes to sleep with any.
   claim bee.id == old bee.id and identical(forest.flowers, old forest.flowers)
-  claim conduct.only_carries(bee.id, old forest.ledger, forest.ledger)
-  claim conduct.only_drinks_where_she_feeds(old bee, bee, old forest, forest.ledger)
-  claim if conduct.sleeps_empty(old bee, old forest.ledger) {
-    conduct.sleeps_empty(bee, forest.ledger)
+  claim carrying.only_carries(bee.id, old forest.ledger, forest.ledger)
+  claim carrying.only_drinks_where_she_feeds(old bee, bee, old forest, forest.ledger)
+  claim if carrying.sleeps_empty(old bee, old forest.ledger) {
+    carrying.sleeps_empty(bee, forest.ledger)
   }
 
   // A nest is only robbed by a scout who has touched a mark on its doorstep, or by her party.
-  claim raid_conduct.only_robs_her_victim(old bee, bee, old forest.ledger, forest.ledger)
-  claim raid_conduct.has_cause_to_raid(old bee, bee, old forest, forest)
-  claim raid_conduct.has_cause_to_call(old bee, bee, old forest, forest)
-  claim raid_conduct.keeps_to_raid(old bee, bee)
-  claim raid_conduct.heeds_alarm(old bee, bee, old forest)
+  claim raids.only_robs_her_victim(old bee, bee, old forest.ledger, forest.ledger)
+  claim raids.has_cause_to_raid(old bee, bee, old forest, forest)
+  claim raids.has_cause_to_call(old bee, bee, old forest, forest)
+  claim raids.keeps_to_raid(old bee, bee)
+  claim raids.heeds_alarm(old bee, bee, old forest)
 
   was_spying = bee.is_spying()
   begin_tick(edit bee, forest.canopy)
   carry_on(edit bee, edit forest)
   show_spying(bee, was_spying, forest.tick, edit forest.traces)
-  prove conduct.touches_new_lead(old bee, bee, old forest.scent) by { cases old bee.errand }
-  prove raid_conduct.has_cause_to_raid(old bee, bee, old forest, forest) by { cases old bee.errand }
-  prove conduct.obeys(old bee, bee, old forest) by { cases old bee.errand }
+  prove touching.touches_new_lead(old bee, bee, old forest.scent) by { cases old bee.errand }
+  prove raids.has_cause_to_raid(old bee, bee, old forest, forest) by { cases old bee.errand }
+  prove trails.obeys(old bee, bee, old forest) by { cases old bee.errand }
 }
 
 fn begin_tick(edit bee: Bee, canopy: Canopy) {
@@ -123,7 +127,7 @@ fn approach(edit bee: Bee, flowers: Vec2, edit forest: Forest) {
 }
 
 fn feed(edit bee: Bee, floret: Int, edit forest: Forest) {
-  claim if old bee.errand is :feeding(_) { conduct.obeys(old bee, bee, old forest) }
+  claim if old bee.errand is :feeding(_) { trails.obeys(old bee, bee, old forest) }
 
   patch = patch_of(bee, forest.flowers, forest.ledger) else {
     bee.flowers = none

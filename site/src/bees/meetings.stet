@@ -1,5 +1,6 @@
 // Who a forager meets at the flowers, and whether she can keep her place there.
 import shading { direction }
+import ../conduct/dry_patches
 import ../forest/dice { Dice }
 import ../forest/flowers { Patch }
 import ../forest/forest { Forest }
@@ -7,7 +8,6 @@ import ../forest/ticks { seconds, tick_seconds }
 import ../rules/colony { Colony }
 import ../rules/marking { Meeting }
 import ./bee { Bee }
-import ./conduct
 
 // A bee who's hopelessly outnumbered is driven off at this rate, in chances a second.
 const ferocity: F32 = 0.55
@@ -48,9 +48,9 @@ pub fn lose_patch(edit bee: Bee, edit forest: Forest) {
 pub fn run_dry(patch: Patch, edit bees: List<Bee>) {
   claim bees.size == old bees.size
   claim every id, before in old bees {
-    conduct.is_left_alone_or_concedes(before, bees[id])
-      and if conduct.is_outmatched(before, patch.at, old bees) {
-        conduct.has_conceded(before, bees[id])
+    dry_patches.is_left_alone_or_concedes(before, bees[id])
+      and if dry_patches.is_outmatched(before, patch.at, old bees) {
+        dry_patches.has_conceded(before, bees[id])
       } else {
         identical(bees[id], before)
       }
@@ -62,14 +62,14 @@ pub fn run_dry(patch: Patch, edit bees: List<Bee>) {
   }
 
   prove every colony: Colony {
-    last.force(colony) == conduct.strength(colony, patch.at, bees)
+    last.force(colony) == dry_patches.strength(colony, patch.at, bees)
   }
 
   for at, edit bee in bees {
     invariant every id, before in old bees {
-      conduct.is_left_alone_or_concedes(before, bees[id])
-        and if id < at and conduct.is_outmatched(before, patch.at, old bees) {
-          conduct.has_conceded(before, bees[id])
+      dry_patches.is_left_alone_or_concedes(before, bees[id])
+        and if id < at and dry_patches.is_outmatched(before, patch.at, old bees) {
+          dry_patches.has_conceded(before, bees[id])
         } else {
           identical(bees[id], before)
         }

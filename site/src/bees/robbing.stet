@@ -1,10 +1,10 @@
 // A trail that comes too near its nest gives the nest away. A robber flies straight there, fills
 // her crop from the store and flies home, and heeds no mark, flower or rival on the way.
+import ../conduct/raids
 import ../forest/forest { Forest }
 import ../forest/nest { Nest }
 import ../rules/colony { Colony }
 import ./bee { Bee, Raid }
-import ./raid_conduct
 
 // A scout has just taken up a mark. If it's a rival's, and on that rival's doorstep, she has no
 // need of the trail.
@@ -18,9 +18,7 @@ pub fn notice_doorstep(edit bee: Bee, nests: [Nest]) {
 // A scout's call stands until her own next step. So each nestmate who was resting as she came home
 // hears it once, and she and those who come later don't. Returns true if this bee has set out.
 pub fn join_party(edit bee: Bee, edit nest: Nest) -> Bool {
-  claim every victim: Colony {
-    raid_conduct.places(nest, victim) <= raid_conduct.places(old nest, victim)
-  }
+  claim every victim: Colony { raids.places(nest, victim) <= raids.places(old nest, victim) }
 
   nest.summonses.retain(summons => summons.scout != bee.id)
   if bee.flowers is not none or nest.summonses.is_empty() { return false }

@@ -1,14 +1,14 @@
 // How a bee finds flowers that she has never been to. A scout roams the whole canopy and will
 // follow anyone's trail. A recruit knows roughly which way to go, and needs a trail for the rest.
 import shading { Vec2, cos, direction }
+import ../conduct/raids
+import ../conduct/touching
 import ../forest/flowers { Flowers }
 import ../forest/forest { Forest }
 import ../forest/nest { Nest }
 import ../forest/ticks { seconds, to_seconds }
 import ../rules/scent { Interest }
 import ./bee { Bee }
-import ./conduct
-import ./raid_conduct
 import ./robbing
 import ./tracking
 
@@ -32,9 +32,9 @@ pub fn set_out_as_recruit(edit bee: Bee, bearing: Vec2, edit forest: Forest) {
 }
 
 pub fn scout(edit bee: Bee, toward: Vec2, edit forest: Forest) {
-  claim conduct.touches_new_lead(old bee, bee, old forest.scent)
+  claim touching.touches_new_lead(old bee, bee, old forest.scent)
   claim if old bee.errand is :scouting(_) {
-    raid_conduct.has_cause_to_raid(old bee, bee, old forest, forest)
+    raids.has_cause_to_raid(old bee, bee, old forest, forest)
   }
 
   bee.fly_to(toward, weave: 0.8)
@@ -51,7 +51,7 @@ pub fn scout(edit bee: Bee, toward: Vec2, edit forest: Forest) {
 
 // She sweeps from side to side, so as to cross the trail. If that takes too long, anyone's will do.
 pub fn answer(edit bee: Bee, bearing: Vec2, edit forest: Forest) {
-  claim conduct.touches_new_lead(old bee, bee, old forest.scent)
+  claim touching.touches_new_lead(old bee, bee, old forest.scent)
 
   sweep = cos(to_seconds(bee.busy_for) * bee.tempo() / 2) * 1.1 * bee.handedness()
   ahead = bee.place() + bearing.rotate(direction(sweep)) * 40
@@ -73,7 +73,7 @@ pub fn follow(edit bee: Bee, edit forest: Forest) {
 }
 
 pub fn cast(edit bee: Bee, edit forest: Forest) {
-  claim conduct.touches_new_lead(old bee, bee, old forest.scent)
+  claim touching.touches_new_lead(old bee, bee, old forest.scent)
 
   if notice_flowers(edit bee, forest.flowers, edit forest.nests[Int(bee.colony())])
       or tracking.cast(edit bee, forest.scent, forest.nests) {

@@ -1,6 +1,8 @@
 // Following a trail, whether it's her own colony's or a rival's. All that a bee knows of it is the
 // last mark that she touched, so she flies the way that one points and hopes to touch another.
 import shading { Vec2 }
+import ../conduct/following
+import ../conduct/touching
 import ../forest/canopy { Canopy }
 import ../forest/nest { Nest }
 import ../forest/ticks { seconds }
@@ -8,13 +10,12 @@ import ../rules/colony { Colony }
 import ../rules/scent { Bouquet, Interest, Mark, Outward, Scent }
 import ../rules/spot { Spot }
 import ./bee { Bee, edge_margin }
-import ./conduct
 
 const casting_time = seconds(3)
 
 // Starts to follow a mark that she's touching, if there's one of interest.
 pub fn pick_up(edit bee: Bee, interest: Interest, scent: Scent) -> ignorable Bool {
-  claim conduct.touches_new_lead(old bee, bee, scent) and bee.flight.at == old bee.flight.at
+  claim touching.touches_new_lead(old bee, bee, scent) and bee.flight.at == old bee.flight.at
 
   if not bee.flight.sniff(scent, interest) { return false }
   bee.begin(:following)
@@ -22,9 +23,9 @@ pub fn pick_up(edit bee: Bee, interest: Interest, scent: Scent) -> ignorable Boo
 }
 
 pub fn follow(edit bee: Bee, scent: Scent, canopy: Canopy) {
-  claim conduct.touches_new_lead(old bee, bee, scent)
-  claim conduct.goes_as_marks_point(old bee, bee, scent)
-  claim conduct.only_tracks(old bee, bee)
+  claim touching.touches_new_lead(old bee, bee, scent)
+  claim following.goes_as_marks_point(old bee, bee, scent)
+  claim following.only_tracks(old bee, bee)
 
   lead = bee.flight.lead else panic("a bee only follows once she has a lead")
   if pick_up_next(edit bee, lead, scent) { return }
@@ -46,9 +47,9 @@ fn places_to_try(lead: Mark, canopy: Canopy) -> List<Vec2> {
 // There was nothing where her mark pointed, so she loops about. Any of that colony's marks will do
 // now, unless it would take her back toward its nest. Returns false once she has given up.
 pub fn cast(edit bee: Bee, scent: Scent, nests: [Nest]) -> Bool {
-  claim conduct.touches_new_lead(old bee, bee, scent)
-  claim conduct.never_doubles_back(old bee, bee, nests)
-  claim conduct.only_tracks(old bee, bee)
+  claim touching.touches_new_lead(old bee, bee, scent)
+  claim following.never_doubles_back(old bee, bee, nests)
+  claim following.only_tracks(old bee, bee)
 
   lead = bee.flight.lead else panic("a bee only casts about once she has a lead")
   bee.circle(lead.onward.place())

@@ -48,7 +48,8 @@ pub spec fn Scent.holds(self, mark: Mark) -> Bool {
   @marks.has(mark)
 }
 
-// The marks within 15 paces of a place.
+// The marks within 15 paces of a place. That's README.md's figure, in grains, and on purpose not
+// `reach`, so that the claims would notice a slip there.
 pub spec fn Scent.within_reach(self, at: Spot) -> [Mark] {
   opaque
   @marks.filter(mark => at.is_within(1500, mark.at))

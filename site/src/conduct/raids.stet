@@ -1,13 +1,15 @@
-// What one tick may do about raids, as it's seen from outside. `errands.step` is proved to keep to
-// this whatever her errand. Together these trace each drop that's robbed back to a scout who
-// touched a mark on the victim's doorstep. As in conduct.stet, the figures are README.md's.
+// A nest is only robbed by a scout who has touched a mark on its doorstep, or by her party.
+// `errands.step` keeps to these, which together trace each drop that's robbed back to such a scout.
+//
+// The figures are README.md's, and on purpose not the constants that the code uses. 1500 grains are
+// her reach of 15 paces, 25_000 are the doorstep's 250, and 600 ticks are ten seconds.
+import ../bees/bee { Bee, Raid }
 import ../forest/forest { Forest }
 import ../forest/nest { Nest }
 import ../rules/colony { Colony }
 import ../rules/nectar { Ledger }
 import ../rules/scent { Mark }
 import ../rules/spot { Spot }
-import ./bee { Bee, Raid }
 
 // A store only shrinks if she's raiding it, and it's a rival's. What it loses is in her crop, and
 // she then turns for home, so she robs it once.
