@@ -101,7 +101,7 @@ test "a recruit follows a rival's mark on its doorstep" {
   var scene = with_store(100)
   place = leave_mark(edit scene, :jatai, 240)
   scene.bees[arapua_forager] = Bee(arapua_forager, place)
-  searching.set_out_as_recruit(edit scene.bees[arapua_forager], vec2(1, 0), edit scene.forest)
+  searching.set_out_as_recruit(edit scene.bees[arapua_forager], vec2(1, 0), edit scene.forest.dice)
   scene.bees[arapua_forager].busy_for = seconds(4)
   scene.step(arapua_forager)
   expect scene.bees[arapua_forager].errand == :following

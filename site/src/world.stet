@@ -104,7 +104,7 @@ pub fn World.call_rain(edit self) { @forest.weather.begin_shower() }
 
 // None leaves the colony to choose.
 pub fn World.give_order(edit self, colony: Colony, order: Leaves?) {
-  @forest.nests[Int(colony)].order = order
+  @forest.nest(colony).order = order
 }
 
 // The mean of its workers' daring, in leaves.

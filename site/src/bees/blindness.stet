@@ -25,16 +25,22 @@ spec fn feels_alike(here: Scent, there: Scent, before: Bee, after: Bee) -> Bool 
 
 data Twins { bee: Bee, here: Forest, twin: Bee, there: Forest }
 
-fn Twins.new(
-  bee: Bee,
-  forest: Forest,
-  scent: Scent,
-  traces: List<Trace>,
-  nests: List<Nest>,
-) -> Twins {
-  var there = Forest { ..forest, scent, traces, nests }
-  there.nests[Int(bee.colony())] = forest.nest(bee.colony())
-  Twins { bee, here: forest, twin: bee, there }
+// A bee in her forest, and what's different in her twin's.
+type Trial { bee: Bee, forest: Forest, scent: Scent, traces: List<Trace>, nests: List<Nest> }
+  claim @forest.nests.size == colony_count and @nests.size == colony_count
+  claim every k in 0..colony_count { identical(@nests[k].at, @forest.nests[k].at) }
+
+fn Trial.before(self) -> Twins {
+  var there = Forest { ..@forest, scent: @scent, traces: @traces, nests: @nests }
+  there.nest(@bee.colony()) = @forest.nest(@bee.colony())
+  Twins { bee: @bee, here: @forest, twin: @bee, there }
+}
+
+fn Trial.after(self) -> Twins {
+  var twins = @before()
+  step(edit twins.bee, edit twins.here)
+  step(edit twins.twin, edit twins.there)
+  twins
 }
 
 // If they felt the same marks, they've done the same, both to themselves and to their forests.
@@ -55,83 +61,79 @@ pub fn ignores_what_she_does_not_touch(
   proved require every k in 0..colony_count { identical(other_nests[k].at, forest.nests[k].at) }
   claim result
 
-  before = Twins(bee, forest, other_scent, other_traces, other_nests)
-
-  // This only guides the prover, by going over their step an errand at a time.
-  var ready = copy bee
-  begin_tick(edit ready, forest.canopy)
-  var pair = Twins(ready, forest, other_scent, other_traces, other_nests)
-  match ready.errand {
-    :resting => {
-      rest(edit pair.bee, edit pair.here)
-      rest(edit pair.twin, edit pair.there)
-      prove agree(before, pair)
-    }
-    :scouting(toward) => {
-      searching.scout(edit pair.bee, toward, edit pair.here)
-      searching.scout(edit pair.twin, toward, edit pair.there)
-      prove agree(before, pair)
-    }
-    :answering(bearing) => {
-      searching.answer(edit pair.bee, bearing, edit pair.here)
-      searching.answer(edit pair.twin, bearing, edit pair.there)
-      prove agree(before, pair)
-    }
-    :following => {
-      searching.follow(edit pair.bee, edit pair.here)
-      searching.follow(edit pair.twin, edit pair.there)
-      prove agree(before, pair)
-    }
-    :casting => {
-      searching.cast(edit pair.bee, edit pair.here)
-      searching.cast(edit pair.twin, edit pair.there)
-      prove agree(before, pair)
-    }
-    :approaching(patch) => {
-      approach(edit pair.bee, patch, edit pair.here)
-      approach(edit pair.twin, patch, edit pair.there)
-      prove agree(before, pair)
-    }
-    :feeding(floret) => {
-      feed(edit pair.bee, floret, edit pair.here)
-      feed(edit pair.twin, floret, edit pair.there)
-      prove agree(before, pair)
-    }
-    :laying(perch, from) => {
-      laying.step(edit pair.bee, perch, from, edit pair.here)
-      laying.step(edit pair.twin, perch, from, edit pair.there)
-      prove agree(before, pair)
-    }
-    :tumbling => {
-      meetings.tumble(edit pair.bee)
-      meetings.tumble(edit pair.twin)
-      prove agree(before, pair)
-    }
-    :homing => {
-      go_home(edit pair.bee, edit pair.here)
-      go_home(edit pair.twin, edit pair.there)
-      prove agree(before, pair)
-    }
-    :raiding(raid) => {
-      robbing.raid(edit pair.bee, raid, edit pair.here)
-      robbing.raid(edit pair.twin, raid, edit pair.there)
-      prove agree(before, pair)
-    }
-    :escaping(raid) => {
-      robbing.escape(edit pair.bee, raid, edit pair.here)
-      robbing.escape(edit pair.twin, raid, edit pair.there)
-      prove agree(before, pair)
-    }
-  }
-
-  var after = copy before
-  step(edit after.bee, edit after.here)
-  step(edit after.twin, edit after.there)
-  prove identical(after.bee, pair.bee) and is_alike(after.here, pair.here) by { cases ready.errand }
-
-  prove identical(after.twin, pair.twin) and is_alike(after.there, pair.there) by {
-    cases ready.errand
+  trial = Trial { bee, forest, scent: other_scent, traces: other_traces, nests: other_nests }
+  (before, after) = (trial.before(), trial.after())
+  proof {
+    when_resting(trial)
+    when_scouting(trial)
+    when_answering(trial)
+    when_following(trial)
+    when_casting(trial)
+    when_approaching(trial)
+    when_feeding(trial)
+    when_laying(trial)
+    when_tumbling(trial)
+    when_homing(trial)
+    when_raiding(trial)
+    when_escaping(trial)
   }
 
   proof_only(agree(before, after))
+}
+
+// The prover can't take every errand at once, so each has a lemma, and a new errand needs one too.
+// It has to look inside every helper that's handed the whole forest, but knows at once that a
+// helper which is handed the same parts does the same. So if a lemma fails, hand its helpers less.
+spec fn Trial.is_passed(self) -> Bool {
+  if @before() returns before {
+    if @after() returns after { agree(before, after) }
+  }
+}
+
+proof fn when_resting(trial: Trial) {
+  claim if trial.bee.errand is :resting { trial.is_passed() }
+}
+
+proof fn when_scouting(trial: Trial) {
+  claim if trial.bee.errand is :scouting(_) { trial.is_passed() }
+}
+
+proof fn when_answering(trial: Trial) {
+  claim if trial.bee.errand is :answering(_) { trial.is_passed() }
+}
+
+proof fn when_following(trial: Trial) {
+  claim if trial.bee.errand is :following { trial.is_passed() }
+}
+
+proof fn when_casting(trial: Trial) {
+  claim if trial.bee.errand is :casting { trial.is_passed() }
+}
+
+proof fn when_approaching(trial: Trial) {
+  claim if trial.bee.errand is :approaching(_) { trial.is_passed() }
+}
+
+proof fn when_feeding(trial: Trial) {
+  claim if trial.bee.errand is :feeding(_) { trial.is_passed() }
+}
+
+proof fn when_laying(trial: Trial) {
+  claim if trial.bee.errand is :laying(_, _) { trial.is_passed() }
+}
+
+proof fn when_tumbling(trial: Trial) {
+  claim if trial.bee.errand is :tumbling { trial.is_passed() }
+}
+
+proof fn when_homing(trial: Trial) {
+  claim if trial.bee.errand is :homing { trial.is_passed() }
+}
+
+proof fn when_raiding(trial: Trial) {
+  claim if trial.bee.errand is :raiding(_) { trial.is_passed() }
+}
+
+proof fn when_escaping(trial: Trial) {
+  claim if trial.bee.errand is :escaping(_) { trial.is_passed() }
 }

@@ -7,6 +7,7 @@ import ../conduct/raids
 import ../conduct/touching
 import ../conduct/trails
 import ../forest/canopy { Canopy }
+import ../forest/dice { Dice }
 import ../forest/flowers { Flowers, Patch, florets_per_patch, patch_radius }
 import ../forest/forest { Forest }
 import ../forest/nest { Nest, workforce }
@@ -38,16 +39,20 @@ pub fn step(edit bee: Bee, edit forest: Forest) {
     flight.at == old bee.flight.at or flight.at == bee.flight.at
   }
 
+  // She lays a trail only when she's full, and as she's ordered.
+  claim trails.only_advertises_when_full(old bee, bee, forest.ledger)
+  claim trails.goes_quietly(old bee, bee)
+  claim trails.obeys(old bee, bee, old forest)
+
   // She counts every dab, even on a wet leaf, knows which of them took, and leaves no other mark.
   claim Forest.dab.calls.size == trails.leaves_counted(old bee, bee)
   claim Scent.dab.calls.size == trails.marks_counted(old bee, bee)
   claim trails.marks_what_she_counts(old bee, bee, old forest.scent, forest.scent)
+
+  // No defeat goes unfelt, or is forgotten before her next trail.
   claim defeats.keeps_marking(old bee, bee) and defeats.feels_defeat(old bee, bee)
-  claim nerve.keeps_daring(old bee, bee)
-  claim trails.obeys(old bee, bee, old forest)
   claim defeats.only_leaves_hungry_if_beaten(old bee, bee, old forest)
-  claim trails.only_advertises_when_full(old bee, bee, forest.ledger)
-  claim trails.goes_quietly(old bee, bee)
+  claim nerve.keeps_daring(old bee, bee)
 
   // Unless she robs, she only moves her own nectar. She never goes to sleep with any.
   claim bee.id == old bee.id and identical(forest.flowers, old forest.flowers)
@@ -70,6 +75,7 @@ pub fn step(edit bee: Bee, edit forest: Forest) {
   show_spying(bee, was_spying, forest.tick, edit forest.traces)
   prove touching.touches_new_lead(old bee, bee, old forest.scent) by { cases old bee.errand }
   prove raids.has_cause_to_raid(old bee, bee, old forest, forest) by { cases old bee.errand }
+  prove raids.has_cause_to_call(old bee, bee, old forest, forest) by { cases old bee.errand }
   prove trails.obeys(old bee, bee, old forest) by { cases old bee.errand }
 }
 
@@ -80,7 +86,8 @@ fn begin_tick(edit bee: Bee, canopy: Canopy) {
 
 fn carry_on(edit bee: Bee, edit forest: Forest) {
   match bee.errand {
-    :resting => rest(edit bee, edit forest)
+    :resting =>
+      rest(edit bee, edit forest.nest(bee.colony()), forest.ledger, forest.canopy, edit forest.dice)
     :scouting(toward) => searching.scout(edit bee, toward, edit forest)
     :answering(bearing) => searching.answer(edit bee, bearing, edit forest)
     :following => searching.follow(edit bee, edit forest)
@@ -102,19 +109,19 @@ fn show_spying(bee: Bee, was_spying: Bool, tick: Int, edit traces: List<Trace>) 
   if tick % ticks_per_footprint == 0 { traces.push(Trace { kind: :footprint, at, colony }) }
 }
 
-fn rest(edit bee: Bee, edit forest: Forest) {
-  if robbing.join_party(edit bee, edit forest.nests[Int(bee.colony())]) { return }
+fn rest(edit bee: Bee, edit nest: Nest, ledger: Ledger, canopy: Canopy, edit dice: Dice) {
+  if robbing.join_party(edit bee, edit nest) { return }
 
   // Each bee stirs about once a second, so they leave in a trickle.
-  if bee.busy_for < seconds(1) or not forest.dice.chance(0.02) { return }
-  if bee.seniority() >= workforce(bee.colony(), forest.ledger) {
+  if bee.busy_for < seconds(1) or not dice.chance(0.02) { return }
+  if bee.seniority() >= workforce(bee.colony(), ledger) {
     bee.flowers = none
   } else if bee.flowers is some(flowers) {
     bee.begin(:approaching(flowers))
   } else if bee.is_scout() {
-    searching.set_out_as_scout(edit bee, edit forest)
-  } else if forest.nest(bee.colony()).calls.pop() is some(bearing) {
-    searching.set_out_as_recruit(edit bee, bearing, edit forest)
+    searching.set_out_as_scout(edit bee, canopy, edit dice)
+  } else if nest.calls.pop() is some(bearing) {
+    searching.set_out_as_recruit(edit bee, bearing, edit dice)
   }
 }
 
@@ -140,16 +147,36 @@ fn feed(edit bee: Bee, floret: Int, edit forest: Forest) {
     return
   }
 
+  drink(
+    edit bee,
+    floret,
+    patch,
+    forest.nest(bee.colony()),
+    forest.canopy,
+    edit forest.ledger,
+    edit forest.dice,
+  )
+}
+
+fn drink(
+  edit bee: Bee,
+  floret: Int,
+  patch: Patch,
+  nest: Nest,
+  canopy: Canopy,
+  edit ledger: Ledger,
+  edit dice: Dice,
+) {
   // Each bee has her own side of a floret, so that several can share one.
   inward = direction(F32(bee.id) * 2.4)
   bee.fly_to(patch.floret(floret) - inward * 8)
   bee.facing = (bee.facing + inward * 0.08).normalize() else inward
   if bee.busy_for % ticks_per_sip != 0 { return }
-  if not forest.ledger.sip(bee.id, patch.id) {
-    bee.marking.meet(meetings.company(bee.colony(), patch, edit forest.dice))
-    laying.begin(edit bee, patch.at, forest)
-  } else if forest.dice.chance(0.3) {
-    bee.errand = :feeding(forest.dice.below(florets_per_patch))
+  if not ledger.sip(bee.id, patch.id) {
+    bee.marking.meet(meetings.company(bee.colony(), patch, edit dice))
+    laying.begin(edit bee, patch.at, nest, canopy)
+  } else if dice.chance(0.3) {
+    bee.errand = :feeding(dice.below(florets_per_patch))
   }
 }
 
@@ -170,7 +197,7 @@ fn go_home(edit bee: Bee, edit forest: Forest) {
   }
 
   forest.ledger.unload(bee.id)
-  if bee.flowers is not none { call_for_help(bee, edit forest.nests[Int(bee.colony())]) }
+  if bee.flowers is not none { call_for_help(bee, edit forest.nest(bee.colony())) }
 
   // Sooner or later she leaves her patch to others, and a scout does so soonest.
   if forest.dice.chance(if bee.is_scout() { 0.6 } else { 0.3 }) { bee.flowers = none }

@@ -2,7 +2,7 @@
 import shading { Vec2, direction, noise, saturate }
 import ../forest/canopy { Canopy, Perch }
 import ../forest/forest { Forest }
-import ../forest/nest { nest_radius }
+import ../forest/nest { Nest, nest_radius }
 import ../rules/scent { Bouquet, Mark }
 import ../rules/spot { Spot }
 import ./bee { Bee, edge_margin }
@@ -10,9 +10,9 @@ import ./bee { Bee, edge_margin }
 const stride: F32 = 27
 const least_progress: F32 = 15
 
-pub fn begin(edit bee: Bee, flowers: Vec2, forest: Forest) {
-  bee.marking.begin_trail(order: forest.nest(bee.colony()).order)
-  go_on(edit bee, flowers, none, forest.nest(bee.colony()).at, forest.canopy)
+pub fn begin(edit bee: Bee, flowers: Vec2, nest: Nest, canopy: Canopy) {
+  bee.marking.begin_trail(order: nest.order)
+  go_on(edit bee, flowers, none, nest.at, canopy)
 }
 
 // `from` is her last dab, or the flowers.

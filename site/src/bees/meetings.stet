@@ -4,9 +4,11 @@ import ../conduct/dry_patches
 import ../forest/dice { Dice }
 import ../forest/flowers { Patch }
 import ../forest/forest { Forest }
+import ../forest/nest { Nest }
 import ../forest/ticks { seconds, tick_seconds }
 import ../rules/colony { Colony }
 import ../rules/marking { Meeting }
+import ../rules/nectar { Ledger }
 import ./bee { Bee }
 
 // A bee who's hopelessly outnumbered is driven off at this rate, in chances a second.
@@ -34,12 +36,16 @@ pub fn lose_patch(edit bee: Bee, edit forest: Forest) {
   claim bee.marking.is_shaken() and bee.marking.daring <= old bee.marking.daring
   claim bee.marking.laid == old bee.marking.laid
 
+  forest.show(:scuffle, bee.place(), bee.colony())
+  drive_off(edit bee, edit forest.nest(bee.colony()), edit forest.ledger, edit forest.dice)
+}
+
+fn drive_off(edit bee: Bee, edit nest: Nest, edit ledger: Ledger, edit dice: Dice) {
   bee.marking.meet(:defeat)
   bee.flowers = none
-  forest.ledger.spill(bee.id)
-  forest.nest(bee.colony()).tally.driven_off += 1
-  forest.show(:scuffle, bee.place(), bee.colony())
-  bee.velocity = direction(forest.dice.angle()) * 230
+  ledger.spill(bee.id)
+  nest.tally.driven_off += 1
+  bee.velocity = direction(dice.angle()) * 230
   bee.begin(:tumbling)
 }
 

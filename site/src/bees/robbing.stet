@@ -41,6 +41,10 @@ pub fn raid(edit bee: Bee, raid: Raid, edit forest: Forest) {
 }
 
 pub fn escape(edit bee: Bee, raid: Raid, edit forest: Forest) {
+  claim if old bee.errand == :escaping(raid) {
+    raids.has_cause_to_call(old bee, bee, old forest, forest)
+  }
+
   home = forest.nest(bee.colony()).at
   bee.fly_to(home)
   if not bee.is_near(home, 5) { return }

@@ -3,7 +3,8 @@
 import shading { Vec2, cos, direction }
 import ../conduct/raids
 import ../conduct/touching
-import ../forest/flowers { Flowers }
+import ../forest/canopy { Canopy }
+import ../forest/dice { Dice }
 import ../forest/forest { Forest }
 import ../forest/nest { Nest }
 import ../forest/ticks { seconds, to_seconds }
@@ -21,14 +22,14 @@ const vagueness: F32 = 0.4
 // After a dead end, a scout ignores marks for this long, or she'd only follow it again.
 const sulk = seconds(2)
 
-pub fn set_out_as_scout(edit bee: Bee, edit forest: Forest) {
+pub fn set_out_as_scout(edit bee: Bee, canopy: Canopy, edit dice: Dice) {
   (bee.patience, bee.is_recruit) = (scout_patience, false)
-  bee.begin(:scouting(forest.random_place(40)))
+  bee.begin(:scouting(canopy.random_place(40, edit dice)))
 }
 
-pub fn set_out_as_recruit(edit bee: Bee, bearing: Vec2, edit forest: Forest) {
-  (bee.patience, bee.is_recruit) = (seconds(5) + forest.dice.below(seconds(9)), true)
-  bee.begin(:answering(bearing.rotate(direction(forest.dice.between(-vagueness, vagueness)))))
+pub fn set_out_as_recruit(edit bee: Bee, bearing: Vec2, edit dice: Dice) {
+  (bee.patience, bee.is_recruit) = (seconds(5) + dice.below(seconds(9)), true)
+  bee.begin(:answering(bearing.rotate(direction(dice.between(-vagueness, vagueness)))))
 }
 
 pub fn scout(edit bee: Bee, toward: Vec2, edit forest: Forest) {
@@ -37,16 +38,20 @@ pub fn scout(edit bee: Bee, toward: Vec2, edit forest: Forest) {
     raids.has_cause_to_raid(old bee, bee, old forest, forest)
   }
 
-  bee.fly_to(toward, weave: 0.8)
-  bee.patience -= 1
-  if bee.is_near(toward, 40) { bee.errand = :scouting(forest.random_place(40)) }
-  if notice_flowers(edit bee, forest.flowers, edit forest.nests[Int(bee.colony())]) { return }
+  roam(edit bee, toward, forest.canopy, edit forest.dice)
+  if notice_flowers(edit bee, edit forest) { return }
   if bee.busy_for > sulk and tracking.pick_up(edit bee, Interest {}, forest.scent) {
     robbing.notice_doorstep(edit bee, forest.nests)
     return
   }
 
-  if bee.patience <= 0 { give_up(edit bee, edit forest.nests[Int(bee.colony())]) }
+  if bee.patience <= 0 { give_up(edit bee, edit forest.nest(bee.colony())) }
+}
+
+fn roam(edit bee: Bee, toward: Vec2, canopy: Canopy, edit dice: Dice) {
+  bee.fly_to(toward, weave: 0.8)
+  bee.patience -= 1
+  if bee.is_near(toward, 40) { bee.errand = :scouting(canopy.random_place(40, edit dice)) }
 }
 
 // She sweeps from side to side, so as to cross the trail. If that takes too long, anyone's will do.
@@ -57,17 +62,17 @@ pub fn answer(edit bee: Bee, bearing: Vec2, edit forest: Forest) {
   ahead = bee.place() + bearing.rotate(direction(sweep)) * 40
   bee.fly_to(ahead)
   bee.patience -= 1
-  if notice_flowers(edit bee, forest.flowers, edit forest.nests[Int(bee.colony())]) { return }
+  if notice_flowers(edit bee, edit forest) { return }
 
   colony = if bee.busy_for < loyalty { some(bee.colony()) } else { none }
   if tracking.pick_up(edit bee, Interest { colony }, forest.scent) { return }
   if bee.patience <= 0 or forest.canopy.confine(ahead, 0) != ahead {
-    give_up(edit bee, edit forest.nests[Int(bee.colony())])
+    give_up(edit bee, edit forest.nest(bee.colony()))
   }
 }
 
 pub fn follow(edit bee: Bee, edit forest: Forest) {
-  if not notice_flowers(edit bee, forest.flowers, edit forest.nests[Int(bee.colony())]) {
+  if not notice_flowers(edit bee, edit forest) {
     tracking.follow(edit bee, forest.scent, forest.canopy)
   }
 }
@@ -75,26 +80,29 @@ pub fn follow(edit bee: Bee, edit forest: Forest) {
 pub fn cast(edit bee: Bee, edit forest: Forest) {
   claim touching.touches_new_lead(old bee, bee, old forest.scent)
 
-  if notice_flowers(edit bee, forest.flowers, edit forest.nests[Int(bee.colony())])
-      or tracking.cast(edit bee, forest.scent, forest.nests) {
+  if notice_flowers(edit bee, edit forest) or tracking.cast(edit bee, forest.scent, forest.nests) {
     return
   }
 
   if bee.is_recruit {
-    give_up(edit bee, edit forest.nests[Int(bee.colony())])
+    give_up(edit bee, edit forest.nest(bee.colony()))
   } else {
-    bee.begin(:scouting(forest.random_place(40)))
+    bee.begin(:scouting(forest.canopy.random_place(40, edit forest.dice)))
   }
 }
 
-fn notice_flowers(edit bee: Bee, flowers: Flowers, edit nest: Nest) -> Bool {
-  patch = flowers.smelled_from(bee.place()) else return false
+fn notice_flowers(edit bee: Bee, edit forest: Forest) -> Bool {
+  patch = forest.flowers.smelled_from(bee.place()) else return false
+  head_for(edit bee, patch.at, edit forest.nest(bee.colony()))
+  true
+}
+
+fn head_for(edit bee: Bee, flowers: Vec2, edit nest: Nest) {
   if bee.is_recruit { nest.tally.recruits_arrived += 1 }
 
-  bee.chain = tracking.chain_after(tracking.lead_to(patch.at, bee), bee.colony())
+  bee.chain = tracking.chain_after(tracking.lead_to(flowers, bee), bee.colony())
   if bee.is_spying() and bee.chain.size > 1 { nest.tally.routes_stolen += 1 }
-  bee.begin(:approaching(patch.at))
-  true
+  bee.begin(:approaching(flowers))
 }
 
 fn give_up(edit bee: Bee, edit nest: Nest) {

@@ -100,7 +100,7 @@ fn mark_under(bee: Bee, colony: Colony, rank: Int = 5) -> Mark {
 // Whether a Jataí recruit takes up a mark that she comes to in this tick of her search.
 fn is_taken_up(colony: Colony, tick: Int) -> Bool {
   var forest = Forest(1, 1.5), bee = Bee(jatai_scout, vec2(700, 500))
-  set_out_as_recruit(edit bee, vec2(1, 0), edit forest)
+  set_out_as_recruit(edit bee, vec2(1, 0), edit forest.dice)
   bee.busy_for = tick - 1
   forest.dab(mark_under(bee, colony))
   errands.step(edit bee, edit forest)
@@ -178,7 +178,7 @@ test "until a scout touches a mark, she flies just as she would if there were no
   var touches = 0
   for _ in 0..30 {
     var bee = Bee(tubuna_scout, marked.nest(:tubuna).at)
-    set_out_as_scout(edit bee, edit marked)
+    set_out_as_scout(edit bee, marked.canopy, edit marked.dice)
     var twin = copy bee
     bare.dice = marked.dice
     while bee.errand is :scouting(_) {
@@ -203,8 +203,8 @@ fn audience(daring: Leaves) -> (Int, Int) {
   end = scout_on_trail(arapua_scout, :jatai, forest).place()
   for k in 0..100 {
     var recruit = Bee(k % 60, home), scout = Bee(arapua_scout + k % 60, forest.nest(:arapua).at)
-    set_out_as_recruit(edit recruit, (end - home).normalize_or_zero(), edit forest)
-    set_out_as_scout(edit scout, edit forest)
+    set_out_as_recruit(edit recruit, (end - home).normalize_or_zero(), edit forest.dice)
+    set_out_as_scout(edit scout, forest.canopy, edit forest.dice)
     _ = finds_flowers(edit recruit, edit forest)
     _ = finds_flowers(edit scout, edit forest)
   }

@@ -1,12 +1,6 @@
 // The proof of the whole rule about defeats, from what defeats.stet says of each step. The page
 // never runs it.
-import ../bees/bee { Bee, born_daring }
-import ../bees/errands
-import ../bees/meetings
-import ../forest/forest { Forest }
-import ../rules/marking { Meeting }
-import ./defeats { is_held_to, keeps_marking }
-import ./trails { has_begun_trail, leaves_counted }
+part of defeats
 
 // What may befall her before one of her steps, and the forest that she takes it in.
 pub data Tick { regains_nerve: Bool, loses_dry_patch: Bool, forest: Forest }

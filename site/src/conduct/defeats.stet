@@ -1,10 +1,14 @@
 // Losing a patch never makes a forager lengthen her next trail. `errands.step` keeps to these,
 // whatever her errand, so none can get round the rule by replacing her Marking. defeat_proof.stet
 // adds her steps up to the whole rule, and dry_patches.stet has the defeats that aren't fights.
-import ../bees/bee { Bee }
+import ../bees/bee { Bee, born_daring }
+import ../bees/errands
+import ../bees/meetings
 import ../forest/forest { Forest }
 import ../rules/marking { Marking, Meeting }
-import ./trails { has_begun_trail }
+import ./trails { has_begun_trail, leaves_counted }
+
+part defeat_proof
 
 // She's shaken whenever she's seen to be driven off, and no other meeting would leave her warier.
 pub spec fn feels_defeat(before: Bee, after: Bee) -> Bool {
@@ -44,6 +48,6 @@ pub spec fn keeps_marking(before: Bee, after: Bee) -> Bool {
 }
 
 // She's shaken, and her ceiling is no higher than this.
-pub spec fn is_held_to(most: Int, marking: Marking) -> Bool {
+spec fn is_held_to(most: Int, marking: Marking) -> Bool {
   marking.ceiling is some(ceiling) and ceiling <= most
 }

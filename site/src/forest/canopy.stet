@@ -61,3 +61,7 @@ pub fn Canopy.contains(self, place: Vec2) -> Bool { @confine(place, -1) == place
 pub fn Canopy.confine(self, place: Vec2, margin: F32) -> Vec2 {
   place.max(vec2(margin, margin)).min(@size - margin)
 }
+
+pub fn Canopy.random_place(self, margin: F32, edit dice: Dice) -> Vec2 {
+  vec2(dice.between(margin, @size.x - margin), dice.between(margin, @size.y - margin))
+}

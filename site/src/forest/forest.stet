@@ -1,5 +1,5 @@
 // All that surrounds a bee: the leaves and their marks, the flowers, the nests and the nectar.
-import shading { Vec2, vec2 }
+import shading { Vec2 }
 import ../rules/colony { Colony }
 import ../rules/nectar { Ledger }
 import ../rules/scent { Mark, Scent }
@@ -116,16 +116,11 @@ pub fn Forest.open_blossoms(edit self, wanted: Vec2) {
   @flowers.open(at, edit @ledger)
 }
 
-pub fn Forest.random_place(edit self, margin: F32) -> Vec2 {
-  size = @canopy.size
-  vec2(@dice.between(margin, size.x - margin), @dice.between(margin, size.y - margin))
-}
-
 // The best of a few tries at a place that's far from nests and other flowers.
 fn Forest.lonely_place(edit self) -> Vec2 {
-  var best = @random_place(130)
+  var best = @canopy.random_place(130, edit @dice)
   for _ in 0..5 {
-    other = @random_place(130)
+    other = @canopy.random_place(130, edit @dice)
     if @elbow_room(other) > @elbow_room(best) { best = other }
   }
 

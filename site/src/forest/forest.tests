@@ -1,3 +1,4 @@
+import shading { vec2 }
 import ../rules/spot { Spot }
 
 fn mark_near(place: Vec2, forest: Forest) -> Mark {

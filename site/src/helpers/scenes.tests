@@ -72,7 +72,7 @@ pub fn finder(id: BeeId, flowers: Vec2, daring: Leaves) -> Bee {
 // Steps her alone from these flowers until her trail stops. Returns where she landed on the way.
 pub fn lay_trail(edit bee: Bee, flowers: Vec2, edit forest: Forest) -> ignorable List<Perch> {
   bee.flowers = flowers
-  laying.begin(edit bee, flowers, forest)
+  laying.begin(edit bee, flowers, forest.nest(bee.colony()), forest.canopy)
   var perches = List<Perch>()
   while bee.errand is :laying(perch, _) {
     if perches.last() != perch { perches.push(perch) }
