@@ -1,4 +1,7 @@
 // A forager's day: she leaves the nest, finds flowers, feeds and goes home.
+//
+// Several helpers in bees/ take parts of the forest, though the whole would be shorter to write.
+// That keeps the proof in blindness.stet within the prover's reach, and that file says why.
 import shading { Vec2, direction }
 import ../conduct/carrying
 import ../conduct/defeats
@@ -73,6 +76,8 @@ pub fn step(edit bee: Bee, edit forest: Forest) {
   begin_tick(edit bee, forest.canopy)
   carry_on(edit bee, edit forest)
   show_spying(bee, was_spying, forest.tick, edit forest.traces)
+
+  // The prover only finds these claims' proofs if it takes one errand at a time.
   prove touching.touches_new_lead(old bee, bee, old forest.scent) by { cases old bee.errand }
   prove raids.has_cause_to_raid(old bee, bee, old forest, forest) by { cases old bee.errand }
   prove raids.has_cause_to_call(old bee, bee, old forest, forest) by { cases old bee.errand }
@@ -134,8 +139,6 @@ fn approach(edit bee: Bee, flowers: Vec2, edit forest: Forest) {
 }
 
 fn feed(edit bee: Bee, floret: Int, edit forest: Forest) {
-  claim if old bee.errand is :feeding(_) { trails.obeys(old bee, bee, old forest) }
-
   patch = patch_of(bee, forest.flowers, forest.ledger) else {
     bee.flowers = none
     bee.begin(:homing)

@@ -37,6 +37,7 @@ pub fn step(edit bee: Bee, perch: Perch, from: Vec2, edit forest: Forest) {
 }
 
 fn go_on(edit bee: Bee, from: Vec2, last_leaf: Size?, home: Vec2, canopy: Canopy) {
+  // These spare the proof of `errands.step` from looking inside the search for her next leaf.
   claim bee.flight.lead is none and bee.flight.at == old bee.flight.at
   claim bee.marking == old bee.marking and bee.id == old bee.id
   claim bee.errand is :laying(_, _) | :homing and identical(bee.flowers, old bee.flowers)

@@ -40,6 +40,7 @@ pub fn lose_patch(edit bee: Bee, edit forest: Forest) {
   drive_off(edit bee, edit forest.nest(bee.colony()), edit forest.ledger, edit forest.dice)
 }
 
+// This is apart from `lose_patch` so that blindness.stet's proof needn't look inside it.
 fn drive_off(edit bee: Bee, edit nest: Nest, edit ledger: Ledger, edit dice: Dice) {
   bee.marking.meet(:defeat)
   bee.flowers = none

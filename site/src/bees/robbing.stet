@@ -3,7 +3,6 @@
 import ../conduct/raids
 import ../forest/forest { Forest }
 import ../forest/nest { Nest }
-import ../rules/colony { Colony }
 import ./bee { Bee, Raid }
 
 // A scout has just taken up a mark. If it's a rival's, and on that rival's doorstep, she has no
@@ -18,8 +17,6 @@ pub fn notice_doorstep(edit bee: Bee, nests: [Nest]) {
 // A scout's call stands until her own next step. So each nestmate who was resting as she came home
 // hears it once, and she and those who come later don't. Returns true if this bee has set out.
 pub fn join_party(edit bee: Bee, edit nest: Nest) -> Bool {
-  claim every victim: Colony { raids.places(nest, victim) <= raids.places(old nest, victim) }
-
   nest.summonses.retain(summons => summons.scout != bee.id)
   if bee.flowers is not none or nest.summonses.is_empty() { return false }
 
@@ -41,6 +38,8 @@ pub fn raid(edit bee: Bee, raid: Raid, edit forest: Forest) {
 }
 
 pub fn escape(edit bee: Bee, raid: Raid, edit forest: Forest) {
+  // `errands.step` claims this too. Without it here, that proof either fails, or has to assume that
+  // the code which it calls returns.
   claim if old bee.errand == :escaping(raid) {
     raids.has_cause_to_call(old bee, bee, old forest, forest)
   }

@@ -1,8 +1,6 @@
 // How a bee finds flowers that she has never been to. A scout roams the whole canopy and will
 // follow anyone's trail. A recruit knows roughly which way to go, and needs a trail for the rest.
 import shading { Vec2, cos, direction }
-import ../conduct/raids
-import ../conduct/touching
 import ../forest/canopy { Canopy }
 import ../forest/dice { Dice }
 import ../forest/forest { Forest }
@@ -33,11 +31,6 @@ pub fn set_out_as_recruit(edit bee: Bee, bearing: Vec2, edit dice: Dice) {
 }
 
 pub fn scout(edit bee: Bee, toward: Vec2, edit forest: Forest) {
-  claim touching.touches_new_lead(old bee, bee, old forest.scent)
-  claim if old bee.errand is :scouting(_) {
-    raids.has_cause_to_raid(old bee, bee, old forest, forest)
-  }
-
   roam(edit bee, toward, forest.canopy, edit forest.dice)
   if notice_flowers(edit bee, edit forest) { return }
   if bee.busy_for > sulk and tracking.pick_up(edit bee, Interest {}, forest.scent) {
@@ -56,8 +49,6 @@ fn roam(edit bee: Bee, toward: Vec2, canopy: Canopy, edit dice: Dice) {
 
 // She sweeps from side to side, so as to cross the trail. If that takes too long, anyone's will do.
 pub fn answer(edit bee: Bee, bearing: Vec2, edit forest: Forest) {
-  claim touching.touches_new_lead(old bee, bee, old forest.scent)
-
   sweep = cos(to_seconds(bee.busy_for) * bee.tempo() / 2) * 1.1 * bee.handedness()
   ahead = bee.place() + bearing.rotate(direction(sweep)) * 40
   bee.fly_to(ahead)
@@ -78,8 +69,6 @@ pub fn follow(edit bee: Bee, edit forest: Forest) {
 }
 
 pub fn cast(edit bee: Bee, edit forest: Forest) {
-  claim touching.touches_new_lead(old bee, bee, old forest.scent)
-
   if notice_flowers(edit bee, edit forest) or tracking.cast(edit bee, forest.scent, forest.nests) {
     return
   }

@@ -1,5 +1,8 @@
 // Following a trail, whether it's her own colony's or a rival's. All that a bee knows of it is the
 // last mark that she touched, so she flies the way that one points and hopes to touch another.
+//
+// The claims of `touches_new_lead` and `only_tracks` spare the proof of `errands.step` from looking
+// inside these functions.
 import shading { Vec2 }
 import ../conduct/following
 import ../conduct/touching
