@@ -77,7 +77,8 @@ pub fn step(edit bee: Bee, edit forest: Forest) {
   carry_on(edit bee, edit forest)
   show_spying(bee, was_spying, forest.tick, edit forest.traces)
 
-  // The prover only finds these claims' proofs if it takes one errand at a time.
+  // The prover only finds these claims' proofs if it takes one errand at a time. Even so they're
+  // near its limit, so after an edit run `stet prove --thorough`, and commit proofs/found/.
   prove touching.touches_new_lead(old bee, bee, old forest.scent) by { cases old bee.errand }
   prove raids.has_cause_to_raid(old bee, bee, old forest, forest) by { cases old bee.errand }
   prove raids.has_cause_to_call(old bee, bee, old forest, forest) by { cases old bee.errand }

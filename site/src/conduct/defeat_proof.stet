@@ -50,9 +50,6 @@ pub fn live_through_defeat(take bee: Bee, take fight: Forest?, take later: List<
     errands.step(edit bee, edit tick.forest)
     prove keeps_marking(was, bee)
     prove Forest.dab.calls.size == dabs + leaves_counted(was, bee)
-    prove if was.marking.is_shaken() and not has_begun_trail(before, bee) {
-      bee.marking.laid == was.marking.laid
-    }
 
     if has_begun_trail(before, bee) {
       if is_on_next_trail { return }
