@@ -30,12 +30,14 @@ type Trial { bee: Bee, forest: Forest, scent: Scent, traces: List<Trace>, nests:
   claim @forest.nests.size == colony_count and @nests.size == colony_count
   claim every k in 0..colony_count { identical(@nests[k].at, @forest.nests[k].at) }
 
+// Her own nest is the same in both.
 fn Trial.before(self) -> Twins {
   var there = Forest { ..@forest, scent: @scent, traces: @traces, nests: @nests }
   there.nest(@bee.colony()) = @forest.nest(@bee.colony())
   Twins { bee: @bee, here: @forest, twin: @bee, there }
 }
 
+// Each has taken one real step.
 fn Trial.after(self) -> Twins {
   var twins = @before()
   step(edit twins.bee, edit twins.here)
